@@ -1,0 +1,26 @@
+const line = Axis { cell_size: 10, period: none }
+const ring = Axis { cell_size: 30, period: 100 }
+
+test "only an axis with a period wraps" {
+  expect line.wrap(-1) == -1 and line.wrap(100) == 100
+  expect ring.wrap(-1) == 99 and ring.wrap(100) == 0 and ring.wrap(1234) == 34
+  expect ring.wrap(Int.min_value()) == 92
+}
+
+test "the cells on either side of zero are as wide as the others" {
+  expect [-11, -10, -1, 0, 9, 10].map(x => line.cell_of(x)) == [-2, -1, -1, 0, 0, 1]
+}
+
+test "an offset takes the shortest way round" {
+  expect ring.offset(10, 30) == 20
+  expect ring.offset(95, 5) == 10 and ring.offset(5, 95) == -10
+  expect line.offset(95, 5) == -90
+}
+
+test "halfway round, an offset doesn't cross the edge" {
+  expect ring.offset(10, 60) == 50 and ring.offset(60, 10) == -50
+}
+
+test "an offset can span all of Int" {
+  expect line.offset(Int.min_value(), Int.max_value()) == 0xffff_ffff_ffff_ffff
+}
