@@ -1,0 +1,30 @@
+// Keeps each occupied cell's items side by side, so that a query reads them in one sweep.
+
+pub data Point { x: Int, y: Int }
+pub data Cell { column: Int, row: Int }
+pub data Item<K: Key + Owned + Copy> { key: K, position: Point }
+
+// An item's slot is its index in its cell's list.
+pub type Cells<K: Key + Owned + Copy> { pub readonly occupied: Map<Cell, List<Item<K>>> }
+
+pub fn Cells.new() -> Cells<K> { Cells { occupied: Map() } }
+
+// Adds an item to a cell, and returns its slot.
+pub fn Cells.add(edit self, cell: Cell, take item: Item<K>) -> Size {
+  edit items = @occupied.get_or_insert(cell, [])
+  items.push(item)
+  items.size - 1
+}
+
+// Removes the item in a slot. The cell's last item fills the gap, and if one did, this returns its
+// key.
+pub fn Cells.remove(edit self, cell: Cell, slot: Size) -> K? {
+  edit items = @occupied[cell]
+  items.swap_remove(slot)
+  if items.is_empty() {
+    @occupied.swap_remove(cell)
+    return none
+  }
+
+  items.get(slot)?.key
+}
