@@ -23,3 +23,42 @@ pub fn Axis.offset(self, from: Int, to: Int) -> i128 {
   half = period / 2
   if direct > half { direct - period } else if direct < -half { direct + period } else { direct }
 }
+
+// Returns the cells that have a coordinate within `radius` of a wrapped center.
+pub fn Axis.span(self, center: Int, radius: Int) -> Span {
+  require radius >= 0
+
+  period = @period else {
+    // No item can be past either end of Int, so the span stops there.
+    return @span_between(center.saturating_sub(radius), center.saturating_add(radius))
+  }
+
+  everything = @span_between(0, period - 1)
+  if radius >= period / 2 { return everything }
+
+  // The ends are wrapped as coordinates, and not as cells, since the last cell may be narrow.
+  low = if radius <= center { center - radius } else { center - radius + period }
+  high = if radius < period - center { center + radius } else { center - period + radius }
+  if low <= high { return @span_between(low, high) }
+
+  // The span crosses the edge. If its two ends are in one cell, that mustn't be counted twice.
+  if @cell_of(low) == @cell_of(high) { return everything }
+  Span { ..@span_between(low, period - 1), wrapped: @cell_of(high) + 1 }
+}
+
+fn Axis.span_between(self, low: Int, high: Int) -> Span {
+  Span { wrapped: 0, first: @cell_of(low), last: @cell_of(high) }
+}
+
+// The cells in first..=last, and those in 0..wrapped, which are reached across the edge.
+pub data Span { wrapped: Int, first: Int, last: Int }
+  where first <= last and (wrapped == 0 or 0 < wrapped <= first)
+
+pub fn Span.size(self) -> i128 { i128(@last) - @first + 1 + @wrapped }
+
+// Returns one of the span's cells, counting from the lowest.
+pub fn Span.cell_at(self, index: Int) -> Int {
+  require 0 <= index < @size()
+
+  if index < @wrapped { index } else { @first + (index - @wrapped) }
+}

@@ -24,3 +24,26 @@ test "halfway round, an offset doesn't cross the edge" {
 test "an offset can span all of Int" {
   expect line.offset(Int.min_value(), Int.max_value()) == 0xffff_ffff_ffff_ffff
 }
+
+fn cells_of(span: Span) -> List<Int> { List.filled_by(Int(span.size()), i => span.cell_at(i)) }
+
+test "a span has just the cells that it reaches, once each, in every small world" {
+  for period in 1..=12 {
+    for cell_size in 1..=period + 1 {
+      axis = Axis { cell_size, period }
+      for center in 0..period {
+        for radius in 0..=period + 1 {
+          reached = List.filled_by(2 * radius + 1, i => (center - radius + i).floor_mod(period))
+          expected = Set.of(reached.map(x => x / cell_size)).keys().sorted()
+          expect cells_of(axis.span(center, radius)) == expected
+        }
+      }
+    }
+  }
+}
+
+test "a span stops at the ends of Int" {
+  axis = Axis { cell_size: 1, period: none }
+  expect cells_of(axis.span(Int.max_value(), 1)) == [Int.max_value() - 1, Int.max_value()]
+  expect cells_of(axis.span(Int.min_value(), 1)) == [Int.min_value(), Int.min_value() + 1]
+}
