@@ -71,6 +71,36 @@ pub fn Grid.remove(edit self, key: K) -> ignorable Point? {
   place.position
 }
 
+// Returns the key of each item that's at most `radius` from `center`, once, in no particular order.
+pub fn Grid.within(self, center: Point, radius: Int) -> List<K> {
+  var found = List<K>()
+  origin = @wrap(center)
+  for index in @cells_near(origin, radius) {
+    for item in @cells.occupied.value_at(index) {
+      if @offset_within(origin, item.position, radius) is not none { found.push(item.key) }
+    }
+  }
+
+  found
+}
+
+// Returns the occupied cells that touch the square around a query's circle.
+fn Grid.cells_near(self, origin: Point, radius: Int) -> List<Size> {
+  if radius < 0 { return [] }
+  @cells.find(@x.span(origin.x, radius), @y.span(origin.y, radius))
+}
+
+// Returns the shortest step between two wrapped points, unless it's longer than the radius.
+fn Grid.offset_within(self, from: Point, to: Point, radius: Int) -> Point? {
+  dx = @x.offset(from.x, to.x)
+  dy = @y.offset(from.y, to.y)
+
+  // This comes first so that the squares can't overflow.
+  if dx.abs() > radius or dy.abs() > radius { return none }
+  if dx * dx + dy * dy > i128(radius) * radius { return none }
+  Point { x: Int(dx), y: Int(dy) }
+}
+
 fn Grid.cell_of(self, position: Point) -> Cell {
   Cell { column: @x.cell_of(position.x), row: @y.cell_of(position.y) }
 }

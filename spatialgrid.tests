@@ -34,3 +34,42 @@ test "a cell is dropped with its last item, whichever leaves first" {
 
   expect grid.occupied_cells() == 0
 }
+
+test "the boundary is included, and the corners of the square aren't" {
+  var grid = Grid<Text>.new(cell_size: each(1, 2, 5, 7, 1000))
+  grid.insert("on the circle", at(3, -4))
+  grid.insert("on an axis", at(-5, 0))
+  grid.insert("just outside", at(5, 1))
+  grid.insert("in a corner", at(4, 4))
+  expect grid.within(at(0, 0), 5).sorted() == ["on an axis", "on the circle"]
+}
+
+test "a radius of zero finds what's on the spot, and a negative one finds nothing" {
+  var grid = Grid<Int>.new(cell_size: 10)
+  grid.insert(1, at(2, 2))
+  grid.insert(2, at(2, 2))
+  grid.insert(3, at(2, 3))
+  expect grid.within(at(2, 2), 0).sorted() == [1, 2]
+  expect grid.within(at(2, 2), each(-1, Int.min_value())).is_empty()
+}
+
+test "a query reaches across a narrow last cell" {
+  // The cells start at 0, 33, 66 and 99, so these two points are two cells apart.
+  var grid = Grid<Text>.new(cell_size: 33, wrap_x: 100)
+  grid.insert("wren", at(98, 0))
+  expect grid.within(at(0, 0), 2) == ["wren"] and grid.within(at(0, 0), 1).is_empty()
+}
+
+test "a query reaches across a corner only if both axes wrap" {
+  wrap_x: Length? = each(none, some(100))
+  wrap_y: Length? = each(none, some(50))
+  var grid = Grid<Text>.new(7, wrap_x, wrap_y)
+  grid.insert("wren", at(98, 48))
+  expect grid.within(at(1, 2), 5).size == Int(wrap_x is not none and wrap_y is not none)
+}
+
+test "a radius larger than the world finds each item once" {
+  var grid = Grid<Int>.new(cell_size: each(1, 3, 10, 11), wrap_x: 10, wrap_y: 10)
+  for key in 0..4 { grid.insert(key, at(key * 3, 9 - key)) }
+  expect grid.within(at(5, 5), each(8, 25, Int.max_value())).sorted() == [0, 1, 2, 3]
+}

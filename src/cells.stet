@@ -1,5 +1,7 @@
 // Keeps each occupied cell's items side by side, so that a query reads them in one sweep.
 
+import ./axis { Span }
+
 pub data Point { x: Int, y: Int }
 pub data Cell { column: Int, row: Int }
 pub data Item<K: Key + Owned + Copy> { key: K, position: Point }
@@ -27,4 +29,17 @@ pub fn Cells.remove(edit self, cell: Cell, slot: Size) -> K? {
   }
 
   items.get(slot)?.key
+}
+
+// Returns the occupied cells that are in both spans, as positions in `occupied`.
+pub fn Cells.find(self, columns: Span, rows: Span) -> List<Size> {
+  var found = List<Size>()
+  for down in 0..Int(rows.size()) {
+    for across in 0..Int(columns.size()) {
+      cell = Cell { column: columns.cell_at(across), row: rows.cell_at(down) }
+      if @occupied.position(cell) is some(index) { found.push(index) }
+    }
+  }
+
+  found
 }
