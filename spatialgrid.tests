@@ -73,3 +73,24 @@ test "a radius larger than the world finds each item once" {
   for key in 0..4 { grid.insert(key, at(key * 3, 9 - key)) }
   expect grid.within(at(5, 5), each(8, 25, Int.max_value())).sorted() == [0, 1, 2, 3]
 }
+
+test "a huge query doesn't visit the empty cells" {
+  var grid = Grid<Text>.new(cell_size: 1, wrap_x: each(none, some(Int.max_value())))
+  grid.insert("near", at(0, 0))
+  grid.insert("far", at(3 << 50, 4 << 50))
+  expect grid.within(at(0, 0), (5 << 50) - 1) == ["near"]
+  expect grid.within(at(0, 0), each(5 << 50, Int.max_value())).sorted() == ["far", "near"]
+}
+
+test "distances are exact at the ends of Int" {
+  low = Int.min_value()
+  high = Int.max_value()
+  var grid = Grid<Text>.new(cell_size: each(1, 3, high))
+  grid.insert("east", at(high, 0))
+  grid.insert("nearly east", at(high, 1))
+  grid.insert("west", at(low, 0))
+  grid.insert("corner", at(high, high))
+  expect grid.within(at(0, 0), high) == ["east"]
+  expect grid.within(at(-1, 0), high) == ["west"]
+  expect grid.within(at(low, low), high).is_empty()
+}

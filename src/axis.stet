@@ -62,3 +62,5 @@ pub fn Span.cell_at(self, index: Int) -> Int {
 
   if index < @wrapped { index } else { @first + (index - @wrapped) }
 }
+
+pub fn Span.has(self, cell: Int) -> Bool { @first <= cell <= @last or 0 <= cell < @wrapped }

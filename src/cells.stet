@@ -31,14 +31,34 @@ pub fn Cells.remove(edit self, cell: Cell, slot: Size) -> K? {
   items.get(slot)?.key
 }
 
-// Returns the occupied cells that are in both spans, as positions in `occupied`.
+// Returns the occupied cells that are in both spans, as positions in `occupied`. It goes through
+// the spans' cells or the occupied ones, whichever are fewer, so a huge span costs no more than a
+// look at each occupied cell.
 pub fn Cells.find(self, columns: Span, rows: Span) -> List<Size> {
+  if columns.size().checked_mul(rows.size()) is some(area) and area <= @occupied.size {
+    @find_by_lookup(columns, rows)
+  } else {
+    @find_by_scan(columns, rows)
+  }
+}
+
+fn Cells.find_by_lookup(self, columns: Span, rows: Span) -> List<Size> {
   var found = List<Size>()
   for down in 0..Int(rows.size()) {
     for across in 0..Int(columns.size()) {
       cell = Cell { column: columns.cell_at(across), row: rows.cell_at(down) }
       if @occupied.position(cell) is some(index) { found.push(index) }
     }
+  }
+
+  found
+}
+
+fn Cells.find_by_scan(self, columns: Span, rows: Span) -> List<Size> {
+  var found = List<Size>()
+  for index in 0..@occupied.size {
+    cell = @occupied.key_at(index)
+    if columns.has(cell.column) and rows.has(cell.row) { found.push(index) }
   }
 
   found
