@@ -13,12 +13,13 @@ pub type Point = cells.Point
 // An Int of 1 or more. `Length.of(n)` checks one that comes from outside.
 pub type Length = axis.Length
 
-pub type KeyError = already_present
+pub type KeyError = already_present | missing
 
 KeyError is Shown {
   fn text(self) -> Text {
     match self {
       :already_present => "the grid already has an item with that key"
+      :missing => "the grid has no item with that key"
     }
   }
 }
@@ -59,6 +60,25 @@ pub fn Grid.insert(edit self, key: K, at: Point) fails KeyError {
   position = @wrap(at)
   slot = @cells.add(@cell_of(position), Item { key, position })
   @places[key] = Place { position, slot }
+}
+
+// Moves an item, in expected amortised constant time. If there's no such item, this fails and
+// changes nothing.
+pub fn Grid.move(edit self, key: K, to: Point) fails KeyError {
+  index = @places.position(key) else fail :missing
+  before = @places.value_at(index)
+  position = @wrap(to)
+  old_cell = @cell_of(before.position)
+  new_cell = @cell_of(position)
+  if new_cell == old_cell {
+    @cells.set_position(old_cell, before.slot, position)
+    @places.value_at(index).position = position
+    return
+  }
+
+  if @cells.remove(old_cell, before.slot) is some(shifted) { @places[shifted].slot = before.slot }
+  slot = @cells.add(new_cell, Item { key, position })
+  @places.value_at(index) = Place { position, slot }
 }
 
 // Removes an item and returns where it was, or returns none if there's no such item.

@@ -94,3 +94,20 @@ test "distances are exact at the ends of Int" {
   expect grid.within(at(-1, 0), high) == ["west"]
   expect grid.within(at(low, low), high).is_empty()
 }
+
+test "an item is found where it moved to, and not where it was" {
+  var grid = Grid<Text>.new(cell_size: 10, wrap_x: 100)
+  grid.insert("wren", at(1, 1))
+  grid.insert("robin", at(2, 2))
+  destination = each(at(8, 8), at(55, 55), at(-1, 1))
+  grid.move("wren", destination)
+  expect grid.position("wren") == grid.wrap(destination)
+  expect grid.within(destination, 0) == ["wren"] and grid.within(at(1, 1), 1).is_empty()
+  expect grid.remove("robin") == at(2, 2) and grid.occupied_cells() == 1
+}
+
+test "an item that isn't there can't be moved" {
+  var grid = Grid<Text>.new(cell_size: 10)
+  expect grid.move("wren", at(1, 1)) fails :missing
+  expect grid.size() == 0 and grid.occupied_cells() == 0
+}

@@ -31,6 +31,11 @@ pub fn Cells.remove(edit self, cell: Cell, slot: Size) -> K? {
   items.get(slot)?.key
 }
 
+// Records that an item has moved without leaving its cell.
+pub fn Cells.set_position(edit self, cell: Cell, slot: Size, position: Point) {
+  @occupied[cell][slot].position = position
+}
+
 // Returns the occupied cells that are in both spans, as positions in `occupied`. It goes through
 // the spans' cells or the occupied ones, whichever are fewer, so a huge span costs no more than a
 // look at each occupied cell.
