@@ -7,6 +7,7 @@ pub module
 
 import ./src/axis { Axis }
 import ./src/cells { Cell, Cells, Item }
+import ./src/high_water { HighWater }
 
 pub type Point = cells.Point
 
@@ -27,7 +28,13 @@ KeyError is Shown {
 // Where an item is, and which slot of that position's cell holds it.
 type Place { position: Point, slot: Size }
 
-pub type Grid<K: Key + Owned + Copy> { x: Axis, y: Axis, places: Map<K, Place>, cells: Cells<K> }
+pub type Grid<K: Key + Owned + Copy> {
+  x: Axis,
+  y: Axis,
+  places: Map<K, Place>,
+  places_high_water: HighWater,
+  cells: Cells<K>,
+}
 
 // Makes an empty grid of square cells. The cell size only affects speed, and the usual radius of
 // your queries is a good choice. With `wrap_x: 100`, x runs from 0 to 99 and then starts again.
@@ -36,6 +43,7 @@ pub fn Grid.new(cell_size: Length, wrap_x: Length? = none, wrap_y: Length? = non
     x: Axis { cell_size, period: wrap_x },
     y: Axis { cell_size, period: wrap_y },
     places: Map(),
+    places_high_water: HighWater(),
     cells: Cells.new(),
   }
 }
@@ -84,6 +92,7 @@ pub fn Grid.move(edit self, key: K, to: Point) fails KeyError {
 // Removes an item and returns where it was, or returns none if there's no such item.
 pub fn Grid.remove(edit self, key: K) -> ignorable Point? {
   place = try @places.swap_remove(key)
+  if @places_high_water.note_removal(@places.size) { @places.shrink_to_fit() }
   if @cells.remove(@cell_of(place.position), place.slot) is some(shifted) {
     @places[shifted].slot = place.slot
   }
@@ -96,7 +105,7 @@ pub fn Grid.within(self, center: Point, radius: Int) -> List<K> {
   var found = List<K>()
   origin = @wrap(center)
   for index in @cells_near(origin, radius) {
-    for item in @cells.occupied.value_at(index) {
+    for item in @cells.occupied.value_at(index).items {
       if @offset_within(origin, item.position, radius) is not none { found.push(item.key) }
     }
   }

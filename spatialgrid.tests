@@ -111,3 +111,19 @@ test "an item that isn't there can't be moved" {
   expect grid.move("wren", at(1, 1)) fails :missing
   expect grid.size() == 0 and grid.occupied_cells() == 0
 }
+
+test "a flock that drops one bird in each cell leaves little spare room, and loses nobody" {
+  var grid = Grid<Int>.new(cell_size: 1)
+  for key in 0..200 { grid.insert(key, at(0, 0)) }
+  for stop in 1..200 {
+    for key in stop..200 { grid.move(key, at(stop, 0)) }
+  }
+
+  expect grid.occupied_cells() == 200
+  for _, bucket in grid.cells.occupied { expect bucket.high_water.peak <= 8 }
+  for key in 0..200 {
+    expect grid.within(at(key, 0), 0) == [key] and grid.remove(key) == at(key, 0)
+  }
+
+  expect grid.places_high_water.peak <= 8 and grid.cells.high_water.peak <= 8
+}

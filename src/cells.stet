@@ -1,39 +1,51 @@
 // Keeps each occupied cell's items side by side, so that a query reads them in one sweep.
 
 import ./axis { Span }
+import ./high_water { HighWater }
 
 pub data Point { x: Int, y: Int }
 pub data Cell { column: Int, row: Int }
 pub data Item<K: Key + Owned + Copy> { key: K, position: Point }
 
-// An item's slot is its index in its cell's list.
-pub type Cells<K: Key + Owned + Copy> { pub readonly occupied: Map<Cell, List<Item<K>>> }
+// An item's slot is its index in `items`.
+pub type Bucket<K: Key + Owned + Copy> {
+  pub readonly items: List<Item<K>>,
+  pub readonly high_water: HighWater,
+}
 
-pub fn Cells.new() -> Cells<K> { Cells { occupied: Map() } }
+pub type Cells<K: Key + Owned + Copy> {
+  pub readonly occupied: Map<Cell, Bucket<K>>,
+  pub readonly high_water: HighWater,
+}
+
+pub fn Cells.new() -> Cells<K> { Cells { occupied: Map(), high_water: HighWater() } }
 
 // Adds an item to a cell, and returns its slot.
 pub fn Cells.add(edit self, cell: Cell, take item: Item<K>) -> Size {
-  edit items = @occupied.get_or_insert(cell, [])
-  items.push(item)
-  items.size - 1
+  edit bucket = @occupied.get_or_insert(cell, Bucket { items: [], high_water: HighWater() })
+  bucket.items.push(item)
+  bucket.items.size - 1
 }
 
 // Removes the item in a slot. The cell's last item fills the gap, and if one did, this returns its
 // key.
 pub fn Cells.remove(edit self, cell: Cell, slot: Size) -> K? {
-  edit items = @occupied[cell]
-  items.swap_remove(slot)
-  if items.is_empty() {
+  edit bucket = @occupied[cell]
+  bucket.items.swap_remove(slot)
+  if bucket.items.is_empty() {
     @occupied.swap_remove(cell)
+    if @high_water.note_removal(@occupied.size) { @occupied.shrink_to_fit() }
     return none
   }
 
-  items.get(slot)?.key
+  // Otherwise a flock would leave room for all of itself in each cell where one bird stayed behind.
+  if bucket.high_water.note_removal(bucket.items.size) { bucket.items.shrink_to_fit() }
+  bucket.items.get(slot)?.key
 }
 
 // Records that an item has moved without leaving its cell.
 pub fn Cells.set_position(edit self, cell: Cell, slot: Size, position: Point) {
-  @occupied[cell][slot].position = position
+  @occupied[cell].items[slot].position = position
 }
 
 // Returns the occupied cells that are in both spans, as positions in `occupied`. It goes through
