@@ -113,6 +113,22 @@ pub fn Grid.within(self, center: Point, radius: Int) -> List<K> {
   found
 }
 
+// Calls `visit` for each item that `within` would return, with its key and the shortest step from
+// `center` to it. This copies no keys, and stops at the first call that fails.
+pub fn Grid.each_within<K: Key + Owned + Copy, E>(
+  self,
+  center: Point,
+  radius: Int,
+  visit: fn(K, Point) fails E,
+) fails E {
+  origin = @wrap(center)
+  for index in @cells_near(origin, radius) {
+    for item in @cells.occupied.value_at(index).items {
+      if @offset_within(origin, item.position, radius) is some(offset) { visit(item.key, offset) }
+    }
+  }
+}
+
 // Returns the occupied cells that touch the square around a query's circle.
 fn Grid.cells_near(self, origin: Point, radius: Int) -> List<Size> {
   if radius < 0 { return [] }

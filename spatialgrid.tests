@@ -127,3 +127,23 @@ test "a flock that drops one bird in each cell leaves little spare room, and los
 
   expect grid.places_high_water.peak <= 8 and grid.cells.high_water.peak <= 8
 }
+
+test "each_within says which way a neighbour is, even across an edge" {
+  var grid = Grid<Text>.new(cell_size: 10, wrap_x: 100), seen = List<(Text, Point)>()
+  grid.insert("wren", at(98, 24))
+  grid.each_within(at(1, 20), 5, (key, offset) => seen.push((key, offset)))
+  expect seen == [("wren", at(-3, 4))]
+}
+
+data TooClose {}
+
+test "each_within stops at the first visit that fails" {
+  var grid = Grid<Int>.new(cell_size: 10), visits = 0
+  for key in 0..3 { grid.insert(key, at(0, 0)) }
+  expect grid.each_within(at(0, 0), 1, (_, _) => {
+    visits += 1
+    fail TooClose {}
+  }) fails TooClose {}
+
+  expect visits == 1
+}

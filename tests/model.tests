@@ -14,6 +14,12 @@ fn gap(a: Int, b: Int, period: Length?) -> i128 {
   min(direct.floor_mod(lap), (-direct).floor_mod(lap))
 }
 
+fn is_shortest_step(step: Int, from: Int, to: Int, period: Length?) -> Bool {
+  missed_by = i128(from) + step - to
+  arrives = if period is some(lap) { missed_by.floor_mod(lap) == 0 } else { missed_by == 0 }
+  arrives and i128(step).abs() == gap(from, to, period)
+}
+
 fn squared(n: i128) -> Integer {
   wide = big.Nat.from_u64(u64(n)).to_integer()
   wide.mul(wide)
@@ -68,7 +74,17 @@ fn compare(world: World, steps: [Step]) {
         model.positions.swap_remove(key)
       }
       :query(center, radius) => {
-        expect grid.within(center, radius).sorted() == model.within(center, radius)
+        expected = model.within(center, radius)
+        expect grid.within(center, radius).sorted() == expected
+
+        var visited = List<u8>()
+        grid.each_within(center, radius, (key, offset) => {
+          visited.push(key)
+          expect is_shortest_step(offset.x, center.x, model.positions[key].x, world.wrap_x)
+          expect is_shortest_step(offset.y, center.y, model.positions[key].y, world.wrap_y)
+        })
+
+        expect visited.sorted() == expected
       }
     }
 
