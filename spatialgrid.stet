@@ -106,7 +106,7 @@ pub fn Grid.within(self, center: Point, radius: Int) -> List<K> {
   origin = @wrap(center)
   for index in @cells_near(origin, radius) {
     for item in @cells.occupied.value_at(index).items {
-      if @offset_within(origin, item.position, radius) is not none { found.push(item.key) }
+      if @is_within(origin, item.position, radius) { found.push(item.key) }
     }
   }
 
@@ -124,7 +124,9 @@ pub fn Grid.each_within<K: Key + Owned + Copy, E>(
   origin = @wrap(center)
   for index in @cells_near(origin, radius) {
     for item in @cells.occupied.value_at(index).items {
-      if @offset_within(origin, item.position, radius) is some(offset) { visit(item.key, offset) }
+      if @is_within(origin, item.position, radius) {
+        visit(item.key, @offset(origin, item.position))
+      }
     }
   }
 }
@@ -135,15 +137,18 @@ fn Grid.cells_near(self, origin: Point, radius: Int) -> List<Size> {
   @cells.find(@x.span(origin.x, radius), @y.span(origin.y, radius))
 }
 
-// Returns the shortest step between two wrapped points, unless it's longer than the radius.
-fn Grid.offset_within(self, from: Point, to: Point, radius: Int) -> Point? {
-  dx = @x.offset(from.x, to.x)
-  dy = @y.offset(from.y, to.y)
+// Whether two wrapped points are at most `radius` apart. This is a query's inner loop, so it's
+// written to have just one branch that's hard to predict.
+fn Grid.is_within(self, from: Point, to: Point, radius: Int) -> Bool {
+  // A gap that's too large for an Int is larger than any radius.
+  across = Int.of(@x.gap(from.x, to.x)) else return false
+  down = Int.of(@y.gap(from.y, to.y)) else return false
+  i128(across) * across + i128(down) * down <= i128(radius) * radius
+}
 
-  // This comes first so that the squares can't overflow.
-  if dx.abs() > radius or dy.abs() > radius { return none }
-  if dx * dx + dy * dy > i128(radius) * radius { return none }
-  Point { x: Int(dx), y: Int(dy) }
+// Returns the shortest step between two wrapped points that are within some radius of each other.
+fn Grid.offset(self, from: Point, to: Point) -> Point {
+  Point { x: Int(@x.offset(from.x, to.x)), y: Int(@y.offset(from.y, to.y)) }
 }
 
 fn Grid.cell_of(self, position: Point) -> Cell {

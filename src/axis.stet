@@ -15,6 +15,13 @@ pub fn Axis.wrap(self, coordinate: Int) -> Int {
 // last cell is narrower than the others.
 pub fn Axis.cell_of(self, coordinate: Int) -> Int { coordinate.floor_div(@cell_size) }
 
+// Returns the distance between two wrapped coordinates, the shortest way round.
+pub fn Axis.gap(self, from: Int, to: Int) -> u64 {
+  direct = u64(i128(max(from, to)) - min(from, to))
+  period = @period else return direct
+  min(direct, u64(period) - direct)
+}
+
 // Returns the shortest step from one wrapped coordinate to another. If both ways round are equally
 // long, it's the one that doesn't cross the edge.
 pub fn Axis.offset(self, from: Int, to: Int) -> i128 {
