@@ -148,7 +148,7 @@ fn Grid.is_within(self, from: Point, to: Point, radius: Int) -> Bool {
 
 // Returns the shortest step between two wrapped points that are within some radius of each other.
 fn Grid.offset(self, from: Point, to: Point) -> Point {
-  Point { x: Int(@x.offset(from.x, to.x)), y: Int(@y.offset(from.y, to.y)) }
+  Point { x: @x.offset(from.x, to.x), y: @y.offset(from.y, to.y) }
 }
 
 fn Grid.cell_of(self, position: Point) -> Cell {

@@ -23,9 +23,9 @@ pub fn Axis.gap(self, from: Int, to: Int) -> u64 {
 }
 
 // Returns the shortest step from one wrapped coordinate to another. If both ways round are equally
-// long, it's the one that doesn't cross the edge.
-pub fn Axis.offset(self, from: Int, to: Int) -> i128 {
-  direct = i128(to) - from
+// long, it's the one that doesn't cross the edge. Their gap has to fit in an Int.
+pub fn Axis.offset(self, from: Int, to: Int) -> Int {
+  direct = to - from
   period = @period else return direct
   half = period / 2
   if direct > half { direct - period } else if direct < -half { direct + period } else { direct }

@@ -21,8 +21,8 @@ test "halfway round, an offset doesn't cross the edge" {
   expect ring.offset(10, 60) == 50 and ring.offset(60, 10) == -50
 }
 
-test "an offset can span all of Int" {
-  expect line.offset(Int.min_value(), Int.max_value()) == 0xffff_ffff_ffff_ffff
+test "a gap can span all of Int" {
+  expect line.gap(Int.min_value(), Int.max_value()) == 0xffff_ffff_ffff_ffff
 }
 
 fn cells_of(span: Span) -> List<Int> { List.filled_by(Int(span.size()), i => span.cell_at(i)) }
