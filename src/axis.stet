@@ -5,8 +5,34 @@ pub type Length = Int where it >= 1
 // If there's a period, coordinates run from 0 up to it, and then start again at 0.
 pub data Axis { cell_size: Length, period: Length? }
 
+// Whether a coordinate is one that `wrap` could return.
+pub spec fn Axis.is_wrapped(self, coordinate: Int) -> Bool {
+  if @period is some(period) { 0 <= coordinate < period } else { true }
+}
+
+// The distance between any two coordinates, going forward or back, whichever is shorter.
+pub spec fn Axis.distance(self, from: Int, to: Int) -> Int {
+  period = @period else return max(to - from, from - to)
+  forward = (to - from).floor_mod(period)
+  min(forward, period - forward)
+}
+
+// Whether two coordinates are the same spot, apart from whole laps.
+pub spec fn Axis.is_same_spot(self, a: Int, b: Int) -> Bool {
+  if @period is some(period) { (a - b).floor_mod(period) == 0 } else { a == b }
+}
+
+// No step that arrives is shorter than the distance, however many laps it takes.
+pub proof fn no_way_is_shorter(axis: Axis, from: Int, step: Int, to: Int) {
+  require axis.is_same_spot(from + step, to)
+  claim axis.distance(from, to) <= max(step, -step)
+}
+
 // Returns the usual name for a coordinate, which on an axis that wraps is in 0..period.
 pub fn Axis.wrap(self, coordinate: Int) -> Int {
+  claim @is_wrapped(result) and @is_same_spot(result, coordinate)
+  claim every other: Int { @distance(result, other) == @distance(coordinate, other) }
+
   period = @period else return coordinate
   if 0 <= coordinate < period { coordinate } else { coordinate.floor_mod(period) }
 }
@@ -17,6 +43,8 @@ pub fn Axis.cell_of(self, coordinate: Int) -> Int { coordinate.floor_div(@cell_s
 
 // Returns the distance between two wrapped coordinates, the shortest way round.
 pub fn Axis.gap(self, from: Int, to: Int) -> u64 {
+  claim if @is_wrapped(from) and @is_wrapped(to) { result == @distance(from, to) }
+
   direct = u64(i128(max(from, to)) - min(from, to))
   period = @period else return direct
   min(direct, u64(period) - direct)
@@ -25,6 +53,10 @@ pub fn Axis.gap(self, from: Int, to: Int) -> u64 {
 // Returns the shortest step from one wrapped coordinate to another. If both ways round are equally
 // long, it's the one that doesn't cross the edge. Their gap has to fit in an Int.
 pub fn Axis.offset(self, from: Int, to: Int) -> Int {
+  claim if @is_wrapped(from) and @is_wrapped(to) {
+    @is_same_spot(from + result, to) and max(result, -result) == @distance(from, to)
+  }
+
   direct = to - from
   period = @period else return direct
   half = period / 2
@@ -34,6 +66,11 @@ pub fn Axis.offset(self, from: Int, to: Int) -> Int {
 // Returns the cells that have a coordinate within `radius` of a wrapped center.
 pub fn Axis.span(self, center: Int, radius: Int) -> Span {
   require radius >= 0
+  claim every coordinate: Int {
+    if @is_wrapped(center) and @is_wrapped(coordinate) and @distance(center, coordinate) <= radius {
+      result.has(@cell_of(coordinate))
+    }
+  }
 
   period = @period else {
     // No item can be past either end of Int, so the span stops there.
