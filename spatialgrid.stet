@@ -6,10 +6,11 @@
 pub module
 
 import ./src/axis { Axis }
-import ./src/cells { Cell, Cells, Item }
+import ./src/cells { Cells, Item }
 import ./src/high_water { HighWater }
+import ./src/plane { Plane }
 
-pub type Point = cells.Point
+pub type Point = plane.Point
 
 // An Int of 1 or more. `Length.of(n)` checks one that comes from outside.
 pub type Length = axis.Length
@@ -29,8 +30,7 @@ KeyError is Shown {
 type Place { position: Point, slot: Size }
 
 pub type Grid<K: Key + Owned + Copy> {
-  x: Axis,
-  y: Axis,
+  plane: Plane,
   places: Map<K, Place>,
   places_high_water: HighWater,
   cells: Cells<K>,
@@ -40,8 +40,7 @@ pub type Grid<K: Key + Owned + Copy> {
 // your queries is a good choice. With `wrap_x: 100`, x runs from 0 to 99 and then starts again.
 pub fn Grid.new(cell_size: Length, wrap_x: Length? = none, wrap_y: Length? = none) -> Grid<K> {
   Grid {
-    x: Axis { cell_size, period: wrap_x },
-    y: Axis { cell_size, period: wrap_y },
+    plane: Plane { x: Axis { cell_size, period: wrap_x }, y: Axis { cell_size, period: wrap_y } },
     places: Map(),
     places_high_water: HighWater(),
     cells: Cells.new(),
@@ -60,13 +59,13 @@ pub fn Grid.has(self, key: K) -> Bool { @places.has(key) }
 pub fn Grid.position(self, key: K) -> Point? { @places.get(key)?.position }
 
 // Returns the same spot, with each coordinate that wraps brought inside the world.
-pub fn Grid.wrap(self, point: Point) -> Point { Point { x: @x.wrap(point.x), y: @y.wrap(point.y) } }
+pub fn Grid.wrap(self, point: Point) -> Point { @plane.wrap(point) }
 
 // Adds an item. If its key is already in use, this fails and changes nothing.
 pub fn Grid.insert(edit self, key: K, at: Point) fails KeyError {
   if @has(key) { fail :already_present }
   position = @wrap(at)
-  slot = @cells.add(@cell_of(position), Item { key, position })
+  slot = @cells.add(@plane.cell_of(position), Item { key, position })
   @places[key] = Place { position, slot }
 }
 
@@ -76,8 +75,8 @@ pub fn Grid.move(edit self, key: K, to: Point) fails KeyError {
   index = @places.position(key) else fail :missing
   before = @places.value_at(index)
   position = @wrap(to)
-  old_cell = @cell_of(before.position)
-  new_cell = @cell_of(position)
+  old_cell = @plane.cell_of(before.position)
+  new_cell = @plane.cell_of(position)
   if new_cell == old_cell {
     @cells.set_position(old_cell, before.slot, position)
     @places.value_at(index).position = position
@@ -93,7 +92,7 @@ pub fn Grid.move(edit self, key: K, to: Point) fails KeyError {
 pub fn Grid.remove(edit self, key: K) -> ignorable Point? {
   place = try @places.swap_remove(key)
   if @places_high_water.note_removal(@places.size) { @places.shrink_to_fit() }
-  if @cells.remove(@cell_of(place.position), place.slot) is some(shifted) {
+  if @cells.remove(@plane.cell_of(place.position), place.slot) is some(shifted) {
     @places[shifted].slot = place.slot
   }
 
@@ -106,7 +105,7 @@ pub fn Grid.within(self, center: Point, radius: Int) -> List<K> {
   origin = @wrap(center)
   for index in @cells_near(origin, radius) {
     for item in @cells.occupied.value_at(index).items {
-      if @is_within(origin, item.position, radius) { found.push(item.key) }
+      if @plane.is_within(origin, item.position, radius) { found.push(item.key) }
     }
   }
 
@@ -124,8 +123,8 @@ pub fn Grid.each_within<K: Key + Owned + Copy, E>(
   origin = @wrap(center)
   for index in @cells_near(origin, radius) {
     for item in @cells.occupied.value_at(index).items {
-      if @is_within(origin, item.position, radius) {
-        visit(item.key, @offset(origin, item.position))
+      if @plane.is_within(origin, item.position, radius) {
+        visit(item.key, @plane.offset(origin, item.position))
       }
     }
   }
@@ -134,23 +133,5 @@ pub fn Grid.each_within<K: Key + Owned + Copy, E>(
 // Returns the occupied cells that touch the square around a query's circle.
 fn Grid.cells_near(self, origin: Point, radius: Int) -> List<Size> {
   if radius < 0 { return [] }
-  @cells.find(@x.span(origin.x, radius), @y.span(origin.y, radius))
-}
-
-// Whether two wrapped points are at most `radius` apart. This is a query's inner loop, so it's
-// written to have just one branch that's hard to predict.
-fn Grid.is_within(self, from: Point, to: Point, radius: Int) -> Bool {
-  // A gap that's too large for an Int is larger than any radius.
-  across = Int.of(@x.gap(from.x, to.x)) else return false
-  down = Int.of(@y.gap(from.y, to.y)) else return false
-  i128(across) * across + i128(down) * down <= i128(radius) * radius
-}
-
-// Returns the shortest step between two wrapped points that are within some radius of each other.
-fn Grid.offset(self, from: Point, to: Point) -> Point {
-  Point { x: @x.offset(from.x, to.x), y: @y.offset(from.y, to.y) }
-}
-
-fn Grid.cell_of(self, position: Point) -> Cell {
-  Cell { column: @x.cell_of(position.x), row: @y.cell_of(position.y) }
+  @cells.find(@plane.x.span(origin.x, radius), @plane.y.span(origin.y, radius))
 }

@@ -2,9 +2,8 @@
 
 import ./axis { Span }
 import ./high_water { HighWater }
+import ./plane { Cell, Point }
 
-pub data Point { x: Int, y: Int }
-pub data Cell { column: Int, row: Int }
 pub data Item<K: Key + Owned + Copy> { key: K, position: Point }
 
 // An item's slot is its index in `items`.
