@@ -8,7 +8,7 @@ pub module
 import ./src/axis { Axis }
 import ./src/cells { Cells, Item }
 import ./src/high_water { HighWater }
-import ./src/plane { Plane }
+import ./src/plane { Cell, Plane }
 
 pub type Point = plane.Point
 
@@ -35,10 +35,28 @@ pub type Grid<K: Key + Owned + Copy> {
   places_high_water: HighWater,
   cells: Cells<K>,
 }
+  // Each item is in the slot that its place names.
+  claim every key, place in @places {
+    @plane.is_wrapped(place.position)
+      and @cells.item_at(@plane.cell_of(place.position), place.slot) is some(item)
+      and item.key == key
+      and item.position == place.position
+  }
+  // The cells hold nothing else.
+  claim every cell: Cell {
+    every slot: Int {
+      if @cells.item_at(cell, slot) is some(item) {
+        @places.get(item.key) == Place { position: item.position, slot }
+          and @plane.cell_of(item.position) == cell
+      }
+    }
+  }
 
 // Makes an empty grid of square cells. The cell size only affects speed, and the usual radius of
 // your queries is a good choice. With `wrap_x: 100`, x runs from 0 to 99 and then starts again.
 pub fn Grid.new(cell_size: Length, wrap_x: Length? = none, wrap_y: Length? = none) -> Grid<K> {
+  claim result.size() == 0 and every key: K { result.position(key) is none }
+
   Grid {
     plane: Plane { x: Axis { cell_size, period: wrap_x }, y: Axis { cell_size, period: wrap_y } },
     places: Map(),
@@ -63,6 +81,14 @@ pub fn Grid.wrap(self, point: Point) -> Point { @plane.wrap(point) }
 
 // Adds an item. If its key is already in use, this fails and changes nothing.
 pub fn Grid.insert(edit self, key: K, at: Point) fails KeyError {
+  claim if (old self).has(key) {
+    fails :already_present and identical(self, old self)
+  } else {
+    succeeds and @position(key) == @wrap(at) and @size() == (old self).size() + 1
+  }
+
+  claim @is_same_apart_from(key, old self)
+
   if @has(key) { fail :already_present }
   position = @wrap(at)
   slot = @cells.add(@plane.cell_of(position), Item { key, position })
@@ -72,6 +98,14 @@ pub fn Grid.insert(edit self, key: K, at: Point) fails KeyError {
 // Moves an item, in expected amortised constant time. If there's no such item, this fails and
 // changes nothing.
 pub fn Grid.move(edit self, key: K, to: Point) fails KeyError {
+  claim if (old self).has(key) {
+    succeeds and @position(key) == @wrap(to) and @size() == (old self).size()
+  } else {
+    fails :missing and identical(self, old self)
+  }
+
+  claim @is_same_apart_from(key, old self)
+
   index = @places.position(key) else fail :missing
   before = @places.value_at(index)
   position = @wrap(to)
@@ -90,6 +124,10 @@ pub fn Grid.move(edit self, key: K, to: Point) fails KeyError {
 
 // Removes an item and returns where it was, or returns none if there's no such item.
 pub fn Grid.remove(edit self, key: K) -> ignorable Point? {
+  claim result == (old self).position(key) and @position(key) is none
+  claim @size() == (old self).size() - Int(result is not none)
+  claim @is_same_apart_from(key, old self)
+
   place = try @places.swap_remove(key)
   if @places_high_water.note_removal(@places.size) { @places.shrink_to_fit() }
   if @cells.remove(@plane.cell_of(place.position), place.slot) is some(shifted) {
@@ -134,4 +172,9 @@ pub fn Grid.each_within<K: Key + Owned + Copy, E>(
 fn Grid.cells_near(self, origin: Point, radius: Int) -> List<Size> {
   if radius < 0 { return [] }
   @cells.find(@plane.x.span(origin.x, radius), @plane.y.span(origin.y, radius))
+}
+
+// Whether two grids have the same shape, and agree on where every other item is.
+pub spec fn Grid.is_same_apart_from(self, key: K, other: Grid<K>) -> Bool {
+  @plane == other.plane and every rest: K { rest == key or @position(rest) == other.position(rest) }
 }

@@ -16,11 +16,26 @@ pub type Cells<K: Key + Owned + Copy> {
   pub readonly occupied: Map<Cell, Bucket<K>>,
   pub readonly high_water: HighWater,
 }
+  // Only occupied cells are stored.
+  claim every _, bucket in @occupied { not bucket.items.is_empty() }
+
+// The item in a cell's slot, if there is one.
+pub spec fn Cells.item_at(self, cell: Cell, slot: Int) -> Item<K>? {
+  bucket = try @occupied.get(cell)
+  bucket.items.get(slot)
+}
 
 pub fn Cells.new() -> Cells<K> { Cells { occupied: Map(), high_water: HighWater() } }
 
 // Adds an item to a cell, and returns its slot.
 pub fn Cells.add(edit self, cell: Cell, take item: Item<K>) -> Size {
+  claim (old self).item_at(cell, result) is none and @item_at(cell, result) == old item
+  claim every other: Cell {
+    every slot: Int {
+      (other == cell and slot == result) or @item_at(other, slot) == (old self).item_at(other, slot)
+    }
+  }
+
   edit bucket = @occupied.get_or_insert(cell, Bucket { items: [], high_water: HighWater() })
   bucket.items.push(item)
   bucket.items.size - 1

@@ -6,6 +6,10 @@ pub data Point { x: Int, y: Int }
 pub data Cell { column: Int, row: Int }
 pub data Plane { x: Axis, y: Axis }
 
+pub spec fn Plane.is_wrapped(self, point: Point) -> Bool {
+  @x.is_wrapped(point.x) and @y.is_wrapped(point.y)
+}
+
 pub fn Plane.wrap(self, point: Point) -> Point {
   Point { x: @x.wrap(point.x), y: @y.wrap(point.y) }
 }
