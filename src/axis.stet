@@ -108,3 +108,8 @@ pub fn Span.cell_at(self, index: Int) -> Int {
 }
 
 pub fn Span.has(self, cell: Int) -> Bool { @first <= cell <= @last or 0 <= cell < @wrapped }
+
+// Undoes `cell_at`.
+pub spec fn Span.index_of(self, cell: Int) -> Int {
+  if 0 <= cell < @wrapped { cell } else { cell - @first + @wrapped }
+}

@@ -25,6 +25,18 @@ pub spec fn Cells.item_at(self, cell: Cell, slot: Int) -> Item<K>? {
   bucket.items.get(slot)
 }
 
+// Whether a list has the position of each occupied cell that's in both spans, and has none twice.
+pub spec fn Cells.lists_once(self, found: [Size], columns: Span, rows: Span) -> Bool {
+  (every index in found { index < @occupied.size })
+    and (every j in 0..found.size {
+      every i in 0..j { found[i] != found[j] }
+    })
+    and every index in 0..@occupied.size {
+      cell = @occupied.key_at(index)
+      if columns.has(cell.column) and rows.has(cell.row) { found.has(index) }
+    }
+}
+
 pub fn Cells.new() -> Cells<K> { Cells { occupied: Map(), high_water: HighWater() } }
 
 // Adds an item to a cell, and returns its slot.
@@ -66,6 +78,8 @@ pub fn Cells.set_position(edit self, cell: Cell, slot: Size, position: Point) {
 // the spans' cells or the occupied ones, whichever are fewer, so a huge span costs no more than a
 // look at each occupied cell.
 pub fn Cells.find(self, columns: Span, rows: Span) -> List<Size> {
+  claim @lists_once(result, columns, rows)
+
   if columns.size().checked_mul(rows.size()) is some(area) and area <= @occupied.size {
     @find_by_lookup(columns, rows)
   } else {
@@ -74,9 +88,15 @@ pub fn Cells.find(self, columns: Span, rows: Span) -> List<Size> {
 }
 
 fn Cells.find_by_lookup(self, columns: Span, rows: Span) -> List<Size> {
+  claim @lists_once(result, columns, rows)
+
   var found = List<Size>()
   for down in 0..Int(rows.size()) {
+    invariant @has_found_before(found, columns, rows, down, 0)
+
     for across in 0..Int(columns.size()) {
+      invariant @has_found_before(found, columns, rows, down, across)
+
       cell = Cell { column: columns.cell_at(across), row: rows.cell_at(down) }
       if @occupied.position(cell) is some(index) { found.push(index) }
     }
@@ -85,9 +105,42 @@ fn Cells.find_by_lookup(self, columns: Span, rows: Span) -> List<Size> {
   found
 }
 
+// What `find_by_lookup` has found when it comes to a row and a column of its spans.
+spec fn Cells.has_found_before(
+  self,
+  found: [Size],
+  columns: Span,
+  rows: Span,
+  down: Int,
+  across: Int,
+) -> Bool {
+  (every index in found { index < @occupied.size })
+    and (every j in 0..found.size {
+      every i in 0..j { found[i] != found[j] }
+    })
+    and every index in 0..@occupied.size {
+      cell = @occupied.key_at(index)
+      row = rows.index_of(cell.row)
+      is_done = row < down or (row == down and columns.index_of(cell.column) < across)
+      found.has(index) == (columns.has(cell.column) and rows.has(cell.row) and is_done)
+    }
+}
+
 fn Cells.find_by_scan(self, columns: Span, rows: Span) -> List<Size> {
+  claim @lists_once(result, columns, rows)
+
   var found = List<Size>()
   for index in 0..@occupied.size {
+    invariant every earlier in found { earlier < index }
+    invariant every j in 0..found.size {
+      every i in 0..j { found[i] != found[j] }
+    }
+
+    invariant every earlier in 0..index {
+      seen = @occupied.key_at(earlier)
+      if columns.has(seen.column) and rows.has(seen.row) { found.has(earlier) }
+    }
+
     cell = @occupied.key_at(index)
     if columns.has(cell.column) and rows.has(cell.row) { found.push(index) }
   }

@@ -10,7 +10,28 @@ pub spec fn Plane.is_wrapped(self, point: Point) -> Bool {
   @x.is_wrapped(point.x) and @y.is_wrapped(point.y)
 }
 
+// Whether any two points are at most `radius` apart, in exact arithmetic.
+pub spec fn Plane.reaches(self, from: Point, to: Point, radius: Int) -> Bool {
+  across = @x.distance(from.x, to.x)
+  down = @y.distance(from.y, to.y)
+  radius >= 0 and across * across + down * down <= radius * radius
+}
+
+// Each point of a circle is in the square around it.
+pub proof fn circle_is_in_square(plane: Plane, from: Point, to: Point, radius: Int) {
+  require plane.reaches(from, to, radius)
+  claim plane.x.distance(from.x, to.x) <= radius and plane.y.distance(from.y, to.y) <= radius
+}
+
 pub fn Plane.wrap(self, point: Point) -> Point {
+  claim @is_wrapped(result)
+  claim @x.is_same_spot(result.x, point.x) and @y.is_same_spot(result.y, point.y)
+  claim every other: Point {
+    every radius: Int {
+      @reaches(result, other, radius) == @reaches(point, other, radius)
+    }
+  }
+
   Point { x: @x.wrap(point.x), y: @y.wrap(point.y) }
 }
 
@@ -22,6 +43,10 @@ pub fn Plane.cell_of(self, point: Point) -> Cell {
 // Whether two wrapped points are at most `radius` apart. This is a query's inner loop, so it's
 // written to have just one branch that's hard to predict.
 pub fn Plane.is_within(self, from: Point, to: Point, radius: Int) -> Bool {
+  claim if @is_wrapped(from) and @is_wrapped(to) and radius >= 0 {
+    result == @reaches(from, to, radius)
+  }
+
   // A gap that's too large for an Int is larger than any radius.
   across = Int.of(@x.gap(from.x, to.x)) else return false
   down = Int.of(@y.gap(from.y, to.y)) else return false
