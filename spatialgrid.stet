@@ -139,10 +139,42 @@ pub fn Grid.remove(edit self, key: K) -> ignorable Point? {
 
 // Returns the key of each item that's at most `radius` from `center`, once, in no particular order.
 pub fn Grid.within(self, center: Point, radius: Int) -> List<K> {
+  claim every key: K { result.has(key) == @is_near(key, center, radius) }
+  claim every j in 0..result.size {
+    every i in 0..j { result[i] != result[j] }
+  }
+
   var found = List<K>()
   origin = @wrap(center)
-  for index in @cells_near(origin, radius) {
-    for item in @cells.occupied.value_at(index).items {
+  nearby = @cells_near(origin, radius)
+  for done, index in nearby {
+    invariant every j in 0..found.size {
+      every i in 0..j { found[i] != found[j] }
+    }
+
+    invariant every key: K {
+      found.has(key) == (@is_near(key, origin, radius) and nearby[..done].has(@bucket_of(key)))
+    }
+
+    prove not nearby[..done].has(index)
+    for slot, item in @cells.occupied.value_at(index).items {
+      invariant every j in 0..found.size {
+        every i in 0..j { found[i] != found[j] }
+      }
+
+      invariant every key: K {
+        found.has(key)
+          == (@is_near(key, origin, radius)
+            and (nearby[..done].has(@bucket_of(key))
+              or (@bucket_of(key) == index and @places[key].slot < slot)))
+      }
+
+      prove @cells.item_at(@cells.occupied.key_at(index), slot) == item
+      prove @bucket_of(item.key) == index and @places[item.key].slot == slot
+      prove every key: K {
+        if @bucket_of(key) == index and @places[key].slot == slot { key == item.key }
+      }
+
       if @plane.is_within(origin, item.position, radius) { found.push(item.key) }
     }
   }
@@ -170,6 +202,21 @@ pub fn Grid.each_within<K: Key + Owned + Copy, E>(
 
 // Returns the occupied cells that touch the square around a query's circle.
 fn Grid.cells_near(self, origin: Point, radius: Int) -> List<Size> {
+  proved require @plane.is_wrapped(origin)
+  claim radius >= 0 or result.is_empty()
+  claim every index in result { index < @cells.occupied.size }
+  claim every j in 0..result.size {
+    every i in 0..j { result[i] != result[j] }
+  }
+
+  claim every key: K {
+    if @is_near(key, origin, radius) { result.has(@bucket_of(key)) }
+  } by {
+    if @position(key) is some(position) {
+      plane.circle_is_in_square(@plane, origin, position, radius)
+    }
+  }
+
   if radius < 0 { return [] }
   @cells.find(@plane.x.span(origin.x, radius), @plane.y.span(origin.y, radius))
 }
@@ -177,4 +224,15 @@ fn Grid.cells_near(self, origin: Point, radius: Int) -> List<Size> {
 // Whether two grids have the same shape, and agree on where every other item is.
 pub spec fn Grid.is_same_apart_from(self, key: K, other: Grid<K>) -> Bool {
   @plane == other.plane and every rest: K { rest == key or @position(rest) == other.position(rest) }
+}
+
+// Whether there's an item with this key, at most `radius` from `center`.
+pub spec fn Grid.is_near(self, key: K, center: Point, radius: Int) -> Bool {
+  @position(key) is some(position) and @plane.reaches(center, position, radius)
+}
+
+// The position of an item's cell among the occupied ones, or -1 if there's no such item.
+spec fn Grid.bucket_of(self, key: K) -> Int {
+  position = @position(key) else return -1
+  @cells.occupied.position(@plane.cell_of(position)) else -1
 }
