@@ -81,6 +81,7 @@ pub fn Grid.wrap(self, point: Point) -> Point { @plane.wrap(point) }
 
 // Adds an item. If its key is already in use, this fails and changes nothing.
 pub fn Grid.insert(edit self, key: K, at: Point) fails KeyError {
+  claim never panics
   claim if (old self).has(key) {
     fails :already_present and identical(self, old self)
   } else {
@@ -98,6 +99,7 @@ pub fn Grid.insert(edit self, key: K, at: Point) fails KeyError {
 // Moves an item, in expected amortised constant time. If there's no such item, this fails and
 // changes nothing.
 pub fn Grid.move(edit self, key: K, to: Point) fails KeyError {
+  claim never panics
   claim if (old self).has(key) {
     succeeds and @position(key) == @wrap(to) and @size() == (old self).size()
   } else {
@@ -124,6 +126,7 @@ pub fn Grid.move(edit self, key: K, to: Point) fails KeyError {
 
 // Removes an item and returns where it was, or returns none if there's no such item.
 pub fn Grid.remove(edit self, key: K) -> ignorable Point? {
+  claim never panics
   claim result == (old self).position(key) and @position(key) is none
   claim @size() == (old self).size() - Int(result is not none)
   claim @is_same_apart_from(key, old self)
@@ -139,6 +142,7 @@ pub fn Grid.remove(edit self, key: K) -> ignorable Point? {
 
 // Returns the key of each item that's at most `radius` from `center`, once, in no particular order.
 pub fn Grid.within(self, center: Point, radius: Int) -> List<K> {
+  claim never panics
   claim every key: K { result.has(key) == @is_near(key, center, radius) }
   claim every j in 0..result.size {
     every i in 0..j { result[i] != result[j] }
