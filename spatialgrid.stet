@@ -30,7 +30,7 @@ KeyError is Shown {
 type Place { position: Point, slot: Size }
 
 pub type Grid<K: Key + Owned + Copy> {
-  plane: Plane,
+  internal readonly plane: Plane,
   places: Map<K, Place>,
   places_high_water: HighWater,
   cells: Cells<K>,
@@ -55,6 +55,7 @@ pub type Grid<K: Key + Owned + Copy> {
 // Makes an empty grid of square cells. The cell size only affects speed, and the usual radius of
 // your queries is a good choice. With `wrap_x: 100`, x runs from 0 to 99 and then starts again.
 pub fn Grid.new(cell_size: Length, wrap_x: Length? = none, wrap_y: Length? = none) -> Grid<K> {
+  claim result.plane.x.period == wrap_x and result.plane.y.period == wrap_y
   claim result.size() == 0 and every key: K { result.position(key) is none }
 
   Grid {
@@ -71,13 +72,22 @@ pub fn Grid.size(self) -> Size { @places.size }
 // Returns the number of cells that hold an item. No other cell is stored.
 pub fn Grid.occupied_cells(self) -> Size { @cells.occupied.size }
 
-pub fn Grid.has(self, key: K) -> Bool { @places.has(key) }
+pub fn Grid.has(self, key: K) -> Bool {
+  claim result == (@position(key) is not none)
+
+  @places.has(key)
+}
 
 // Returns where an item is, as `wrap` gives it.
 pub fn Grid.position(self, key: K) -> Point? { @places.get(key)?.position }
 
 // Returns the same spot, with each coordinate that wraps brought inside the world.
-pub fn Grid.wrap(self, point: Point) -> Point { @plane.wrap(point) }
+pub fn Grid.wrap(self, point: Point) -> Point {
+  claim @plane.is_wrapped(result)
+  claim @plane.x.is_same_spot(result.x, point.x) and @plane.y.is_same_spot(result.y, point.y)
+
+  @plane.wrap(point)
+}
 
 // Adds an item. If its key is already in use, this fails and changes nothing.
 pub fn Grid.insert(edit self, key: K, at: Point) fails KeyError {
@@ -196,8 +206,11 @@ pub fn Grid.each_within<K: Key + Owned + Copy, E>(
 ) fails E {
   origin = @wrap(center)
   for index in @cells_near(origin, radius) {
-    for item in @cells.occupied.value_at(index).items {
+    for slot, item in @cells.occupied.value_at(index).items {
+      prove @cells.item_at(@cells.occupied.key_at(index), slot) == item
+      prove @plane.is_wrapped(item.position)
       if @plane.is_within(origin, item.position, radius) {
+        proof plane.circle_is_in_square(@plane, origin, item.position, radius)
         visit(item.key, @plane.offset(origin, item.position))
       }
     }

@@ -28,6 +28,10 @@ pub proof fn no_way_is_shorter(axis: Axis, from: Int, step: Int, to: Int) {
   claim axis.distance(from, to) <= max(step, -step)
 }
 
+pub proof fn distance_is_symmetric(axis: Axis, a: Int, b: Int) {
+  claim axis.distance(a, b) == axis.distance(b, a)
+}
+
 // Returns the usual name for a coordinate, which on an axis that wraps is in 0..period.
 pub fn Axis.wrap(self, coordinate: Int) -> Int {
   claim @is_wrapped(result) and @is_same_spot(result, coordinate)
