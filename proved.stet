@@ -50,6 +50,7 @@ pub proof fn nearness_is_mutual(grid: Grid<Text>, a: Text, b: Text, radius: Int)
     grid.within(at_a, radius).has(b) == grid.within(at_b, radius).has(a)
   }
 
+  // Each axis measures the same distance in both directions.
   if grid.position(a) is some(at_a) and grid.position(b) is some(at_b) {
     axis.distance_is_symmetric(grid.plane.x, at_a.x, at_b.x)
     axis.distance_is_symmetric(grid.plane.y, at_a.y, at_b.y)

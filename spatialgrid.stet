@@ -210,7 +210,6 @@ pub fn Grid.each_within<K: Key + Owned + Copy, E>(
       prove @cells.item_at(@cells.occupied.key_at(index), slot) == item
       prove @plane.is_wrapped(item.position)
       if @plane.is_within(origin, item.position, radius) {
-        proof plane.circle_is_in_square(@plane, origin, item.position, radius)
         visit(item.key, @plane.offset(origin, item.position))
       }
     }

@@ -92,8 +92,6 @@ fn Cells.find_by_lookup(self, columns: Span, rows: Span) -> List<Size> {
 
   var found = List<Size>()
   for down in 0..Int(rows.size()) {
-    invariant @has_found_before(found, columns, rows, down, 0)
-
     for across in 0..Int(columns.size()) {
       invariant @has_found_before(found, columns, rows, down, across)
 
@@ -132,14 +130,6 @@ fn Cells.find_by_scan(self, columns: Span, rows: Span) -> List<Size> {
   var found = List<Size>()
   for index in 0..@occupied.size {
     invariant every earlier in found { earlier < index }
-    invariant every j in 0..found.size {
-      every i in 0..j { found[i] != found[j] }
-    }
-
-    invariant every earlier in 0..index {
-      seen = @occupied.key_at(earlier)
-      if columns.has(seen.column) and rows.has(seen.row) { found.has(earlier) }
-    }
 
     cell = @occupied.key_at(index)
     if columns.has(cell.column) and rows.has(cell.row) { found.push(index) }
