@@ -7,6 +7,7 @@ pub module
 
 import ./src/axis { Axis }
 import ./src/cells { Cells, Item }
+import ./src/distinct { is_distinct }
 import ./src/high_water { HighWater }
 import ./src/plane { Cell, Plane }
 
@@ -154,28 +155,20 @@ pub fn Grid.remove(edit self, key: K) -> ignorable Point? {
 pub fn Grid.within(self, center: Point, radius: Int) -> List<K> {
   claim never panics
   claim every key: K { result.has(key) == @is_near(key, center, radius) }
-  claim every j in 0..result.size {
-    every i in 0..j { result[i] != result[j] }
-  }
+  claim is_distinct(result)
 
   var found = List<K>()
   origin = @wrap(center)
   nearby = @cells_near(origin, radius)
   for done, index in nearby {
-    invariant every j in 0..found.size {
-      every i in 0..j { found[i] != found[j] }
-    }
-
+    invariant is_distinct(found)
     invariant every key: K {
       found.has(key) == (@is_near(key, origin, radius) and nearby[..done].has(@bucket_of(key)))
     }
 
     prove not nearby[..done].has(index)
     for slot, item in @cells.occupied.value_at(index).items {
-      invariant every j in 0..found.size {
-        every i in 0..j { found[i] != found[j] }
-      }
-
+      invariant is_distinct(found)
       invariant every key: K {
         found.has(key)
           == (@is_near(key, origin, radius)
@@ -221,10 +214,7 @@ fn Grid.cells_near(self, origin: Point, radius: Int) -> List<Size> {
   proved require @plane.is_wrapped(origin)
   claim radius >= 0 or result.is_empty()
   claim every index in result { index < @cells.occupied.size }
-  claim every j in 0..result.size {
-    every i in 0..j { result[i] != result[j] }
-  }
-
+  claim is_distinct(result)
   claim every key: K {
     if @is_near(key, origin, radius) { result.has(@bucket_of(key)) }
   } by {

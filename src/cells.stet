@@ -1,6 +1,7 @@
 // Keeps each occupied cell's items side by side, so that a query reads them in one sweep.
 
 import ./axis { Span }
+import ./distinct { is_distinct }
 import ./high_water { HighWater }
 import ./plane { Cell, Point }
 
@@ -28,9 +29,7 @@ pub spec fn Cells.item_at(self, cell: Cell, slot: Int) -> Item<K>? {
 // Whether a list has the position of each occupied cell that's in both spans, and has none twice.
 pub spec fn Cells.lists_once(self, found: [Size], columns: Span, rows: Span) -> Bool {
   (every index in found { index < @occupied.size })
-    and (every j in 0..found.size {
-      every i in 0..j { found[i] != found[j] }
-    })
+    and is_distinct(found)
     and every index in 0..@occupied.size {
       cell = @occupied.key_at(index)
       if columns.has(cell.column) and rows.has(cell.row) { found.has(index) }
@@ -113,9 +112,7 @@ spec fn Cells.has_found_before(
   across: Int,
 ) -> Bool {
   (every index in found { index < @occupied.size })
-    and (every j in 0..found.size {
-      every i in 0..j { found[i] != found[j] }
-    })
+    and is_distinct(found)
     and every index in 0..@occupied.size {
       cell = @occupied.key_at(index)
       row = rows.index_of(cell.row)
