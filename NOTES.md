@@ -16,3 +16,8 @@
 5. Only occupied cells take up memory.
 6. A move takes expected amortised constant time, however crowded its cell is.
 7. A huge query doesn't hang: its work is bounded by what the grid holds, and not by its radius.
+
+## Other rules
+- A negative radius finds nothing, as checking each item's distance would.
+- Items may share a position. A query at an item's own position finds that item too.
+- If an item is exactly halfway round an axis, its offset is the way that doesn't cross the edge.
