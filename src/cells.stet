@@ -126,6 +126,7 @@ fn Cells.find_by_scan(self, columns: Span, rows: Span) -> List<Size> {
 
   var found = List<Size>()
   for index in 0..@occupied.size {
+    // The positions only rise, so none is listed twice.
     invariant every earlier in found { earlier < index }
 
     cell = @occupied.key_at(index)
