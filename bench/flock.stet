@@ -1,6 +1,5 @@
 // A flock of birds with whole-number keys, which steer toward their neighbours and so bunch up.
-// With the argument "in-turn", each bird moves as soon as it has looked, and not after they all
-// have.
+// They all look and then all move, or with the argument "in-turn", each moves as soon as it looks.
 import random
 import spatialgrid { Grid, Point }
 
@@ -14,15 +13,17 @@ data Bird { position: Point, velocity: Point }
 
 fn steer(speed: Int, pull: Int) -> Int { (speed + pull / 16).clamp(-top_speed, top_speed) }
 
-// Turns toward the middle of the birds in sight, and returns how many there are, counting this one.
-fn Bird.look(edit self, sky: Grid<Int>) -> Int {
+// Turns toward the middle of the birds in sight, and returns how many there are.
+fn Bird.look(edit self, key: Int, sky: Grid<Int>) -> Int {
   var seen = 0, x = 0, y = 0
-  sky.each_within(@position, sight, (_, offset) => {
+  sky.each_within(@position, sight, (other, offset) => {
+    if other == key { return }
     seen += 1
     x += offset.x
     y += offset.y
   })
 
+  if seen == 0 { return 0 }
   @velocity = Point { x: steer(@velocity.x, x / seen), y: steer(@velocity.y, y / seen) }
   seen
 }
@@ -45,7 +46,7 @@ fn main() {
   for frame in 1..=frames {
     var seen = 0
     for key in 0..birds.size {
-      seen += birds[key].look(sky)
+      seen += birds[key].look(key, sky)
       if in_turn { birds[key].fly(key, edit sky) }
     }
 

@@ -17,7 +17,11 @@ fn gap(a: Int, b: Int, period: Length?) -> i128 {
 fn is_shortest_step(step: Int, from: Int, to: Int, period: Length?) -> Bool {
   missed_by = i128(from) + step - to
   arrives = if period is some(lap) { missed_by.floor_mod(lap) == 0 } else { missed_by == 0 }
-  arrives and i128(step).abs() == gap(from, to, period)
+
+  // Halfway round, both ways are equally short, and the step mustn't cross the edge.
+  direct = i128(wrapped(to, period)) - wrapped(from, period)
+  shortest = gap(from, to, period)
+  arrives and i128(step).abs() == shortest and (direct.abs() > shortest or step == direct)
 }
 
 fn squared(n: i128) -> Integer {
@@ -118,4 +122,95 @@ fn random_step(edit rng: random.Rng) -> Step {
     7 => :query(point, rng.below(40))
     else => :query(point, rng.below(8))
   }
+}
+
+const cell_sizes = [1, 7, 1000, 8192, 8193, 1_000_000, 1 << 40, (1 << 57) + 1]
+
+// A stretch of an axis, some cells long, where a scene takes place.
+data Stretch { start: Int, length: Length, period: Length? }
+
+// Returns a whole axis that wraps, or a stretch that's around zero or at either end of Int.
+fn random_stretch(cell_size: Length, edit rng: random.Rng) -> Stretch {
+  length = cell_size * rng.between(2, 14) + rng.below(cell_size)
+  match rng.below(6) {
+    0 => Stretch { start: Int.min_value(), length, period: none }
+    1 => Stretch { start: Int.max_value() - length, length, period: none }
+    2 => Stretch { start: -length / 2, length, period: none }
+    else => Stretch { start: 0, length, period: length }
+  }
+}
+
+// Half of the coordinates are on the edge of a cell, or just before it.
+fn Stretch.random_coordinate(self, cell_size: Length, edit rng: random.Rng) -> Int {
+  anywhere = @start + rng.between(0, @length)
+  if rng.chance(0.5) { return anywhere }
+  anywhere.saturating_sub(anywhere.floor_mod(cell_size) + rng.below(2))
+}
+
+fn shifted(point: Point, x: Int, y: Int) -> Point {
+  Point { x: point.x.saturating_add(x), y: point.y.saturating_add(y) }
+}
+
+// Items drift in a fixed order, as in a simulation, and now and then jump or are replaced. Each
+// query's circle goes exactly through an item, or misses it by one.
+test "the grid agrees with the model at every scale" {
+  cell_size: Length = each(cell_sizes)
+  var rng = random.stream(cell_size, each(0..10)), steps = List<Step>()
+  xs = random_stretch(cell_size, edit rng)
+  ys = random_stretch(cell_size, edit rng)
+  var points = List<Point>()
+  for round in 0..4 {
+    for key in 0..70 {
+      anywhere = Point {
+        x: xs.random_coordinate(cell_size, edit rng),
+        y: ys.random_coordinate(cell_size, edit rng),
+      }
+
+      if round == 0 {
+        points.push(anywhere)
+        steps.push(:insert(u8(key), anywhere))
+      } else if rng.chance(0.1) {
+        points[key] = anywhere
+        steps.extend([:remove(u8(key)), :insert(u8(key), anywhere)])
+      } else {
+        speed = cell_size / 4 + 1
+        drifted = shifted(points[key], rng.between(-speed, speed), rng.between(-speed, speed))
+        points[key] = if rng.chance(0.1) { anywhere } else { drifted }
+        steps.push(:move(u8(key), points[key]))
+      }
+
+      if rng.chance(0.3) {
+        steps.push(random_query_through(points[key], cell_size, edit rng))
+      }
+    }
+  }
+
+  compare(World { cell_size, wrap_x: xs.period, wrap_y: ys.period }, steps)
+}
+
+fn random_query_through(point: Point, cell_size: Length, edit rng: random.Rng) -> Step {
+  // Most radii are up to a cell, and the rest up to 5 or 50 cells.
+  cells = [1, 1, 1, 1, 5, 50][rng.below(6)]
+  unit = (cell_size * cells / 5) >> rng.below(2)
+  (x, y) = [(3, 4), (-4, 3), (-3, -4), (5, 0), (-5, 0), (0, 5), (0, -5)][rng.below(7)]
+  :query(shifted(point, x * unit, y * unit), 5 * unit - rng.below(2))
+}
+
+test "the grid agrees with the model as a crowd gathers and leaves" {
+  cell_size: Length = each(100, 1_000_000)
+  var rng = random.new(each(0..3)), steps = List<Step>()
+  for key in 0..256 {
+    spot = Point { x: rng.below(3 * cell_size), y: rng.below(3 * cell_size) }
+    steps.push(:insert(u8(key), spot))
+    if key % 8 == 7 { steps.push(:query(spot, cell_size)) }
+  }
+
+  for key in 0..256 {
+    steps.push(:remove(u8(key * 77 % 256)))
+    if key % 8 == 7 {
+      steps.push(:query(Point { x: 2 * cell_size, y: 2 * cell_size }, cell_size))
+    }
+  }
+
+  compare(World { cell_size, wrap_x: none, wrap_y: 20 * cell_size }, steps)
 }
