@@ -120,12 +120,12 @@ test "a flock that drops one bird in each cell leaves little spare room, and los
   }
 
   expect grid.occupied_cells() == 200
-  for _, bucket in grid.cells.occupied { expect bucket.high_water.peak <= 8 }
+  for tile in grid.points.tiles.all { expect tile.blocks.size == 1 }
   for key in 0..200 {
     expect grid.within(at(key, 0), 0) == [key] and grid.remove(key) == at(key, 0)
   }
 
-  expect grid.places_high_water.peak <= 8 and grid.cells.high_water.peak <= 8
+  expect grid.keys_high_water.peak <= 8 and grid.points.tiles.all.size <= 8
 }
 
 test "each_within says which way a neighbour is, even across an edge" {

@@ -45,6 +45,10 @@ pub fn Axis.wrap(self, coordinate: Int) -> Int {
 // last cell is narrower than the others.
 pub fn Axis.cell_of(self, coordinate: Int) -> Int { coordinate.floor_div(@cell_size) }
 
+// Returns the first coordinate of a tile, which is two cells wide. The lowest tile may start before
+// Int does.
+pub fn Axis.tile_start(self, tile: Int) -> i128 { i128(2 * tile) * @cell_size }
+
 // Returns the distance between two wrapped coordinates, the shortest way round.
 pub fn Axis.gap(self, from: Int, to: Int) -> u64 {
   claim if @is_wrapped(from) and @is_wrapped(to) { result == @distance(from, to) }
@@ -113,7 +117,17 @@ pub fn Span.cell_at(self, index: Int) -> Int {
 
 pub fn Span.has(self, cell: Int) -> Bool { @first <= cell <= @last or 0 <= cell < @wrapped }
 
-// Undoes `cell_at`.
-pub spec fn Span.index_of(self, cell: Int) -> Int {
-  if 0 <= cell < @wrapped { cell } else { cell - @first + @wrapped }
+// Returns the tiles that these cells are in.
+pub fn Span.in_tiles(self) -> Span {
+  claim every cell: Int {
+    if @has(cell) { result.has(cell >> 1) }
+  }
+
+  // The two ends of a span that crosses the edge may be in one tile, which mustn't be listed twice.
+  wrapped = @wrapped.ceil_div(2)
+  if wrapped > 0 and wrapped > @first >> 1 {
+    return Span { wrapped: 0, first: 0, last: @last >> 1 }
+  }
+
+  Span { wrapped, first: @first >> 1, last: @last >> 1 }
 }

@@ -27,7 +27,7 @@ test "a gap can span all of Int" {
 
 fn cells_of(span: Span) -> List<Int> { List.filled_by(Int(span.size()), i => span.cell_at(i)) }
 
-test "a span has just the cells that it reaches, once each, in every small world" {
+test "a span has just the cells and tiles that it reaches, once each, in every small world" {
   for period in 1..=12 {
     for cell_size in 1..=period + 1 {
       axis = Axis { cell_size, period }
@@ -36,6 +36,8 @@ test "a span has just the cells that it reaches, once each, in every small world
           reached = List.filled_by(2 * radius + 1, i => (center - radius + i).floor_mod(period))
           expected = Set.of(reached.map(x => x / cell_size)).keys().sorted()
           expect cells_of(axis.span(center, radius)) == expected
+          tiles = Set.of(expected.map(cell => cell / 2)).keys()
+          expect cells_of(axis.span(center, radius).in_tiles()) == tiles
         }
       }
     }

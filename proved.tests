@@ -1,0 +1,27 @@
+import ./spatialgrid { Length }
+
+data Item { name: u8, x: i8, y: i8 }
+
+fn Item.point(self) -> Point { Point { x: @x, y: @y } }
+
+test "the laws hold in any small grid" (
+  cell_size: Length,
+  wrap_x: Length?,
+  wrap_y: Length?,
+  items: List<Item>,
+  center: Point,
+  radius: u8,
+) {
+  var grid = Grid<Text>.new(cell_size, wrap_x, wrap_y), previous = ""
+  for item in items.first_items(12) {
+    key = "{item.name % 8}"
+    if grid.has(key) {
+      expect moving_is_reinserting(grid, key, item.point(), center, radius)
+    }
+
+    expect an_item_is_found_where_it_was_put(edit grid, key, item.point(), radius)
+    expect nearness_is_mutual(grid, key, previous, radius)
+    expect visited_keys(grid, item.point(), radius) == grid.within(item.point(), radius)
+    previous = key
+  }
+}
