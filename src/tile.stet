@@ -55,6 +55,9 @@ pub fn Tile.new(address: Address) -> Tile {
   Tile { address, blocks: [], size: 0, cell_counts: [0; 4] }
 }
 
+// The blocks that hold an item.
+pub fn Tile.used_blocks(self) -> [Block] { @blocks[..(Int(@size) + lanes - 1) / lanes] }
+
 pub fn Tile.spot(self, slot: u32) -> Spot { @blocks[slot / lanes].spots[slot % lanes] }
 pub fn Tile.id(self, slot: u32) -> Id { @blocks[slot / lanes].ids[slot % lanes] }
 
