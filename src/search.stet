@@ -6,12 +6,27 @@ import ./plane { Point }
 import ./points { Points }
 import ./sieve { Coordinate, Radius }
 import ./tile { Id, lanes }
+import ./window
 
 // How many slots a mask has bits for.
 const mask_size = 64
 
 // Calls `visit` with the id and the offset of each item within `radius` of a wrapped center.
-pub fn each_within<E>(points: Points, center: Point, radius: Int, visit: fn(Id, Point) fails E)
+pub inline fn each_within<E>(
+  points: Points,
+  center: Point,
+  radius: Int,
+  visit: fn(Id, Point) fails E,
+) fails E {
+  if window.around(points, center, radius) is some(near) {
+    near.each(points.tiles.all, visit)
+  } else {
+    each_in_spans(points, center, radius, visit)
+  }
+}
+
+// The general search, which takes any radius and any cell size.
+fn each_in_spans<E>(points: Points, center: Point, radius: Int, visit: fn(Id, Point) fails E)
     fails E {
   if radius < 0 { return }
   plane = points.plane

@@ -4,12 +4,12 @@ import ./tile { Block, Spot, lanes, max_side }
 
 // The largest radius that a sieve can test. Up to this, no step from a center to a spot overflows,
 // and no circle reaches an unused lane.
-pub const max_radius = 12_000
+pub const max_radius = 10_000
 
 pub type Radius = Int where 0 <= it <= max_radius
 
 // A center, measured from the corner of a tile that its circle comes near.
-pub type Coordinate = Int where -max_radius <= it <= max_side + max_radius
+pub type Coordinate = Int where -max_side <= it <= max_side + max_radius
 
 // Adding this to a spot subtracts a center from both of its coordinates. It adds 2^15 to x too, so
 // that x can't borrow from y.
@@ -25,7 +25,7 @@ pub inline fn across(step: Step) -> i32 { i16.wrap(step) }
 pub inline fn down(step: Step) -> i32 { i32.wrap(step) >> 16 }
 
 // Returns a bit for each lane whose item is within the radius.
-inline fn lanes_within(block: Block, origin: Origin, radius: Radius) -> u32 {
+pub inline fn lanes_within(block: Block, origin: Origin, radius: Radius) -> u32 {
   limit = i32(radius * radius)
   var mask: u32 = 0
   for lane in 0..lanes {

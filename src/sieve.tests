@@ -34,7 +34,7 @@ test "a sieve passes just the items in its circle" (
 test "the largest circle is exact from the farthest centers, and reaches no unused lane" {
   last = max_side - 1
   tile = tile_of([(0, 0), (last, 0), (0, last), (last, last)])
-  centers = [-max_radius, 0, last, last + max_radius, max_side + max_radius]
+  centers = [-max_side, -max_radius, 0, last, last + max_radius, max_side + max_radius]
   (x, y) = (each(centers), each(centers))
   expected = plain_slots_within(tile, x, y, max_radius)
   expect slots_within(tile.blocks, origin_at(x, y), max_radius) == expected

@@ -14,7 +14,7 @@ pub type Spot = u32
 pub const max_side = 1 << 14
 
 // What an unused lane holds. It's far from any spot.
-const nowhere: Spot = 0xa000_0000
+const nowhere: Spot = 0x9000_0000
 
 pub fn spot_at(x: Int, y: Int) -> Spot {
   require 0 <= x < max_side, 0 <= y < max_side
@@ -53,6 +53,11 @@ pub spec fn Tile.is_valid(self, quarters: [Int]) -> Bool {
 
 pub fn Tile.new(address: Address) -> Tile {
   Tile { address, blocks: [], size: 0, cell_counts: [0; 4] }
+}
+
+// Returns a tile with a block that a query can read, and no items.
+pub fn Tile.blank() -> Tile {
+  Tile { ..Tile.new(Address { column: 0, row: 0 }), blocks: [empty_block] }
 }
 
 // The blocks that hold an item.

@@ -7,6 +7,9 @@ import ./tile { Address, Tile }
 // A tile's index in `all`. Items refer to their tile by it, so only `compact` changes it.
 pub type TileIndex = u32
 
+// The first tile is blank, and stands for each address that has none.
+pub const no_tile: TileIndex = 0
+
 pub type Tiles {
   pub all: List<Tile>,
   // The indexes in `all` whose tiles were dropped, for new ones to reuse.
@@ -17,10 +20,11 @@ pub type Tiles {
 // Whether each tile either holds an item and can be found, or is vacant and has no blocks.
 pub spec fn Tiles.is_valid(self) -> Bool {
   @indexes.size == @size()
+    and @all[no_tile].blocks.size == 1
     and is_distinct(@vacant)
     and (every index in @vacant { @all.get(index) is some(tile) and tile.blocks.is_empty() })
     and every index, tile in @all {
-      if @vacant.has(TileIndex(index)) {
+      if index == no_tile or @vacant.has(TileIndex(index)) {
         tile.size == 0
       } else {
         tile.size > 0 and @indexes.get(tile.address) == TileIndex(index)
@@ -28,9 +32,12 @@ pub spec fn Tiles.is_valid(self) -> Bool {
     }
 }
 
-pub fn Tiles.new() -> Tiles { Tiles { all: [], vacant: [], indexes: Map() } }
+pub fn Tiles.new() -> Tiles { Tiles { all: [Tile.blank()], vacant: [], indexes: Map() } }
 
-pub fn Tiles.size(self) -> Int { @all.size - @vacant.size }
+pub fn Tiles.size(self) -> Int { @all.size - 1 - @vacant.size }
+
+// Returns the tile at an address, or `no_tile`.
+pub fn Tiles.at(self, address: Address) -> TileIndex { @indexes.get(address) else no_tile }
 
 // Returns the tile at an address, and first adds an empty one if there's none.
 pub fn Tiles.find_or_add(edit self, address: Address) -> TileIndex {
@@ -57,11 +64,11 @@ pub fn Tiles.is_wasteful(self, item_count: Size) -> Bool {
 
 // Gives back the room of the tiles that were dropped, and renumbers the rest.
 pub fn Tiles.compact(edit self) {
-  @all.retain(tile => tile.size > 0)
+  @all.retain(tile => not tile.blocks.is_empty())
   @all.shrink_to_fit()
   @vacant = []
   @indexes = Map()
-  for index, tile in @all { @indexes[tile.address] = TileIndex(index) }
+  for index in 1..@all.size { @indexes[@all[index].address] = TileIndex(index) }
 }
 
 // Returns the tiles that are in both spans. It goes through the spans' addresses or the tiles,
