@@ -1,9 +1,10 @@
 // The grid apart from its keys: where each item is, by its id. The ids run from 0 with no gaps.
 
 import ./axis { Length }
+import ./directory { TileIndex }
 import ./plane { Cell, Plane, Point }
 import ./tile { Address, Id, Quarter, Spot, Tile, lanes, max_side, spot_at, x_of, y_of }
-import ./tiles { TileIndex, Tiles }
+import ./tiles { Tiles }
 
 data Place { tile: TileIndex, slot: u32 }
 

@@ -17,3 +17,27 @@ test "looking tiles up and scanning for them find the same ones" (
     expect tiles.find_by_lookup(columns, rows).sorted() == tiles.find_by_scan(columns, rows)
   }
 }
+
+fn Tiles.occupy(edit self, address: Address) -> TileIndex {
+  index = @find_or_add(address)
+  _ = @all[index].push(0, 0)
+  index
+}
+
+test "tiles are found as they come and go, even if a whole row wants one slot" (
+  toggled: List<(u8, Bool)>,
+) {
+  spacing = each(1, 1 << 40)
+  var tiles = Tiles.new(), expected = Map<Address, TileIndex>()
+  for (column, is_low) in toggled {
+    address = Address { column: Int(column % 16) * spacing, row: -Int(is_low) }
+    expect tiles.at(address) == (expected.get(address) else no_tile)
+    if expected.swap_remove(address) is some(index) {
+      tiles.drop(index)
+    } else {
+      expected[address] = tiles.occupy(address)
+    }
+
+    for other, index in expected { expect tiles.at(other) == index }
+  }
+}

@@ -2,11 +2,11 @@
 
 import masks
 import ./axis { Axis }
+import ./directory { TileIndex, no_tile }
 import ./plane { Point }
 import ./points { Points }
 import ./sieve { Coordinate, Origin, Radius, Step }
 import ./tile { Address, Id, Tile, lanes }
-import ./tiles { TileIndex, no_tile }
 
 // The four tiles, row by row, and the circle's center as measured from each.
 pub data Window { tiles: [TileIndex; 4], origins: [Origin; 4], radius: Radius }
