@@ -100,7 +100,7 @@ pub fn Grid.move(edit self, key: K, to: Point) fails KeyError {
   tested claim @is_same_apart_from(key, old self)
 
   id = @keys.position(key) else fail :missing
-  @points.move(Id(id), @wrap(to))
+  @points.move(Id(id), to)
 }
 
 // Removes an item and returns where it was, or returns none if there's no such item.
@@ -140,12 +140,7 @@ pub fn Grid.each_within<K: Key + Owned + Copy, E>(
   radius: Int,
   visit: fn(K, Point) fails E,
 ) fails E {
-  search.each_within(
-    @points,
-    @wrap(center),
-    radius,
-    (id, offset) => visit(@keys.key_at(id), offset),
-  )
+  search.each_within(@points, center, radius, (id, offset) => visit(@keys.key_at(id), offset))
 }
 
 // Whether two grids have the same shape, and agree on where every other item is.

@@ -1,7 +1,9 @@
 // The grid apart from its keys: where each item is, by its id. The ids run from 0 with no gaps.
 
+import hint
 import ./axis { Length }
 import ./directory { TileIndex }
+import ./inland { Inland }
 import ./plane { Cell, Plane, Point }
 import ./tile { Address, Id, Quarter, Spot, Tile, lanes, max_side, spot_at, x_of, y_of }
 import ./tiles { Tiles }
@@ -10,6 +12,7 @@ data Place { tile: TileIndex, slot: u32 }
 
 pub type Points {
   pub readonly plane: Plane,
+  pub readonly inland: Inland,
   // Spots are in units of 2^shift. It's 0 unless a tile is too wide for a spot to be exact.
   pub readonly shift: Int,
   pub readonly tiles: Tiles,
@@ -23,6 +26,7 @@ pub type Points {
 // else.
 pub spec fn Points.is_valid(self, count: Size) -> Bool {
   @plane.x.cell_size == @plane.y.cell_size
+    and @inland == Inland.of(@plane)
     and @shift == shift_for(@plane.x.cell_size)
     and @places.size == count
     and @positions.size == (if @has_exact_spots() { 0 } else { count })
@@ -54,7 +58,15 @@ fn shift_for(cell_size: Length) -> Int {
 
 pub fn Points.new(plane: Plane) -> Points {
   shift = shift_for(plane.x.cell_size)
-  Points { plane, shift, tiles: Tiles.new(), occupied_cells: 0, places: [], positions: [] }
+  Points {
+    plane,
+    inland: Inland.of(plane),
+    shift,
+    tiles: Tiles.new(),
+    occupied_cells: 0,
+    places: [],
+    positions: [],
+  }
 }
 
 pub fn Points.has_exact_spots(self) -> Bool { @shift == 0 }
@@ -80,8 +92,34 @@ pub fn Points.push(edit self, position: Point) {
   if not @has_exact_spots() { @positions.push(position) }
 }
 
-// Moves an item to a wrapped position.
-pub fn Points.move(edit self, id: Id, to: Point) {
+// Moves an item to a position that may not be wrapped yet.
+pub inline fn Points.move(edit self, id: Id, to: Point) {
+  if not @try_nudge(id, to) { @relocate(id, @plane.wrap(to)) }
+}
+
+// Makes the usual move, which stays inside an inland cell, and returns false for any other.
+inline fn Points.try_nudge(edit self, id: Id, to: Point) -> Bool {
+  if not @inland.has(to, 0) { return false }
+  place = @places[id]
+  cell_size = @inland.cell_size
+  edit tile = @tiles.all[place.tile]
+
+  // These wrap only for a tile that's near an end of Int, and are still large then.
+  x = to.x -% tile.address.column *% (2 * cell_size)
+  y = to.y -% tile.address.row *% (2 * cell_size)
+  if not (0 <= x < 2 * cell_size and 0 <= y < 2 * cell_size) { return false }
+
+  // A sign that changes means that the item has crossed the middle of its tile.
+  spot = tile.spot(place.slot)
+  crossed_x = (x - cell_size) ^ (x_of(spot) - cell_size)
+  crossed_y = (y - cell_size) ^ (y_of(spot) - cell_size)
+  if (crossed_x | crossed_y) < 0 { return false }
+  tile.set_spot(place.slot, spot_at(x, y))
+  true
+}
+
+fn Points.relocate(edit self, id: Id, to: Point) {
+  hint.no_inline()
   place = @places[id]
   old_cell = @plane.cell_of(@position(id))
   new_cell = @plane.cell_of(to)

@@ -11,7 +11,7 @@ import ./window
 // How many slots a mask has bits for.
 const mask_size = 64
 
-// Calls `visit` with the id and the offset of each item within `radius` of a wrapped center.
+// Calls `visit` with the id and the offset of each item within `radius` of a center.
 pub inline fn each_within<E>(
   points: Points,
   center: Point,
@@ -21,11 +21,11 @@ pub inline fn each_within<E>(
   if window.around(points, center, radius) is some(near) {
     near.each(points.tiles.all, visit)
   } else {
-    each_in_spans(points, center, radius, visit)
+    each_in_spans(points, points.plane.wrap(center), radius, visit)
   }
 }
 
-// The general search, which takes any radius and any cell size.
+// The general search, which takes any radius and any cell size. Its center is wrapped.
 fn each_in_spans<E>(points: Points, center: Point, radius: Int, visit: fn(Id, Point) fails E)
     fails E {
   if radius < 0 { return }

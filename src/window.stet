@@ -1,8 +1,8 @@
 // The usual query, whose radius is up to a cell, and so has its circle inside two by two tiles.
 
 import masks
-import ./axis { Axis }
 import ./directory { TileIndex, no_tile }
+import ./inland { Inland }
 import ./plane { Point }
 import ./points { Points }
 import ./sieve { Coordinate, Origin, Radius, Step }
@@ -14,18 +14,12 @@ pub data Window { tiles: [TileIndex; 4], origins: [Origin; 4], radius: Radius }
 // The first tile that a circle touches along an axis, and its center from there and from the next.
 data Reach { tile: Int, center: Coordinate, center_in_next: Coordinate, touches_next: Bool }
 
-// Returns none if the circle crosses an edge of the world.
-inline fn reach(axis: Axis, center: Int, radius: Radius) -> Reach? {
-  low = try center.checked_sub(radius)
-  high = try center.checked_add(radius)
-  if axis.period is some(period) and (low < 0 or high >= period) { return none }
-  cell = axis.cell_of(low)
-  side = 2 * axis.cell_size
-
-  // The product may be just below the least Int, but the difference is small.
-  inside = center -% (cell & ~1) *% axis.cell_size
+inline fn reach(inland: Inland, center: Int, radius: Radius) -> Reach {
+  side = 2 * inland.cell_size
+  tile = inland.tile_of(center - radius)
+  inside = center - tile * side
   Reach {
-    tile: cell >> 1,
+    tile,
     center: inside,
     center_in_next: inside - side,
     touches_next: inside + radius >= side,
@@ -34,9 +28,10 @@ inline fn reach(axis: Axis, center: Int, radius: Radius) -> Reach? {
 
 // Returns the window of a query, or none if it needs the general search.
 pub inline fn around(points: Points, center: Point, radius: Int) -> Window? {
-  if not (points.has_exact_spots() and 0 <= radius <= points.plane.x.cell_size) { return none }
-  x = try reach(points.plane.x, center.x, radius)
-  y = try reach(points.plane.y, center.y, radius)
+  inland = points.inland
+  if not (0 <= radius <= inland.cell_size and inland.has(center, radius)) { return none }
+  x = reach(inland, center.x, radius)
+  y = reach(inland, center.y, radius)
   tiles = points.tiles
   right = tiles.at(Address { column: x.tile + 1, row: y.tile })
   below = tiles.at(Address { column: x.tile, row: y.tile + 1 })

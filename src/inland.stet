@@ -1,0 +1,58 @@
+// The part of the plane where the fast paths work: spots are exact, nothing has to wrap, and
+// coordinates are small enough that nothing overflows and a division is one multiplication.
+
+import ./axis { Axis }
+import ./plane { Plane, Point }
+import ./tile { max_side }
+
+// The inland goes this many tiles from zero, unless the world ends first.
+const extent = 1 << 34
+
+pub type Coordinate = Int where -extent * max_side <= it <= extent * max_side
+pub type Margin = Int where 0 <= it <= max_side
+pub type CellSize = Int where 1 <= it <= max_side / 2
+
+pub type Inland {
+  pub readonly cell_size: CellSize,
+  // 2^64 divided by a tile's side, rounded up.
+  reciprocal: u64,
+  left: Coordinate,
+  right: Coordinate,
+  top: Coordinate,
+  bottom: Coordinate,
+}
+
+// If cells are too large for spots to be exact, the inland is empty.
+pub fn Inland.of(plane: Plane) -> Inland {
+  cell_size = CellSize.of(plane.x.cell_size)
+    else return Inland { cell_size: 1, reciprocal: 0, left: 1, right: 0, top: 1, bottom: 0 }
+
+  (left, right) = ends_of(plane.x, cell_size)
+  (top, bottom) = ends_of(plane.y, cell_size)
+  Inland {
+    cell_size,
+    reciprocal: u64.max_value() / u64(2 * cell_size) + 1,
+    left,
+    right,
+    top,
+    bottom,
+  }
+}
+
+fn ends_of(axis: Axis, cell_size: CellSize) -> (Coordinate, Coordinate) {
+  far = extent * 2 * cell_size
+  if axis.period is some(period) { (0, min(period - 1, far)) } else { (-far, far) }
+}
+
+// Whether all of the square that goes `margin` each way from a point is inland.
+pub inline fn Inland.has(self, point: Point, margin: Margin) -> Bool {
+  @left + margin <= point.x <= @right - margin and @top + margin <= point.y <= @bottom - margin
+}
+
+// Returns the column or the row of the tile that an inland coordinate is in.
+pub inline fn Inland.tile_of(self, coordinate: Coordinate) -> Int {
+  // The shift makes the coordinate positive. It's then at most 2^49, and the reciprocal's error of
+  // less than 1 is too small to change the quotient.
+  shifted = u64.wrap(coordinate + extent * 2 * @cell_size)
+  Int.wrap(shifted.mul_high(@reciprocal)) -% extent
+}
