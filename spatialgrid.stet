@@ -7,9 +7,9 @@ pub module
 
 import ./src/axis { Axis }
 import ./src/distinct { is_distinct }
-import ./src/high_water { HighWater }
 import ./src/plane { Plane }
 import ./src/points { Points }
+import ./src/roster { Roster }
 import ./src/search
 import ./src/tile { Id }
 
@@ -29,13 +29,8 @@ KeyError is Shown {
   }
 }
 
-// An item's id is its key's position in `keys`.
-pub type Grid<K: Key + Owned + Copy> {
-  keys: Set<K>,
-  keys_high_water: HighWater,
-  internal readonly points: Points,
-}
-  tested claim @points.is_valid(@keys.size)
+pub type Grid<K: Key + Owned + Copy> { roster: Roster<K>, internal readonly points: Points }
+  tested claim @points.is_valid(@roster.keys.size)
 
 // Makes an empty grid of square cells. The cell size only affects speed, and the usual radius of
 // your queries is a good choice. With `wrap_x: 100`, x runs from 0 to 99 and then starts again.
@@ -44,11 +39,11 @@ pub fn Grid.new(cell_size: Length, wrap_x: Length? = none, wrap_y: Length? = non
   tested claim result.size() == 0 and every key: K { result.position(key) is none }
 
   plane = Plane { x: Axis { cell_size, period: wrap_x }, y: Axis { cell_size, period: wrap_y } }
-  Grid { keys: Set(), keys_high_water: HighWater(), points: Points.new(plane) }
+  Grid { roster: Roster.new(), points: Points.new(plane) }
 }
 
 // Returns the number of items.
-pub fn Grid.size(self) -> Size { @keys.size }
+pub fn Grid.size(self) -> Size { @roster.keys.size }
 
 // Returns the number of cells that hold an item.
 pub fn Grid.occupied_cells(self) -> Size { @points.occupied_cells }
@@ -56,11 +51,13 @@ pub fn Grid.occupied_cells(self) -> Size { @points.occupied_cells }
 pub fn Grid.has(self, key: K) -> Bool {
   tested claim result == (@position(key) is not none)
 
-  @keys.has(key)
+  @roster.keys.has(key)
 }
 
 // Returns where an item is, as `wrap` gives it.
-pub fn Grid.position(self, key: K) -> Point? { @points.position(Id(try @keys.position(key))) }
+pub fn Grid.position(self, key: K) -> Point? {
+  @points.position(Id(try @roster.keys.position(key)))
+}
 
 // Returns the same spot, with each coordinate that wraps brought inside the world.
 pub fn Grid.wrap(self, point: Point) -> Point {
@@ -83,7 +80,7 @@ pub fn Grid.insert(edit self, key: K, at: Point) fails KeyError {
   tested claim @is_same_apart_from(key, old self)
 
   position = @wrap(at)
-  if not @keys.add(key) { fail :already_present }
+  if not @roster.add(key) { fail :already_present }
   @points.push(position)
 }
 
@@ -99,8 +96,8 @@ pub fn Grid.move(edit self, key: K, to: Point) fails KeyError {
 
   tested claim @is_same_apart_from(key, old self)
 
-  id = @keys.position(key) else fail :missing
-  @points.move(Id(id), to)
+  id = @roster.take_turn(key) else fail :missing
+  @points.move(id, to)
 }
 
 // Removes an item and returns where it was, or returns none if there's no such item.
@@ -110,15 +107,7 @@ pub fn Grid.remove(edit self, key: K) -> ignorable Point? {
   tested claim @size() == (old self).size() - Int(result is not none)
   tested claim @is_same_apart_from(key, old self)
 
-  id = try @keys.position(key)
-  @keys.swap_remove(key)
-  position = @points.swap_remove(Id(id))
-  if @keys_high_water.note_removal(@keys.size) {
-    @keys.shrink_to_fit()
-    @points.shrink_to_fit()
-  }
-
-  position
+  @points.swap_remove(try @roster.swap_remove(key))
 }
 
 // Returns the key of each item that's at most `radius` from `center`, once, in no particular order.
@@ -140,7 +129,12 @@ pub fn Grid.each_within<K: Key + Owned + Copy, E>(
   radius: Int,
   visit: fn(K, Point) fails E,
 ) fails E {
-  search.each_within(@points, center, radius, (id, offset) => visit(@keys.key_at(id), offset))
+  search.each_within(
+    @points,
+    center,
+    radius,
+    (id, offset) => visit(@roster.keys.key_at(id), offset),
+  )
 }
 
 // Whether two grids have the same shape, and agree on where every other item is.

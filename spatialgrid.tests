@@ -125,7 +125,7 @@ test "a flock that drops one bird in each cell leaves little spare room, and los
     expect grid.within(at(key, 0), 0) == [key] and grid.remove(key) == at(key, 0)
   }
 
-  expect grid.keys_high_water.peak <= 8 and grid.points.tiles.all.size <= 1 + 8
+  expect grid.roster.high_water.peak <= 8 and grid.points.tiles.all.size <= 1 + 8
 }
 
 test "each_within says which way a neighbour is, even across an edge" {

@@ -3,6 +3,7 @@
 import hint
 import ./axis { Length }
 import ./directory { TileIndex }
+import ./high_water { HighWater }
 import ./inland { Inland }
 import ./plane { Cell, Plane, Point }
 import ./tile { Address, Id, Quarter, Spot, Tile, lanes, max_side, spot_at, x_of, y_of }
@@ -20,6 +21,7 @@ pub type Points {
   places: List<Place>,
   // Each item's position if spots are rounded, and otherwise empty.
   positions: List<Point>,
+  high_water: HighWater,
 }
 
 // Whether the tiles hold `count` items, each where its place and its position say, and nothing
@@ -66,6 +68,7 @@ pub fn Points.new(plane: Plane) -> Points {
     occupied_cells: 0,
     places: [],
     positions: [],
+    high_water: HighWater(),
   }
 }
 
@@ -145,13 +148,13 @@ pub fn Points.swap_remove(edit self, id: Id) -> Point {
   @places.swap_remove(id)
   if not @has_exact_spots() { @positions.swap_remove(id) }
   if @places.get(id) is some(place) { @tiles.all[place.tile].set_id(place.slot, id) }
+  if @high_water.note_removal(@places.size) {
+    @places.shrink_to_fit()
+    @positions.shrink_to_fit()
+  }
+
   @tidy()
   position
-}
-
-pub fn Points.shrink_to_fit(edit self) {
-  @places.shrink_to_fit()
-  @positions.shrink_to_fit()
 }
 
 // Puts an item in the tile that a position is in.
