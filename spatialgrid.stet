@@ -5,13 +5,13 @@
 
 pub module
 
+import hint
 import ./src/axis { Axis }
 import ./src/distinct { is_distinct }
 import ./src/plane { Plane }
 import ./src/points { Points }
 import ./src/roster { Roster }
 import ./src/search
-import ./src/tile { Id }
 
 pub type Point = plane.Point
 
@@ -29,8 +29,8 @@ KeyError is Shown {
   }
 }
 
-pub type Grid<K: Key + Owned + Copy> { roster: Roster<K>, internal readonly points: Points }
-  tested claim @points.is_valid(@roster.keys.size)
+pub type Grid<K: Key + Owned + Copy> { roster: Roster<K>, internal readonly points: Points<K> }
+  tested claim @points.is_valid(@roster.places)
 
 // Makes an empty grid of square cells. The cell size only affects speed, and the usual radius of
 // your queries is a good choice. With `wrap_x: 100`, x runs from 0 to 99 and then starts again.
@@ -43,7 +43,7 @@ pub fn Grid.new(cell_size: Length, wrap_x: Length? = none, wrap_y: Length? = non
 }
 
 // Returns the number of items.
-pub fn Grid.size(self) -> Size { @roster.keys.size }
+pub fn Grid.size(self) -> Size { @roster.places.size }
 
 // Returns the number of cells that hold an item.
 pub fn Grid.occupied_cells(self) -> Size { @points.occupied_cells }
@@ -51,13 +51,11 @@ pub fn Grid.occupied_cells(self) -> Size { @points.occupied_cells }
 pub fn Grid.has(self, key: K) -> Bool {
   tested claim result == (@position(key) is not none)
 
-  @roster.keys.has(key)
+  @roster.places.has(key)
 }
 
 // Returns where an item is, as `wrap` gives it.
-pub fn Grid.position(self, key: K) -> Point? {
-  @points.position(Id(try @roster.keys.position(key)))
-}
+pub fn Grid.position(self, key: K) -> Point? { @points.position(try @roster.places.get(key)) }
 
 // Returns the same spot, with each coordinate that wraps brought inside the world.
 pub fn Grid.wrap(self, point: Point) -> Point {
@@ -79,9 +77,10 @@ pub fn Grid.insert(edit self, key: K, at: Point) fails KeyError {
 
   tested claim @is_same_apart_from(key, old self)
 
-  position = @wrap(at)
-  if not @roster.add(key) { fail :already_present }
-  @points.push(position)
+  if @has(key) { fail :already_present }
+  place = @points.insert(key, @wrap(at))
+  @roster.places[key] = place
+  @points.tidy(edit @roster.places)
 }
 
 // Moves an item, in expected amortised constant time. If there's no such item, this fails and
@@ -96,8 +95,20 @@ pub fn Grid.move(edit self, key: K, to: Point) fails KeyError {
 
   tested claim @is_same_apart_from(key, old self)
 
-  id = @roster.take_turn(key) else fail :missing
-  @points.move(id, to)
+  index = @roster.take_turn(key) else fail :missing
+  if not @points.try_move_in_cell(@roster.places.value_at(index), to) {
+    @relocate(index, @wrap(to))
+  }
+}
+
+// Makes any move to a wrapped position. Most moves don't need this, so it's kept out of their way.
+fn Grid.relocate(edit self, index: roster.Index, to: Point) {
+  hint.no_inline()
+  place = @roster.places.value_at(index)
+  if @points.try_move_in_tile(place, to) { return }
+  new_place = @points.move_between_tiles(place, to, edit @roster.places)
+  @roster.places.value_at(index) = new_place
+  @points.tidy(edit @roster.places)
 }
 
 // Removes an item and returns where it was, or returns none if there's no such item.
@@ -107,7 +118,11 @@ pub fn Grid.remove(edit self, key: K) -> ignorable Point? {
   tested claim @size() == (old self).size() - Int(result is not none)
   tested claim @is_same_apart_from(key, old self)
 
-  @points.swap_remove(try @roster.swap_remove(key))
+  place = try @roster.remove(key)
+  position = @points.position(place)
+  @points.remove(place, edit @roster.places)
+  @points.tidy(edit @roster.places)
+  position
 }
 
 // Returns the key of each item that's at most `radius` from `center`, once, in no particular order.
@@ -129,12 +144,7 @@ pub fn Grid.each_within<K: Key + Owned + Copy, E>(
   radius: Int,
   visit: fn(K, Point) fails E,
 ) fails E {
-  search.each_within(
-    @points,
-    center,
-    radius,
-    (id, offset) => visit(@roster.keys.key_at(id), offset),
-  )
+  search.each_within(@points, center, radius, (id, offset) => visit(@points.items.keys[id], offset))
 }
 
 // Whether two grids have the same shape, and agree on where every other item is.

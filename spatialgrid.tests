@@ -120,12 +120,13 @@ test "a flock that drops one bird in each cell leaves little spare room, and los
   }
 
   expect grid.occupied_cells() == 200
-  for tile in grid.points.tiles.all { expect tile.blocks.size == 1 }
+  expect grid.points.arena.size() <= 3 * 200
   for key in 0..200 {
     expect grid.within(at(key, 0), 0) == [key] and grid.remove(key) == at(key, 0)
   }
 
   expect grid.roster.high_water.peak <= 8 and grid.points.tiles.all.size <= 1 + 8
+  expect grid.points.arena.size() <= 40 and grid.points.arena.high_water.peak <= 4 * 40
 }
 
 test "each_within says which way a neighbour is, even across an edge" {

@@ -51,13 +51,16 @@ inline fn Directory.slot_of(self, address: Address) -> Int {
   Int((row_start +% u64.wrap(address.column)) & u64(@slots.size - 1))
 }
 
-// Returns the tile at an address, or `no_tile`. Which it is can't be predicted, so this doesn't
-// branch on that.
-pub inline fn Directory.find(self, tiles: [Tile], address: Address) -> TileIndex {
+// Returns the only tile that could be at an address. It may be another, or `no_tile`.
+pub inline fn Directory.candidate(self, address: Address) -> TileIndex {
   index = @slots[@slot_of(address)]
-  if index == contested { return @find_collided(address) }
-  found = tiles[index].address
-  index * u32(((found.column ^ address.column) | (found.row ^ address.row)) == 0)
+  if index == contested { @find_collided(address) } else { index }
+}
+
+// Returns the tile at an address, or `no_tile`.
+pub fn Directory.find(self, tiles: [Tile], address: Address) -> TileIndex {
+  index = @candidate(address)
+  if tiles[index].address == address { index } else { no_tile }
 }
 
 fn Directory.find_collided(self, address: Address) -> TileIndex {

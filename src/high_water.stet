@@ -11,7 +11,12 @@ pub fn HighWater.new() -> HighWater { HighWater {} }
 // Call this after each removal, and shrink the collection if it returns true. By then three items
 // have left for each one that has to be copied, so a removal takes amortised constant time.
 pub fn HighWater.note_removal(edit self, remaining: Size) -> Bool {
-  @peak = max(@peak, remaining + 1)
+  @note_drop(remaining + 1, remaining)
+}
+
+// The same, for a collection that has lost any number of items at once.
+pub fn HighWater.note_drop(edit self, before: Size, remaining: Size) -> Bool {
+  @peak = max(@peak, before)
   if @peak <= small_size or remaining > @peak / 4 { return false }
   @peak = remaining
   true

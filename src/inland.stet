@@ -9,7 +9,8 @@ import ./tile { max_side }
 const extent = 1 << 34
 
 pub type Coordinate = Int where -extent * max_side <= it <= extent * max_side
-pub type Margin = Int where 0 <= it <= max_side
+pub type Margin = Int where 0 <= it <= max_side / 2
+pub type Local = Int where 0 <= it < max_side + max_side / 2
 pub type CellSize = Int where 1 <= it <= max_side / 2
 
 pub type Inland {
@@ -53,6 +54,12 @@ pub inline fn Inland.has(self, point: Point, margin: Margin) -> Bool {
 pub inline fn Inland.tile_of(self, coordinate: Coordinate) -> Int {
   // The shift makes the coordinate positive. It's then at most 2^49, and the reciprocal's error of
   // less than 1 is too small to change the quotient.
-  shifted = u64.wrap(coordinate + extent * 2 * @cell_size)
-  Int.wrap(shifted.mul_high(@reciprocal)) -% extent
+  shifted = u64(coordinate + extent * 2 * @cell_size)
+  Int(shifted.mul_high(@reciprocal)) - extent
+}
+
+// Returns the tile that's `margin` before a coordinate, and the coordinate from that tile's start.
+pub inline fn Inland.tile_before(self, coordinate: Coordinate, margin: Margin) -> (Int, Local) {
+  tile = @tile_of(coordinate - margin)
+  (tile, coordinate - tile * 2 * @cell_size)
 }

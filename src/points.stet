@@ -1,56 +1,61 @@
-// The grid apart from its keys: where each item is, by its id. The ids run from 0 with no gaps.
+// The grid's items, arranged by where they are. It's the roster's job to find one by its key.
 
-import hint
+import ./arena { Arena, Id }
 import ./axis { Length }
 import ./directory { TileIndex }
-import ./high_water { HighWater }
 import ./inland { Inland }
+import ./items { Items }
 import ./plane { Cell, Plane, Point }
-import ./tile { Address, Id, Quarter, Spot, Tile, lanes, max_side, spot_at, x_of, y_of }
+import ./tile { Address, Quarter, Spot, Tile, max_side, spot_at, x_of, y_of }
 import ./tiles { Tiles }
 
-data Place { tile: TileIndex, slot: u32 }
+// An item's tile, and which of that tile's items it is.
+pub data Place { tile: TileIndex, slot: u32 }
 
-pub type Points {
+pub type Points<K: Key + Owned + Copy> {
   pub readonly plane: Plane,
   pub readonly inland: Inland,
   // Spots are in units of 2^shift. It's 0 unless a tile is too wide for a spot to be exact.
   pub readonly shift: Int,
   pub readonly tiles: Tiles,
+  pub readonly arena: Arena,
+  pub readonly items: Items<K>,
   pub readonly occupied_cells: Size,
-  places: List<Place>,
-  // Each item's position if spots are rounded, and otherwise empty.
-  positions: List<Point>,
-  high_water: HighWater,
 }
 
-// Whether the tiles hold `count` items, each where its place and its position say, and nothing
-// else.
-pub spec fn Points.is_valid(self, count: Size) -> Bool {
+// Whether the tiles hold each item in its place, which suits its position, and hold nothing else.
+pub spec fn Points.is_valid(self, places: Map<K, Place>) -> Bool {
   @plane.x.cell_size == @plane.y.cell_size
     and @inland == Inland.of(@plane)
     and @shift == shift_for(@plane.x.cell_size)
-    and @places.size == count
-    and @positions.size == (if @has_exact_spots() { 0 } else { count })
+    and @items.keeps_positions == (@shift > 0)
+    and @items.keys.size == places.size
+    and @items.positions.size == (if @shift > 0 { places.size } else { 0 })
     and @tiles.is_valid()
-    and @tiles.all.sum(tile => Int(tile.size)) == count
-    and (every id in 0..count { @is_in_place(Id(id)) })
-    and (every tile in @tiles.all { tile.is_valid(@quarters_in(tile)) })
-    and @occupied_cells == @tiles.all.sum(tile => Set.of(@quarters_in(tile)).size)
+    and @arena.fits(@tiles.all)
+    and @tiles.all.sum(tile => Int(tile.size)) == places.size
+    and (every key, place in places { @holds(place, key) })
+    and (every tile in @tiles.all { tile.cell_counts == @count_cells(tile) })
+    and @occupied_cells == @tiles.all.sum(tile => tile.cell_counts.count(count => count > 0))
 }
 
-spec fn Points.is_in_place(self, id: Id) -> Bool {
-  place = @places[id]
+spec fn Points.holds(self, place: Place, key: K) -> Bool {
   tile = @tiles.all.get(place.tile) else return false
-  place.slot < tile.size <= tile.blocks.size * lanes
-    and tile.id(place.slot) == id
-    and @plane.is_wrapped(@position(id))
-    and tile.address == address_of(@plane.cell_of(@position(id)))
-    and tile.spot(place.slot) == @spot_of(@position(id), tile.address)
+  place.slot < tile.size
+    and @items.keys.get(@arena.ids[tile.start + place.slot]) is some(held)
+    and held == key
+    and @plane.is_wrapped(@position(place))
+    and tile.address == address_of(@plane.cell_of(@position(place)))
+    and @arena.spots[tile.start + place.slot] == @spot_of(@position(place), tile.address)
 }
 
-fn Points.quarters_in(self, tile: Tile) -> List<Int> {
-  List.filled_by(tile.size, slot => quarter_of(@plane.cell_of(@position_in(tile, u32(slot)))))
+fn Points.count_cells(self, tile: Tile) -> [u32; 4] {
+  var counts = [u32(0); 4]
+  for slot in 0..tile.size {
+    counts[quarter_of(@plane.cell_of(@position_in(tile, slot)))] += 1
+  }
+
+  counts
 }
 
 // Once spots are rounded, they may as well be coarse enough for a radius of many cells to fit.
@@ -58,103 +63,61 @@ fn shift_for(cell_size: Length) -> Int {
   if cell_size <= max_side / 2 { 0 } else { u64(cell_size).bit_width() - 9 }
 }
 
-pub fn Points.new(plane: Plane) -> Points {
+pub fn Points.new(plane: Plane) -> Points<K> {
   shift = shift_for(plane.x.cell_size)
   Points {
     plane,
     inland: Inland.of(plane),
     shift,
     tiles: Tiles.new(),
+    arena: Arena.new(),
+    items: Items.new(keeps_positions: shift > 0),
     occupied_cells: 0,
-    places: [],
-    positions: [],
-    high_water: HighWater(),
   }
 }
 
 pub fn Points.has_exact_spots(self) -> Bool { @shift == 0 }
 
-pub fn Points.position(self, id: Id) -> Point {
-  place = @places[id]
+pub fn Points.position(self, place: Place) -> Point {
   @position_in(@tiles.all[place.tile], place.slot)
 }
 
-pub fn Points.position_in(self, tile: Tile, slot: u32) -> Point {
-  if not @has_exact_spots() { return @positions[tile.id(slot)] }
-  spot = tile.spot(slot)
+pub fn Points.position_in(self, tile: Tile, slot: Size) -> Point {
+  if not @has_exact_spots() { return @items.positions[@arena.ids[tile.start + slot]] }
+  spot = @arena.spots[tile.start + slot]
   Point {
     x: Int(@plane.x.tile_start(tile.address.column) + x_of(spot)),
     y: Int(@plane.y.tile_start(tile.address.row) + y_of(spot)),
   }
 }
 
-// Adds an item at a wrapped position, with the next id.
-pub fn Points.push(edit self, position: Point) {
-  place = @settle(Id(@places.size), position)
-  @places.push(place)
-  if not @has_exact_spots() { @positions.push(position) }
+// Adds an item at a wrapped position.
+pub fn Points.insert(edit self, take key: K, position: Point) -> Place {
+  id = @items.push(key, position)
+  @settle(id, position)
 }
 
-// Moves an item to a position that may not be wrapped yet.
-pub inline fn Points.move(edit self, id: Id, to: Point) {
-  if not @try_nudge(id, to) { @relocate(id, @plane.wrap(to)) }
-}
-
-// Makes the usual move, which stays inside an inland cell, and returns false for any other.
-inline fn Points.try_nudge(edit self, id: Id, to: Point) -> Bool {
-  if not @inland.has(to, 0) { return false }
-  place = @places[id]
-  cell_size = @inland.cell_size
-  edit tile = @tiles.all[place.tile]
-
-  // These wrap only for a tile that's near an end of Int, and are still large then.
-  x = to.x -% tile.address.column *% (2 * cell_size)
-  y = to.y -% tile.address.row *% (2 * cell_size)
-  if not (0 <= x < 2 * cell_size and 0 <= y < 2 * cell_size) { return false }
-
-  // A sign that changes means that the item has crossed the middle of its tile.
-  spot = tile.spot(place.slot)
-  crossed_x = (x - cell_size) ^ (x_of(spot) - cell_size)
-  crossed_y = (y - cell_size) ^ (y_of(spot) - cell_size)
-  if (crossed_x | crossed_y) < 0 { return false }
-  tile.set_spot(place.slot, spot_at(x, y))
-  true
-}
-
-fn Points.relocate(edit self, id: Id, to: Point) {
-  hint.no_inline()
-  place = @places[id]
-  old_cell = @plane.cell_of(@position(id))
-  new_cell = @plane.cell_of(to)
-  if not @has_exact_spots() { @positions[id] = to }
-  if address_of(new_cell) != address_of(old_cell) {
-    @vacate(place, old_cell)
-    @places[id] = @settle(id, to)
-    @tidy()
-    return
+// Removes an item, and updates the place of any other that this shifts.
+pub fn Points.remove(edit self, place: Place, edit places: Map<K, Place>) {
+  id = @vacate(place, edit places)
+  @items.swap_remove(id)
+  if @items.keys.get(id) is some(renumbered) {
+    other = places[renumbered]
+    @arena.ids[@tiles.all[other.tile].start + other.slot] = id
   }
-
-  spot = @spot_of(to, address_of(new_cell))
-  edit tile = @tiles.all[place.tile]
-  tile.set_spot(place.slot, spot)
-  @occupied_cells -= Int(tile.leave(quarter_of(old_cell)))
-  @occupied_cells += Int(tile.enter(quarter_of(new_cell)))
 }
 
-// Removes an item and returns where it was. The last item takes over its id.
-pub fn Points.swap_remove(edit self, id: Id) -> Point {
-  position = @position(id)
-  @vacate(@places[id], @plane.cell_of(position))
-  @places.swap_remove(id)
-  if not @has_exact_spots() { @positions.swap_remove(id) }
-  if @places.get(id) is some(place) { @tiles.all[place.tile].set_id(place.slot, id) }
-  if @high_water.note_removal(@places.size) {
-    @places.shrink_to_fit()
-    @positions.shrink_to_fit()
-  }
-
-  @tidy()
-  position
+// Moves an item to a wrapped position in another tile, and returns its new place.
+pub fn Points.move_between_tiles(
+  edit self,
+  place: Place,
+  to: Point,
+  edit places: Map<K, Place>,
+) -> Place {
+  id = @vacate(place, edit places)
+  @items.set_position(id, to)
+  @items.note_stray()
+  @settle(id, to)
 }
 
 // Puts an item in the tile that a position is in.
@@ -164,29 +127,72 @@ fn Points.settle(edit self, id: Id, position: Point) -> Place {
   index = @tiles.find_or_add(address_of(cell))
   edit tile = @tiles.all[index]
   @occupied_cells += Int(tile.enter(quarter_of(cell)))
-  Place { tile: index, slot: tile.push(id, spot) }
+  @arena.push(edit tile, id, spot)
+  Place { tile: index, slot: tile.size - 1 }
 }
 
-// Takes an item out of its tile.
-fn Points.vacate(edit self, place: Place, cell: Cell) {
+// Takes an item out of its tile, and returns its id.
+fn Points.vacate(edit self, place: Place, edit places: Map<K, Place>) -> Id {
+  quarter = quarter_of(@plane.cell_of(@position(place)))
   edit tile = @tiles.all[place.tile]
-  @occupied_cells -= Int(tile.leave(quarter_of(cell)))
-  @places[tile.swap_remove(place.slot)].slot = place.slot
+  @occupied_cells -= Int(tile.leave(quarter))
+  id = @arena.swap_remove(edit tile, place.slot)
+  if place.slot < tile.size {
+    places[@items.keys[@arena.ids[tile.start + place.slot]]] = place
+  }
+
   if tile.size == 0 { @tiles.drop(place.tile) }
+  id
 }
 
-// Gives memory back if most tiles have been dropped.
-fn Points.tidy(edit self) {
-  if not @tiles.is_wasteful(@places.size) { return }
-  @tiles.compact()
-  for index, tile in @tiles.all {
-    for slot in 0..tile.size { @places[tile.id(u32(slot))].tile = TileIndex(index) }
+// Makes the usual move, which stays inside an inland cell, and returns false for any other.
+pub inline fn Points.try_move_in_cell(edit self, place: Place, to: Point) -> Bool {
+  if not @inland.has(to, 0) { return false }
+  cell_size = @inland.cell_size
+  tile = @tiles.all[place.tile]
+
+  // These wrap only for a tile that's near an end of Int, and are still large then.
+  x = to.x -% tile.address.column *% (2 * cell_size)
+  y = to.y -% tile.address.row *% (2 * cell_size)
+  if not (0 <= x < 2 * cell_size and 0 <= y < 2 * cell_size) { return false }
+
+  // A sign that changes means that the item has crossed the middle of its tile.
+  edit spot = @arena.spots[tile.start + place.slot]
+  crossed_x = (x - cell_size) ^ (x_of(spot) - cell_size)
+  crossed_y = (y - cell_size) ^ (y_of(spot) - cell_size)
+  if (crossed_x | crossed_y) < 0 { return false }
+  spot = spot_at(x, y)
+  true
+}
+
+// Moves an item to a wrapped position if that's in the same tile, and otherwise returns false.
+pub fn Points.try_move_in_tile(edit self, place: Place, to: Point) -> Bool {
+  cell = @plane.cell_of(to)
+  if address_of(cell) != @tiles.all[place.tile].address { return false }
+  old_quarter = quarter_of(@plane.cell_of(@position(place)))
+  spot = @spot_of(to, address_of(cell))
+  edit tile = @tiles.all[place.tile]
+  @occupied_cells -= Int(tile.leave(old_quarter))
+  @occupied_cells += Int(tile.enter(quarter_of(cell)))
+  @arena.spots[tile.start + place.slot] = spot
+  if @items.keeps_positions { @items.set_position(@arena.ids[tile.start + place.slot], to) }
+  true
+}
+
+// Does whatever upkeep the changes so far have paid for. That may renumber the tiles in `places`.
+pub fn Points.tidy(edit self, edit places: Map<K, Place>) {
+  if @arena.is_wasteful(places.size, @tiles.size()) { @arena.pack(edit @tiles.all) }
+  if @items.are_scattered() { @items.renumber(@arena.renumber(@tiles.all, places.size)) }
+  if @tiles.is_wasteful(places.size) {
+    new_indexes = @tiles.compact()
+    for _, edit place in places { place.tile = new_indexes[place.tile] }
   }
 }
 
 fn Points.spot_of(self, position: Point, address: Address) -> Spot {
-  x = position.x - @plane.x.tile_start(address.column)
-  y = position.y - @plane.y.tile_start(address.row)
+  // A tile may be wider than an Int can measure, but not than a u64 can.
+  x = u64(position.x - @plane.x.tile_start(address.column))
+  y = u64(position.y - @plane.y.tile_start(address.row))
   spot_at(Int(x >> @shift), Int(y >> @shift))
 }
 

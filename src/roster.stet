@@ -1,38 +1,49 @@
-// Gives each key an id, from 0 up with no gaps.
+// Finds an item's place by its key.
 //
 // A simulation moves its items in much the same order in every frame. So the roster remembers which
 // item was moved after which, and can usually find a key with one comparison and no hashing.
 
 import ./high_water { HighWater }
-import ./tile { Id }
+import ./points { Place }
 
-// No key has this id.
-const nobody: Id = u32.max_value()
+// A key's position in `places`.
+pub type Index = u32
+
+// No key has this index.
+const nobody: Index = u32.max_value()
 
 pub type Roster<K: Key + Owned + Copy> {
-  // A key's id is its position here.
-  pub readonly keys: Set<K>,
+  pub places: Map<K, Place>,
   pub readonly high_water: HighWater,
-  // The rest is only for guessing, and may be out of date. `successors` has the id that last came
-  // after each id. Past its end, and so for as long as items move in the order of their ids, the
-  // guess is the next id.
-  last: Id,
-  successors: List<Id>,
+  // The rest is only for guessing, and may be out of date. `successors` has the index that last
+  // came after each index. Past its end, and so for as long as items move in the order of their
+  // indexes, the guess is the next index.
+  last: Index,
+  successors: List<Index>,
 }
 
 pub fn Roster.new() -> Roster<K> {
-  Roster { keys: Set(), high_water: HighWater(), last: nobody, successors: [] }
+  Roster { places: Map(), high_water: HighWater(), last: nobody, successors: [] }
 }
 
-// Returns a key's id, and notes that it has had its turn.
-pub inline fn Roster.take_turn(edit self, key: K) -> Id? {
-  tested claim identical(@keys, old @keys)
-  tested claim if result is some(id) { @keys.position(key) == Int(id) } else { not @keys.has(key) }
+// Returns a key's index, and notes that it has had its turn.
+pub inline fn Roster.take_turn(edit self, key: K) -> Index? {
+  tested claim identical(@places, old @places)
+  tested claim if result is some(index) {
+    @places.position(key) == Int(index)
+  } else {
+    not @places.has(key)
+  }
 
   guess = @guess()
-  id = if guess < @keys.size and @keys.key_at(guess) == key { Id(guess) } else { try @learn(key) }
-  @last = id
-  id
+  index = if guess < @places.size and @places.key_at(guess) == key {
+    Index(guess)
+  } else {
+    try @learn(key)
+  }
+
+  @last = index
+  index
 }
 
 inline fn Roster.guess(self) -> Size {
@@ -40,34 +51,35 @@ inline fn Roster.guess(self) -> Size {
 }
 
 // Looks up a key that wasn't the one expected.
-fn Roster.learn(edit self, key: K) -> Id? {
-  tested claim identical(@keys, old @keys)
-  tested claim if result is some(id) { @keys.position(key) == Int(id) } else { not @keys.has(key) }
-
-  id = Id(try @keys.position(key))
-
-  // Going from the last id back to the first isn't worth starting a list for.
-  is_new_round = id == 0 and @last == @keys.size - 1 and @successors.is_empty()
-  if @last < @keys.size and not is_new_round {
-    while @successors.size <= @last { @successors.push(Id(@successors.size + 1)) }
-    @successors[@last] = id
+fn Roster.learn(edit self, key: K) -> Index? {
+  tested claim identical(@places, old @places)
+  tested claim if result is some(index) {
+    @places.position(key) == Int(index)
+  } else {
+    not @places.has(key)
   }
 
-  id
+  index = Index(try @places.position(key))
+
+  // Going from the last index back to the first isn't worth starting a list for.
+  is_new_round = index == 0 and @last == @places.size - 1 and @successors.is_empty()
+  if @last < @places.size and not is_new_round {
+    while @successors.size <= @last { @successors.push(Index(@successors.size + 1)) }
+    @successors[@last] = index
+  }
+
+  index
 }
 
-// Gives a key the next id, or returns false if it already has one.
-pub fn Roster.add(edit self, key: K) -> Bool { @keys.add(key) }
-
-// Removes a key and returns its id, which the last key takes over.
-pub fn Roster.swap_remove(edit self, key: K) -> Id? {
-  id = Id(try @keys.position(key))
-  @keys.swap_remove(key)
-  if @successors.size > @keys.size { @successors.swap_remove(id) }
-  if @high_water.note_removal(@keys.size) {
-    @keys.shrink_to_fit()
+// Removes a key and returns its place. The last key takes over its index.
+pub fn Roster.remove(edit self, key: K) -> Place? {
+  index = try @places.position(key)
+  place = @places.swap_remove(key)
+  if @successors.size > @places.size { @successors.swap_remove(index) }
+  if @high_water.note_removal(@places.size) {
+    @places.shrink_to_fit()
     @successors.shrink_to_fit()
   }
 
-  id
+  place
 }

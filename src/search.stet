@@ -1,65 +1,118 @@
 // Finds the items that are within a radius of a point.
 
-import masks
+import ./arena { Id }
 import ./axis { Axis }
+import ./directory { TileIndex }
+import ./inland { Inland }
 import ./plane { Point }
 import ./points { Points }
 import ./sieve { Coordinate, Radius }
-import ./tile { Id, lanes }
-import ./window
-
-// How many slots a mask has bits for.
-const mask_size = 64
+import ./tile { Address }
+import ./tiles { Tiles }
+import ./window { Run, Window }
 
 // Calls `visit` with the id and the offset of each item within `radius` of a center.
-pub inline fn each_within<E>(
-  points: Points,
+pub inline fn each_within<K: Key + Owned + Copy, E>(
+  points: Points<K>,
   center: Point,
   radius: Int,
   visit: fn(Id, Point) fails E,
 ) fails E {
-  if window.around(points, center, radius) is some(near) {
-    near.each(points.tiles.all, visit)
-  } else {
+  inland = points.inland
+  if 0 <= radius <= inland.cell_size and inland.has(center, radius) {
+    window_around(points.tiles, inland, center, radius).each(points.arena, visit)
+  } else if radius >= 0 {
     each_in_spans(points, points.plane.wrap(center), radius, visit)
   }
 }
 
+// The usual query is inland and has a radius of up to a cell, so its circle is in two by two tiles.
+inline fn window_around(tiles: Tiles, inland: Inland, center: Point, radius: Radius) -> Window {
+  side = 2 * inland.cell_size
+  (column, x) = inland.tile_before(center.x, radius)
+  (row, y) = inland.tile_before(center.y, radius)
+  var runs = [
+    run_at(tiles, Address { column, row }, x, y),
+    run_at(tiles, Address { column: column + 1, row }, x - side, y),
+    run_at(tiles, Address { column, row: row + 1 }, x, y - side),
+    run_at(tiles, Address { column: column + 1, row: row + 1 }, x - side, y - side),
+  ]
+
+  // A smaller circle may not reach the second column or the second row.
+  if radius < inland.cell_size {
+    reaches_right = x + radius >= side
+    reaches_down = y + radius >= side
+    runs[1].size *= u32(reaches_right)
+    runs[2].size *= u32(reaches_down)
+    runs[3].size *= u32(reaches_right & reaches_down)
+  }
+
+  Window { runs, radius }
+}
+
+inline fn run_at(tiles: Tiles, address: Address, x: Coordinate, y: Coordinate) -> Run {
+  (start, size) = tiles.run_at(address)
+  Run { start, size, origin: sieve.origin_at(x, y) }
+}
+
 // The general search, which takes any radius and any cell size. Its center is wrapped.
-fn each_in_spans<E>(points: Points, center: Point, radius: Int, visit: fn(Id, Point) fails E)
-    fails E {
-  if radius < 0 { return }
+fn each_in_spans<K: Key + Owned + Copy, E>(
+  points: Points<K>,
+  center: Point,
+  radius: Int,
+  visit: fn(Id, Point) fails E,
+) fails E {
   plane = points.plane
   columns = plane.x.span(center.x, radius).in_tiles()
   rows = plane.y.span(center.y, radius).in_tiles()
-  sieve_radius = sieve_radius_for(points, radius)
-  for index in points.tiles.find(columns, rows) {
-    tile = points.tiles.all[index]
-    for first in 0..Int(tile.size) by mask_size {
-      var candidates = if sieve_radius is some(scaled) {
-        x = from_tile_start(plane.x, center.x, tile.address.column, points.shift)
-        y = from_tile_start(plane.y, center.y, tile.address.row, points.shift)
-        blocks = tile.used_blocks()[first / lanes..].first_items(mask_size / lanes)
-        sieve.slots_within(blocks, sieve.origin_at(x, y), scaled)
-      } else {
-        u64.max_value() >> max(0, first + mask_size - tile.size)
-      }
-
-      while candidates != 0 {
-        slot = u32(first + masks.first_set_bit(candidates))
-        candidates = masks.clear_first_set_bit(candidates)
+  nearby = points.tiles.find(columns, rows)
+  sieve_radius = sieve_radius_for(points, radius) else {
+    for index in nearby {
+      tile = points.tiles.all[index]
+      for slot in 0..tile.size {
         position = points.position_in(tile, slot)
         if plane.is_within(center, position, radius) {
-          visit(tile.id(slot), plane.offset(center, position))
+          visit(points.arena.ids[tile.start + slot], plane.offset(center, position))
         }
       }
+    }
+
+    return
+  }
+
+  for group in nearby.chunks(4) {
+    window = window_of(points, group, center, sieve_radius)
+    if points.has_exact_spots() {
+      window.each(points.arena, visit)
+    } else {
+      window.each(points.arena, (id, _) => {
+        position = points.items.positions[id]
+        if plane.is_within(center, position, radius) { visit(id, plane.offset(center, position)) }
+      })
     }
   }
 }
 
+fn window_of<K: Key + Owned + Copy>(
+  points: Points<K>,
+  group: [TileIndex],
+  center: Point,
+  radius: Radius,
+) -> Window {
+  var runs = [Run {}; 4]
+  for corner, index in group {
+    tile = points.tiles.all[index]
+    x = from_tile_start(points.plane.x, center.x, tile.address.column, points.shift)
+    y = from_tile_start(points.plane.y, center.y, tile.address.row, points.shift)
+    runs[corner] = Run { start: tile.start, size: tile.size, origin: sieve.origin_at(x, y) }
+  }
+
+  Window { runs, radius }
+}
+
 // Returns a radius in the units of spots that passes each item that's within `radius`. It's none if
 // that's too large to sieve, or if a tile's items could be near in both directions round the world.
-fn sieve_radius_for(points: Points, radius: Int) -> Radius? {
+fn sieve_radius_for<K: Key + Owned + Copy>(points: Points<K>, radius: Int) -> Radius? {
   if not (has_one_way(points.plane.x, radius) and has_one_way(points.plane.y, radius)) {
     return none
   }

@@ -8,24 +8,24 @@ import ./tile { Address, Tile }
 // Items refer to their tile by its index in `all`, so only `compact` changes those.
 pub type Tiles {
   pub all: List<Tile>,
-  // The indexes in `all` whose tiles were dropped, for new ones to reuse.
+  // The indexes in `all` whose tiles were dropped, for new ones to reuse with their room.
   vacant: List<TileIndex>,
   directory: Directory,
 }
 
-// Whether each tile either holds an item and can be found, or is vacant and has no blocks.
+// Whether each tile either holds an item and can be found, or is vacant.
 pub spec fn Tiles.is_valid(self) -> Bool {
   @directory.is_valid(@all)
-    and @all[no_tile].blocks.size == 1
+    and not @all.is_empty()
     and is_distinct(@vacant)
-    and (every index in @vacant { @all.get(index) is some(tile) and tile.blocks.is_empty() })
+    and (every index in @vacant { no_tile < index < @all.size })
     and every index, tile in @all {
       (tile.size == 0) == (index == no_tile or @vacant.has(TileIndex(index)))
     }
 }
 
 pub fn Tiles.new() -> Tiles {
-  all: List<Tile> = [Tile.blank()]
+  all: List<Tile> = [Tile { address: Address { column: 0, row: 0 } }]
   directory = Directory.of(all)
   Tiles { all, vacant: [], directory }
 }
@@ -35,22 +35,27 @@ pub fn Tiles.size(self) -> Int { @all.size - 1 - @vacant.size }
 // Returns the tile at an address, or `no_tile`.
 pub inline fn Tiles.at(self, address: Address) -> TileIndex { @directory.find(@all, address) }
 
+// Returns the start and the size of the run of items at an address.
+pub inline fn Tiles.run_at(self, address: Address) -> (Size, u32) {
+  tile = @all[@directory.candidate(address)]
+  is_there = ((tile.address.column ^ address.column) | (tile.address.row ^ address.row)) == 0
+  (tile.start, tile.size * u32(is_there))
+}
+
 // Returns the tile at an address, and first adds an empty one if there's none.
 pub fn Tiles.find_or_add(edit self, address: Address) -> TileIndex {
   found = @at(address)
   if found != no_tile { return found }
   if @directory.is_worn(@all.size) { @directory = Directory.of(@all) }
   index = @vacant.pop() else TileIndex(@all.size)
-  if index == @all.size { @all.push(Tile.new(address)) } else { @all[index] = Tile.new(address) }
+  if index == @all.size { @all.push(Tile { address }) } else { @all[index].address = address }
   @directory.add(@all, index)
   index
 }
 
 // Drops a tile whose last item has left.
 pub fn Tiles.drop(edit self, index: TileIndex) {
-  address = @all[index].address
-  @directory.remove(address)
-  @all[index] = Tile.new(address)
+  @directory.remove(@all[index].address)
   @vacant.push(index)
 }
 
@@ -60,12 +65,19 @@ pub fn Tiles.is_wasteful(self, item_count: Size) -> Bool {
   @vacant.size > max(8, max(3 * @size(), item_count / 8))
 }
 
-// Gives back the room of the tiles that were dropped, and renumbers the rest.
-pub fn Tiles.compact(edit self) {
-  @all.retain(tile => not tile.blocks.is_empty())
-  @all.shrink_to_fit()
+// Forgets the tiles that were dropped, and returns the new index of each of the others.
+pub fn Tiles.compact(edit self) -> List<TileIndex> {
+  var kept: List<Tile> = [@all[no_tile]], new_indexes = List.filled(@all.size, no_tile)
+  for index, tile in @all {
+    if tile.size == 0 { continue }
+    new_indexes[index] = TileIndex(kept.size)
+    kept.push(tile)
+  }
+
+  @directory = Directory.of(kept)
+  @all = kept
   @vacant = []
-  @directory = Directory.of(@all)
+  new_indexes
 }
 
 // Returns the tiles that are in both spans. It goes through the spans' addresses or the tiles,

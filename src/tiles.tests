@@ -6,9 +6,9 @@ test "looking tiles up and scanning for them find the same ones" (
   y: u8,
 ) {
   var tiles = Tiles.new()
-  for id, (column, row) in filled {
+  for (column, row) in filled {
     index = tiles.find_or_add(Address { column: column % 5, row: row % 5 })
-    _ = tiles.all[index].push(u32(id), 0)
+    tiles.all[index].size += 1
   }
 
   for radius in 0..4 {
@@ -20,7 +20,7 @@ test "looking tiles up and scanning for them find the same ones" (
 
 fn Tiles.occupy(edit self, address: Address) -> TileIndex {
   index = @find_or_add(address)
-  _ = @all[index].push(0, 0)
+  @all[index].size = 1
   index
 }
 
@@ -33,6 +33,7 @@ test "tiles are found as they come and go, even if a whole row wants one slot" (
     address = Address { column: Int(column % 16) * spacing, row: -Int(is_low) }
     expect tiles.at(address) == (expected.get(address) else no_tile)
     if expected.swap_remove(address) is some(index) {
+      tiles.all[index].size = 0
       tiles.drop(index)
     } else {
       expected[address] = tiles.occupy(address)

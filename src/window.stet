@@ -1,89 +1,50 @@
-// The usual query, whose radius is up to a cell, and so has its circle inside two by two tiles.
+// Finds the items of up to four tiles that are in a circle.
 
 import masks
-import ./directory { TileIndex, no_tile }
-import ./inland { Inland }
+import ./arena { Arena, Id, lanes }
 import ./plane { Point }
-import ./points { Points }
-import ./sieve { Coordinate, Origin, Radius, Step }
-import ./tile { Address, Id, Tile, lanes }
+import ./sieve { Origin, Radius, Step }
+import ./tile { Spot }
 
-// The four tiles, row by row, and the circle's center as measured from each.
-pub data Window { tiles: [TileIndex; 4], origins: [Origin; 4], radius: Radius }
+// A tile's entries, and the circle's center as measured from that tile.
+pub data Run { start: Size = 0, size: u32 = 0, origin: Origin = 0 }
 
-// The first tile that a circle touches along an axis, and its center from there and from the next.
-data Reach { tile: Int, center: Coordinate, center_in_next: Coordinate, touches_next: Bool }
-
-inline fn reach(inland: Inland, center: Int, radius: Radius) -> Reach {
-  side = 2 * inland.cell_size
-  tile = inland.tile_of(center - radius)
-  inside = center - tile * side
-  Reach {
-    tile,
-    center: inside,
-    center_in_next: inside - side,
-    touches_next: inside + radius >= side,
-  }
-}
-
-// Returns the window of a query, or none if it needs the general search.
-pub inline fn around(points: Points, center: Point, radius: Int) -> Window? {
-  inland = points.inland
-  if not (0 <= radius <= inland.cell_size and inland.has(center, radius)) { return none }
-  x = reach(inland, center.x, radius)
-  y = reach(inland, center.y, radius)
-  tiles = points.tiles
-  right = tiles.at(Address { column: x.tile + 1, row: y.tile })
-  below = tiles.at(Address { column: x.tile, row: y.tile + 1 })
-  diagonal = tiles.at(Address { column: x.tile + 1, row: y.tile + 1 })
-  Window {
-    tiles: [
-      tiles.at(Address { column: x.tile, row: y.tile }),
-      if x.touches_next { right } else { no_tile },
-      if y.touches_next { below } else { no_tile },
-      if x.touches_next & y.touches_next { diagonal } else { no_tile },
-    ],
-    origins: [
-      sieve.origin_at(x.center, y.center),
-      sieve.origin_at(x.center_in_next, y.center),
-      sieve.origin_at(x.center, y.center_in_next),
-      sieve.origin_at(x.center_in_next, y.center_in_next),
-    ],
-    radius,
-  }
-}
+pub data Window { runs: [Run; 4], radius: Radius }
 
 // Calls `visit` with the id and the offset of each item in the circle.
-pub inline fn Window.each<E>(self, tiles: [Tile], visit: fn(Id, Point) fails E) fails E {
-  var most: u32 = 0
-  for corner in 0..4 { most = max(most, tiles[@tiles[corner]].size) }
-  if most <= lanes {
-    var found = @sift_first_blocks(tiles)
+pub inline fn Window.each<E>(self, arena: Arena, visit: fn(Id, Point) fails E) fails E {
+  if (@runs[0].size | @runs[1].size | @runs[2].size | @runs[3].size) < lanes {
+    var found = @sift_short_runs(arena.spots)
     while found != 0 {
       bit = masks.first_set_bit(found)
       found = masks.clear_first_set_bit(found)
-      block = tiles[@tiles[bit / lanes]].blocks[0]
-      step = sieve.step_to(block.spots[bit % lanes], @origins[bit / lanes])
-      visit(block.ids[bit % lanes], offset_of(step))
+      run = @runs[bit / lanes]
+      entry = run.start + bit % lanes
+      step = sieve.step_to(arena.spots[entry], run.origin)
+      visit(arena.ids[entry], Point { x: sieve.across(step), y: sieve.down(step) })
     }
 
     return
   }
 
   var batch = Batch {}
-  while batch.corner < 4 {
-    for hit in 0..@fill(tiles, edit batch) { visit(batch.ids[hit], offset_of(batch.steps[hit])) }
+  loop {
+    for hit in 0..@fill(arena.spots, arena.ids, edit batch) {
+      visit(batch.ids[hit], Point { x: batch.steps[2 * hit], y: batch.steps[2 * hit + 1] })
+    }
+
+    if batch.is_last { break }
   }
 }
 
-inline fn offset_of(step: Step) -> Point { Point { x: sieve.across(step), y: sieve.down(step) } }
-
-// Returns a bit for each item in the circle, among the first eight of each tile.
-simd fn Window.sift_first_blocks(self, tiles: [Tile]) -> u64 {
+// Returns a bit for each item in the circle, if each tile's items fit in one row of lanes.
+simd fn Window.sift_short_runs(self, spots: [Spot]) -> u64 {
   var found: u64 = 0
   for corner in 0..4 {
-    block = tiles[@tiles[corner]].blocks[0]
-    found |= u64(sieve.lanes_within(block, @origins[corner], @radius)) << (corner * lanes)
+    run = @runs[corner]
+    steps = sieve.steps_from(spots, run.start, run.origin)
+    mask = sieve.lanes_within(steps, run.size, @radius)
+    found |= u64(mask) << (corner * lanes)
   }
 
   found
@@ -91,57 +52,70 @@ simd fn Window.sift_first_blocks(self, tiles: [Tile]) -> u64 {
 
 const batch_size = 128
 
-// Some of the items in a circle, and the block that the search has come to. Gathering them first
+// Some of the items in a circle, and the row that the search has come to. Gathering them first
 // leaves one loop over the visits, and so one end of a loop that the processor can't predict.
 data Batch {
-  steps: [Step; batch_size] = [0; batch_size],
+  steps: [i16; 2 * batch_size] = [0; 2 * batch_size],
   ids: [Id; batch_size] = [0; batch_size],
-  corner: Size = 0,
-  block: Size = 0,
+  next_row: Size = 0,
+  is_last: Bool = false,
 }
 
 // Puts the next items in a batch, and returns how many.
-simd fn Window.fill(self, tiles: [Tile], edit batch: Batch) -> Int {
+simd fn Window.fill(self, spots: [Spot], ids: [Id], edit batch: Batch) -> Int {
+  require ids.size == spots.size
   claim 0 <= result <= batch_size
 
-  var count = 0, first = batch.block
-  for corner in batch.corner..4 {
-    blocks = tiles[@tiles[corner]].used_blocks()
-    origin = @origins[corner]
-    for index in first..blocks.size {
-      if count > batch_size - lanes {
-        batch.corner = corner
-        batch.block = index
-        return count
-      }
-
-      block = blocks[index]
-      mask = sieve.lanes_within(block, origin, @radius)
-      order = packing_orders[mask & 255]
-      var steps = [Step(0); lanes], ids = block.ids
-      for lane in 0..lanes { steps[lane] = sieve.step_to(block.spots[lane], origin) }
-      for lane in 0..lanes { batch.steps[count + lane] = steps[order[lane] & 7] }
-      for lane in 0..lanes { batch.ids[count + lane] = ids[order[lane] & 7] }
-      count += (mask & 255).count_ones()
-    }
-
-    first = 0
+  // The runs are laid end to end, each rounded up to whole rows, so that one loop can go through
+  // them all. A loop for each would end unpredictably four times.
+  var firsts = [0; 5], bases = [0; 4], ends = [0; 4]
+  for corner in 0..4 {
+    run = @runs[corner]
+    firsts[corner + 1] = firsts[corner] + (Int(run.size) + lanes - 1) / lanes * lanes
+    bases[corner] = run.start - firsts[corner]
+    ends[corner] = firsts[corner] + run.size
   }
 
-  batch.corner = 4
+  var count = 0
+  for row in batch.next_row..firsts[4] by lanes {
+    if count > batch_size - lanes {
+      batch.next_row = row
+      return count
+    }
+
+    corner = Int(row >= firsts[1]) + Int(row >= firsts[2]) + Int(row >= firsts[3])
+    entry = bases[corner] + row
+    steps = sieve.steps_from(spots, entry, @runs[corner].origin)
+    mask = sieve.lanes_within(steps, ends[corner] - row, @radius)
+    order = packing_orders[mask]
+    var row_ids = [Id(0); lanes], packed = [Step(0); lanes]
+    for lane in 0..lanes { row_ids[lane] = ids[entry + lane] }
+    for lane in 0..lanes { packed[lane] = steps[order[lane]] }
+    for lane in 0..lanes {
+      batch.steps[2 * (count + lane)] = i16.wrap(packed[lane])
+      batch.steps[2 * (count + lane) + 1] = i16.wrap(packed[lane] >> 16)
+    }
+
+    for lane in 0..lanes { batch.ids[count + lane] = row_ids[order[lane]] }
+    count += mask.count_ones()
+  }
+
+  batch.is_last = true
   count
 }
 
-// For each mask, the lanes whose bits are set, and then zeros.
-const packing_orders: [[u8; lanes]; 256] = list_packing_orders()
+type Lane = u8 where it < lanes
 
-fn list_packing_orders() -> [[u8; lanes]; 256] {
-  var orders = [[u8(0); lanes]; 256]
+// For each mask, the lanes whose bits are set, and then zeros.
+const packing_orders: [[Lane; lanes]; 256] = list_packing_orders()
+
+fn list_packing_orders() -> [[Lane; lanes]; 256] {
+  var orders = [[Lane(0); lanes]; 256]
   for mask in 0..256 {
     var count = 0
     for lane in 0..lanes {
       if (mask >> lane) & 1 == 0 { continue }
-      orders[mask][count] = u8(lane)
+      orders[mask][count] = Lane(lane)
       count += 1
     }
   }

@@ -1,0 +1,48 @@
+import ./tile { Address }
+
+fn empty_tiles(count: Size) -> List<Tile> {
+  List.filled_by(count, column => Tile { address: Address { column, row: 0 } })
+}
+
+type Call = push(u8) | remove(u8, u8) | pack
+
+test "each tile keeps its items in order, as runs are moved and packed" (calls: List<Call>) {
+  var arena = Arena.new(), tiles = empty_tiles(3)
+  var expected = List.filled(3, List<Int>())
+  for id, call in calls {
+    match call {
+      :push(n) => {
+        arena.push(edit tiles[n % 3], Id(id), Spot(id))
+        expected[n % 3].push(id)
+      }
+      :remove(n, choice) => if tiles[n % 3].size > 0 {
+        slot = u32(choice) % tiles[n % 3].size
+        expect arena.swap_remove(edit tiles[n % 3], slot) == expected[n % 3].swap_remove(slot)
+      }
+      :pack => arena.pack(edit tiles)
+    }
+
+    expect arena.fits(tiles)
+    for n, tile in tiles {
+      expect tile.size == expected[n].size
+      for slot, item in expected[n] {
+        entry = tile.start + slot
+        expect arena.ids[entry] == item and arena.spots[entry] == item
+      }
+    }
+  }
+}
+
+test "the entries that packing visits come to a few for each item, even in one crowded tile" {
+  var arena = Arena.new(), tiles = empty_tiles(1), visited = 0
+  for id in 0..5000 {
+    arena.push(edit tiles[0], Id(id), 0)
+    if arena.is_wasteful(id + 1, 1) {
+      visited += arena.size()
+      arena.pack(edit tiles)
+      expect not arena.is_wasteful(id + 1, 1)
+    }
+  }
+
+  expect visited <= 25 * 5000
+}
