@@ -162,6 +162,9 @@ pub inline fn Points.try_move_in_cell(edit self, place: Place, to: Point) -> Boo
   crossed_y = (y - cell_size) ^ (y_of(spot) - cell_size)
   if (crossed_x | crossed_y) < 0 { return false }
   spot = spot_at(x, y)
+
+  // The next query is often around this item, and then needs its key.
+  @items.keys.prefetch(@arena.ids[tile.start + place.slot])
   true
 }
 

@@ -51,6 +51,7 @@ simd fn Window.sift_short_runs(self, spots: [Spot]) -> u64 {
 }
 
 const batch_size = 128
+const entries_per_line = 16
 
 // Some of the items in a circle, and the row that the search has come to. Gathering them first
 // leaves one loop over the visits, and so one end of a loop that the processor can't predict.
@@ -65,6 +66,14 @@ data Batch {
 simd fn Window.fill(self, spots: [Spot], ids: [Id], edit batch: Batch) -> Int {
   require ids.size == spots.size
   claim 0 <= result <= batch_size
+
+  // The runs are far apart, so their cache misses are best waited for together.
+  for corner in 0..4 {
+    for line in 0..2 {
+      spots.prefetch(@runs[corner].start + line * entries_per_line)
+      ids.prefetch(@runs[corner].start + line * entries_per_line)
+    }
+  }
 
   // The runs are laid end to end, each rounded up to whole rows, so that one loop can go through
   // them all. A loop for each would end unpredictably four times.
