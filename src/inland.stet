@@ -6,9 +6,10 @@ import ./plane { Plane, Point }
 import ./tile { max_side }
 
 // The inland goes this many tiles from zero, unless the world ends first.
-const extent = 1 << 34
+const extent = 1 << 30
 
 pub type Coordinate = Int where -extent * max_side <= it <= extent * max_side
+pub type TileNumber = Int where -extent <= it <= extent
 pub type Margin = Int where 0 <= it <= max_side / 2
 pub type Local = Int where 0 <= it < max_side + max_side / 2
 pub type CellSize = Int where 1 <= it <= max_side / 2
@@ -52,14 +53,18 @@ pub inline fn Inland.has(self, point: Point, margin: Margin) -> Bool {
 
 // Returns the column or the row of the tile that an inland coordinate is in.
 pub inline fn Inland.tile_of(self, coordinate: Coordinate) -> Int {
-  // The shift makes the coordinate positive. It's then at most 2^49, and the reciprocal's error of
+  // The shift makes the coordinate positive. It's then at most 2^45, and the reciprocal's error of
   // less than 1 is too small to change the quotient.
   shifted = u64(coordinate + extent * 2 * @cell_size)
   Int(shifted.mul_high(@reciprocal)) - extent
 }
 
 // Returns the tile that's `margin` before a coordinate, and the coordinate from that tile's start.
-pub inline fn Inland.tile_before(self, coordinate: Coordinate, margin: Margin) -> (Int, Local) {
+pub inline fn Inland.tile_before(
+  self,
+  coordinate: Coordinate,
+  margin: Margin,
+) -> (TileNumber, Local) {
   tile = @tile_of(coordinate - margin)
   (tile, coordinate - tile * 2 * @cell_size)
 }

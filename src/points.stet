@@ -128,7 +128,9 @@ fn Points.settle(edit self, id: Id, position: Point) -> Place {
   edit tile = @tiles.all[index]
   @occupied_cells += Int(tile.enter(quarter_of(cell)))
   @arena.push(edit tile, id, spot)
-  Place { tile: index, slot: tile.size - 1 }
+  slot = tile.size - 1
+  @tiles.note_change(index)
+  Place { tile: index, slot }
 }
 
 // Takes an item out of its tile, and returns its id.
@@ -141,7 +143,7 @@ fn Points.vacate(edit self, place: Place, edit places: Map<K, Place>) -> Id {
     places[@items.keys[@arena.ids[tile.start + place.slot]]] = place
   }
 
-  if tile.size == 0 { @tiles.drop(place.tile) }
+  @tiles.note_change(place.tile)
   id
 }
 
@@ -184,7 +186,11 @@ pub fn Points.try_move_in_tile(edit self, place: Place, to: Point) -> Bool {
 
 // Does whatever upkeep the changes so far have paid for. That may renumber the tiles in `places`.
 pub fn Points.tidy(edit self, edit places: Map<K, Place>) {
-  if @arena.is_wasteful(places.size, @tiles.size()) { @arena.pack(edit @tiles.all) }
+  if @arena.is_wasteful(places.size, @tiles.size()) {
+    @arena.pack(edit @tiles.all)
+    @tiles.note_packing()
+  }
+
   if @items.are_scattered() { @items.renumber(@arena.renumber(@tiles.all, places.size)) }
   if @tiles.is_wasteful(places.size) {
     new_indexes = @tiles.compact()

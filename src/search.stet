@@ -2,12 +2,11 @@
 
 import ./arena { Id }
 import ./axis { Axis }
-import ./directory { TileIndex }
+import ./directory { Small, TileIndex }
 import ./inland { Inland }
 import ./plane { Point }
 import ./points { Points }
 import ./sieve { Coordinate, Radius }
-import ./tile { Address }
 import ./tiles { Tiles }
 import ./window { Run, Window }
 
@@ -32,10 +31,10 @@ inline fn window_around(tiles: Tiles, inland: Inland, center: Point, radius: Rad
   (column, x) = inland.tile_before(center.x, radius)
   (row, y) = inland.tile_before(center.y, radius)
   var runs = [
-    run_at(tiles, Address { column, row }, x, y),
-    run_at(tiles, Address { column: column + 1, row }, x - side, y),
-    run_at(tiles, Address { column, row: row + 1 }, x, y - side),
-    run_at(tiles, Address { column: column + 1, row: row + 1 }, x - side, y - side),
+    run_at(tiles, column, row, x, y),
+    run_at(tiles, column + 1, row, x - side, y),
+    run_at(tiles, column, row + 1, x, y - side),
+    run_at(tiles, column + 1, row + 1, x - side, y - side),
   ]
 
   // A smaller circle may not reach the second column or the second row.
@@ -50,8 +49,8 @@ inline fn window_around(tiles: Tiles, inland: Inland, center: Point, radius: Rad
   Window { runs, radius }
 }
 
-inline fn run_at(tiles: Tiles, address: Address, x: Coordinate, y: Coordinate) -> Run {
-  (start, size) = tiles.run_at(address)
+inline fn run_at(tiles: Tiles, column: Small, row: Small, x: Coordinate, y: Coordinate) -> Run {
+  (start, size) = tiles.run_at(column, row)
   Run { start, size, origin: sieve.origin_at(x, y) }
 }
 

@@ -1,7 +1,7 @@
 // The tiles that hold an item, which are found by their addresses.
 
 import ./axis { Span }
-import ./directory { Directory, TileIndex, no_tile }
+import ./directory { Directory, Small, TileIndex, no_tile }
 import ./distinct { is_distinct }
 import ./tile { Address, Tile }
 
@@ -33,13 +33,11 @@ pub fn Tiles.new() -> Tiles {
 pub fn Tiles.size(self) -> Int { @all.size - 1 - @vacant.size }
 
 // Returns the tile at an address, or `no_tile`.
-pub inline fn Tiles.at(self, address: Address) -> TileIndex { @directory.find(@all, address) }
+pub fn Tiles.at(self, address: Address) -> TileIndex { @directory.find(@all, address) }
 
 // Returns the start and the size of the run of items at an address.
-pub inline fn Tiles.run_at(self, address: Address) -> (Size, u32) {
-  tile = @all[@directory.candidate(address)]
-  is_there = ((tile.address.column ^ address.column) | (tile.address.row ^ address.row)) == 0
-  (tile.start, tile.size * u32(is_there))
+pub inline fn Tiles.run_at(self, column: Small, row: Small) -> (Size, u32) {
+  @directory.run_at(@all, column, row)
 }
 
 // Returns the tile at an address, and first adds an empty one if there's none.
@@ -53,8 +51,19 @@ pub fn Tiles.find_or_add(edit self, address: Address) -> TileIndex {
   index
 }
 
-// Drops a tile whose last item has left.
-pub fn Tiles.drop(edit self, index: TileIndex) {
+// Call this after changing a tile's start or size. It drops a tile whose last item has left.
+pub fn Tiles.note_change(edit self, index: TileIndex) {
+  if @all[index].size > 0 { @directory.refresh(@all, @all[index].address) } else { @drop(index) }
+}
+
+// Call this after moving all of the tiles' runs.
+pub fn Tiles.note_packing(edit self) {
+  for tile in @all {
+    if tile.size > 0 { @directory.refresh(@all, tile.address) }
+  }
+}
+
+fn Tiles.drop(edit self, index: TileIndex) {
   @directory.remove(@all[index].address)
   @vacant.push(index)
 }
