@@ -73,9 +73,8 @@ pub fn Arena.is_wasteful(self, item_count: Size, tile_count: Size) -> Bool {
 
 // Closes the gaps between the runs, and takes back the room that tiles have stopped using.
 pub fn Arena.pack(edit self, edit tiles: [Tile]) {
-  var order = List.filled_by(tiles.size, index => u32(index)), end: Size = 0
-  order.sort_by_int(index => tiles[index].start)
-  for index in order {
+  var end: Size = 0
+  for index in in_arena_order(tiles) {
     edit tile = tiles[index]
     @move_run(edit tile, end)
     tile.room = if tile.size == 0 { 0 } else { u32(min(Int(tile.room), packed_room(tile.size))) }
@@ -91,16 +90,30 @@ pub fn Arena.pack(edit self, edit tiles: [Tile]) {
   }
 }
 
-// Numbers the items afresh, tile by tile, and returns the new id for each old one.
-pub fn Arena.renumber(edit self, tiles: [Tile], item_count: Size) -> List<Id> {
-  var new_ids = List.filled(item_count, Id(0)), next: Id = 0
-  for tile in tiles {
+// Numbers the items afresh, in the order of their entries. `reorder` is given the old id for each
+// new one, and may overwrite them. That list is made at the front of `ids`, so it takes no memory.
+pub fn Arena.renumber(edit self, tiles: [Tile], reorder: fn(edit [Id])) {
+  order = in_arena_order(tiles)
+  var count: Size = 0
+  for index in order {
+    @ids.copy_items(tiles[index].start, count, tiles[index].size)
+    count += tiles[index].size
+  }
+
+  reorder(edit @ids[..count])
+
+  var next: Id = 0
+  for index in order {
+    tile = tiles[index]
     for edit id in @ids[tile.start..tile.start + tile.size] {
-      new_ids[id] = next
       id = next
       next += 1
     }
   }
+}
 
-  new_ids
+fn in_arena_order(tiles: [Tile]) -> List<u32> {
+  var order = List.filled_by(tiles.size, index => u32(index))
+  order.sort_by_int(index => tiles[index].start)
+  order
 }

@@ -46,3 +46,11 @@ test "the entries that packing visits come to a few for each item, even in one c
 
   expect visited <= 25 * 5000
 }
+
+test "renumbering goes through the runs in order, and skips their gaps" {
+  var arena = Arena.new(), tiles = empty_tiles(2), old_ids = List<Id>()
+  for id, n in [0, 1, 0, 0] { arena.push(edit tiles[n], Id(id), 0) }
+  arena.renumber(tiles, (edit ids) => old_ids.extend(ids))
+  expect old_ids == [1, 0, 2, 3]
+  expect arena.ids[tiles[1].start] == 0 and arena.ids[tiles[0].start..][..3] == [1, 2, 3]
+}

@@ -48,17 +48,18 @@ pub fn Items.note_stray(edit self) { @strays += 1 }
 // Whether enough items have strayed to pay for renumbering them all.
 pub fn Items.are_scattered(self) -> Bool { @strays > @keys.size / 2 + 64 }
 
-// Gives each item the id that's listed for it.
-pub fn Items.renumber(edit self, take new_ids: List<Id>) {
+// Renumbers the items, given the old id for each new one. It overwrites that list as it goes.
+pub fn Items.renumber(edit self, edit old_ids: [Id]) {
   @strays = 0
-  var wanted = take new_ids
-  for id in 0..wanted.size {
-    // Each swap puts one item where it belongs.
-    while wanted[id] != id {
-      other = wanted[id]
-      wanted.swap(id, other)
-      @keys.swap(id, other)
-      if @keeps_positions { @positions.swap(id, other) }
+  for first in 0..old_ids.size {
+    // Each swap brings one item to its new id, and carries the first on round its cycle.
+    var id = first
+    loop {
+      source = replace(edit old_ids[id], Id(id))
+      if source == first { break }
+      @keys.swap(id, source)
+      if @keeps_positions { @positions.swap(id, source) }
+      id = source
     }
   }
 }

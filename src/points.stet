@@ -191,7 +191,10 @@ pub fn Points.tidy(edit self, edit places: Map<K, Place>) {
     @tiles.note_packing()
   }
 
-  if @items.are_scattered() { @items.renumber(@arena.renumber(@tiles.all, places.size)) }
+  if @items.are_scattered() {
+    @arena.renumber(@tiles.all, (edit old_ids) => @items.renumber(edit old_ids))
+  }
+
   if @tiles.is_wasteful(places.size) {
     new_indexes = @tiles.compact()
     for _, edit place in places { place.tile = new_indexes[place.tile] }

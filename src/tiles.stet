@@ -44,7 +44,12 @@ pub inline fn Tiles.run_at(self, column: Small, row: Small) -> (Size, u32) {
 pub fn Tiles.find_or_add(edit self, address: Address) -> TileIndex {
   found = @at(address)
   if found != no_tile { return found }
-  if @directory.is_worn(@all.size) { @directory = Directory.of(@all) }
+  if @directory.is_worn(@all.size) {
+    // The old table is freed first, so that the new one can take its memory.
+    @directory = Directory.of([])
+    @directory = Directory.of(@all)
+  }
+
   index = @vacant.pop() else TileIndex(@all.size)
   if index == @all.size { @all.push(Tile { address }) } else { @all[index].address = address }
   @directory.add(@all, index)
