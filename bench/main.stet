@@ -2,19 +2,20 @@
 import random
 import spatialgrid { Grid, Point }
 
-const radius = 1000
-
 fn report(name: Str, start: MonotonicTime, calls: Int, remark: Str = "") {
   nanoseconds = (Clock.monotonic() - start).float_seconds() * 1e9 / F64(calls)
   Console.print("  {name.pad_end(12)}{nanoseconds.to_fixed(0).pad_start(10)} ns  {remark}")
 }
 
 // Scatters birds over a square world that wraps, and then moves each and finds its neighbours.
-fn flock(count: Int, birds_per_cell: F64) {
-  Console.print("{count.with_commas()} items, {birds_per_cell} to a cell")
-  side = ((F64(count) / birds_per_cell).sqrt() * F64(radius)).to_int() else panic("too wide")
+fn flock(count: Int, birds_per_cell: F64, cell_size: Int = 1000, radius: Int = 1000) {
+  Console.print(
+    "{count.with_commas()} items, {birds_per_cell} to a cell of {cell_size}, radius {radius}"
+  )
+  side = ((F64(count) / birds_per_cell).sqrt() * F64(cell_size)).to_int() else panic("too wide")
+  speed = cell_size / 5
   rounds = max(1, 1_000_000 / count)
-  var rng = random.new(1), grid = Grid<Int>.new(radius, wrap_x: side, wrap_y: side)
+  var rng = random.new(1), grid = Grid<Int>.new(cell_size, wrap_x: side, wrap_y: side)
   var birds = List.filled_by(count, _ => Point { x: rng.below(side), y: rng.below(side) })
 
   var start = Clock.monotonic()
@@ -25,7 +26,11 @@ fn flock(count: Int, birds_per_cell: F64) {
   for _ in 0..rounds {
     for key in 0..count {
       bird = birds[key]
-      birds[key] = Point { x: bird.x + rng.below(401) - 200, y: bird.y + rng.below(401) - 200 }
+      birds[key] = Point {
+        x: bird.x + rng.between(-speed, speed),
+        y: bird.y + rng.between(-speed, speed),
+      }
+
       grid.move(key, birds[key])
     }
   }
@@ -59,7 +64,7 @@ fn flock(count: Int, birds_per_cell: F64) {
   report("remove", start, count)
 }
 
-// Moves every item to a new cell, out of one crowded cell or out of cells that are evenly spaced.
+// Moves every item two cells along, out of one crowded cell or out of cells that are evenly spaced.
 fn migrate(count: Int, spacing: Int) {
   Console.print("{count.with_commas()} items, {spacing} cells apart")
   var grid = Grid<Int>.new(cell_size: 1)
@@ -69,16 +74,21 @@ fn migrate(count: Int, spacing: Int) {
 
   start = Clock.monotonic()
   for key in 0..count {
-    grid.move(key, Point { x: key * spacing + 1, y: key * spacing })
+    grid.move(key, Point { x: key * spacing + 2, y: key * spacing })
   }
 
   report("move", start, count)
 }
 
 fn main() {
+  flock(10, 1.0)
+  flock(10_000, 0.0001)
   flock(10_000, 0.1)
   flock(10_000, 3.0)
   flock(10_000, 30.0)
+  flock(10_000, 3.0, radius: 100)
+  flock(10_000, 0.3, radius: 4000)
+  flock(10_000, 3.0, cell_size: 1_000_000, radius: 1_000_000)
   flock(1_000_000, 3.0)
   migrate(1_000_000, 0)
   migrate(1_000_000, 1 << 32)
