@@ -7,8 +7,12 @@ import ./inland { Inland }
 import ./plane { Point }
 import ./points { Points }
 import ./sieve { Coordinate, Radius }
+import ./tile { Tile }
 import ./tiles { Tiles }
 import ./window { Run, Window }
+
+// Measuring this many items is quicker than working out which tiles are near.
+const few_items = 16
 
 // Calls `visit` with the id and the offset of each item within `radius` of a center.
 pub inline fn each_within<K: Key + Owned + Copy, E>(
@@ -61,19 +65,18 @@ fn each_in_spans<K: Key + Owned + Copy, E>(
   radius: Int,
   visit: fn(Id, Point) fails E,
 ) fails E {
+  if points.items.keys.size <= few_items {
+    for tile in points.tiles.all { each_in_tile(points, tile, center, radius, visit) }
+    return
+  }
+
   plane = points.plane
   columns = plane.x.span(center.x, radius).in_tiles()
   rows = plane.y.span(center.y, radius).in_tiles()
   nearby = points.tiles.find(columns, rows)
   sieve_radius = sieve_radius_for(points, radius) else {
     for index in nearby {
-      tile = points.tiles.all[index]
-      for slot in 0..tile.size {
-        position = points.position_in(tile, slot)
-        if plane.is_within(center, position, radius) {
-          visit(points.arena.ids[tile.start + slot], plane.offset(center, position))
-        }
-      }
+      each_in_tile(points, points.tiles.all[index], center, radius, visit)
     }
 
     return
@@ -88,6 +91,22 @@ fn each_in_spans<K: Key + Owned + Copy, E>(
         position = points.items.positions[id]
         if plane.is_within(center, position, radius) { visit(id, plane.offset(center, position)) }
       })
+    }
+  }
+}
+
+// Measures the distance to each of a tile's items, whatever the radius.
+inline fn each_in_tile<K: Key + Owned + Copy, E>(
+  points: Points<K>,
+  tile: Tile,
+  center: Point,
+  radius: Int,
+  visit: fn(Id, Point) fails E,
+) fails E {
+  for slot in 0..tile.size {
+    position = points.position_in(tile, slot)
+    if points.plane.is_within(center, position, radius) {
+      visit(points.arena.ids[tile.start + slot], points.plane.offset(center, position))
     }
   }
 }
