@@ -60,7 +60,8 @@ pub fn Directory.of(tiles: [Tile]) -> Directory {
     if tile.size > 0 { directory.add(tiles, TileIndex(index)) }
   }
 
-  directory.collisions_left = size / 32 + 4
+  // A rebuild visits each slot and each tile, even a vacant one, and this many pay for that.
+  directory.collisions_left = max(size, tiles.size) / 32 + 4
   directory
 }
 

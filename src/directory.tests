@@ -8,3 +8,15 @@ test "the tiles of a compact world don't collide" (width: u8, height: u8, left: 
 
   expect Directory.of(tiles).collided.is_empty()
 }
+
+test "a small table among many vacant tiles isn't rebuilt after just a few collisions" {
+  var tiles = List.filled(3200, Tile { address: Address { column: 0, row: 0 } })
+  tiles[1].size = 1
+  var directory = Directory.of(tiles)
+  for index in 2..50 {
+    tiles[index] = Tile { address: Address { column: index << 20, row: 0 }, size: 1 }
+    directory.add(tiles, TileIndex(index))
+  }
+
+  expect directory.collided.size == 49 and not directory.is_worn(tiles.size)
+}
