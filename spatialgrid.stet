@@ -35,8 +35,8 @@ pub type Grid<K: Key + Owned + Copy> { roster: Roster<K>, internal readonly poin
 // Makes an empty grid of square cells. The cell size only affects speed, and the usual radius of
 // your queries is a good choice. With `wrap_x: 100`, x runs from 0 to 99 and then starts again.
 pub fn Grid.new(cell_size: Length, wrap_x: Length? = none, wrap_y: Length? = none) -> Grid<K> {
-  tested claim result.points.plane.x.period == wrap_x and result.points.plane.y.period == wrap_y
-  tested claim result.size() == 0 and every key: K { result.position(key) is none }
+  claim result.points.plane.x.period == wrap_x and result.points.plane.y.period == wrap_y
+  claim result.size() == 0 and every key: K { result.position(key) is none }
 
   plane = Plane { x: Axis { cell_size, period: wrap_x }, y: Axis { cell_size, period: wrap_y } }
   Grid { roster: Roster.new(), points: Points.new(plane) }
@@ -59,8 +59,8 @@ pub fn Grid.position(self, key: K) -> Point? { @points.position(try @roster.plac
 
 // Returns the same spot, with each coordinate that wraps brought inside the world.
 pub fn Grid.wrap(self, point: Point) -> Point {
-  tested claim @points.plane.is_wrapped(result)
-  tested claim @points.plane.x.is_same_spot(result.x, point.x)
+  claim @points.plane.is_wrapped(result)
+  claim @points.plane.x.is_same_spot(result.x, point.x)
     and @points.plane.y.is_same_spot(result.y, point.y)
 
   @points.plane.wrap(point)

@@ -28,8 +28,8 @@ pub fn Roster.new() -> Roster<K> {
 
 // Returns a key's index, and notes that it has had its turn.
 pub inline fn Roster.take_turn(edit self, key: K) -> Index? {
-  tested claim identical(@places, old @places)
-  tested claim if result is some(index) {
+  claim identical(@places, old @places)
+  claim if result is some(index) {
     @places.position(key) == Int(index)
   } else {
     not @places.has(key)
@@ -52,8 +52,8 @@ inline fn Roster.guess(self) -> Size {
 
 // Looks up a key that wasn't the one expected.
 fn Roster.learn(edit self, key: K) -> Index? {
-  tested claim identical(@places, old @places)
-  tested claim if result is some(index) {
+  claim identical(@places, old @places)
+  claim if result is some(index) {
     @places.position(key) == Int(index)
   } else {
     not @places.has(key)
