@@ -5,7 +5,6 @@
 
 pub module
 
-import hint
 import ./src/axis { Axis }
 import ./src/distinct { is_distinct }
 import ./src/plane { Plane }
@@ -101,9 +100,8 @@ pub fn Grid.move(edit self, key: K, to: Point) fails KeyError {
   }
 }
 
-// Makes any move to a wrapped position. Most moves don't need this, so it's kept out of their way.
+// Makes any move to a wrapped position.
 fn Grid.relocate(edit self, index: roster.Index, to: Point) {
-  hint.no_inline()
   place = @roster.places.value_at(index)
   if @points.try_move_in_tile(place, to) { return }
   new_place = @points.move_between_tiles(place, to, edit @roster.places)

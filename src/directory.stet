@@ -4,7 +4,6 @@
 // those of a compact world don't collide. Any that do go in a Map. Its hash is seeded, which keeps
 // the expected time constant whatever the addresses are.
 
-import hint
 import ./tile { Address, Tile }
 
 // A tile's index in the list of them all.
@@ -113,7 +112,6 @@ pub inline fn Directory.run_at(self, tiles: [Tile], column: Small, row: Small) -
 }
 
 fn Directory.find_run(self, tiles: [Tile], address: Address) -> (Size, u32) {
-  hint.no_inline()
   tile = tiles[@find(tiles, address)]
   (tile.start, tile.size)
 }
