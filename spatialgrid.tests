@@ -148,3 +148,34 @@ test "each_within stops at the first visit that fails" {
 
   expect visits == 1
 }
+
+// The radii take the fast path, the general one, and the one that measures every item.
+test "a query finds all of a crowd that's too large for one batch, and can stop partway" {
+  var grid = Grid<Int>.new(cell_size: 100), seen = List<(Int, Point)>(), visits = 0
+  crowd = List.filled_by(400, key => (key, at(key % 20 - 10, key / 20 - 10)))
+  for (key, position) in crowd { grid.insert(key, position) }
+  radius = each(100, 101, 1 << 20)
+  grid.each_within(at(0, 0), radius, (key, offset) => seen.push((key, offset)))
+  expect seen.sorted_by(item => item.0) == crowd
+
+  expect grid.each_within(at(0, 0), radius, (_, _) => {
+    visits += 1
+    if visits == 200 { fail TooClose {} }
+  }) fails TooClose {}
+
+  expect visits == 200
+}
+
+test "rounding the positions in large cells loses nothing on a circle's edge" {
+  // Spots are rounded down to multiples of 2^11 here, which makes this step look its longest.
+  var grid = Grid<Int>.new(cell_size: 1_000_000)
+  for key in 1..=20 { grid.insert(key, at(-900_000, key)) }
+  for step in 1..=40 {
+    corner = at(step << 11, step << 11)
+    if step == 1 { grid.insert(0, corner) } else { grid.move(0, corner) }
+    gap = corner.x - 2047
+    radius = (2 * gap * gap).isqrt() + 1
+    expect grid.within(at(2047, 2047), radius) == [0]
+    expect grid.within(at(2047, 2047), radius - 1).is_empty()
+  }
+}

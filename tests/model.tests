@@ -129,13 +129,16 @@ const cell_sizes = [1, 7, 1000, 8192, 8193, 1_000_000, 1 << 40, (1 << 57) + 1]
 // A stretch of an axis, some cells long, where a scene takes place.
 data Stretch { start: Int, length: Length, period: Length? }
 
-// Returns a whole axis that wraps, or a stretch that's around zero or at either end of Int.
+// Returns a whole axis that wraps, or a stretch that's around zero, at either end of Int, or where
+// the fast paths give out.
 fn random_stretch(cell_size: Length, edit rng: random.Rng) -> Stretch {
   length = cell_size * rng.between(2, 14) + rng.below(cell_size)
-  match rng.below(6) {
+  far = cell_size.checked_mul([1 << 31, -(1 << 31), 1 << 32][rng.below(3)]) else 0
+  match rng.below(7) {
     0 => Stretch { start: Int.min_value(), length, period: none }
     1 => Stretch { start: Int.max_value() - length, length, period: none }
     2 => Stretch { start: -length / 2, length, period: none }
+    3 => Stretch { start: far - length / 2, length, period: none }
     else => Stretch { start: 0, length, period: length }
   }
 }
@@ -154,6 +157,7 @@ fn shifted(point: Point, x: Int, y: Int) -> Point {
 // Items drift in a fixed order, as in a simulation, and now and then jump or are replaced. Each
 // query's circle goes exactly through an item, or misses it by one.
 test "the grid agrees with the model at every scale" {
+  set_time_limit(120s)
   cell_size: Length = each(cell_sizes)
   var rng = random.stream(cell_size, each(0..10)), steps = List<Step>()
   xs = random_stretch(cell_size, edit rng)
