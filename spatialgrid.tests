@@ -82,6 +82,12 @@ test "a huge query doesn't visit the empty cells" {
   expect grid.within(at(0, 0), each(5 << 50, Int.max_value())).sorted() == ["far", "near"]
 }
 
+test "a huge query doesn't visit the empty tiles, even with more than a few items" {
+  var grid = Grid<Int>.new(cell_size: 1, wrap_x: each(none, some(Int.max_value())))
+  for key in 0..20 { grid.insert(key, at(key << 50, key << 50)) }
+  expect grid.within(at(0, 0), each(1 << 60, Int.max_value())).size == 20
+}
+
 test "distances are exact at the ends of Int" {
   low = Int.min_value()
   high = Int.max_value()

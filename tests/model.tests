@@ -103,6 +103,20 @@ test "the grid agrees with the model on any numbers" (world: World, steps: List<
   compare(world, steps)
 }
 
+// A grid with only a few items measures them all, so it takes more to search the tiles.
+test "the grid agrees with the model on any numbers, with more than a few items" (
+  world: World,
+  xs: [Int; 5],
+  ys: [Int; 4],
+  radius: Int,
+  steps: List<Step>,
+) {
+  points = List.filled_by(20, i => Point { x: xs[i % 5], y: ys[i % 4] })
+  inserts: List<Step> = List.filled_by(20, i => Step.insert(u8(100 + i), points[i]))
+  queries: List<Step> = List.filled_by(4, i => Step.query(points[i], radius >> (16 * i)))
+  compare(world, inserts + queries + steps)
+}
+
 // Here items share cells and sit on boundaries, and small queries look their cells up.
 test "the grid agrees with the model in busy little worlds" {
   var rng = random.new(each(0..60))
