@@ -5,6 +5,9 @@
   are found, and promise no order. Fixing one would slow down every move or every query.
 - SPEC.md doesn't say what inserting a key twice, or moving a key that isn't there, should do. Both
   are refused, since either is probably the caller's mistake.
+- How strict is "only occupied cells take up memory"? We take it to mean that empty space costs
+  nothing, and allow spare room in proportion to the items. Cells are stored in tiles of four, so a
+  tile also keeps a count for each of its empty cells.
 
 ## Rules that must always hold
 1. A query never misses an item that's within the radius, or exactly on it, and never reports one
@@ -13,7 +16,7 @@
 3. On an axis that wraps, distance is measured the shortest way round.
 4. An item stays where I last put it until I move or remove it, and moving it gives the same answers
    as removing it and inserting it again.
-5. Only occupied cells take up memory.
+5. Memory depends on the items that the grid holds, and not on the empty space around them.
 6. A move takes expected amortised constant time, however crowded its cell is.
 7. A huge query doesn't hang: its work is bounded by what the grid holds, and not by its radius.
 
