@@ -6,7 +6,7 @@ import ./directory { TileIndex }
 import ./inland { Inland }
 import ./items { Items }
 import ./plane { Cell, Plane, Point }
-import ./tile { Address, Quarter, Spot, Tile, max_side, spot_at, x_of, y_of }
+import ./tile { Address, Member, Quarter, Spot, Tile, max_side, spot_at, x_of, y_of }
 import ./tiles { Tiles }
 
 // An item's tile, and which of that tile's items it is.
@@ -32,7 +32,6 @@ pub spec fn Points.is_valid(self, places: Map<K, Place>) -> Bool {
     and @items.keys.size == places.size
     and @items.positions.size == (if @shift > 0 { places.size } else { 0 })
     and @tiles.is_valid()
-    and @arena.fits(@tiles.all)
     and @tiles.all.sum(tile => Int(tile.size)) == places.size
     and (every key, place in places { @holds(place, key) })
     and (every tile in @tiles.all { tile.cell_counts == @count_cells(tile) })
@@ -103,7 +102,7 @@ pub fn Points.remove(edit self, place: Place, edit places: Map<K, Place>) {
   @items.swap_remove(id)
   if @items.keys.get(id) is some(renumbered) {
     other = places[renumbered]
-    @arena.ids[@tiles.all[other.tile].start + other.slot] = id
+    @arena.set_id(edit @tiles.all, other.tile, other.slot, id)
   }
 }
 
@@ -125,10 +124,10 @@ fn Points.settle(edit self, id: Id, position: Point) -> Place {
   cell = @plane.cell_of(position)
   spot = @spot_of(position, address_of(cell))
   index = @tiles.find_or_add(address_of(cell))
-  edit tile = @tiles.all[index]
-  @occupied_cells += Int(tile.enter(quarter_of(cell)))
-  @arena.push(edit tile, id, spot)
-  slot = tile.size - 1
+  quarter = quarter_of(cell)
+  slot = @tiles.all[index].size
+  @arena.push(edit @tiles.all, index, id, spot, proof_only(Member { id, spot, quarter, position }))
+  @occupied_cells += Int(@tiles.all[index].enter(quarter))
   @tiles.note_change(index)
   Place { tile: index, slot }
 }
@@ -136,9 +135,9 @@ fn Points.settle(edit self, id: Id, position: Point) -> Place {
 // Takes an item out of its tile, and returns its id.
 fn Points.vacate(edit self, place: Place, edit places: Map<K, Place>) -> Id {
   quarter = quarter_of(@plane.cell_of(@position(place)))
+  id = @arena.swap_remove(edit @tiles.all, place.tile, place.slot)
   edit tile = @tiles.all[place.tile]
   @occupied_cells -= Int(tile.leave(quarter))
-  id = @arena.swap_remove(edit tile, place.slot)
   if place.slot < tile.size {
     places[@items.keys[@arena.ids[tile.start + place.slot]]] = place
   }
@@ -192,7 +191,11 @@ pub fn Points.tidy(edit self, edit places: Map<K, Place>) {
   }
 
   if @items.are_scattered() {
-    @arena.renumber(@tiles.all, (edit old_ids) => @items.renumber(edit old_ids))
+    order = arena.in_arena_order(@tiles.all)
+    before: ProofOnly<Arena> = proof_only(@arena)
+    count = @arena.gather_ids(@tiles.all, order)
+    @items.renumber(edit @arena.ids[..count])
+    @arena.deal_ids(edit @tiles.all, order, before)
   }
 
   if @tiles.is_wasteful(places.size) {

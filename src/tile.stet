@@ -1,6 +1,9 @@
 // A tile is a square of two by two cells, whose items lie side by side in the arena. A query whose
 // radius is up to a cell then has four runs of items to read, in place of nine.
 
+import ./arena { Id }
+import ./plane { Point }
+
 // A tile's column and row, which are half those of its cells, rounded down.
 pub data Address { column: Int, row: Int }
 
@@ -22,6 +25,9 @@ pub fn y_of(spot: Spot) -> Int { spot >> 16 }
 // Which of a tile's four cells an item is in.
 pub type Quarter = Int where 0 <= it < 4
 
+// All that there is to know of an item in a tile. Only proofs keep this in one piece.
+pub data Member { id: Id, spot: Spot, quarter: Quarter, position: Point }
+
 // A tile owns `room` entries of the arena from `start`, and the first `size` of them are its items.
 // A Map can't hold more keys than a u32 can count.
 pub data Tile {
@@ -30,7 +36,19 @@ pub data Tile {
   size: u32 = 0,
   room: u32 = 0,
   cell_counts: [u32; 4] = [0; 4],
+  members: ProofOnly<List<Member>> = proof_only([]),
 }
+
+// Whether two tiles differ only in where their runs are.
+pub spec fn Tile.is_moved(self, other: Tile) -> Bool {
+  @address == other.address
+    and @size == other.size
+    and @cell_counts == other.cell_counts
+    and @members == other.members
+}
+
+// How many items some tiles hold.
+pub spec fn population(tiles: [Tile]) -> Int { tiles.sum(tile => Int(tile.size)) }
 
 // Counts one more item in a cell, and returns whether it's the first.
 pub fn Tile.enter(edit self, quarter: Quarter) -> Bool {
