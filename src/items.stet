@@ -4,6 +4,7 @@
 // a query reads are then in a few cache lines, and not in one each.
 
 import ./arena { Id }
+import ./distinct { is_distinct }
 import ./high_water { HighWater }
 import ./plane { Point }
 
@@ -14,27 +15,62 @@ pub type Items<K: Key + Owned + Copy> {
   pub readonly keeps_positions: Bool,
   pub readonly high_water: HighWater,
   // How many items have come to a tile since they were last renumbered.
-  strays: Size,
+  pub readonly strays: Size,
+  // Where each key's item is. All that the grid promises is proved by way of this.
+  pub readonly model: ProofOnly<SpecMap<K, Point>>,
+}
+
+// Whether no key has two ids, and the model agrees with what's kept.
+pub spec fn Items.is_valid(self) -> Bool {
+  is_distinct(@keys)
+    and @positions.size == (if @keeps_positions { @keys.size } else { 0 })
+    and every id, key in @keys {
+      @model.has(key) and (not @keeps_positions or @model.get(key) == @positions[id])
+    }
 }
 
 pub fn Items.new(keeps_positions: Bool) -> Items<K> {
-  Items { keys: [], positions: [], keeps_positions, high_water: HighWater(), strays: 0 }
+  model: ProofOnly<SpecMap<K, Point>> = proof_only(SpecMap<K, Point>())
+  Items { keys: [], positions: [], keeps_positions, high_water: HighWater(), strays: 0, model }
 }
 
 // Adds an item, with the next id.
 pub fn Items.push(edit self, take key: K, position: Point) -> Id {
+  proved require @is_valid(),
+    not @model.has(key),
+    @keys.size < u32.max_value(),
+    not @are_scattered()
+  claim never panics
+  claim @is_valid() and @keeps_positions == old @keeps_positions and @strays == old @strays + 1
+  claim result == old @keys.size and @keys == old @keys + [key]
+  claim identical(@model, (old @model).with_entry(key, position))
+
+  @model = proof_only(@model.with_entry(key, position))
   @keys.push(key)
   if @keeps_positions { @positions.push(position) }
   @note_stray()
   Id(@keys.size - 1)
 }
 
-pub fn Items.set_position(edit self, id: Id, position: Point) {
+pub inline fn Items.set_position(edit self, id: Id, position: Point) {
+  proved require @is_valid(), id < @keys.size
+  claim never panics
+  claim @is_valid() and @keeps_positions == old @keeps_positions and @strays == old @strays
+  claim @keys == old @keys and identical(@model, (old @model).with_entry(@keys[id], position))
+
+  @model = proof_only(@model.with_entry(@keys[id], position))
   if @keeps_positions { @positions[id] = position }
 }
 
 // Removes an item. The last one takes over its id.
 pub fn Items.swap_remove(edit self, id: Id) {
+  proved require @is_valid(), id < @keys.size
+  claim never panics
+  claim @is_valid() and @keeps_positions == old @keeps_positions and @strays == old @strays
+  claim @keys == (old @keys).swap_removed(id)
+  claim identical(@model, (old @model).without((old @keys)[id]))
+
+  @model = proof_only(@model.without(@keys[id]))
   @keys.swap_remove(id)
   if @keeps_positions { @positions.swap_remove(id) }
   if @high_water.note_removal(@keys.size) {
@@ -50,11 +86,28 @@ pub fn Items.are_scattered(self) -> Bool { @strays > @keys.size / 2 + 64 }
 
 // Renumbers the items, given the old id for each new one. It overwrites that list as it goes.
 pub fn Items.renumber(edit self, edit old_ids: [Id]) {
+  proved require @is_valid(), old_ids.size == @keys.size <= u32.max_value(), is_shuffle(old_ids)
+  claim never panics
+  claim @is_valid() and @keeps_positions == old @keeps_positions and @strays == 0
+  claim identical(@model, old @model) and @keys.size == old @keys.size
+  claim every id, old_id in old old_ids { @keys[id] == (old @keys)[old_id] }
+
   @strays = 0
   for first in 0..old_ids.size {
+    invariant @is_valid() and @keys.size == old_ids.size and is_shuffle(old_ids)
+    invariant every i in 0..first { old_ids[i] == i }
+    invariant every i, source in old_ids { @keys[source] == (old @keys)[(old old_ids)[i]] }
+
     // Each swap brings one item to its new id, and carries the first on round its cycle.
     var id = first
     loop {
+      invariant @is_valid() and first <= id < old_ids.size == @keys.size
+      invariant every i in 0..first { old_ids[i] == i }
+      invariant is_shuffle_carrying(old_ids, first, id)
+      invariant every i in 0..old_ids.size {
+        @keys[source_of(old_ids, first, id, i)] == (old @keys)[(old old_ids)[i]]
+      }
+
       source = replace(edit old_ids[id], Id(id))
       if source == first { break }
       @keys.swap(id, source)
@@ -62,4 +115,27 @@ pub fn Items.renumber(edit self, edit old_ids: [Id]) {
       id = source
     }
   }
+}
+
+// Whether a list has each number from 0 up to its size once.
+pub spec fn is_shuffle(ids: [Id]) -> Bool {
+  is_distinct(ids) and every id in ids { id < ids.size }
+}
+
+// Where the item that's bound for `id` is, while the one from `first` has been carried to
+// `carried`.
+spec fn source_of(old_ids: [Id], first: Int, carried: Int, id: Int) -> Int {
+  require 0 <= id < old_ids.size
+
+  if old_ids[id] == first and id != first { carried } else { old_ids[id] }
+}
+
+spec fn is_shuffle_carrying(old_ids: [Id], first: Int, carried: Int) -> Bool {
+  (every id in old_ids { id < old_ids.size and (carried == first or id != carried) })
+    and (carried == first or old_ids.get(first) == first)
+    and every j in 0..old_ids.size {
+      every i in 0..j {
+        source_of(old_ids, first, carried, i) != source_of(old_ids, first, carried, j)
+      }
+    }
 }
