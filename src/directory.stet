@@ -13,7 +13,7 @@ pub type TileIndex = u32
 pub const no_tile: TileIndex = 0
 
 // What a slot holds once two tiles have wanted it. It stays until the table is rebuilt.
-const contested: TileIndex = u32.max_value()
+pub const contested: TileIndex = u32.max_value()
 
 // 2^64 divided by the golden ratio, whose multiples are well spread however many there are.
 const golden: u64 = 0x9e37_79b9_7f4a_7c15
@@ -28,7 +28,20 @@ pub type Small = Int where -(1 << 31) < it < 1 << 31
 const no_tag: u64 = 1 << 63
 
 inline fn tag_of(column: Small, row: Small) -> u64 {
+  claim result != no_tag and address_in(result) == Address { column, row }
+
   u64(u32.wrap(column)) | (u64.wrap(row) <<% 32)
+}
+
+spec fn address_in(tag: u64) -> Address {
+  Address { column: i32.wrap(tag), row: i32.wrap(tag >> 32) }
+}
+
+// What the directory was last told of a tile.
+pub data Listing { address: Address, start: Size, size: u32 }
+
+pub spec fn listing_of(tile: Tile) -> Listing {
+  Listing { address: tile.address, start: tile.start, size: tile.size }
 }
 
 pub type Directory {
@@ -40,11 +53,18 @@ pub type Directory {
   collided: Map<Address, TileIndex>,
   // How many tiles there can be, and how many more can collide, before it's worth rebuilding.
   tile_limit: Size,
-  collisions_left: Int,
+  pub readonly collisions_left: Int,
+  pub readonly listings: ProofOnly<SpecMap<TileIndex, Listing>>,
 } where summaries.size == slots.size > 0
 
 // Makes a directory of the tiles that hold an item.
 pub fn Directory.of(tiles: [Tile]) -> Directory {
+  proved require tiles.size <= contested, tiles.size == 0 or tiles[no_tile].size == 0
+  proved require have_own_addresses(tiles)
+  claim never panics
+  claim result.is_valid() and result.collisions_left > 0
+  claim result.lists_first(tiles, tiles.size)
+
   (size, row_step) = layout_for(tiles)
   var directory = Directory {
     slots: List.filled(size, no_tile),
@@ -53,9 +73,13 @@ pub fn Directory.of(tiles: [Tile]) -> Directory {
     collided: Map(),
     tile_limit: 2 * tiles.size,
     collisions_left: 0,
+    listings: proof_only(SpecMap<TileIndex, Listing>()),
   }
 
   for index, tile in tiles {
+    invariant directory.is_valid() and directory.collisions_left >= -index
+    invariant directory.lists_first(tiles, index)
+
     if tile.size > 0 { directory.add(tiles, TileIndex(index)) }
   }
 
@@ -67,8 +91,15 @@ pub fn Directory.of(tiles: [Tile]) -> Directory {
 // Returns a table's size and its `row_step`. If the tiles are compact, each address in the box
 // around them gets a slot of its own.
 fn layout_for(tiles: [Tile]) -> (Size, u64) {
+  proved require tiles.size <= contested
+  claim never panics
+  claim result.0 <= 1 << 40 and u64(result.0).is_power_of_two()
+
   var left = Int.max_value(), right = Int.min_value(), top = left, bottom = right
   for tile in tiles {
+    invariant (left <= right and top <= bottom)
+      or (left == top == Int.max_value() and right == bottom == Int.min_value())
+
     if tile.size == 0 { continue }
     (left, right) = (min(left, tile.address.column), max(right, tile.address.column))
     (top, bottom) = (min(top, tile.address.row), max(bottom, tile.address.row))
@@ -92,12 +123,24 @@ pub fn Directory.is_worn(self, tile_count: Size) -> Bool {
 }
 
 inline fn Directory.slot_of(self, address: Address) -> Int {
-  row_start = (u64.wrap(address.row) *% @row_step).mul_high(u64(@slots.size))
-  Int((row_start +% u64.wrap(address.column)) & u64(@slots.size - 1))
+  slot_among(@slots.size, @row_step, address)
+}
+
+inline fn slot_among(count: Size, row_step: u64, address: Address) -> Int {
+  require count > 0
+  claim never panics
+  claim 0 <= result < count
+
+  row_start = (u64.wrap(address.row) *% row_step).mul_high(u64(count))
+  Int((row_start +% u64.wrap(address.column)) & u64(count - 1))
 }
 
 // Returns the tile at an address, or `no_tile`.
 pub fn Directory.find(self, tiles: [Tile], address: Address) -> TileIndex {
+  proved require @is_valid(), @has_addresses_of(tiles), tiles.size > 0
+  claim never panics
+  claim result == @index_at(address)
+
   index = @slots[@slot_of(address)]
   if index == contested { return @collided.get(address) else no_tile }
   if tiles[index].address == address { index } else { no_tile }
@@ -106,17 +149,41 @@ pub fn Directory.find(self, tiles: [Tile], address: Address) -> TileIndex {
 // Returns the start and the size of the run at an address. Whether there's a tile can't be
 // predicted, so this doesn't branch on that.
 pub inline fn Directory.run_at(self, tiles: [Tile], column: Small, row: Small) -> (Size, u32) {
+  proved require @is_valid(),
+    @lists_first(tiles, tiles.size),
+    tiles.size > 0,
+    tiles[no_tile].size == 0
+  claim never panics
+  claim is_run_of(result.0, result.1, tiles, @index_at(Address { column, row }))
+
   summary = @summaries[@slot_of(Address { column, row })]
   if summary.tag == no_tag { return @find_run(tiles, Address { column, row }) }
   (summary.start, summary.size * u32(summary.tag == tag_of(column, row)))
 }
 
+// Whether these are a tile's entries. If it has none, they may start where any run does.
+pub spec fn is_run_of(start: Int, size: Int, tiles: [Tile], index: Int) -> Bool {
+  0 <= index < tiles.size
+    and size == tiles[index].size
+    and (size == 0 or start == tiles[index].start)
+    and (start == 0 or any tile in tiles { tile.start == start })
+}
+
 fn Directory.find_run(self, tiles: [Tile], address: Address) -> (Size, u32) {
+  proved require @is_valid(), @has_addresses_of(tiles), tiles.size > 0
+
   tile = tiles[@find(tiles, address)]
   (tile.start, tile.size)
 }
 
 pub fn Directory.add(edit self, tiles: [Tile], index: TileIndex) {
+  proved require @is_valid(), @has_addresses_of(tiles), @collisions_left > Int.min_value()
+  proved require no_tile < index < tiles.size <= contested, not @listings.has(index)
+  proved require every _, listing in @listings { listing.address != tiles[index].address }
+  claim never panics
+  claim @is_valid() and @collisions_left >= old @collisions_left - 1
+  claim identical(@listings, (old @listings).with_entry(index, listing_of(tiles[index])))
+
   address = tiles[index].address
   slot = @slot_of(address)
   holder = @slots[slot]
@@ -129,10 +196,16 @@ pub fn Directory.add(edit self, tiles: [Tile], index: TileIndex) {
     @collisions_left -= 1
   }
 
-  @refresh(tiles, address)
+  @summaries[slot] = summarize(tiles, @slots[slot]) else Summary { tag: no_tag }
+  @listings = proof_only(@listings.with_entry(index, listing_of(tiles[index])))
 }
 
-pub fn Directory.remove(edit self, address: Address) {
+pub fn Directory.remove(edit self, tiles: [Tile], index: TileIndex) {
+  proved require @is_valid(), @has_addresses_of(tiles), @listings.has(index)
+  claim never panics
+  claim @is_valid() and identical(@listings, (old @listings).without(index))
+
+  address = tiles[index].address
   slot = @slot_of(address)
   if @slots[slot] == contested {
     @collided.swap_remove(address)
@@ -140,15 +213,29 @@ pub fn Directory.remove(edit self, address: Address) {
     @slots[slot] = no_tile
     @summaries[slot] = Summary {}
   }
+
+  @listings = proof_only(@listings.without(index))
 }
 
-// Call this after changing the start or the size of the tile at an address.
-pub fn Directory.refresh(edit self, tiles: [Tile], address: Address) {
-  slot = @slot_of(address)
+// Call this after changing the start or the size of a tile.
+pub fn Directory.refresh(edit self, tiles: [Tile], index: TileIndex) {
+  proved require @is_valid(), @has_addresses_of(tiles), @listings.has(index)
+  claim never panics
+  claim @is_valid()
+  claim identical(@listings, (old @listings).with_entry(index, listing_of(tiles[index])))
+
+  slot = @slot_of(tiles[index].address)
   @summaries[slot] = summarize(tiles, @slots[slot]) else Summary { tag: no_tag }
+  @listings = proof_only(@listings.with_entry(index, listing_of(tiles[index])))
 }
 
 fn summarize(tiles: [Tile], index: TileIndex) -> Summary? {
+  proved require index == contested or index < tiles.size
+  claim never panics
+  claim if result is some(summary) {
+    index != contested and summary.describes(listing_of(tiles[index]))
+  }
+
   if index == contested { return none }
   tile = tiles[index]
   Summary {
@@ -158,14 +245,83 @@ fn summarize(tiles: [Tile], index: TileIndex) -> Summary? {
   }
 }
 
-// Whether the directory has nothing but the tiles that hold an item, finds each of them, and is up
-// to date.
-pub spec fn Directory.is_valid(self, tiles: [Tile]) -> Bool {
+spec fn Summary.describes(self, listing: Listing) -> Bool {
+  address_in(@tag) == listing.address
+    and @start == listing.start
+    and @size == listing.size
+    and Small.of(listing.address.column) is some(column)
+    and Small.of(listing.address.row) is some(row)
+    and @tag == tag_of(column, row)
+}
+
+// Whether the table leads to each listing, and has nothing else in it.
+pub spec fn Directory.is_valid(self) -> Bool {
   u64(@slots.size).is_power_of_two()
-    and @slots.count(slot => slot != no_tile and slot != contested) + @collided.size
-      == tiles.count(tile => tile.size > 0)
-    and (every index, tile in tiles { tile.size == 0 or @find(tiles, tile.address) == index })
-    and every slot, index in @slots {
-      @summaries[slot] == (summarize(tiles, index) else Summary { tag: no_tag })
+    and (every slot in 0..@slots.size { @is_valid_slot(slot) })
+    and (every address, index in @collided {
+      @slots[@slot_of(address)] == contested and @is_listed_at(index, address)
+    })
+    and every index, listing in @listings {
+      no_tile < index < contested and @candidate_for(listing.address) == index
     }
+}
+
+spec fn Directory.is_valid_slot(self, slot: Int) -> Bool {
+  require 0 <= slot < @slots.size
+
+  (index, summary) = (@slots[slot], @summaries[slot])
+  if index == contested { return summary.tag == no_tag }
+  if index == no_tile { return summary == Summary {} }
+  @listings.get(index) is some(listing)
+    and @slot_of(listing.address) == slot
+    and (summary.tag == no_tag or summary.describes(listing))
+}
+
+spec fn Directory.is_listed_at(self, index: TileIndex, address: Address) -> Bool {
+  @listings.get(index) is some(listing) and listing.address == address
+}
+
+spec fn Directory.candidate_for(self, address: Address) -> TileIndex {
+  index = @slots[@slot_of(address)]
+  if index == contested { @collided.get(address) else no_tile } else { index }
+}
+
+// The tile that's listed at an address, or `no_tile`.
+pub spec fn Directory.index_at(self, address: Address) -> TileIndex {
+  claim result == no_tile or (@listings.get(result) is some(listing) and listing.address == address)
+  claim if @is_valid() {
+    every index, listing in @listings {
+      listing.address != address or (result == index and index != no_tile)
+    }
+  }
+
+  index = @candidate_for(address)
+  if @is_listed_at(index, address) { index } else { no_tile }
+}
+
+// Whether each tile that's listed is still at its address.
+pub spec fn Directory.has_addresses_of(self, tiles: [Tile]) -> Bool {
+  every index, listing in @listings {
+    index < tiles.size and tiles[index].address == listing.address
+  }
+}
+
+// Whether the listings are those of the first `count` tiles that hold an item, and are up to date.
+pub spec fn Directory.lists_first(self, tiles: [Tile], count: Int) -> Bool {
+  count <= tiles.size and every index: TileIndex {
+    if index < count and tiles[index].size > 0 {
+      @listings.get(index) == listing_of(tiles[index])
+    } else {
+      not @listings.has(index)
+    }
+  }
+}
+
+// Whether no two tiles that hold an item have the same address.
+pub spec fn have_own_addresses(tiles: [Tile]) -> Bool {
+  every i, a in tiles {
+    every j, b in tiles {
+      i == j or a.size == 0 or b.size == 0 or a.address != b.address
+    }
+  }
 }

@@ -15,7 +15,7 @@ pub type Tiles {
 
 // Whether each tile either holds an item and can be found, or is vacant.
 pub spec fn Tiles.is_valid(self) -> Bool {
-  @directory.is_valid(@all)
+  @directory.is_valid()
     and not @all.is_empty()
     and is_distinct(@vacant)
     and (every index in @vacant { no_tile < index < @all.size })
@@ -58,18 +58,18 @@ pub fn Tiles.find_or_add(edit self, address: Address) -> TileIndex {
 
 // Call this after changing a tile's start or size. It drops a tile whose last item has left.
 pub fn Tiles.note_change(edit self, index: TileIndex) {
-  if @all[index].size > 0 { @directory.refresh(@all, @all[index].address) } else { @drop(index) }
+  if @all[index].size > 0 { @directory.refresh(@all, index) } else { @drop(index) }
 }
 
 // Call this after moving all of the tiles' runs.
 pub fn Tiles.note_packing(edit self) {
-  for tile in @all {
-    if tile.size > 0 { @directory.refresh(@all, tile.address) }
+  for index, tile in @all {
+    if tile.size > 0 { @directory.refresh(@all, TileIndex(index)) }
   }
 }
 
 fn Tiles.drop(edit self, index: TileIndex) {
-  @directory.remove(@all[index].address)
+  @directory.remove(@all, index)
   @vacant.push(index)
 }
 
