@@ -111,8 +111,14 @@ pub fn Span.size(self) -> i128 { i128(@last) - @first + 1 + @wrapped }
 // Returns one of the span's cells, counting from the lowest.
 pub fn Span.cell_at(self, index: Int) -> Int {
   require 0 <= index < @size()
+  claim @has(result) and @index_of(result) == index
 
   if index < @wrapped { index } else { @first + (index - @wrapped) }
+}
+
+// The reverse of `cell_at`.
+pub spec fn Span.index_of(self, cell: Int) -> Int {
+  if cell >= @first { cell - @first + @wrapped } else { cell }
 }
 
 pub fn Span.has(self, cell: Int) -> Bool { @first <= cell <= @last or 0 <= cell < @wrapped }
