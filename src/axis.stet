@@ -45,6 +45,26 @@ pub fn Axis.wrap(self, coordinate: Int) -> Int {
 // last cell is narrower than the others.
 pub fn Axis.cell_of(self, coordinate: Int) -> Int { coordinate.floor_div(@cell_size) }
 
+// The tile that a coordinate is in.
+pub spec fn Axis.tile_of(self, coordinate: Int) -> Int { coordinate.floor_div(2 * @cell_size) }
+
+// How far a coordinate is from the start of its tile.
+pub spec fn Axis.in_tile(self, coordinate: Int) -> Int {
+  claim 0 <= result < 2 * @cell_size
+
+  coordinate - 2 * @tile_of(coordinate) * @cell_size
+}
+
+pub proof fn tiles_are_pairs_of_cells(axis: Axis, coordinate: Int) {
+  claim axis.cell_of(coordinate)
+    == 2 * axis.tile_of(coordinate) + Int(axis.in_tile(coordinate) >= axis.cell_size)
+}
+
+pub proof fn tiles_do_not_overlap(axis: Axis, coordinate: Int, tile: Int) {
+  claim (axis.tile_of(coordinate) == tile)
+    == (0 <= coordinate - 2 * tile * axis.cell_size < 2 * axis.cell_size)
+}
+
 // Returns the first coordinate of a tile, which is two cells wide. The lowest tile may start before
 // Int does.
 pub fn Axis.tile_start(self, tile: Int) -> i128 { i128(2 * tile) * @cell_size }

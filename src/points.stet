@@ -1,11 +1,11 @@
 // The grid's items, arranged by where they are. It's the roster's job to find one by its key.
 
 import ./arena { Arena, Id }
-import ./axis { Length }
 import ./directory { TileIndex }
 import ./inland { Inland }
 import ./items { Items }
-import ./plane { Cell, Plane, Point }
+import ./layout { address_of, quarter_of, shift_for, spot_of }
+import ./plane { Plane, Point }
 import ./tile { Address, Member, Quarter, Spot, Tile, max_side, spot_at, x_of, y_of }
 import ./tiles { Tiles }
 
@@ -45,7 +45,8 @@ spec fn Points.holds(self, place: Place, key: K) -> Bool {
     and held == key
     and @plane.is_wrapped(@position(place))
     and tile.address == address_of(@plane.cell_of(@position(place)))
-    and @arena.spots[tile.start + place.slot] == @spot_of(@position(place), tile.address)
+    and @arena.spots[tile.start + place.slot]
+      == spot_of(@plane, @shift, @position(place), tile.address)
 }
 
 fn Points.count_cells(self, tile: Tile) -> [u32; 4] {
@@ -55,11 +56,6 @@ fn Points.count_cells(self, tile: Tile) -> [u32; 4] {
   }
 
   counts
-}
-
-// Once spots are rounded, they may as well be coarse enough for a radius of many cells to fit.
-fn shift_for(cell_size: Length) -> Int {
-  if cell_size <= max_side / 2 { 0 } else { u64(cell_size).bit_width() - 9 }
 }
 
 pub fn Points.new(plane: Plane) -> Points<K> {
@@ -84,10 +80,7 @@ pub fn Points.position(self, place: Place) -> Point {
 pub fn Points.position_in(self, tile: Tile, slot: Size) -> Point {
   if not @has_exact_spots() { return @items.positions[@arena.ids[tile.start + slot]] }
   spot = @arena.spots[tile.start + slot]
-  Point {
-    x: Int(@plane.x.tile_start(tile.address.column) + x_of(spot)),
-    y: Int(@plane.y.tile_start(tile.address.row) + y_of(spot)),
-  }
+  layout.position_at(@plane, tile.address, spot, proof_only(tile.members[slot]))
 }
 
 // Adds an item at a wrapped position.
@@ -122,7 +115,7 @@ pub fn Points.move_between_tiles(
 // Puts an item in the tile that a position is in.
 fn Points.settle(edit self, id: Id, position: Point) -> Place {
   cell = @plane.cell_of(position)
-  spot = @spot_of(position, address_of(cell))
+  spot = spot_of(@plane, @shift, position, address_of(cell))
   index = @tiles.find_or_add(address_of(cell))
   quarter = quarter_of(cell)
   slot = @tiles.all[index].size
@@ -174,7 +167,7 @@ pub fn Points.try_move_in_tile(edit self, place: Place, to: Point) -> Bool {
   cell = @plane.cell_of(to)
   if address_of(cell) != @tiles.all[place.tile].address { return false }
   old_quarter = quarter_of(@plane.cell_of(@position(place)))
-  spot = @spot_of(to, address_of(cell))
+  spot = spot_of(@plane, @shift, to, address_of(cell))
   edit tile = @tiles.all[place.tile]
   @occupied_cells -= Int(tile.leave(old_quarter))
   @occupied_cells += Int(tile.enter(quarter_of(cell)))
@@ -203,13 +196,3 @@ pub fn Points.tidy(edit self, edit places: Map<K, Place>) {
     for _, edit place in places { place.tile = new_indexes[place.tile] }
   }
 }
-
-fn Points.spot_of(self, position: Point, address: Address) -> Spot {
-  // A tile may be wider than an Int can measure, but not than a u64 can.
-  x = u64(position.x - @plane.x.tile_start(address.column))
-  y = u64(position.y - @plane.y.tile_start(address.row))
-  spot_at(Int(x >> @shift), Int(y >> @shift))
-}
-
-fn address_of(cell: Cell) -> Address { Address { column: cell.column >> 1, row: cell.row >> 1 } }
-fn quarter_of(cell: Cell) -> Quarter { (cell.column & 1) + 2 * (cell.row & 1) }

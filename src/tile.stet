@@ -15,6 +15,7 @@ pub const max_side = 1 << 14
 
 pub fn spot_at(x: Int, y: Int) -> Spot {
   require 0 <= x < max_side, 0 <= y < max_side
+  claim x_of(result) == x and y_of(result) == y
 
   Spot(x | (y << 16))
 }

@@ -1,0 +1,155 @@
+// How a position becomes a tile, a quarter of that tile and a spot.
+
+import ./axis { Axis, Length }
+import ./plane { Cell, Plane, Point }
+import ./tile { Address, Member, Quarter, Spot, Tile, max_side, population, spot_at, x_of, y_of }
+
+// Once spots are rounded, they may as well be coarse enough for a radius of many cells to fit.
+pub fn shift_for(cell_size: Length) -> Int {
+  claim never panics
+  claim is_shift_for(result, cell_size)
+
+  if cell_size <= max_side / 2 { 0 } else { u64(cell_size).bit_width() - 9 }
+}
+
+pub spec fn is_shift_for(shift: Int, cell_size: Length) -> Bool {
+  if cell_size <= max_side / 2 { shift == 0 } else { 0 < shift <= 54 and cell_size < 512 << shift }
+}
+
+// Whether a plane has square cells, and spots in units of 2^shift fit its tiles.
+pub spec fn has_shift(plane: Plane, shift: Int) -> Bool {
+  plane.x.cell_size == plane.y.cell_size and is_shift_for(shift, plane.x.cell_size)
+}
+
+pub fn address_of(cell: Cell) -> Address {
+  Address { column: cell.column >> 1, row: cell.row >> 1 }
+}
+
+pub fn quarter_of(cell: Cell) -> Quarter { (cell.column & 1) + 2 * (cell.row & 1) }
+
+pub spec fn is_address_of(address: Address, plane: Plane, position: Point) -> Bool {
+  address.column == plane.x.tile_of(position.x) and address.row == plane.y.tile_of(position.y)
+}
+
+pub spec fn quarter_at(plane: Plane, position: Point) -> Int {
+  Int(plane.x.in_tile(position.x) >= plane.x.cell_size)
+    + 2 * Int(plane.y.in_tile(position.y) >= plane.y.cell_size)
+}
+
+pub proof fn cell_gives_tile(plane: Plane, position: Point) {
+  claim is_address_of(address_of(plane.cell_of(position)), plane, position)
+  claim quarter_of(plane.cell_of(position)) == quarter_at(plane, position)
+
+  axis.tiles_are_pairs_of_cells(plane.x, position.x)
+  axis.tiles_are_pairs_of_cells(plane.y, position.y)
+}
+
+// Returns the spot of a position that's in the tile at an address.
+pub fn spot_of(plane: Plane, shift: Int, position: Point, address: Address) -> Spot {
+  proved require has_shift(plane, shift), is_address_of(address, plane, position)
+  claim never panics
+  claim is_spot_of(result, plane, shift, position)
+
+  spot_at(
+    units_into(plane.x, shift, position.x, address.column),
+    units_into(plane.y, shift, position.y, address.row),
+  )
+}
+
+inline fn units_into(axis: Axis, shift: Int, coordinate: Int, tile: Int) -> Int {
+  proved require is_shift_for(shift, axis.cell_size), tile == axis.tile_of(coordinate)
+  claim never panics
+  claim result == axis.in_tile(coordinate) >> shift and 0 <= result < max_side
+
+  // A tile may be wider than an Int can measure, but not than a u64 can.
+  Int(u64(coordinate - axis.tile_start(tile)) >> shift)
+}
+
+pub spec fn is_spot_of(spot: Spot, plane: Plane, shift: Int, position: Point) -> Bool {
+  0 <= shift < 64
+    and x_of(spot) == plane.x.in_tile(position.x) >> shift
+    and y_of(spot) == plane.y.in_tile(position.y) >> shift
+    and x_of(spot) < max_side
+    and y_of(spot) < max_side
+}
+
+// Returns the position that an exact spot stands for.
+pub inline fn position_at(
+  plane: Plane,
+  address: Address,
+  spot: Spot,
+  member: ProofOnly<Member>,
+) -> Point {
+  proved require belongs(member, plane, 0, address), spot == member.spot
+  claim never panics
+  claim result == member.position
+
+  Point {
+    x: Int(plane.x.tile_start(address.column) + x_of(spot)),
+    y: Int(plane.y.tile_start(address.row) + y_of(spot)),
+  }
+}
+
+// Whether a member is in the tile, the quarter and the spot that its position calls for.
+pub spec fn belongs(member: Member, plane: Plane, shift: Int, address: Address) -> Bool {
+  opaque
+
+  plane.is_wrapped(member.position)
+    and is_address_of(address, plane, member.position)
+    and member.quarter == quarter_at(plane, member.position)
+    and is_spot_of(member.spot, plane, shift, member.position)
+}
+
+// Whether all of a tile's members belong there, and it has counted them.
+pub spec fn is_in_order(tile: Tile, plane: Plane, shift: Int) -> Bool {
+  tile.size == tile.members.size
+    and (every member in tile.members { belongs(member, plane, shift, tile.address) })
+    and every quarter in 0..4 { tile.cell_counts[quarter] == count_in(tile.members, quarter) }
+}
+
+pub spec fn count_in(members: [Member], quarter: Int) -> Int {
+  members.count(member => member.quarter == quarter)
+}
+
+pub spec fn are_in_order(tiles: [Tile], plane: Plane, shift: Int) -> Bool {
+  every tile in tiles { is_in_order(tile, plane, shift) }
+}
+
+// How many cells of some tiles hold an item.
+pub spec fn cells_in_use(tiles: [Tile]) -> Int {
+  claim 0 <= result <= 4 * tiles.size
+
+  tiles.sum(tile => cells_used_by(tile))
+}
+
+pub spec fn cells_used_by(tile: Tile) -> Int {
+  claim 0 <= result <= 4
+
+  counts = tile.cell_counts
+  Int(counts[0] > 0) + Int(counts[1] > 0) + Int(counts[2] > 0) + Int(counts[3] > 0)
+}
+
+// Whether two tiles differ only in where their runs are, and in their members' ids.
+pub spec fn are_alike(a: Tile, b: Tile) -> Bool {
+  a.address == b.address
+    and a.size == b.size
+    and a.cell_counts == b.cell_counts
+    and a.members.size == b.members.size
+    and every slot, member in a.members { member == Member { ..b.members[slot], id: member.id } }
+}
+
+pub proof fn alike_tiles_stay_in_order(tiles: [Tile], before: [Tile], plane: Plane, shift: Int) {
+  require are_in_order(before, plane, shift), tiles.size == before.size
+  require every index, tile in tiles { are_alike(tile, before[index]) }
+  claim are_in_order(tiles, plane, shift)
+  claim population(tiles) == population(before) and cells_in_use(tiles) == cells_in_use(before)
+
+  prove every index, tile in tiles { is_in_order(tile, plane, shift) } by {
+    alike_tile_stays_in_order(tile, before[index], plane, shift)
+  }
+}
+
+proof fn alike_tile_stays_in_order(tile: Tile, before: Tile, plane: Plane, shift: Int) {
+  require is_in_order(before, plane, shift), are_alike(tile, before)
+  claim is_in_order(tile, plane, shift)
+}
