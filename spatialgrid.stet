@@ -29,7 +29,8 @@ KeyError is Shown {
 }
 
 pub type Grid<K: Key + Owned + Copy> { roster: Roster<K>, internal readonly points: Points<K> }
-  tested claim @points.is_valid(@roster.places)
+  claim @points.is_valid() and @points.is_listed_in(@roster.places)
+  claim @roster.places.size == @points.items.keys.size and not @points.items.are_scattered()
 
 // Makes an empty grid of square cells. The cell size only affects speed, and the usual radius of
 // your queries is a good choice. With `wrap_x: 100`, x runs from 0 to 99 and then starts again.
@@ -95,16 +96,16 @@ pub fn Grid.move(edit self, key: K, to: Point) fails KeyError {
   tested claim @is_same_apart_from(key, old self)
 
   index = @roster.take_turn(key) else fail :missing
-  if not @points.try_move_in_cell(@roster.places.value_at(index), to) {
-    @relocate(index, @wrap(to))
+  if not @points.try_move_in_cell(proof_only(key), @roster.places.value_at(index), to) {
+    @relocate(proof_only(key), index, @wrap(to))
   }
 }
 
 // Makes any move to a wrapped position.
-fn Grid.relocate(edit self, index: roster.Index, to: Point) {
+fn Grid.relocate(edit self, key: ProofOnly<K>, index: roster.Index, to: Point) {
   place = @roster.places.value_at(index)
-  if @points.try_move_in_tile(place, to) { return }
-  new_place = @points.move_between_tiles(place, to, edit @roster.places)
+  if @points.try_move_in_tile(key, place, to) { return }
+  new_place = @points.move_between_tiles(key, place, to, edit @roster.places)
   @roster.places.value_at(index) = new_place
   @points.tidy(edit @roster.places)
 }
@@ -118,7 +119,7 @@ pub fn Grid.remove(edit self, key: K) -> ignorable Point? {
 
   place = try @roster.remove(key)
   position = @points.position(place)
-  @points.remove(place, edit @roster.places)
+  @points.remove(proof_only(key), place, edit @roster.places)
   @points.tidy(edit @roster.places)
   position
 }

@@ -62,6 +62,15 @@ pub inline fn Items.set_position(edit self, id: Id, position: Point) {
   if @keeps_positions { @positions[id] = position }
 }
 
+// The same, where no positions are kept, and so only the model changes.
+pub inline fn Items.note_position(edit self, id: Id, position: ProofOnly<Point>) {
+  proved require @is_valid(), id < @keys.size, not @keeps_positions
+  claim @is_valid() and @keeps_positions == old @keeps_positions and @strays == old @strays
+  claim @keys == old @keys and identical(@model, (old @model).with_entry(@keys[id], position))
+
+  @model = proof_only(@model.with_entry(@keys[id], position))
+}
+
 // Removes an item. The last one takes over its id.
 pub fn Items.swap_remove(edit self, id: Id) {
   proved require @is_valid(), id < @keys.size
@@ -79,7 +88,7 @@ pub fn Items.swap_remove(edit self, id: Id) {
   }
 }
 
-pub fn Items.note_stray(edit self) { @strays += 1 }
+pub inline fn Items.note_stray(edit self) { @strays += 1 }
 
 // Whether enough items have strayed to pay for renumbering them all.
 pub fn Items.are_scattered(self) -> Bool { @strays > @keys.size / 2 + 64 }

@@ -1,8 +1,10 @@
 // How a position becomes a tile, a quarter of that tile and a spot.
 
-import ./axis { Axis, Length }
+import ./axis { Axis, Length, tiles_do_not_overlap }
+import ./directory { TileIndex }
 import ./plane { Cell, Plane, Point }
 import ./tile { Address, Member, Quarter, Spot, Tile, max_side, population, spot_at, x_of, y_of }
+import ./tiles { has_compacted, has_opened }
 
 // Once spots are rounded, they may as well be coarse enough for a radius of many cells to fit.
 pub fn shift_for(cell_size: Length) -> Int {
@@ -102,6 +104,12 @@ pub spec fn belongs(member: Member, plane: Plane, shift: Int, address: Address) 
 
 // Whether all of a tile's members belong there, and it has counted them.
 pub spec fn is_in_order(tile: Tile, plane: Plane, shift: Int) -> Bool {
+  opaque
+
+  claim if result {
+    tile.size == tile.members.size and (tile.size > 0 or tile.cell_counts == [0; 4])
+  }
+
   tile.size == tile.members.size
     and (every member in tile.members { belongs(member, plane, shift, tile.address) })
     and every quarter in 0..4 { tile.cell_counts[quarter] == count_in(tile.members, quarter) }
@@ -152,4 +160,102 @@ pub proof fn alike_tiles_stay_in_order(tiles: [Tile], before: [Tile], plane: Pla
 proof fn alike_tile_stays_in_order(tile: Tile, before: Tile, plane: Plane, shift: Int) {
   require is_in_order(before, plane, shift), are_alike(tile, before)
   claim is_in_order(tile, plane, shift)
+}
+
+pub proof fn member_is_counted(tile: Tile, plane: Plane, shift: Int, slot: Int) {
+  require is_in_order(tile, plane, shift), 0 <= slot < tile.size
+  claim belongs(tile.members[slot], plane, shift, tile.address)
+  claim 0 < tile.cell_counts[tile.members[slot].quarter]
+  claim every quarter in 0..4 { tile.cell_counts[quarter] <= tile.size }
+}
+
+// Whether a tile has counted one item out of a quarter and one into another. Either may be -1.
+pub spec fn has_counted(tile: Tile, before: Tile, left: Int, entered: Int) -> Bool {
+  tile.address == before.address and tile.size == tile.members.size and every quarter in 0..4 {
+    tile.cell_counts[quarter]
+      == before.cell_counts[quarter] - Int(quarter == left) + Int(quarter == entered)
+  }
+}
+
+pub proof fn entering(tile: Tile, before: Tile, plane: Plane, shift: Int, member: Member) {
+  require is_in_order(before, plane, shift), belongs(member, plane, shift, before.address)
+  require tile.members == before.members + [member], has_counted(tile, before, -1, member.quarter)
+  claim is_in_order(tile, plane, shift)
+}
+
+pub proof fn leaving(tile: Tile, before: Tile, plane: Plane, shift: Int, slot: Int) {
+  require is_in_order(before, plane, shift), 0 <= slot < before.size
+  require tile.members == before.members.swap_removed(slot)
+  require has_counted(tile, before, before.members[slot].quarter, -1)
+  claim is_in_order(tile, plane, shift)
+}
+
+pub proof fn replacing(
+  tile: Tile,
+  before: Tile,
+  plane: Plane,
+  shift: Int,
+  slot: Int,
+  member: Member,
+) {
+  require is_in_order(before, plane, shift), 0 <= slot < before.size
+  require belongs(member, plane, shift, before.address)
+  require tile.members == before.members.with_item_at(slot, member)
+  require has_counted(tile, before, before.members[slot].quarter, member.quarter)
+  claim is_in_order(tile, plane, shift)
+}
+
+pub proof fn opening(
+  tiles: [Tile],
+  before: [Tile],
+  plane: Plane,
+  shift: Int,
+  index: Int,
+  address: Address,
+) {
+  require are_in_order(before, plane, shift), has_opened(tiles, before, index, address)
+  claim are_in_order(tiles, plane, shift)
+  claim population(tiles) == population(before) and cells_in_use(tiles) == cells_in_use(before)
+  claim every quarter in 0..4 {
+    tiles[index].cell_counts[quarter] <= tiles[index].size <= population(tiles)
+  }
+
+  prove is_in_order(tiles[index], plane, shift)
+}
+
+pub proof fn changing_one(tiles: [Tile], before: [Tile], plane: Plane, shift: Int, index: Int) {
+  require are_in_order(before, plane, shift), 0 <= index < before.size == tiles.size
+  require tiles == before.with_item_at(index, tiles[index]), is_in_order(tiles[index], plane, shift)
+  claim are_in_order(tiles, plane, shift)
+  claim population(tiles) == population(before) - before[index].size + tiles[index].size
+  claim cells_in_use(tiles)
+    == cells_in_use(before) - cells_used_by(before[index]) + cells_used_by(tiles[index])
+}
+
+pub proof fn compacting(
+  tiles: [Tile],
+  before: [Tile],
+  plane: Plane,
+  shift: Int,
+  new_indexes: [TileIndex],
+) {
+  require are_in_order(before, plane, shift), has_compacted(tiles, before, new_indexes, before.size)
+  require before[0].size == 0
+  claim are_in_order(tiles, plane, shift)
+  claim population(tiles) == population(before) and cells_in_use(tiles) == cells_in_use(before)
+
+  prove every tile in before { tile.size > 0 or cells_used_by(tile) == 0 }
+  prove cells_in_use(before.filter(tile => tile.size > 0)) == cells_in_use(before)
+}
+
+// If a coordinate near zero seems to be in an item's tile by wrapping arithmetic, it really is.
+pub proof fn wrapping_is_harmless(axis: Axis, item: Int, coordinate: Int, measured: Int) {
+  require axis.cell_size <= max_side / 2, Int.min_value() <= item <= Int.max_value()
+  require -(1 << 50) <= coordinate <= 1 << 50, 0 <= measured < 2 * axis.cell_size
+  require measured == coordinate -% axis.tile_of(item) *% (2 * axis.cell_size)
+  claim axis.tile_of(coordinate) == axis.tile_of(item) and axis.in_tile(coordinate) == measured
+
+  prove measured == coordinate - 2 * axis.tile_of(item) * axis.cell_size
+
+  tiles_do_not_overlap(axis, coordinate, axis.tile_of(item))
 }

@@ -2,12 +2,18 @@
 
 import ./arena { Arena, Id }
 import ./directory { TileIndex }
-import ./inland { Inland }
+import ./index as indexing { has_place, is_indexed, member_at }
+import ./inland { CellSize, Inland }
 import ./items { Items }
-import ./layout { address_of, quarter_of, shift_for, spot_of }
+import ./layout {
+  address_of, are_in_order, belongs, cells_in_use, has_shift, quarter_of, shift_for, spot_of,
+}
 import ./plane { Plane, Point }
-import ./tile { Address, Member, Quarter, Spot, Tile, max_side, spot_at, x_of, y_of }
+import ./tile { Member, Spot, Tile, max_side, population, spot_at, x_of, y_of }
 import ./tiles { Tiles }
+
+// Ids and tiles are numbered by u32s, and two of the tiles' numbers are taken.
+pub const max_items = (1 << 32) - 2
 
 // An item's tile, and which of that tile's items it is.
 pub data Place { tile: TileIndex, slot: u32 }
@@ -21,44 +27,64 @@ pub type Points<K: Key + Owned + Copy> {
   pub readonly arena: Arena,
   pub readonly items: Items<K>,
   pub readonly occupied_cells: Size,
+  // The place of each key, which is what the roster has to keep.
+  pub readonly homes: ProofOnly<SpecMap<K, Place>>,
 }
 
 // Whether the tiles hold each item in its place, which suits its position, and hold nothing else.
-pub spec fn Points.is_valid(self, places: Map<K, Place>) -> Bool {
-  @plane.x.cell_size == @plane.y.cell_size
+pub spec fn Points.is_valid(self) -> Bool {
+  @is_sound()
+    and population(@tiles.all) == @items.keys.size
+    and every key: K { @homes.has(key) == @items.model.has(key) }
+}
+
+// The same, while one item is in no tile.
+spec fn Points.is_carrying(self, id: Id) -> Bool {
+  @is_sound()
+    and id < @items.keys.size
+    and population(@tiles.all) == @items.keys.size - 1
+    and every key: K {
+      @homes.has(key) == (@items.model.has(key) and key != @items.keys[id])
+    }
+}
+
+pub spec fn Points.is_sound(self) -> Bool {
+  has_shift(@plane, @shift)
     and @inland == Inland.of(@plane)
-    and @shift == shift_for(@plane.x.cell_size)
     and @items.keeps_positions == (@shift > 0)
-    and @items.keys.size == places.size
-    and @items.positions.size == (if @shift > 0 { places.size } else { 0 })
+    and @items.keys.size <= max_items
+    and @items.is_valid()
     and @tiles.is_valid()
-    and @tiles.all.sum(tile => Int(tile.size)) == places.size
-    and (every key, place in places { @holds(place, key) })
-    and (every tile in @tiles.all { tile.cell_counts == @count_cells(tile) })
-    and @occupied_cells == @tiles.all.sum(tile => tile.cell_counts.count(count => count > 0))
+    and @arena.stores(@tiles.all)
+    and are_in_order(@tiles.all, @plane, @shift)
+    and @occupied_cells == cells_in_use(@tiles.all)
+    and is_indexed(@tiles.all, @items.keys, @items.model, @homes)
 }
 
-spec fn Points.holds(self, place: Place, key: K) -> Bool {
-  tile = @tiles.all.get(place.tile) else return false
-  place.slot < tile.size
-    and @items.keys.get(@arena.ids[tile.start + place.slot]) is some(held)
-    and held == key
-    and @plane.is_wrapped(@position(place))
-    and tile.address == address_of(@plane.cell_of(@position(place)))
-    and @arena.spots[tile.start + place.slot]
-      == spot_of(@plane, @shift, @position(place), tile.address)
+// Whether the roster has each key's place.
+pub spec fn Points.is_listed_in(self, places: Map<K, Place>) -> Bool {
+  every key: K { places.get(key) == @homes.get(key) }
 }
 
-fn Points.count_cells(self, tile: Tile) -> [u32; 4] {
-  var counts = [u32(0); 4]
-  for slot in 0..tile.size {
-    counts[quarter_of(@plane.cell_of(@position_in(tile, slot)))] += 1
-  }
+pub spec fn Points.is_listed_apart_from(self, key: K, places: Map<K, Place>) -> Bool {
+  every other: K { other == key or places.get(other) == @homes.get(other) }
+}
 
-  counts
+// Whether a Map is the same size as it was, and has one key where it was, or still lacks it.
+pub spec fn keeps_key<K: Key + Owned + Copy>(
+  places: Map<K, Place>,
+  before: Map<K, Place>,
+  key: K,
+) -> Bool {
+  places.size == before.size and places.position(key) == before.position(key)
 }
 
 pub fn Points.new(plane: Plane) -> Points<K> {
+  proved require plane.x.cell_size == plane.y.cell_size
+  claim never panics
+  claim result.is_valid() and result.plane == plane and not result.items.are_scattered()
+  claim result.items.keys.is_empty() and every key: K { not result.homes.has(key) }
+
   shift = shift_for(plane.x.cell_size)
   Points {
     plane,
@@ -68,16 +94,26 @@ pub fn Points.new(plane: Plane) -> Points<K> {
     arena: Arena.new(),
     items: Items.new(keeps_positions: shift > 0),
     occupied_cells: 0,
+    homes: proof_only(SpecMap<K, Place>()),
   }
 }
 
 pub fn Points.has_exact_spots(self) -> Bool { @shift == 0 }
 
 pub fn Points.position(self, place: Place) -> Point {
+  proved require @is_sound(), has_place(@tiles.all, place)
+  claim never panics
+  claim result == member_at(@tiles.all, place).position
+
   @position_in(@tiles.all[place.tile], place.slot)
 }
 
 pub fn Points.position_in(self, tile: Tile, slot: Size) -> Point {
+  proved require @is_sound(), @tiles.all.has(tile), slot < tile.members.size
+  claim never panics
+  claim result == tile.members[slot].position
+
+  proof layout.member_is_counted(tile, @plane, @shift, slot)
   if not @has_exact_spots() { return @items.positions[@arena.ids[tile.start + slot]] }
   spot = @arena.spots[tile.start + slot]
   layout.position_at(@plane, tile.address, spot, proof_only(tile.members[slot]))
@@ -85,54 +121,161 @@ pub fn Points.position_in(self, tile: Tile, slot: Size) -> Point {
 
 // Adds an item at a wrapped position.
 pub fn Points.insert(edit self, take key: K, position: Point) -> Place {
+  proved require @is_valid(), not @homes.has(key), @plane.is_wrapped(position)
+  proved require @items.keys.size < max_items, not @items.are_scattered()
+  claim never panics
+  claim @is_valid() and @plane == old @plane and @items.keys.size == old @items.keys.size + 1
+  claim identical(@items.model, (old @items.model).with_entry(key, position))
+  claim identical(@homes, (old @homes).with_entry(key, result))
+
   id = @items.push(key, position)
   @settle(id, position)
 }
 
 // Removes an item, and updates the place of any other that this shifts.
-pub fn Points.remove(edit self, place: Place, edit places: Map<K, Place>) {
-  id = @vacate(place, edit places)
+pub fn Points.remove(edit self, key: ProofOnly<K>, place: Place, edit places: Map<K, Place>) {
+  proved require @is_valid(), @homes.get(key) == place, @is_listed_apart_from(key, places)
+  claim never panics
+  claim @is_valid() and @plane == old @plane and @items.keys.size == old @items.keys.size - 1
+  claim identical(@items.model, (old @items.model).without(key))
+  claim @is_listed_apart_from(key, places) and keeps_key(places, old places, key)
+
+  id = @vacate(key, place, edit places)
+  spec before = self
+  spec last = before.items.keys[before.items.keys.size - 1]
+  proof if last != key { before.has_member(last) }
   @items.swap_remove(id)
   if @items.keys.get(id) is some(renumbered) {
     other = places[renumbered]
     @arena.set_id(edit @tiles.all, other.tile, other.slot, id)
+    proof layout.alike_tiles_stay_in_order(@tiles.all, before.tiles.all, @plane, @shift)
   }
+
+  proof indexing.dropping(
+    @tiles.all, before.tiles.all, before.items.keys, before.items.model, @homes, id,
+  )
+}
+
+// Each key that has a home is where the model says, in a tile that has counted it.
+pub proof fn Points.has_member(self, key: K) {
+  require @is_sound(), @homes.has(key)
+
+  spec home = @homes[key]
+  claim has_place(@tiles.all, home) and @items.keys.get(member_at(@tiles.all, home).id) == key
+  claim @items.model.get(key) == member_at(@tiles.all, home).position
+  claim belongs(member_at(@tiles.all, home), @plane, @shift, @tiles.all[home.tile].address)
+  claim @tiles.all[home.tile].cell_counts[member_at(@tiles.all, home).quarter] > 0
+
+  indexing.key_has_member(@tiles.all, @items.keys, @items.model, @homes, key)
+  layout.member_is_counted(@tiles.all[home.tile], @plane, @shift, home.slot)
 }
 
 // Moves an item to a wrapped position in another tile, and returns its new place.
 pub fn Points.move_between_tiles(
   edit self,
+  key: ProofOnly<K>,
   place: Place,
   to: Point,
   edit places: Map<K, Place>,
 ) -> Place {
-  id = @vacate(place, edit places)
+  proved require @is_valid(), @homes.get(key) == place, @is_listed_apart_from(key, places)
+  proved require @plane.is_wrapped(to), not @items.are_scattered()
+  claim never panics
+  claim @is_valid() and @has_moved(old self, key, to) and @homes.get(key) == result
+  claim @is_listed_apart_from(key, places) and keeps_key(places, old places, key)
+
+  id = @vacate(key, place, edit places)
   @items.set_position(id, to)
   @items.note_stray()
   @settle(id, to)
 }
 
+// Whether these are the items that there were before, with one in a new position.
+pub spec fn Points.has_moved(self, before: Points<K>, key: K, to: Point) -> Bool {
+  @plane == before.plane
+    and @items.keys.size == before.items.keys.size
+    and identical(@items.model, before.items.model.with_entry(key, to))
+}
+
 // Puts an item in the tile that a position is in.
 fn Points.settle(edit self, id: Id, position: Point) -> Place {
+  proved require @is_carrying(id), @plane.is_wrapped(position)
+  proved require @items.model.get(@items.keys[id]) == position
+  claim never panics
+  claim @is_valid() and @plane == old @plane and identical(@items, old @items)
+  claim identical(@homes, (old @homes).with_entry(@items.keys[id], result))
+
   cell = @plane.cell_of(position)
+  proof layout.cell_gives_tile(@plane, position)
   spot = spot_of(@plane, @shift, position, address_of(cell))
-  index = @tiles.find_or_add(address_of(cell))
   quarter = quarter_of(cell)
-  slot = @tiles.all[index].size
-  @arena.push(edit @tiles.all, index, id, spot, proof_only(Member { id, spot, quarter, position }))
+  index = @tiles.find_or_add(address_of(cell))
+  spec opened = @tiles.all
+  spec member = Member { id, spot, quarter, position }
+  proof layout.opening(opened, old @tiles.all, @plane, @shift, index, address_of(cell))
+  proof indexing.rearranging(opened, old @tiles.all, @items.keys, @items.model, @homes)
+  prove @arena.stores(opened)
+
+  place = Place { tile: index, slot: @tiles.all[index].size }
+  @arena.push(edit @tiles.all, index, id, spot, proof_only(member))
   @occupied_cells += Int(@tiles.all[index].enter(quarter))
+  proof {
+    layout.entering(@tiles.all[index], opened[index], @plane, @shift, member)
+    layout.changing_one(@tiles.all, opened, @plane, @shift, index)
+    indexing.adding(@tiles.all, opened, @items.keys, @items.model, @homes, place, member)
+    prove @arena.stores(@tiles.all)
+    prove @occupied_cells == cells_in_use(@tiles.all)
+  }
+
   @tiles.note_change(index)
-  Place { tile: index, slot }
+  @homes = proof_only(@homes.with_entry(@items.keys[id], place))
+  place
 }
 
 // Takes an item out of its tile, and returns its id.
-fn Points.vacate(edit self, place: Place, edit places: Map<K, Place>) -> Id {
-  quarter = quarter_of(@plane.cell_of(@position(place)))
+fn Points.vacate(edit self, key: ProofOnly<K>, place: Place, edit places: Map<K, Place>) -> Id {
+  proved require @is_valid(), @homes.get(key) == place, @is_listed_apart_from(key, places)
+  claim never panics
+  claim @is_carrying(result) and @items.keys[result] == key
+  claim @plane == old @plane and identical(@items, old @items)
+  claim @is_listed_apart_from(key, places) and keeps_key(places, old places, key)
+
+  proof @has_member(key)
+  position = @position(place)
+  proof layout.cell_gives_tile(@plane, position)
+  quarter = quarter_of(@plane.cell_of(position))
+  prove quarter == member_at(@tiles.all, place).quarter
+  prove @occupied_cells > 0
   id = @arena.swap_remove(edit @tiles.all, place.tile, place.slot)
+  @homes = proof_only(@homes.without(key))
   edit tile = @tiles.all[place.tile]
   @occupied_cells -= Int(tile.leave(quarter))
   if place.slot < tile.size {
-    places[@items.keys[@arena.ids[tile.start + place.slot]]] = place
+    shifted = @arena.ids[tile.start + place.slot]
+    proof indexing.member_has_key(old @tiles.all, @items.keys, @items.model, old @homes, Place {
+      ..place,
+      slot: tile.size,
+    })
+
+    places[@items.keys[shifted]] = place
+    @homes = proof_only(@homes.with_entry(@items.keys[shifted], place))
+  }
+
+  proof {
+    layout.leaving(@tiles.all[place.tile], (old @tiles.all)[place.tile], @plane, @shift, place.slot)
+    layout.changing_one(@tiles.all, old @tiles.all, @plane, @shift, place.tile)
+    indexing.removing(
+      @tiles.all,
+      old @tiles.all,
+      @items.keys,
+      @items.model,
+      old @homes,
+      key,
+      place,
+      @homes,
+    )
+    prove @arena.stores(@tiles.all)
+    prove @occupied_cells == cells_in_use(@tiles.all)
   }
 
   @tiles.note_change(place.tile)
@@ -140,8 +283,27 @@ fn Points.vacate(edit self, place: Place, edit places: Map<K, Place>) -> Id {
 }
 
 // Makes the usual move, which stays inside an inland cell, and returns false for any other.
-pub inline fn Points.try_move_in_cell(edit self, place: Place, to: Point) -> Bool {
+pub inline fn Points.try_move_in_cell(
+  edit self,
+  key: ProofOnly<K>,
+  place: Place,
+  to: Point,
+) -> Bool {
+  proved require @is_valid(), @homes.get(key) == place
+  claim never panics
+  claim if result {
+    @is_valid()
+      and @has_moved(old self, key, to)
+      and @plane.is_wrapped(to)
+      and identical(@homes, old @homes)
+      and @items.strays == old @items.strays
+  } else {
+    identical(self, old self)
+  }
+
   if not @inland.has(to, 0) { return false }
+  proof @has_member(key)
+  prove @shift == 0 and @inland.cell_size == @plane.x.cell_size and @plane.is_wrapped(to)
   cell_size = @inland.cell_size
   tile = @tiles.all[place.tile]
 
@@ -150,49 +312,219 @@ pub inline fn Points.try_move_in_cell(edit self, place: Place, to: Point) -> Boo
   y = to.y -% tile.address.row *% (2 * cell_size)
   if not (0 <= x < 2 * cell_size and 0 <= y < 2 * cell_size) { return false }
 
-  // A sign that changes means that the item has crossed the middle of its tile.
+  proof {
+    layout.wrapping_is_harmless(@plane.x, tile.members[place.slot].position.x, to.x, x)
+    layout.wrapping_is_harmless(@plane.y, tile.members[place.slot].position.y, to.y, y)
+  }
+
   edit spot = @arena.spots[tile.start + place.slot]
-  crossed_x = (x - cell_size) ^ (x_of(spot) - cell_size)
-  crossed_y = (y - cell_size) ^ (y_of(spot) - cell_size)
-  if (crossed_x | crossed_y) < 0 { return false }
+  if changes_cell(spot, x, y, cell_size) { return false }
   spot = spot_at(x, y)
+  id = @arena.ids[tile.start + place.slot]
+  spec moved = Member { ..tile.members[place.slot], spot: spot_at(x, y), position: to }
+  prove belongs(moved, @plane, @shift, tile.address)
+  @tiles.all[place.tile].members = proof_only(tile.members.with_item_at(place.slot, moved))
+  @items.note_position(id, proof_only(to))
+  proof @has_replaced(old self, key, moved)
 
   // The next query is often around this item, and then needs its key.
-  @items.keys.prefetch(@arena.ids[tile.start + place.slot])
+  @items.keys.prefetch(id)
   true
 }
 
+inline fn changes_cell(from: Spot, x: Int, y: Int, cell_size: CellSize) -> Bool {
+  require 0 <= x < max_side, 0 <= y < max_side
+  claim result
+    == ((x < cell_size) != (x_of(from) < cell_size) or (y < cell_size) != (y_of(from) < cell_size))
+
+  // A sign that changes means that the item has crossed the middle of its tile.
+  crossed_x = (x - cell_size) ^ (x_of(from) - cell_size)
+  crossed_y = (y - cell_size) ^ (y_of(from) - cell_size)
+  proof signs_of(x - cell_size, x_of(from) - cell_size)
+  proof signs_of(y - cell_size, y_of(from) - cell_size)
+  proof signs_of(crossed_x, crossed_y)
+  (crossed_x | crossed_y) < 0
+}
+
+proof fn signs_of(a: Int, b: Int) {
+  require Int.min_value() <= a <= Int.max_value(), Int.min_value() <= b <= Int.max_value()
+  claim ((a ^ b) < 0) == ((a < 0) != (b < 0)) by bits
+  claim ((a | b) < 0) == (a < 0 or b < 0) by bits
+}
+
 // Moves an item to a wrapped position if that's in the same tile, and otherwise returns false.
-pub fn Points.try_move_in_tile(edit self, place: Place, to: Point) -> Bool {
+pub fn Points.try_move_in_tile(edit self, key: ProofOnly<K>, place: Place, to: Point) -> Bool {
+  proved require @is_valid(), @homes.get(key) == place, @plane.is_wrapped(to)
+  claim never panics
+  claim if result {
+    @is_valid()
+      and @has_moved(old self, key, to)
+      and identical(@homes, old @homes)
+      and @items.strays == old @items.strays
+  } else {
+    identical(self, old self)
+  }
+
   cell = @plane.cell_of(to)
   if address_of(cell) != @tiles.all[place.tile].address { return false }
-  old_quarter = quarter_of(@plane.cell_of(@position(place)))
+  proof @has_member(key)
+  from = @position(place)
+  proof {
+    layout.cell_gives_tile(@plane, from)
+    layout.cell_gives_tile(@plane, to)
+  }
+
+  old_quarter = quarter_of(@plane.cell_of(from))
+  quarter = quarter_of(cell)
   spot = spot_of(@plane, @shift, to, address_of(cell))
+  prove old_quarter == member_at(@tiles.all, place).quarter
+  prove @occupied_cells > 0
+  proof layout.member_is_counted(@tiles.all[place.tile], @plane, @shift, place.slot)
+  prove @tiles.all[place.tile].size <= population(@tiles.all)
   edit tile = @tiles.all[place.tile]
   @occupied_cells -= Int(tile.leave(old_quarter))
-  @occupied_cells += Int(tile.enter(quarter_of(cell)))
+  @occupied_cells += Int(tile.enter(quarter))
   @arena.spots[tile.start + place.slot] = spot
-  if @items.keeps_positions { @items.set_position(@arena.ids[tile.start + place.slot], to) }
+  id = @arena.ids[tile.start + place.slot]
+  spec moved = Member { id, spot, quarter, position: to }
+  tile.members = proof_only(tile.members.with_item_at(place.slot, moved))
+  @items.set_position(id, to)
+  proof @has_replaced(old self, key, moved)
   true
+}
+
+// Changing a member in place keeps everything valid, if its tile and the model are told.
+proof fn Points.has_replaced(self, before: Points<K>, key: K, member: Member) {
+  require before.is_valid(), before.homes.has(key), has_place(before.tiles.all, before.homes[key])
+
+  spec home = before.homes[key]
+  spec was = before.tiles.all[home.tile]
+
+  require @tiles.all.size == before.tiles.all.size
+
+  spec tile = @tiles.all[home.tile]
+
+  require @tiles.all == before.tiles.all.with_item_at(home.tile, tile)
+  require tile == Tile {
+    ..was,
+    cell_counts: tile.cell_counts,
+    members: was.members.with_item_at(home.slot, member),
+  }
+
+  require member.id == was.members[home.slot].id,
+    belongs(member, before.plane, before.shift, was.address)
+  require layout.has_counted(tile, was, was.members[home.slot].quarter, member.quarter)
+
+  claim are_in_order(@tiles.all, before.plane, before.shift)
+  claim population(@tiles.all) == population(before.tiles.all)
+  claim cells_in_use(@tiles.all)
+    == cells_in_use(before.tiles.all) - layout.cells_used_by(was) + layout.cells_used_by(tile)
+  claim is_indexed(
+    @tiles.all,
+    before.items.keys,
+    before.items.model.with_entry(key, member.position),
+    before.homes,
+  )
+
+  layout.replacing(tile, was, before.plane, before.shift, home.slot, member)
+  layout.changing_one(@tiles.all, before.tiles.all, before.plane, before.shift, home.tile)
+  indexing.moving(
+    @tiles.all, before.tiles.all, before.items.keys, before.items.model, before.homes, key, home,
+    member,
+  )
 }
 
 // Does whatever upkeep the changes so far have paid for. That may renumber the tiles in `places`.
 pub fn Points.tidy(edit self, edit places: Map<K, Place>) {
-  if @arena.is_wasteful(places.size, @tiles.size()) {
-    @arena.pack(edit @tiles.all)
-    @tiles.note_packing()
+  proved require @is_valid(), @is_listed_in(places)
+  claim never panics
+  claim @is_valid() and @has_items_of(old self) and not @items.are_scattered()
+  claim @is_listed_in(places) and places.size == old places.size
+
+  if @arena.is_wasteful(places.size, @tiles.size()) { @pack() }
+  if @items.are_scattered() { @renumber() }
+  if @tiles.is_wasteful(places.size) { @compact(edit places) }
+}
+
+pub spec fn Points.has_items_of(self, before: Points<K>) -> Bool {
+  @plane == before.plane
+    and @items.keys.size == before.items.keys.size
+    and identical(@items.model, before.items.model)
+}
+
+fn Points.pack(edit self) {
+  proved require @is_valid()
+  claim never panics
+  claim @is_valid() and @has_items_of(old self) and identical(@homes, old @homes)
+
+  @arena.pack(edit @tiles.all)
+  proof layout.alike_tiles_stay_in_order(@tiles.all, old @tiles.all, @plane, @shift)
+  proof indexing.rearranging(@tiles.all, old @tiles.all, @items.keys, @items.model, @homes)
+  @tiles.note_packing()
+}
+
+fn Points.renumber(edit self) {
+  proved require @is_valid()
+  claim never panics
+  claim @is_valid() and @has_items_of(old self) and identical(@homes, old @homes)
+  claim @items.strays == 0
+
+  order = arena.in_arena_order(@tiles.all)
+  before: ProofOnly<Arena> = proof_only(@arena)
+  count = @arena.gather_ids(@tiles.all, order)
+
+  // Every id was gathered, and there's no room for any to have been gathered twice.
+  spec old_ids = @arena.ids[..count]
+  prove every id in 0..count { old_ids.has(Id(id)) } by {
+    (old self).has_member(@items.keys[id])
+    home = @homes[@items.keys[id]]
+    arena.member_was_gathered(old_ids, @tiles.all, order, home.tile, home.slot)
   }
 
-  if @items.are_scattered() {
-    order = arena.in_arena_order(@tiles.all)
-    before: ProofOnly<Arena> = proof_only(@arena)
-    count = @arena.gather_ids(@tiles.all, order)
-    @items.renumber(edit @arena.ids[..count])
-    @arena.deal_ids(edit @tiles.all, order, before)
+  proof pigeonhole(range_list(0, count), id => Id.wrap(id), old_ids)
+  @items.renumber(edit @arena.ids[..count])
+  @arena.deal_ids(edit @tiles.all, order, before)
+  proof arena.ids_lead_back(@tiles.all, old @tiles.all, order, old_ids)
+  proof indexing.renumbering(
+    @tiles.all,
+    old @tiles.all,
+    old @items.keys,
+    @items.model,
+    @homes,
+    @items.keys,
+  )
+  proof layout.alike_tiles_stay_in_order(@tiles.all, old @tiles.all, @plane, @shift)
+}
+
+fn Points.compact(edit self, edit places: Map<K, Place>) {
+  proved require @is_valid(), @is_listed_in(places)
+  claim never panics
+  claim @is_valid() and @plane == old @plane and identical(@items, old @items)
+  claim @is_listed_in(places) and places.size == old places.size
+
+  new_indexes = @tiles.compact()
+  prove every _, place in places { place.tile < new_indexes.size }
+  renumber_tiles(edit places, new_indexes)
+  @homes = proof_only(SpecMap.of(places))
+  proof layout.compacting(@tiles.all, old @tiles.all, @plane, @shift, new_indexes)
+  proof indexing.compacting(
+    @tiles.all,
+    old @tiles.all,
+    @items.keys,
+    @items.model,
+    old @homes,
+    new_indexes,
+    @homes,
+  )
+}
+
+fn renumber_tiles<K: Key + Owned + Copy>(edit places: Map<K, Place>, new_indexes: [TileIndex]) {
+  proved require every _, place in places { place.tile < new_indexes.size }
+  claim never panics
+  claim places.size == old places.size and every key: K {
+    places.get(key)
+      == (old places).get(key).map(place => Place { ..place, tile: new_indexes[place.tile] })
   }
 
-  if @tiles.is_wasteful(places.size) {
-    new_indexes = @tiles.compact()
-    for _, edit place in places { place.tile = new_indexes[place.tile] }
-  }
+  for _, edit place in places { place.tile = new_indexes[place.tile] }
 }
