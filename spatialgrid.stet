@@ -17,6 +17,9 @@ pub type Point = plane.Point
 // An Int of 1 or more. `Length.of(n)` checks one that comes from outside.
 pub type Length = axis.Length
 
+// The most items that a grid can hold, which is over four billion.
+pub const max_size = points.max_items
+
 pub type KeyError = already_present | missing
 
 KeyError is Shown {
@@ -49,13 +52,21 @@ pub fn Grid.size(self) -> Size { @roster.places.size }
 pub fn Grid.occupied_cells(self) -> Size { @points.occupied_cells }
 
 pub fn Grid.has(self, key: K) -> Bool {
-  tested claim result == (@position(key) is not none)
+  claim result == (@position(key) is not none)
 
   @roster.places.has(key)
 }
 
 // Returns where an item is, as `wrap` gives it.
-pub fn Grid.position(self, key: K) -> Point? { @points.position(try @roster.places.get(key)) }
+pub fn Grid.position(self, key: K) -> Point? {
+  claim never panics
+  claim terminates
+  claim result == @points.items.model.get(key)
+
+  place = try @roster.places.get(key)
+  proof @points.has_member(key)
+  @points.position(place)
+}
 
 // Returns the same spot, with each coordinate that wraps brought inside the world.
 pub fn Grid.wrap(self, point: Point) -> Point {
@@ -68,14 +79,15 @@ pub fn Grid.wrap(self, point: Point) -> Point {
 
 // Adds an item. If its key is already in use, this fails and changes nothing.
 pub fn Grid.insert(edit self, key: K, at: Point) fails KeyError {
-  tested claim never panics
-  tested claim if (old self).has(key) {
+  require @size() < max_size or @has(key)
+  claim never panics
+  claim if (old self).has(key) {
     fails :already_present and identical(self, old self)
   } else {
     succeeds and @position(key) == @wrap(at) and @size() == (old self).size() + 1
   }
 
-  tested claim @is_same_apart_from(key, old self)
+  claim @is_same_apart_from(key, old self)
 
   if @has(key) { fail :already_present }
   place = @points.insert(key, @wrap(at))
@@ -86,14 +98,14 @@ pub fn Grid.insert(edit self, key: K, at: Point) fails KeyError {
 // Moves an item, in expected amortised constant time. If there's no such item, this fails and
 // changes nothing.
 pub fn Grid.move(edit self, key: K, to: Point) fails KeyError {
-  tested claim never panics
-  tested claim if (old self).has(key) {
+  claim never panics
+  claim if (old self).has(key) {
     succeeds and @position(key) == @wrap(to) and @size() == (old self).size()
   } else {
     fails :missing and identical(self, old self)
   }
 
-  tested claim @is_same_apart_from(key, old self)
+  claim @is_same_apart_from(key, old self)
 
   index = @roster.take_turn(key) else fail :missing
   if not @points.try_move_in_cell(proof_only(key), @roster.places.value_at(index), to) {
@@ -103,6 +115,10 @@ pub fn Grid.move(edit self, key: K, to: Point) fails KeyError {
 
 // Makes any move to a wrapped position.
 fn Grid.relocate(edit self, key: ProofOnly<K>, index: roster.Index, to: Point) {
+  proved require @roster.places.position(key) == Int(index), @points.plane.is_wrapped(to)
+  claim never panics
+  claim @points.has_moved(old @points, key, to)
+
   place = @roster.places.value_at(index)
   if @points.try_move_in_tile(key, place, to) { return }
   new_place = @points.move_between_tiles(key, place, to, edit @roster.places)
@@ -112,12 +128,14 @@ fn Grid.relocate(edit self, key: ProofOnly<K>, index: roster.Index, to: Point) {
 
 // Removes an item and returns where it was, or returns none if there's no such item.
 pub fn Grid.remove(edit self, key: K) -> ignorable Point? {
-  tested claim never panics
-  tested claim result == (old self).position(key) and @position(key) is none
-  tested claim @size() == (old self).size() - Int(result is not none)
-  tested claim @is_same_apart_from(key, old self)
+  claim never panics
+  claim result == (old self).position(key) and @position(key) is none
+  claim @size() == (old self).size() - Int(result is not none)
+  claim if result is none { identical(self, old self) }
+  claim @is_same_apart_from(key, old self)
 
   place = try @roster.remove(key)
+  proof @points.has_member(key)
   position = @points.position(place)
   @points.remove(proof_only(key), place, edit @roster.places)
   @points.tidy(edit @roster.places)

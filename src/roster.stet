@@ -28,11 +28,12 @@ pub fn Roster.new() -> Roster<K> {
 
 // Returns a key's index, and notes that it has had its turn.
 pub inline fn Roster.take_turn(edit self, key: K) -> Index? {
+  claim never panics
   claim identical(@places, old @places)
   claim if result is some(index) {
     @places.position(key) == Int(index)
   } else {
-    not @places.has(key)
+    not @places.has(key) and identical(self, old self)
   }
 
   guess = @guess()
@@ -52,11 +53,12 @@ inline fn Roster.guess(self) -> Size {
 
 // Looks up a key that wasn't the one expected.
 fn Roster.learn(edit self, key: K) -> Index? {
+  claim never panics
   claim identical(@places, old @places)
   claim if result is some(index) {
     @places.position(key) == Int(index)
   } else {
-    not @places.has(key)
+    not @places.has(key) and identical(self, old self)
   }
 
   index = Index(try @places.position(key))
@@ -73,6 +75,18 @@ fn Roster.learn(edit self, key: K) -> Index? {
 
 // Removes a key and returns its place. The last key takes over its index.
 pub fn Roster.remove(edit self, key: K) -> Place? {
+  claim never panics
+  claim result == (old @places).get(key) and not @places.has(key)
+  claim every other: K {
+    other == key or @places.get(other) == (old @places).get(other)
+  }
+
+  claim if result is none {
+    identical(self, old self)
+  } else {
+    @places.size == old @places.size - 1
+  }
+
   index = try @places.position(key)
   place = @places.swap_remove(key)
   if @successors.size > @places.size { @successors.swap_remove(index) }
