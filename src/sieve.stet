@@ -1,7 +1,7 @@
 // Tests the distances of eight items at once, in 16-bit arithmetic.
 
 import ./arena { lanes }
-import ./tile { Spot, max_side }
+import ./tile { Spot, max_side, x_of, y_of }
 
 // The largest radius that a sieve can test. Up to this, no step from a center to a spot overflows.
 pub const max_radius = 1 << 14
@@ -24,10 +24,34 @@ pub inline fn step_to(spot: Spot, origin: Origin) -> Step { (spot +% origin) ^ 0
 pub inline fn across(step: Step) -> i32 { i16.wrap(step) }
 pub inline fn down(step: Step) -> i32 { i32.wrap(step) >> 16 }
 
+// Whether a step is no longer than a radius, by the sieve's arithmetic.
+pub spec fn passes(step: Step, radius: Radius) -> Bool {
+  opaque
+
+  i32(across(step) * across(step)) +% i32(down(step) * down(step)) <= radius * radius
+}
+
+// That arithmetic is exact, for any spot and any center.
+pub proof fn sieve_is_exact(spot: Spot, x: Coordinate, y: Coordinate, radius: Radius) {
+  require x_of(spot) < max_side, y_of(spot) < max_side
+  spec step = step_to(spot, origin_at(x, y))
+  spec dx = x_of(spot) - x
+  spec dy = y_of(spot) - y
+  claim across(step) == dx and down(step) == dy
+  claim passes(step, radius) == (dx * dx + dy * dy <= radius * radius)
+
+  prove spot +% origin_at(x, y) == (dx + 0x8000 + dy * 0x1_0000).floor_mod(1 << 32)
+  prove across(step) == dx and down(step) == dy
+}
+
 pub type Steps = [Step; lanes]
 
 // Returns the steps to the spots from an entry on.
 pub inline fn steps_from(spots: [Spot], entry: Size, origin: Origin) -> Steps {
+  proved require entry + lanes <= spots.size
+  claim never panics
+  claim every lane in 0..lanes { result[lane] == step_to(spots[entry + lane], origin) }
+
   row = spots[entry..entry + lanes]
   var steps = [Step(0); lanes]
   for lane in 0..lanes { steps[lane] = step_to(row[lane], origin) }
@@ -36,6 +60,11 @@ pub inline fn steps_from(spots: [Spot], entry: Size, origin: Origin) -> Steps {
 
 // Returns a bit for each of the first `count` steps that's within the radius.
 pub inline fn lanes_within(steps: Steps, count: Size, radius: Radius) -> u8 {
+  claim never panics
+  claim every lane in 0..lanes {
+    has_bit(result, lane) == (lane < count and passes(steps[lane], radius))
+  }
+
   limit = i32(radius * radius + 1)
   var mask: u32 = 0
   for lane in 0..lanes {
