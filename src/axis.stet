@@ -81,6 +81,7 @@ pub fn Axis.gap(self, from: Int, to: Int) -> u64 {
 // Returns the shortest step from one wrapped coordinate to another. If both ways round are equally
 // long, it's the one that doesn't cross the edge. Their gap has to fit in an Int.
 pub fn Axis.offset(self, from: Int, to: Int) -> Int {
+  claim result == @step(from, to)
   claim if @is_wrapped(from) and @is_wrapped(to) {
     @is_same_spot(from + result, to) and max(result, -result) == @distance(from, to)
   }
@@ -91,12 +92,82 @@ pub fn Axis.offset(self, from: Int, to: Int) -> Int {
   if direct > half { direct - period } else if direct < -half { direct + period } else { direct }
 }
 
+// The same, in exact arithmetic.
+pub spec fn Axis.step(self, from: Int, to: Int) -> Int {
+  direct = to - from
+  period = @period else return direct
+  if 2 * direct > period {
+    direct - period
+  } else if 2 * direct < -period {
+    direct + period
+  } else {
+    direct
+  }
+}
+
+pub proof fn step_is_shortest(axis: Axis, from: Int, to: Int) {
+  require axis.is_wrapped(from), axis.is_wrapped(to)
+
+  spec step = axis.step(from, to)
+  claim axis.is_same_spot(from + step, to) and max(step, -step) == axis.distance(from, to)
+}
+
+// Whether a stretch of the axis comes within `radius` of a center, directly or across the edge.
+pub spec fn Axis.is_near(self, start: Int, length: Int, center: Int, radius: Int) -> Bool {
+  lap = @period else 0
+  -radius <= center - start < length + radius
+    or -radius <= center + lap - start < length + radius
+    or -radius <= center - lap - start < length + radius
+}
+
+// Returns the tiles that have a coordinate within `radius` of a wrapped center.
+pub fn Axis.tiles_near(self, center: Int, radius: Int) -> Span {
+  proved require @is_wrapped(center), radius >= 0
+  claim never panics
+  claim every coordinate: Int {
+    if @is_wrapped(coordinate) and @distance(center, coordinate) <= radius {
+      result.has(@tile_of(coordinate))
+    }
+  }
+
+  // A small query has few tiles to look at.
+  claim every tile: Int {
+    if result.has(tile) {
+      @is_near(2 * tile * @cell_size, 2 * @cell_size, center, radius)
+    }
+  }
+
+  prove every coordinate: Int { @cell_of(coordinate) >> 1 == @tile_of(coordinate) } by {
+    tiles_are_pairs_of_cells(self, coordinate)
+  }
+
+  cells = @span(center, radius)
+  tiles = cells.in_tiles()
+  prove every tile: Int {
+    if tiles.has(tile) {
+      @is_near(2 * tile * @cell_size, 2 * @cell_size, center, radius)
+    }
+  } by {
+    prove cells.has(2 * tile) or cells.has(2 * tile + 1)
+    prove @is_near(2 * tile * @cell_size, @cell_size, center, radius)
+      or @is_near((2 * tile + 1) * @cell_size, @cell_size, center, radius)
+  }
+
+  tiles
+}
+
 // Returns the cells that have a coordinate within `radius` of a wrapped center.
 pub fn Axis.span(self, center: Int, radius: Int) -> Span {
   require radius >= 0
   claim every coordinate: Int {
     if @is_wrapped(center) and @is_wrapped(coordinate) and @distance(center, coordinate) <= radius {
       result.has(@cell_of(coordinate))
+    }
+  }
+
+  claim every cell: Int {
+    if @is_wrapped(center) and result.has(cell) {
+      @is_near(cell * @cell_size, @cell_size, center, radius)
     }
   }
 
@@ -147,6 +218,10 @@ pub fn Span.has(self, cell: Int) -> Bool { @first <= cell <= @last or 0 <= cell 
 pub fn Span.in_tiles(self) -> Span {
   claim every cell: Int {
     if @has(cell) { result.has(cell >> 1) }
+  }
+
+  claim every tile: Int {
+    if result.has(tile) { @has(2 * tile) or @has(2 * tile + 1) }
   }
 
   // The two ends of a span that crosses the edge may be in one tile, which mustn't be listed twice.

@@ -46,6 +46,25 @@ fn ends_of(axis: Axis, cell_size: CellSize) -> (Coordinate, Coordinate) {
   if axis.period is some(period) { (0, min(period - 1, far)) } else { (-far, far) }
 }
 
+// What the fast paths rely on.
+pub proof fn inland_is_simple(plane: Plane, point: Point, margin: Margin) {
+  require plane.x.cell_size == plane.y.cell_size, Inland.of(plane).has(point, margin)
+
+  spec inland = Inland.of(plane)
+  claim inland.cell_size == plane.x.cell_size and inland.can_divide()
+  claim inland.is_in_reach(point.x, margin) and inland.is_in_reach(point.y, margin)
+  claim plane.x.is_wrapped(point.x - margin) and plane.x.is_wrapped(point.x + margin)
+  claim plane.y.is_wrapped(point.y - margin) and plane.y.is_wrapped(point.y + margin)
+}
+
+pub spec fn Inland.can_divide(self) -> Bool {
+  1 << 64 <= @reciprocal * 2 * @cell_size < (1 << 64) + 2 * @cell_size
+}
+
+pub spec fn Inland.is_in_reach(self, coordinate: Int, margin: Int) -> Bool {
+  -extent * 2 * @cell_size + margin <= coordinate <= extent * 2 * @cell_size - margin
+}
+
 // Whether all of the square that goes `margin` each way from a point is inland.
 pub inline fn Inland.has(self, point: Point, margin: Margin) -> Bool {
   @left + margin <= point.x <= @right - margin and @top + margin <= point.y <= @bottom - margin
@@ -53,10 +72,29 @@ pub inline fn Inland.has(self, point: Point, margin: Margin) -> Bool {
 
 // Returns the column or the row of the tile that an inland coordinate is in.
 pub inline fn Inland.tile_of(self, coordinate: Coordinate) -> Int {
+  proved require @can_divide(), @is_in_reach(coordinate, 0)
+  claim never panics
+  claim 0 <= coordinate - result * 2 * @cell_size < 2 * @cell_size and -extent <= result <= extent
+
   // The shift makes the coordinate positive. It's then at most 2^45, and the reciprocal's error of
   // less than 1 is too small to change the quotient.
   shifted = u64(coordinate + extent * 2 * @cell_size)
+  proof multiplying_divides(shifted, 2 * @cell_size, @reciprocal)
   Int(shifted.mul_high(@reciprocal)) - extent
+}
+
+proof fn multiplying_divides(n: Int, divisor: Int, reciprocal: Int) {
+  require 0 <= n <= 1 << 45, 0 < divisor <= max_side
+  require 1 << 64 <= reciprocal * divisor < (1 << 64) + divisor
+  claim n * reciprocal / (1 << 64) == n / divisor
+
+  quotient = n / divisor
+  error = reciprocal * divisor - (1 << 64)
+  prove 0 <= n * error < 1 << 64
+  prove n * reciprocal * divisor == n * (1 << 64) + n * error
+  prove quotient * (1 << 64) * divisor <= n * reciprocal * divisor
+  prove n * reciprocal * divisor < (quotient + 1) * (1 << 64) * divisor
+  prove quotient * (1 << 64) <= n * reciprocal < (quotient + 1) * (1 << 64)
 }
 
 // Returns the tile that's `margin` before a coordinate, and the coordinate from that tile's start.
@@ -65,6 +103,11 @@ pub inline fn Inland.tile_before(
   coordinate: Coordinate,
   margin: Margin,
 ) -> (TileNumber, Local) {
+  proved require @can_divide(), @is_in_reach(coordinate, margin)
+  claim never panics
+  claim result.1 == coordinate - 2 * result.0 * @cell_size
+    and margin <= result.1 < margin + 2 * @cell_size
+
   tile = @tile_of(coordinate - margin)
   (tile, coordinate - tile * 2 * @cell_size)
 }

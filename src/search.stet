@@ -71,8 +71,8 @@ fn each_in_spans<K: Key + Owned + Copy, E>(
   }
 
   plane = points.plane
-  columns = plane.x.span(center.x, radius).in_tiles()
-  rows = plane.y.span(center.y, radius).in_tiles()
+  columns = plane.x.tiles_near(center.x, radius)
+  rows = plane.y.tiles_near(center.y, radius)
   nearby = points.tiles.find(columns, rows)
   sieve_radius = sieve_radius_for(points, radius) else {
     for index in nearby {

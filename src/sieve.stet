@@ -34,6 +34,7 @@ pub spec fn passes(step: Step, radius: Radius) -> Bool {
 // That arithmetic is exact, for any spot and any center.
 pub proof fn sieve_is_exact(spot: Spot, x: Coordinate, y: Coordinate, radius: Radius) {
   require x_of(spot) < max_side, y_of(spot) < max_side
+
   spec step = step_to(spot, origin_at(x, y))
   spec dx = x_of(spot) - x
   spec dy = y_of(spot) - y
