@@ -9,7 +9,7 @@ import ./points { Points }
 import ./sieve { Coordinate, Radius }
 import ./tile { Tile }
 import ./tiles { Tiles }
-import ./window { Run, Window }
+import ./window { Log, Run, Window }
 
 // Measuring this many items is quicker than working out which tiles are near.
 const few_items = 16
@@ -21,9 +21,10 @@ pub inline fn each_within<K: Key + Owned + Copy, E>(
   radius: Int,
   visit: fn(Id, Point) fails E,
 ) fails E {
+  var log: Log = proof_only([])
   inland = points.inland
   if 0 <= radius <= inland.cell_size and inland.has(center, radius) {
-    window_around(points.tiles, inland, center, radius).each(points.arena, visit)
+    window_around(points.tiles, inland, center, radius).each(points.arena, edit log, visit)
   } else if radius >= 0 {
     each_in_spans(points, points.plane.wrap(center), radius, visit)
   }
@@ -70,6 +71,7 @@ fn each_in_spans<K: Key + Owned + Copy, E>(
     return
   }
 
+  var log: Log = proof_only([])
   plane = points.plane
   columns = plane.x.tiles_near(center.x, radius)
   rows = plane.y.tiles_near(center.y, radius)
@@ -85,9 +87,9 @@ fn each_in_spans<K: Key + Owned + Copy, E>(
   for group in nearby.chunks(4) {
     window = window_of(points, group, center, sieve_radius)
     if points.has_exact_spots() {
-      window.each(points.arena, visit)
+      window.each(points.arena, edit log, visit)
     } else {
-      window.each(points.arena, (id, _) => {
+      window.each(points.arena, edit log, (id, _) => {
         position = points.items.positions[id]
         if plane.is_within(center, position, radius) { visit(id, plane.offset(center, position)) }
       })
