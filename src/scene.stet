@@ -1,0 +1,361 @@
+// What a query should find, and why searching some tiles finds it. This is all for proofs.
+
+import ./arena { Arena }
+import ./axis { Axis }
+import ./directory { TileIndex }
+import ./distinct { is_distinct }
+import ./index { has_place, member_at }
+import ./layout { belongs, has_shift }
+import ./plane { Plane, Point }
+import ./points { Place }
+import ./sieve { Coordinate, Radius }
+import ./tile { Tile, max_side }
+import ./window { Run, Sighting }
+
+// A query, and the grid that it's about. `positions` and `homes` have an entry for each id.
+pub spec data Scene {
+  plane: Plane,
+  shift: Int,
+  tiles: List<Tile>,
+  arena: Arena,
+  positions: List<Point>,
+  homes: List<Place>,
+  center: Point,
+  radius: Int,
+}
+
+pub spec fn Scene.is_valid(self) -> Bool {
+  opaque
+
+  has_shift(@plane, @shift)
+    and @plane.is_wrapped(@center)
+    and @arena.stores(@tiles)
+    and @homes.size == @positions.size
+    and (every id, home in @homes { has_place(@tiles, home) and member_at(@tiles, home).id == id })
+    and every index, tile in @tiles {
+      every slot, member in tile.members {
+        belongs(member, @plane, @shift, tile.address)
+          and @positions.get(member.id) == member.position
+          and @homes.get(member.id) is some(home)
+          and home.tile == index
+          and home.slot == slot
+      }
+    }
+}
+
+pub spec fn Scene.is_near(self, id: Int) -> Bool {
+  @positions.get(id) is some(position) and @plane.reaches(@center, position, @radius)
+}
+
+// What a visit to an item should be given.
+pub spec fn Scene.sighting(self, id: Int) -> Sighting {
+  position = @positions.get(id) else @center
+  Sighting { id, x: @plane.x.step(@center.x, position.x), y: @plane.y.step(@center.y, position.y) }
+}
+
+pub spec fn Scene.is_due(self, sighting: Sighting) -> Bool {
+  @is_near(sighting.id) and sighting == @sighting(sighting.id)
+}
+
+// Whether a log has each item that's in range once, with its offset, and has nothing else.
+pub spec fn Scene.is_answered_by(self, log: [Sighting]) -> Bool {
+  is_distinct(log)
+    and (every sighting in log { @is_due(sighting) })
+    and every id in 0..@positions.size { not @is_near(id) or log.has(@sighting(id)) }
+}
+
+// Those of a tile's first few members that are in range.
+pub spec fn Scene.sightings_among(self, tile: Tile, count: Int) -> [Sighting] {
+  if count <= 0 { return [] }
+  earlier = @sightings_among(tile, count - 1)
+  member = tile.members.get(count - 1) else return earlier
+  if @is_near(member.id) { earlier + [@sighting(member.id)] } else { earlier }
+}
+
+pub spec fn Scene.sightings_at(self, index: Int) -> [Sighting] {
+  if @tiles.get(index) is some(tile) { @sightings_among(tile, tile.size) } else { [] }
+}
+
+pub spec fn Scene.sightings_in(self, searched: [TileIndex]) -> [Sighting] {
+  searched.flat_map(index => @sightings_at(index))
+}
+
+// Whether a list has the tile of each item in range, and no tile twice unless it's empty.
+pub spec fn Scene.is_covered_by(self, searched: [TileIndex]) -> Bool {
+  @has_no_repeats(searched)
+    and every id, home in @homes { not @is_near(id) or searched.has(home.tile) }
+}
+
+pub spec fn Scene.has_no_repeats(self, searched: [TileIndex]) -> Bool {
+  every j, index in searched {
+    index < @tiles.size and every i in 0..j { searched[i] != index or @tiles[index].size == 0 }
+  }
+}
+
+pub proof fn Scene.has_member(self, index: Int, slot: Int) {
+  require @is_valid(), 0 <= index < @tiles.size, 0 <= slot < @tiles[index].size
+
+  spec tile = @tiles[index]
+  claim slot < tile.members.size and belongs(tile.members[slot], @plane, @shift, tile.address)
+  claim @positions.get(tile.members[slot].id) == tile.members[slot].position
+  claim @homes.get(tile.members[slot].id) is some(home) and home.tile == index and home.slot == slot
+  claim @arena.ids.get(tile.start + slot) == tile.members[slot].id
+  claim @arena.spots.get(tile.start + slot) == tile.members[slot].spot
+}
+
+// Each item is in the tile that its position calls for.
+pub proof fn Scene.has_homes(self) {
+  require @is_valid()
+  claim @homes.size == @positions.size and every id, home in @homes {
+    @tiles.get(home.tile) is some(tile)
+      and home.slot < tile.size
+      and @plane.is_wrapped(@positions[id])
+      and layout.is_address_of(tile.address, @plane, @positions[id])
+  }
+
+  claim every id in 0..@positions.size {
+    not @is_near(id)
+      or (@plane.x.distance(@center.x, @positions[id].x) <= @radius
+        and @plane.y.distance(@center.y, @positions[id].y) <= @radius)
+  }
+}
+
+proof fn Scene.searches_tile(self, index: Int, count: Int) {
+  require @is_valid(), 0 <= index < @tiles.size, 0 <= count <= @tiles[index].size
+
+  spec log = @sightings_among(@tiles[index], count)
+  claim is_distinct(log)
+  claim every sighting in log {
+    @is_due(sighting)
+      and @homes.get(sighting.id) is some(home)
+      and home.tile == index
+      and home.slot < count
+  }
+
+  claim every id, home in @homes {
+    if @is_near(id) and home.tile == index and home.slot < count { log.has(@sighting(id)) }
+  }
+
+  if count > 0 {
+    @searches_tile(index, count - 1)
+    @has_member(index, count - 1)
+    unfold @is_valid()
+  }
+}
+
+proof fn Scene.searches_tiles(self, searched: [TileIndex]) {
+  require @is_valid(), @has_no_repeats(searched)
+
+  spec log = @sightings_in(searched)
+  claim is_distinct(log)
+  claim every sighting in log {
+    @is_due(sighting) and @homes.get(sighting.id) is some(home) and searched.has(home.tile)
+  }
+
+  claim every id, home in @homes {
+    if @is_near(id) and searched.has(home.tile) { log.has(@sighting(id)) }
+  }
+
+  if searched.last() is some(last) {
+    earlier = searched[..searched.size - 1]
+    @has_homes()
+    @searches_tiles(earlier)
+    @searches_tile(last, @tiles[last].size)
+    prove log == @sightings_in(earlier) + @sightings_at(last)
+  }
+}
+
+pub proof fn Scene.is_answered(self, searched: [TileIndex]) {
+  require @is_valid(), @is_covered_by(searched)
+  claim @is_answered_by(@sightings_in(searched))
+
+  @has_homes()
+  @searches_tiles(searched)
+}
+
+// Whether `from_start` is a center's distance from a tile's start, by the way round that matters.
+pub spec fn measures(axis: Axis, center: Int, radius: Int, tile: Int, from_start: Int) -> Bool {
+  opaque
+
+  every coordinate: Int {
+    if axis.is_wrapped(coordinate) and axis.tile_of(coordinate) == tile {
+      direct = axis.in_tile(coordinate) - from_start
+      step = axis.step(center, coordinate)
+      step == direct or (max(step, -step) > radius and max(direct, -direct) > radius)
+    }
+  }
+}
+
+// A circle that's clear of the edges can be measured as if nothing wrapped.
+pub proof fn measures_inland(axis: Axis, center: Int, radius: Int, tile: Int, from_start: Int) {
+  require radius >= 0, axis.is_wrapped(center - radius), axis.is_wrapped(center + radius)
+  require from_start == center - 2 * tile * axis.cell_size
+  claim measures(axis, center, radius, tile, from_start)
+}
+
+// Whether an axis is long enough that a circle can reach a tile by only one way round.
+pub spec fn is_long(axis: Axis, radius: Int) -> Bool {
+  if axis.period is some(period) { 2 * axis.cell_size + radius <= period / 2 } else { true }
+}
+
+pub proof fn measures_near(axis: Axis, center: Int, radius: Int, tile: Int) {
+  spec start = 2 * tile * axis.cell_size
+
+  require radius >= 0, is_long(axis, radius), axis.is_wrapped(center), axis.is_wrapped(start)
+  require axis.is_near(start, 2 * axis.cell_size, center, radius)
+
+  claim -radius <= axis.step(start, center) < 2 * axis.cell_size + radius
+  claim measures(axis, center, radius, tile, axis.step(start, center))
+}
+
+// Whether the center is (x, y) from a tile's corner.
+pub spec fn Scene.is_measured(self, tile: Tile, x: Int, y: Int) -> Bool {
+  measures(@plane.x, @center.x, @radius, tile.address.column, x)
+    and measures(@plane.y, @center.y, @radius, tile.address.row, y)
+}
+
+// Then a member's distance can be worked out inside the tile.
+proof fn Scene.measures_member(self, index: Int, slot: Int, x: Int, y: Int) {
+  require @is_valid(),
+    @radius >= 0,
+    0 <= index < @tiles.size,
+    0 <= slot < @tiles[index].members.size
+  require @is_measured(@tiles[index], x, y)
+
+  spec member = @tiles[index].members[slot]
+  spec dx = @plane.x.in_tile(member.position.x) - x
+  spec dy = @plane.y.in_tile(member.position.y) - y
+  claim @is_near(member.id) == (dx * dx + dy * dy <= @radius * @radius)
+  claim if @is_near(member.id) {
+    @sighting(member.id) == Sighting { id: member.id, x: dx, y: dy }
+  }
+
+  prove @plane.is_wrapped(@center) and slot < @tiles[index].size by { unfold @is_valid() }
+  @has_member(index, slot)
+  position = member.position
+  prove @plane.is_wrapped(position)
+    and layout.is_address_of(@tiles[index].address, @plane, position)
+  axis.step_is_shortest(@plane.x, @center.x, position.x)
+  axis.step_is_shortest(@plane.y, @center.y, position.y)
+  step_x = @plane.x.step(@center.x, position.x)
+  step_y = @plane.y.step(@center.y, position.y)
+  prove step_x == dx or (max(step_x, -step_x) > @radius and max(dx, -dx) > @radius)
+  prove step_y == dy or (max(step_y, -step_y) > @radius and max(dy, -dy) > @radius)
+  prove @is_near(member.id) == (step_x * step_x + step_y * step_y <= @radius * @radius)
+  fits_square(step_x, step_y, @radius)
+  fits_square(dx, dy, @radius)
+}
+
+proof fn fits_square(x: Int, y: Int, radius: Int) {
+  require radius >= 0
+  claim if x * x + y * y <= radius * radius { max(x, -x) <= radius and max(y, -y) <= radius }
+}
+
+// Whether a run has a tile's entries, and the center at (x, y) in the units of spots.
+pub spec fn is_run_for(run: Run, tile: Tile, x: Coordinate, y: Coordinate) -> Bool {
+  run.size == tile.size
+    and (run.size == 0 or run.start == tile.start)
+    and run.origin == sieve.origin_at(x, y)
+}
+
+// If spots are exact, sifting a run finds just its tile's items that are in range.
+pub proof fn Scene.sifts_exactly(
+  self,
+  index: Int,
+  run: Run,
+  x: Coordinate,
+  y: Coordinate,
+  radius: Radius,
+  count: Int,
+) {
+  require @is_valid(), @shift == 0, radius == @radius, 0 <= index < @tiles.size, count <= run.size
+  require is_run_for(run, @tiles[index], x, y), run.size == 0 or @is_measured(@tiles[index], x, y)
+  claim run.sightings(@arena, radius, count) == @sightings_among(@tiles[index], count)
+
+  if count > 0 {
+    @sifts_exactly(index, run, x, y, radius, count - 1)
+    @has_member(index, count - 1)
+    @measures_member(index, count - 1, x, y)
+    member = @tiles[index].members[count - 1]
+    prove layout.is_spot_of(member.spot, @plane, 0, member.position)
+    sieve.sieve_is_exact(member.spot, x, y, radius)
+  }
+}
+
+// What's left of some candidates once their true distances have been measured.
+pub spec fn Scene.checked(self, candidates: [Sighting]) -> [Sighting] {
+  candidates.flat_map(candidate => if @is_near(candidate.id) {
+    [@sighting(candidate.id)]
+  } else {
+    []
+  })
+}
+
+pub spec fn Scene.are_items(self, candidates: [Sighting]) -> Bool {
+  every candidate in candidates { 0 <= candidate.id < @positions.size }
+}
+
+// If spots are rounded, sifting with a wider radius passes all of those items, among others.
+pub proof fn Scene.sifts_roughly(
+  self,
+  index: Int,
+  run: Run,
+  x: Int,
+  y: Int,
+  radius: Radius,
+  count: Int,
+) {
+  require @is_valid(), 0 < @shift < 64, @radius >= 0, radius == (@radius >> @shift) + 3
+  require 0 <= index < @tiles.size, count <= run.size, @is_measured(@tiles[index], x, y)
+  require is_coordinate(x >> @shift), is_coordinate(y >> @shift)
+  require is_run_for(run, @tiles[index], x >> @shift, y >> @shift)
+  claim @checked(run.sightings(@arena, radius, count)) == @sightings_among(@tiles[index], count)
+  claim @are_items(run.sightings(@arena, radius, count))
+
+  if count > 0 {
+    @sifts_roughly(index, run, x, y, radius, count - 1)
+    @has_member(index, count - 1)
+    @measures_member(index, count - 1, x, y)
+    member = @tiles[index].members[count - 1]
+    prove layout.is_spot_of(member.spot, @plane, @shift, member.position)
+    sieve.sieve_is_exact(member.spot, x >> @shift, y >> @shift, radius)
+    if @is_near(member.id) {
+      rounding_loses_nothing(
+        @plane.x.in_tile(member.position.x),
+        @plane.y.in_tile(member.position.y),
+        x,
+        y,
+        @radius,
+        @shift,
+      )
+      prove run.is_hit(@arena, radius, count - 1)
+    }
+  }
+}
+
+pub spec fn is_coordinate(n: Int) -> Bool { -max_side <= n < max_side + sieve.max_radius }
+
+proof fn rounding_loses_nothing(item_x: Int, item_y: Int, x: Int, y: Int, radius: Int, shift: Int) {
+  require 0 <= shift < 64, radius >= 0
+  require (item_x - x) * (item_x - x) + (item_y - y) * (item_y - y) <= radius * radius
+
+  spec across = (item_x >> shift) - (x >> shift)
+  spec down = (item_y >> shift) - (y >> shift)
+  spec wider = (radius >> shift) + 3
+  claim across * across + down * down <= wider * wider
+
+  unit = 1 << shift
+  fits_square(item_x - x, item_y - y, radius)
+  prove -unit <= across * unit - (item_x - x) <= unit
+  prove -unit <= down * unit - (item_y - y) <= unit
+  prove wider * unit >= radius + 2 * unit
+  square_grows(across * unit, item_x - x, unit, radius)
+  square_grows(down * unit, item_y - y, unit, radius)
+  prove (wider * unit) * (wider * unit) >= (radius + 2 * unit) * (radius + 2 * unit)
+  prove (across * across + down * down) * (unit * unit) <= (wider * wider) * (unit * unit)
+}
+
+proof fn square_grows(rounded: Int, exact: Int, unit: Int, radius: Int) {
+  require -unit <= rounded - exact <= unit, max(exact, -exact) <= radius
+  claim rounded * rounded <= exact * exact + 2 * radius * unit + unit * unit
+}
