@@ -7,10 +7,13 @@ pub module
 
 import ./src/axis { Axis }
 import ./src/distinct { is_distinct }
+import ./src/index { member_at }
 import ./src/plane { Plane }
 import ./src/points { Points }
 import ./src/roster { Roster }
+import ./src/scene { scene_of }
 import ./src/search
+import ./src/window { Log, Sighting }
 
 pub type Point = plane.Point
 
@@ -144,13 +147,39 @@ pub fn Grid.remove(edit self, key: K) -> ignorable Point? {
 
 // Returns the key of each item that's at most `radius` from `center`, once, in no particular order.
 pub fn Grid.within(self, center: Point, radius: Int) -> List<K> {
-  tested claim never panics
-  tested claim every key: K { result.has(key) == @is_near(key, center, radius) }
-  tested claim is_distinct(result)
+  claim never panics
+  claim every key: K { result.has(key) == @is_near(key, center, radius) }
+  claim is_distinct(result)
 
-  var found = List<K>()
-  @each_within(center, radius, (key, _) => found.push(key))
+  var found = List<K>(), log: Log = proof_only([])
+  search.each_within(@points, center, radius, edit log, (id, _) => {
+    invariant found.size == log.size
+      and every i, sighting in log { @points.items.keys.get(sighting.id) == found[i] }
+
+    found.push(@points.items.keys[id])
+  })
+
+  proof @log_has_near_keys(center, radius, log, found)
   found
+}
+
+proof fn Grid.log_has_near_keys(self, center: Point, radius: Int, log: [Sighting], found: [K]) {
+  spec view = scene_of(@points, @points.plane.wrap(center), radius)
+
+  require view.is_answered_by(log), found.size == log.size
+  require every i, sighting in log { @points.items.keys.get(sighting.id) == found[i] }
+
+  claim every key: K { found.has(key) == @is_near(key, center, radius) }
+  claim is_distinct(found)
+
+  prove every id, key in @points.items.keys { view.is_near(id) == @is_near(key, center, radius) }
+  prove every key: K {
+    if @is_near(key, center, radius) { found.has(key) }
+  } by {
+    @points.has_member(key)
+    id = member_at(@points.tiles.all, @points.homes[key]).id
+    prove log.has(view.sighting(id))
+  }
 }
 
 // Calls `visit` for each item that `within` would return, with its key and the shortest step from
@@ -161,7 +190,14 @@ pub fn Grid.each_within<K: Key + Owned + Copy, E>(
   radius: Int,
   visit: fn(K, Point) fails E,
 ) fails E {
-  search.each_within(@points, center, radius, (id, offset) => visit(@points.items.keys[id], offset))
+  var log: Log = proof_only([])
+  search.each_within(
+    @points,
+    center,
+    radius,
+    edit log,
+    (id, offset) => visit(@points.items.keys[id], offset),
+  )
 }
 
 // Whether two grids have the same shape, and agree on where every other item is.

@@ -120,22 +120,28 @@ pub spec fn Axis.is_near(self, start: Int, length: Int, center: Int, radius: Int
     or -radius <= center - lap - start < length + radius
 }
 
+// Whether a span has the tile of each coordinate that's within `radius` of a center, and none
+// that's farther off. So a small query has few tiles to look at.
+pub spec fn Axis.has_tiles_near(self, tiles: Span, center: Int, radius: Int) -> Bool {
+  opaque
+
+  (every coordinate: Int {
+    if @is_wrapped(coordinate) and @distance(center, coordinate) <= radius {
+      tiles.has(@tile_of(coordinate))
+    }
+  })
+    and every tile: Int {
+      if tiles.has(tile) {
+        @is_near(2 * tile * @cell_size, 2 * @cell_size, center, radius)
+      }
+    }
+}
+
 // Returns the tiles that have a coordinate within `radius` of a wrapped center.
 pub fn Axis.tiles_near(self, center: Int, radius: Int) -> Span {
   proved require @is_wrapped(center), radius >= 0
   claim never panics
-  claim every coordinate: Int {
-    if @is_wrapped(coordinate) and @distance(center, coordinate) <= radius {
-      result.has(@tile_of(coordinate))
-    }
-  }
-
-  // A small query has few tiles to look at.
-  claim every tile: Int {
-    if result.has(tile) {
-      @is_near(2 * tile * @cell_size, 2 * @cell_size, center, radius)
-    }
-  }
+  claim @has_tiles_near(result, center, radius)
 
   prove every coordinate: Int { @cell_of(coordinate) >> 1 == @tile_of(coordinate) } by {
     tiles_are_pairs_of_cells(self, coordinate)

@@ -1,16 +1,17 @@
 // What a query should find, and why searching some tiles finds it. This is all for proofs.
 
 import ./arena { Arena }
-import ./axis { Axis }
-import ./directory { TileIndex }
+import ./axis { Axis, Span, step_is_shortest, tiles_do_not_overlap }
+import ./directory { Small, TileIndex, no_tile }
 import ./distinct { is_distinct }
-import ./index { has_place, member_at }
+import ./index as indexing { has_place, member_at }
 import ./layout { belongs, has_shift }
 import ./plane { Plane, Point }
-import ./points { Place }
+import ./points { Place, Points }
 import ./sieve { Coordinate, Radius }
-import ./tile { Tile, max_side }
-import ./window { Run, Sighting }
+import ./tile { Address, Tile, max_side }
+import ./tiles { Tiles, are_tiles_in }
+import ./window { Run, Sighting, Window }
 
 // A query, and the grid that it's about. `positions` and `homes` have an entry for each id.
 pub spec data Scene {
@@ -27,6 +28,8 @@ pub spec data Scene {
 pub spec fn Scene.is_valid(self) -> Bool {
   opaque
 
+  claim if result { has_shift(@plane, @shift) and @plane.is_wrapped(@center) }
+
   has_shift(@plane, @shift)
     and @plane.is_wrapped(@center)
     and @arena.stores(@tiles)
@@ -41,6 +44,46 @@ pub spec fn Scene.is_valid(self) -> Bool {
           and home.slot == slot
       }
     }
+}
+
+pub spec fn scene_of<K: Key + Owned + Copy>(
+  points: Points<K>,
+  center: Point,
+  radius: Int,
+) -> Scene {
+  keys = points.items.keys
+  Scene {
+    plane: points.plane,
+    shift: points.shift,
+    tiles: points.tiles.all,
+    arena: points.arena,
+    positions: keys.map(key => points.items.model.get(key) else Point { x: 0, y: 0 }),
+    homes: keys.map(key => points.homes.get(key) else Place { tile: 0, slot: 0 }),
+    center,
+    radius,
+  }
+}
+
+pub proof fn scene_is_valid<K: Key + Owned + Copy>(points: Points<K>, center: Point, radius: Int) {
+  require points.is_valid(), points.plane.is_wrapped(center)
+
+  spec scene = scene_of(points, center, radius)
+  claim scene.is_valid()
+  claim if points.shift > 0 { scene.positions == points.items.positions }
+
+  prove every id, home in scene.homes {
+    has_place(scene.tiles, home) and member_at(scene.tiles, home).id == id
+  } by {
+    points.has_member(points.items.keys[id])
+  }
+
+  prove every tile in scene.tiles {
+    every member in tile.members { belongs(member, scene.plane, scene.shift, tile.address) }
+  } by {
+    unfold layout.is_in_order(tile, scene.plane, scene.shift)
+  }
+
+  unfold indexing.is_indexed(points.tiles.all, points.items.keys, points.items.model, points.homes)
 }
 
 pub spec fn Scene.is_near(self, id: Int) -> Bool {
@@ -186,9 +229,13 @@ pub spec fn measures(axis: Axis, center: Int, radius: Int, tile: Int, from_start
   }
 }
 
+pub spec fn is_clear(axis: Axis, center: Int, radius: Int) -> Bool {
+  axis.is_wrapped(center - radius) and axis.is_wrapped(center + radius)
+}
+
 // A circle that's clear of the edges can be measured as if nothing wrapped.
 pub proof fn measures_inland(axis: Axis, center: Int, radius: Int, tile: Int, from_start: Int) {
-  require radius >= 0, axis.is_wrapped(center - radius), axis.is_wrapped(center + radius)
+  require radius >= 0, is_clear(axis, center, radius)
   require from_start == center - 2 * tile * axis.cell_size
   claim measures(axis, center, radius, tile, from_start)
 }
@@ -358,4 +405,249 @@ proof fn rounding_loses_nothing(item_x: Int, item_y: Int, x: Int, y: Int, radius
 proof fn square_grows(rounded: Int, exact: Int, unit: Int, radius: Int) {
   require -unit <= rounded - exact <= unit, max(exact, -exact) <= radius
   claim rounded * rounded <= exact * exact + 2 * radius * unit + unit * unit
+}
+
+pub spec fn indexes_below(count: Int) -> [TileIndex] {
+  range_list(0, count).map(index => TileIndex.wrap(index))
+}
+
+pub proof fn Scene.is_answered_by_all(self) {
+  require @is_valid(), @tiles.size <= u32.max_value()
+  claim @is_answered_by(@sightings_in(indexes_below(@tiles.size)))
+
+  @has_homes()
+  prove every home in @homes { indexes_below(@tiles.size).get(home.tile) == home.tile }
+  @is_answered(indexes_below(@tiles.size))
+}
+
+// The tiles of the usual query, which may leave out the second column or the second row.
+pub spec fn corner_tiles(
+  tiles: Tiles,
+  column: Small,
+  row: Small,
+  has_right: Bool,
+  has_down: Bool,
+) -> [TileIndex] {
+  [
+    tiles.index_at(Address { column, row }),
+    if has_right { tiles.index_at(Address { column: column + 1, row }) } else { no_tile },
+    if has_down { tiles.index_at(Address { column, row: row + 1 }) } else { no_tile },
+    if has_right and has_down {
+      tiles.index_at(Address { column: column + 1, row: row + 1 })
+    } else {
+      no_tile
+    },
+  ]
+}
+
+// Whether a circle is inside one tile of an axis, or that and the next.
+pub spec fn is_inside(axis: Axis, center: Int, radius: Int, tile: Int, has_next: Bool) -> Bool {
+  side = 2 * axis.cell_size
+  is_clear(axis, center, radius)
+    and radius
+      <= center - 2 * tile * axis.cell_size
+      < (if has_next { 2 * side } else { side }) - radius
+}
+
+proof fn is_in_first_or_next(
+  axis: Axis,
+  center: Int,
+  radius: Int,
+  tile: Int,
+  has_next: Bool,
+  coordinate: Int,
+) {
+  require is_inside(axis, center, radius, tile, has_next), axis.is_wrapped(coordinate)
+  require axis.distance(center, coordinate) <= radius
+  claim axis.tile_of(coordinate) == tile or (has_next and axis.tile_of(coordinate) == tile + 1)
+
+  step_is_shortest(axis, center, coordinate)
+  tiles_do_not_overlap(axis, coordinate, tile)
+  tiles_do_not_overlap(axis, coordinate, tile + 1)
+}
+
+pub proof fn corner_tiles_cover(
+  view: Scene,
+  tiles: Tiles,
+  column: Small,
+  row: Small,
+  has_right: Bool,
+  has_down: Bool,
+) {
+  require view.is_valid(), view.tiles == tiles.all, tiles.is_valid()
+  require is_inside(view.plane.x, view.center.x, view.radius, column, has_right)
+  require is_inside(view.plane.y, view.center.y, view.radius, row, has_down)
+
+  spec searched = corner_tiles(tiles, column, row, has_right, has_down)
+  claim view.is_covered_by(searched)
+
+  view.has_homes()
+  prove every id, home in view.homes {
+    if view.is_near(id) { searched.has(home.tile) }
+  } by {
+    is_in_first_or_next(
+      view.plane.x,
+      view.center.x,
+      view.radius,
+      column,
+      has_right,
+      view.positions[id].x,
+    )
+    is_in_first_or_next(
+      view.plane.y,
+      view.center.y,
+      view.radius,
+      row,
+      has_down,
+      view.positions[id].y,
+    )
+  }
+}
+
+pub proof fn Scene.has_four(self, searched: [TileIndex]) {
+  require searched.size <= 4
+  claim @sightings_in(searched)
+    == @sightings_of(searched, 0)
+      + @sightings_of(searched, 1)
+      + @sightings_of(searched, 2)
+      + @sightings_of(searched, 3)
+
+  prove every i in 0..searched.size {
+    @sightings_in(searched[..i + 1]) == @sightings_in(searched[..i]) + @sightings_at(searched[i])
+  }
+
+  prove searched == searched[..searched.size]
+
+  cases searched.size
+}
+
+pub spec fn Scene.sightings_of(self, searched: [TileIndex], corner: Int) -> [Sighting] {
+  if searched.get(corner) is some(index) { @sightings_at(index) } else { [] }
+}
+
+// Whether a tile holds an item, and is in the square around the circle.
+pub spec fn Scene.is_nearby(self, index: Int) -> Bool {
+  opaque
+
+  @tiles.get(index) is some(tile)
+    and tile.size > 0
+    and @plane.x.is_near(
+      2 * tile.address.column * @plane.x.cell_size,
+      2 * @plane.x.cell_size,
+      @center.x,
+      @radius,
+    )
+    and @plane.y.is_near(
+      2 * tile.address.row * @plane.y.cell_size,
+      2 * @plane.y.cell_size,
+      @center.y,
+      @radius,
+    )
+}
+
+pub proof fn Scene.spans_cover(self, nearby: [TileIndex], columns: Span, rows: Span) {
+  require @is_valid(), are_tiles_in(nearby, @tiles, columns, rows)
+  require @plane.x.has_tiles_near(columns, @center.x, @radius),
+    @plane.y.has_tiles_near(rows, @center.y, @radius)
+  claim @is_answered_by(@sightings_in(nearby))
+  claim every index in nearby { @is_nearby(index) }
+
+  @has_homes()
+  @is_answered(nearby)
+}
+
+pub spec fn Scene.is_sifted_with(self, radius: Radius) -> Bool {
+  @radius >= 0
+    and 0 <= @shift < 64
+    and is_long(@plane.x, @radius)
+    and is_long(@plane.y, @radius)
+    and radius == if @shift == 0 { @radius } else { (@radius >> @shift) + 3 }
+}
+
+// Whether what a sieve passed is, or can be checked to give, the sightings that are due.
+pub spec fn Scene.yields(self, sifted: [Sighting], due: [Sighting]) -> Bool {
+  if @shift == 0 { sifted == due } else { @are_items(sifted) and @checked(sifted) == due }
+}
+
+pub spec fn from_start(axis: Axis, tile: Int, center: Int) -> Int {
+  axis.step(2 * tile * axis.cell_size, center)
+}
+
+// Whether a center's distance from a tile's start can be worked out, and fits a sieve.
+pub spec fn can_measure(axis: Axis, tile: Int, center: Int, shift: Int) -> Bool {
+  0 <= shift < 64
+    and -(1 << 62) <= tile < 1 << 62
+    and axis.is_wrapped(center)
+    and axis.is_wrapped(2 * tile * axis.cell_size)
+    and is_coordinate(from_start(axis, tile, center) >> shift)
+}
+
+proof fn can_measure_near(axis: Axis, center: Int, radius: Int, item: Int, shift: Int) {
+  spec tile = axis.tile_of(item)
+
+  require radius >= 0, is_long(axis, radius), axis.is_wrapped(center), axis.is_wrapped(item)
+  require Int.min_value() <= item <= Int.max_value(), layout.is_shift_for(shift, axis.cell_size)
+  require axis.is_near(2 * tile * axis.cell_size, 2 * axis.cell_size, center, radius)
+  require (radius >> shift) + (if shift == 0 { 0 } else { 3 }) <= sieve.max_radius
+
+  claim can_measure(axis, tile, center, shift)
+  claim measures(axis, center, radius, tile, from_start(axis, tile, center))
+
+  measures_near(axis, center, radius, tile)
+  if shift > 0 {
+    prove -(radius >> shift) - 1
+      <= from_start(axis, tile, center) >> shift
+      <= (radius >> shift) + 1024
+  }
+}
+
+pub proof fn Scene.measures_nearby(self, index: Int, radius: Radius) {
+  require @is_valid(), @is_nearby(index), @is_sifted_with(radius)
+
+  spec address = @tiles[index].address
+  claim can_measure(@plane.x, address.column, @center.x, @shift)
+  claim can_measure(@plane.y, address.row, @center.y, @shift)
+  claim @is_measured(
+    @tiles[index],
+    from_start(@plane.x, address.column, @center.x),
+    from_start(@plane.y, address.row, @center.y),
+  )
+
+  @has_member(index, 0)
+  position = @tiles[index].members[0].position
+  prove @plane.is_wrapped(position) and layout.is_address_of(address, @plane, position)
+  can_measure_near(@plane.x, @center.x, @radius, position.x, @shift)
+  can_measure_near(@plane.y, @center.y, @radius, position.y, @shift)
+}
+
+pub proof fn Scene.sifts_nearby(self, index: Int, run: Run, radius: Radius) {
+  require @is_valid(), @is_nearby(index), @is_sifted_with(radius)
+
+  spec tile = @tiles[index]
+  spec x = from_start(@plane.x, tile.address.column, @center.x)
+  spec y = from_start(@plane.y, tile.address.row, @center.y)
+
+  require is_coordinate(x >> @shift),
+    is_coordinate(y >> @shift),
+    is_run_for(run, tile, x >> @shift, y >> @shift)
+
+  claim @yields(run.sightings(@arena, radius, run.size), @sightings_at(index))
+
+  @measures_nearby(index, radius)
+  if @shift == 0 {
+    @sifts_exactly(index, run, x, y, radius, run.size)
+  } else {
+    @sifts_roughly(index, run, x, y, radius, run.size)
+  }
+}
+
+pub proof fn Scene.joins_runs(self, window: Window, group: [TileIndex]) {
+  require group.size <= 4,
+    every corner, run in window.runs {
+      @yields(run.sightings(@arena, window.radius, run.size), @sightings_of(group, corner))
+    }
+
+  claim @yields(window.sightings(@arena), @sightings_in(group))
+
+  @has_four(group)
 }

@@ -2,14 +2,16 @@
 
 import ./arena { Id }
 import ./axis { Axis }
-import ./directory { Small, TileIndex }
-import ./inland { Inland }
+import ./directory { Small, TileIndex, no_tile }
+import ./inland { Inland, inland_is_simple }
+import ./layout
 import ./plane { Point }
 import ./points { Points }
+import ./scene { Scene, corner_tiles, corner_tiles_cover, is_clear, scene_is_valid, scene_of }
 import ./sieve { Coordinate, Radius }
-import ./tile { Tile }
+import ./tile { Address }
 import ./tiles { Tiles }
-import ./window { Log, Run, Window }
+import ./window { Log, Run, Window, report }
 
 // Measuring this many items is quicker than working out which tiles are near.
 const few_items = 16
@@ -19,44 +21,107 @@ pub inline fn each_within<K: Key + Owned + Copy, E>(
   points: Points<K>,
   center: Point,
   radius: Int,
+  edit log: Log,
   visit: fn(Id, Point) fails E,
 ) fails E {
-  var log: Log = proof_only([])
+  proved require points.is_valid(), log.is_empty()
+  spec view = scene_of(points, points.plane.wrap(center), radius)
+  claim if succeeds { view.is_answered_by(log) }
+
+  proof scene_is_valid(points, view.center, radius)
   inland = points.inland
   if 0 <= radius <= inland.cell_size and inland.has(center, radius) {
-    window_around(points.tiles, inland, center, radius).each(points.arena, edit log, visit)
+    prove view.center == center
+    window_around(points.tiles, inland, center, radius, proof_only(view))
+      .each(points.arena, edit log, visit)
   } else if radius >= 0 {
-    each_in_spans(points, points.plane.wrap(center), radius, visit)
+    each_in_spans(points, points.plane.wrap(center), radius, edit log, visit)
   }
 }
 
 // The usual query is inland and has a radius of up to a cell, so its circle is in two by two tiles.
-inline fn window_around(tiles: Tiles, inland: Inland, center: Point, radius: Radius) -> Window {
+inline fn window_around(
+  tiles: Tiles,
+  inland: Inland,
+  center: Point,
+  radius: Radius,
+  view: ProofOnly<Scene>,
+) -> Window {
+  proved require view.is_valid(),
+    view.tiles == tiles.all,
+    view.center == center,
+    view.radius == radius
+  proved require tiles.is_valid(), inland == Inland.of(view.plane), radius <= inland.cell_size
+  proved require inland.has(center, radius), layout.has_shift(view.plane, view.shift)
+  claim never panics
+  claim result.is_in(view.arena) and view.is_answered_by(result.sightings(view.arena))
+
+  proof inland_is_simple(view.plane, center, radius)
   side = 2 * inland.cell_size
   (column, x) = inland.tile_before(center.x, radius)
   (row, y) = inland.tile_before(center.y, radius)
   var runs = [
-    run_at(tiles, column, row, x, y),
-    run_at(tiles, column + 1, row, x - side, y),
-    run_at(tiles, column, row + 1, x, y - side),
-    run_at(tiles, column + 1, row + 1, x - side, y - side),
+    run_at(tiles, column, row, x, y, view),
+    run_at(tiles, column + 1, row, x - side, y, view),
+    run_at(tiles, column, row + 1, x, y - side, view),
+    run_at(tiles, column + 1, row + 1, x - side, y - side, view),
   ]
 
   // A smaller circle may not reach the second column or the second row.
+  spec var has_right = true
+  spec var has_down = true
   if radius < inland.cell_size {
     reaches_right = x + radius >= side
     reaches_down = y + radius >= side
     runs[1].size *= u32(reaches_right)
     runs[2].size *= u32(reaches_down)
     runs[3].size *= u32(reaches_right & reaches_down)
+    spec has_right = reaches_right
+    spec has_down = reaches_down
   }
 
+  spec searched = corner_tiles(tiles, column, row, has_right, has_down)
+  proof corner_tiles_cover(view, tiles, column, row, has_right, has_down)
+  proof view.is_answered(searched)
+  prove view.sightings_at(no_tile).is_empty()
+  prove every corner in 0..4 {
+    runs[corner].sightings(view.arena, radius, runs[corner].size)
+      == view.sightings_at(searched[corner])
+  }
+
+  proof view.has_four(searched)
   Window { runs, radius }
 }
 
-inline fn run_at(tiles: Tiles, column: Small, row: Small, x: Coordinate, y: Coordinate) -> Run {
+inline fn run_at(
+  tiles: Tiles,
+  column: Small,
+  row: Small,
+  x: Coordinate,
+  y: Coordinate,
+  view: ProofOnly<Scene>,
+) -> Run {
+  proved require view.is_valid(), view.tiles == tiles.all, tiles.is_valid(), view.shift == 0
+  proved require 0 <= view.radius <= sieve.max_radius
+  proved require is_clear(view.plane.x, view.center.x, view.radius),
+    is_clear(view.plane.y, view.center.y, view.radius)
+  proved require x == view.center.x - 2 * column * view.plane.x.cell_size
+  proved require y == view.center.y - 2 * row * view.plane.y.cell_size
+  spec index = tiles.index_at(Address { column, row })
+  claim never panics
+  claim result.is_in(view.arena)
+  claim result.sightings(view.arena, view.radius, result.size) == view.sightings_at(index)
+
   (start, size) = tiles.run_at(column, row)
-  Run { start, size, origin: sieve.origin_at(x, y) }
+  run = Run { start, size, origin: sieve.origin_at(x, y) }
+  proof {
+    scene.measures_inland(view.plane.x, view.center.x, view.radius, column, x)
+    scene.measures_inland(view.plane.y, view.center.y, view.radius, row, y)
+    view.sifts_exactly(index, run, x, y, view.radius, size)
+    prove view.arena.stores(view.tiles)
+  }
+
+  run
 }
 
 // The general search, which takes any radius and any cell size. Its center is wrapped.
@@ -64,53 +129,115 @@ fn each_in_spans<K: Key + Owned + Copy, E>(
   points: Points<K>,
   center: Point,
   radius: Int,
+  edit log: Log,
   visit: fn(Id, Point) fails E,
 ) fails E {
+  proved require points.is_valid(), points.plane.is_wrapped(center), radius >= 0, log.is_empty()
+  spec view = scene_of(points, center, radius)
+  claim if succeeds { view.is_answered_by(log) }
+
+  proof scene_is_valid(points, center, radius)
   if points.items.keys.size <= few_items {
-    for tile in points.tiles.all { each_in_tile(points, tile, center, radius, visit) }
+    spec every_tile = scene.indexes_below(points.tiles.all.size)
+    for index in 0..points.tiles.all.size {
+      invariant log == view.sightings_in(every_tile[..index])
+
+      each_in_tile(points, index, center, radius, edit log, visit)
+    }
+
+    proof view.is_answered_by_all()
     return
   }
 
-  var log: Log = proof_only([])
-  plane = points.plane
-  columns = plane.x.tiles_near(center.x, radius)
-  rows = plane.y.tiles_near(center.y, radius)
+  columns = points.plane.x.tiles_near(center.x, radius)
+  rows = points.plane.y.tiles_near(center.y, radius)
   nearby = points.tiles.find(columns, rows)
+  proof view.spans_cover(nearby, columns, rows)
   sieve_radius = sieve_radius_for(points, radius) else {
-    for index in nearby {
-      each_in_tile(points, points.tiles.all[index], center, radius, visit)
+    for done, index in nearby {
+      invariant log == view.sightings_in(nearby[..done])
+
+      each_in_tile(points, index, center, radius, edit log, visit)
     }
 
     return
   }
 
-  for group in nearby.chunks(4) {
-    window = window_of(points, group, center, sieve_radius)
+  var done: Size = 0
+  while done < nearby.size {
+    invariant done <= nearby.size and log == view.sightings_in(nearby[..done])
+
+    group = nearby[done..min(done + 4, nearby.size)]
+    window = window_of(points, group, center, sieve_radius, proof_only(view))
     if points.has_exact_spots() {
       window.each(points.arena, edit log, visit)
     } else {
-      window.each(points.arena, edit log, (id, _) => {
-        position = points.items.positions[id]
-        if plane.is_within(center, position, radius) { visit(id, plane.offset(center, position)) }
-      })
+      each_checked(points, window, center, radius, edit log, visit)
     }
+
+    prove nearby[..done + group.size] == nearby[..done] + group
+    done += group.size
   }
 }
 
 // Measures the distance to each of a tile's items, whatever the radius.
 inline fn each_in_tile<K: Key + Owned + Copy, E>(
   points: Points<K>,
-  tile: Tile,
+  index: Size,
   center: Point,
   radius: Int,
+  edit log: Log,
   visit: fn(Id, Point) fails E,
 ) fails E {
+  spec view = scene_of(points, center, radius)
+  proved require points.is_valid(), view.is_valid(), radius >= 0, index < points.tiles.all.size
+  claim if succeeds { log == old log + view.sightings_at(index) }
+
+  tile = points.tiles.all[index]
   for slot in 0..tile.size {
+    invariant log == old log + view.sightings_among(tile, slot)
+
+    proof view.has_member(index, slot)
     position = points.position_in(tile, slot)
+    prove points.plane.is_wrapped(center) and points.plane.is_wrapped(position)
     if points.plane.is_within(center, position, radius) {
-      visit(points.arena.ids[tile.start + slot], points.plane.offset(center, position))
+      report(
+        points.arena.ids[tile.start + slot],
+        points.plane.offset(center, position),
+        edit log,
+        visit,
+      )
     }
   }
+}
+
+// Measures the distance to each item that a window lets through, since their spots are rounded.
+inline fn each_checked<K: Key + Owned + Copy, E>(
+  points: Points<K>,
+  window: Window,
+  center: Point,
+  radius: Int,
+  edit log: Log,
+  visit: fn(Id, Point) fails E,
+) fails E {
+  spec view = scene_of(points, center, radius)
+  proved require view.is_valid(), view.positions == points.items.positions, radius >= 0
+  proved require window.is_in(points.arena), view.are_items(window.sightings(points.arena))
+  claim if succeeds {
+    log == old log + view.checked(window.sightings(points.arena))
+  }
+
+  proof view.has_homes()
+  prove points.plane.is_wrapped(center)
+  var candidates: Log = proof_only([])
+  window.each(points.arena, edit candidates, (id, _) => {
+    invariant log == old log + view.checked(candidates)
+
+    position = points.items.positions[id]
+    if points.plane.is_within(center, position, radius) {
+      report(id, points.plane.offset(center, position), edit log, visit)
+    }
+  })
 }
 
 fn window_of<K: Key + Owned + Copy>(
@@ -118,16 +245,41 @@ fn window_of<K: Key + Owned + Copy>(
   group: [TileIndex],
   center: Point,
   radius: Radius,
+  view: ProofOnly<Scene>,
 ) -> Window {
+  proved require view.is_valid(), view.tiles == points.tiles.all, view.plane == points.plane
+  proved require view.shift == points.shift, view.center == center, view.is_sifted_with(radius)
+  proved require group.size <= 4, every index in group { view.is_nearby(index) }
+  claim never panics
+  claim result.is_in(view.arena)
+    and view.yields(result.sightings(view.arena), view.sightings_in(group))
+
+  prove view.arena.stores(view.tiles) and layout.has_shift(view.plane, view.shift)
   var runs = [Run {}; 4]
   for corner, index in group {
+    invariant every i in 0..4 {
+      runs[i].is_in(view.arena)
+        and if i < corner {
+          view.yields(
+            runs[i].sightings(view.arena, radius, runs[i].size),
+            view.sightings_at(group[i]),
+          )
+        } else {
+          runs[i].size == 0
+        }
+    }
+
     tile = points.tiles.all[index]
+    proof view.measures_nearby(index, radius)
     x = from_tile_start(points.plane.x, center.x, tile.address.column, points.shift)
     y = from_tile_start(points.plane.y, center.y, tile.address.row, points.shift)
     runs[corner] = Run { start: tile.start, size: tile.size, origin: sieve.origin_at(x, y) }
+    proof view.sifts_nearby(index, runs[corner], radius)
   }
 
-  Window { runs, radius }
+  window = Window { runs, radius }
+  proof view.joins_runs(window, group)
+  window
 }
 
 // Returns a radius in the units of spots that passes each item that's within `radius`. It's none if
@@ -149,6 +301,10 @@ fn has_one_way(axis: Axis, radius: Int) -> Bool {
 
 // Measures a center from the start of a tile that's near it, in the units of spots.
 fn from_tile_start(axis: Axis, center: Int, tile: Int, shift: Int) -> Coordinate {
+  proved require scene.can_measure(axis, tile, center, shift)
+  claim never panics
+  claim result == scene.from_start(axis, tile, center) >> shift
+
   start = axis.tile_start(tile)
   step = if axis.period is none { center - start } else { i128(axis.offset(Int(start), center)) }
   Coordinate(Int(step >> shift))

@@ -27,8 +27,11 @@ pub inline fn report<E>(id: Id, offset: Point, edit log: Log, visit: fn(Id, Poin
 
 // Whether a row of lanes can be read from any of the runs' entries.
 pub spec fn Window.is_in(self, arena: Arena) -> Bool {
-  arena.ids.size == arena.spots.size
-    and every run in @runs { run.start + run.size + lanes <= arena.spots.size }
+  every run in @runs { run.is_in(arena) }
+}
+
+pub spec fn Run.is_in(self, arena: Arena) -> Bool {
+  arena.ids.size == arena.spots.size and @start + @size + lanes <= arena.spots.size
 }
 
 // The items that are in the circle, in the order of the runs.
