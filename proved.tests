@@ -16,12 +16,21 @@ test "the laws hold in any small grid" (
   for item in items.first_items(12) {
     key = "{item.name % 8}"
     if grid.has(key) {
-      expect moving_is_reinserting(grid, key, item.point(), center, radius)
+      var moved = copy grid, reinserted = copy grid
+      moved.move(key, item.point())
+      reinserted.remove(key)
+      reinserted.insert(key, item.point())
+      expect moved.size() == reinserted.size()
+      for name in 0..8 {
+        expect moved.position("{name}") == reinserted.position("{name}")
+      }
+
+      expect moved.within(center, radius).sorted() == reinserted.within(center, radius).sorted()
     }
 
     expect an_item_is_found_where_it_was_put(edit grid, key, item.point(), radius)
     expect nearness_is_mutual(grid, key, previous, radius)
-    expect visited_keys(grid, item.point(), radius) == grid.within(item.point(), radius)
+    expect visits(grid, item.point(), radius).keys == grid.within(item.point(), radius)
     previous = key
   }
 }

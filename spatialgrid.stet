@@ -148,22 +148,29 @@ pub fn Grid.remove(edit self, key: K) -> ignorable Point? {
 // Returns the key of each item that's at most `radius` from `center`, once, in no particular order.
 pub fn Grid.within(self, center: Point, radius: Int) -> List<K> {
   claim never panics
+  claim terminates
   claim every key: K { result.has(key) == @is_near(key, center, radius) }
   claim is_distinct(result)
 
   var found = List<K>(), log: Log = proof_only([])
-  search.each_within(@points, center, radius, edit log, (id, _) => {
+  @each_logged(center, radius, edit log, (key, _) => {
     invariant found.size == log.size
       and every i, sighting in log { @points.items.keys.get(sighting.id) == found[i] }
 
-    found.push(@points.items.keys[id])
+    found.push(key)
   })
 
   proof @log_has_near_keys(center, radius, log, found)
   found
 }
 
-proof fn Grid.log_has_near_keys(self, center: Point, radius: Int, log: [Sighting], found: [K]) {
+internal proof fn Grid.log_has_near_keys(
+  self,
+  center: Point,
+  radius: Int,
+  log: [Sighting],
+  found: [K],
+) {
   spec view = scene_of(@points, @points.plane.wrap(center), radius)
 
   require view.is_answered_by(log), found.size == log.size
@@ -184,13 +191,26 @@ proof fn Grid.log_has_near_keys(self, center: Point, radius: Int, log: [Sighting
 
 // Calls `visit` for each item that `within` would return, with its key and the shortest step from
 // `center` to it. This copies no keys, and stops at the first call that fails.
-pub fn Grid.each_within<K: Key + Owned + Copy, E>(
+pub inline fn Grid.each_within<K: Key + Owned + Copy, E>(
   self,
   center: Point,
   radius: Int,
   visit: fn(K, Point) fails E,
 ) fails E {
   var log: Log = proof_only([])
+  @each_logged(center, radius, edit log, visit)
+}
+
+// Makes those visits, and notes each in a log, which a proof can compare with what `visit` did.
+internal inline fn Grid.each_logged<K: Key + Owned + Copy, E>(
+  self,
+  center: Point,
+  radius: Int,
+  edit log: Log,
+  visit: fn(K, Point) fails E,
+) fails E {
+  proved require log.is_empty()
+
   search.each_within(
     @points,
     center,
@@ -209,4 +229,11 @@ pub spec fn Grid.is_same_apart_from(self, key: K, other: Grid<K>) -> Bool {
 // Whether there's an item with this key, at most `radius` from `center`.
 pub spec fn Grid.is_near(self, key: K, center: Point, radius: Int) -> Bool {
   @position(key) is some(position) and @points.plane.reaches(center, position, radius)
+}
+
+// Whether there's an item with this key, and an offset is the shortest step from `center` to it.
+pub spec fn Grid.is_offset(self, key: K, center: Point, offset: Point) -> Bool {
+  @position(key) is some(position)
+    and @points.plane.x.is_shortest_step(center.x, offset.x, position.x)
+    and @points.plane.y.is_shortest_step(center.y, offset.y, position.y)
 }

@@ -22,6 +22,18 @@ pub spec fn Axis.is_same_spot(self, a: Int, b: Int) -> Bool {
   if @period is some(period) { (a - b).floor_mod(period) == 0 } else { a == b }
 }
 
+// Whether a step arrives, and no other way is shorter. If the way back is just as short, the step
+// mustn't cross the edge.
+pub spec fn Axis.is_shortest_step(self, from: Int, step: Int, to: Int) -> Bool {
+  @is_same_spot(from + step, to)
+    and max(step, -step) == @distance(from, to)
+    and if @period is some(period) and 2 * @distance(from, to) == period {
+      from.floor_mod(period) + step == to.floor_mod(period)
+    } else {
+      true
+    }
+}
+
 // No step that arrives is shorter than the distance, however many laps it takes.
 pub proof fn no_way_is_shorter(axis: Axis, from: Int, step: Int, to: Int) {
   require axis.is_same_spot(from + step, to)
@@ -110,6 +122,18 @@ pub proof fn step_is_shortest(axis: Axis, from: Int, to: Int) {
 
   spec step = axis.step(from, to)
   claim axis.is_same_spot(from + step, to) and max(step, -step) == axis.distance(from, to)
+}
+
+// That's so from any name for the same spot, too.
+pub proof fn step_is_shortest_from(axis: Axis, from: Int, wrapped: Int, to: Int) {
+  require axis.is_wrapped(wrapped), axis.is_same_spot(wrapped, from), axis.is_wrapped(to)
+  claim axis.is_shortest_step(from, axis.step(wrapped, to), to)
+
+  step_is_shortest(axis, wrapped, to)
+  if axis.period is some(period) {
+    prove from.floor_mod(period) == wrapped
+    prove (to - from).floor_mod(period) == (to - wrapped).floor_mod(period)
+  }
 }
 
 // Whether a stretch of the axis comes within `radius` of a center, directly or across the edge.

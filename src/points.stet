@@ -98,6 +98,8 @@ pub fn Points.new(plane: Plane) -> Points<K> {
   }
 }
 
+pub inline fn Points.id_count(self) -> ProofOnly<Int> { proof_only(@items.keys.size) }
+
 pub fn Points.has_exact_spots(self) -> Bool { @shift == 0 }
 
 pub fn Points.position(self, place: Place) -> Point {

@@ -557,16 +557,20 @@ pub proof fn Scene.spans_cover(self, nearby: [TileIndex], columns: Span, rows: S
 }
 
 pub spec fn Scene.is_sifted_with(self, radius: Radius) -> Bool {
-  @radius >= 0
-    and 0 <= @shift < 64
-    and is_long(@plane.x, @radius)
-    and is_long(@plane.y, @radius)
-    and radius == if @shift == 0 { @radius } else { (@radius >> @shift) + 3 }
+  is_sifted_with(@plane, @shift, @radius, radius)
+}
+
+pub spec fn is_sifted_with(plane: Plane, shift: Int, radius: Int, sifted: Radius) -> Bool {
+  radius >= 0
+    and 0 <= shift < 64
+    and is_long(plane.x, radius)
+    and is_long(plane.y, radius)
+    and sifted == if shift == 0 { radius } else { (radius >> shift) + 3 }
 }
 
 // Whether what a sieve passed is, or can be checked to give, the sightings that are due.
 pub spec fn Scene.yields(self, sifted: [Sighting], due: [Sighting]) -> Bool {
-  if @shift == 0 { sifted == due } else { @are_items(sifted) and @checked(sifted) == due }
+  @are_items(sifted) and if @shift == 0 { sifted == due } else { @checked(sifted) == due }
 }
 
 pub spec fn from_start(axis: Axis, tile: Int, center: Int) -> Int {
@@ -636,6 +640,7 @@ pub proof fn Scene.sifts_nearby(self, index: Int, run: Run, radius: Radius) {
   @measures_nearby(index, radius)
   if @shift == 0 {
     @sifts_exactly(index, run, x, y, radius, run.size)
+    @searches_tile(index, run.size)
   } else {
     @sifts_roughly(index, run, x, y, radius, run.size)
   }

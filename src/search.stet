@@ -33,7 +33,7 @@ pub inline fn each_within<K: Key + Owned + Copy, E>(
   if 0 <= radius <= inland.cell_size and inland.has(center, radius) {
     prove view.center == center
     window_around(points.tiles, inland, center, radius, proof_only(view))
-      .each(points.arena, edit log, visit)
+      .each(points.arena, points.id_count(), edit log, visit)
   } else if radius >= 0 {
     each_in_spans(points, points.plane.wrap(center), radius, edit log, visit)
   }
@@ -170,7 +170,7 @@ fn each_in_spans<K: Key + Owned + Copy, E>(
     group = nearby[done..min(done + 4, nearby.size)]
     window = window_of(points, group, center, sieve_radius, proof_only(view))
     if points.has_exact_spots() {
-      window.each(points.arena, edit log, visit)
+      window.each(points.arena, points.id_count(), edit log, visit)
     } else {
       each_checked(points, window, center, radius, edit log, visit)
     }
@@ -230,10 +230,11 @@ inline fn each_checked<K: Key + Owned + Copy, E>(
   proof view.has_homes()
   prove points.plane.is_wrapped(center)
   var candidates: Log = proof_only([])
-  window.each(points.arena, edit candidates, (id, _) => {
+  window.each(points.arena, points.id_count(), edit candidates, (id, _) => {
     invariant log == old log + view.checked(candidates)
 
     position = points.items.positions[id]
+    prove points.plane.is_wrapped(center) and points.plane.is_wrapped(position)
     if points.plane.is_within(center, position, radius) {
       report(id, points.plane.offset(center, position), edit log, visit)
     }
@@ -285,6 +286,12 @@ fn window_of<K: Key + Owned + Copy>(
 // Returns a radius in the units of spots that passes each item that's within `radius`. It's none if
 // that's too large to sieve, or if a tile's items could be near in both directions round the world.
 fn sieve_radius_for<K: Key + Owned + Copy>(points: Points<K>, radius: Int) -> Radius? {
+  proved require layout.has_shift(points.plane, points.shift), radius >= 0
+  claim never panics
+  claim if result is some(sifted) {
+    scene.is_sifted_with(points.plane, points.shift, radius, sifted)
+  }
+
   if not (has_one_way(points.plane.x, radius) and has_one_way(points.plane.y, radius)) {
     return none
   }

@@ -63,9 +63,14 @@ pub spec fn Run.step(self, arena: Arena, slot: Int) -> Step {
 }
 
 // Calls `visit` with the id and the offset of each item in the circle.
-pub inline fn Window.each<E>(self, arena: Arena, edit log: Log, visit: fn(Id, Point) fails E)
-    fails E {
-  proved require @is_in(arena)
+pub inline fn Window.each<E>(
+  self,
+  arena: Arena,
+  id_count: ProofOnly<Int>,
+  edit log: Log,
+  visit: fn(Id, Point) fails E,
+) fails E {
+  proved require @is_in(arena), every sighting in @sightings(arena) { sighting.id < id_count }
   claim if succeeds { log == old log + @sightings(arena) }
 
   spec all = @sightings(arena)
@@ -92,6 +97,7 @@ pub inline fn Window.each<E>(self, arena: Arena, edit log: Log, visit: fn(Id, Po
       step = sieve.step_to(arena.spots[entry], run.origin)
       prove all.get(line.rank(bit))
         == Sighting { id: arena.ids[entry], x: sieve.across(step), y: sieve.down(step) }
+      prove arena.ids[entry] < id_count
       report(
         arena.ids[entry],
         Point { x: sieve.across(step), y: sieve.down(step) },
@@ -119,6 +125,7 @@ pub inline fn Window.each<E>(self, arena: Arena, edit log: Log, visit: fn(Id, Po
       invariant done + hit <= all.size and log == old log + all[..done + hit]
 
       prove all.get(done + hit) == batch.sighting(hit)
+      prove batch.ids[hit] < id_count
       report(
         batch.ids[hit],
         Point { x: batch.steps[2 * hit], y: batch.steps[2 * hit + 1] },
