@@ -8,7 +8,8 @@ pub module
 import ./src/axis { Axis }
 import ./src/distinct { is_distinct }
 import ./src/index { member_at }
-import ./src/plane { Plane }
+import ./src/occupancy
+import ./src/plane { Cell, Plane }
 import ./src/points { Points }
 import ./src/roster { Roster }
 import ./src/scene { scene_of }
@@ -52,7 +53,17 @@ pub fn Grid.new(cell_size: Length, wrap_x: Length? = none, wrap_y: Length? = non
 pub fn Grid.size(self) -> Size { @roster.places.size }
 
 // Returns the number of cells that hold an item.
-pub fn Grid.occupied_cells(self) -> Size { @points.occupied_cells }
+pub fn Grid.occupied_cells(self) -> Size {
+  // It's the size of a list that has each of those cells once, and no others.
+  spec cells = occupancy.cells_counted(@points.tiles.all)
+  claim result == cells.size and is_distinct(cells)
+  claim every cell: Cell {
+    cells.has(cell) == any key: K { @is_in_cell(key, cell) }
+  }
+
+  proof occupancy.cells_are_counted(@points)
+  @points.occupied_cells
+}
 
 pub fn Grid.has(self, key: K) -> Bool {
   claim result == (@position(key) is not none)
@@ -236,4 +247,8 @@ pub spec fn Grid.is_offset(self, key: K, center: Point, offset: Point) -> Bool {
   @position(key) is some(position)
     and @points.plane.x.is_shortest_step(center.x, offset.x, position.x)
     and @points.plane.y.is_shortest_step(center.y, offset.y, position.y)
+}
+
+spec fn Grid.is_in_cell(self, key: K, cell: Cell) -> Bool {
+  @position(key) is some(position) and @points.plane.cell_of(position) == cell
 }
