@@ -59,6 +59,22 @@ pub fn nearness_is_mutual(grid: Grid<Text>, a: Text, b: Text, radius: Int) -> Bo
   grid.within(at_a, radius).has(b) == grid.within(at_b, radius).has(a)
 }
 
+// The hash table has an entry only for a tile that holds an item.
+pub proof fn nothing_empty_is_stored(grid: Grid<Text>) {
+  spec tiles = grid.points.tiles
+  claim every index in tiles.directory.stored() {
+    index < tiles.all.size and tiles.all[index].size > 0
+  }
+}
+
+// However far apart the items are, and however many there once were, the lists that arrange them
+// are no longer than their number calls for. This doesn't count a list's spare capacity.
+pub proof fn empty_space_costs_nothing(grid: Grid<Text>) {
+  claim grid.points.tiles.all.size <= 4 * grid.size() + 9
+  claim grid.points.tiles.directory.slot_count() <= 32 * grid.size() + 73
+  claim grid.points.arena.size() <= 3 * grid.size() + 34
+}
+
 // `each_within` visits the keys that `within` returns, once each, and gives the shortest step to
 // each.
 pub fn each_within_visits_what_is_within(

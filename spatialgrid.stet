@@ -37,7 +37,7 @@ KeyError is Shown {
 
 pub type Grid<K: Key + Owned + Copy> { roster: Roster<K>, internal readonly points: Points<K> }
   claim @points.is_valid() and @points.is_listed_in(@roster.places)
-  claim @roster.places.size == @points.items.keys.size and not @points.items.are_scattered()
+  claim @roster.places.size == @points.items.keys.size and @points.is_tidy()
 
 // Makes an empty grid of square cells. The cell size only affects speed, and the usual radius of
 // your queries is a good choice. With `wrap_x: 100`, x runs from 0 to 99 and then starts again.

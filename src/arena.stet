@@ -158,11 +158,13 @@ pub fn Arena.pack(edit self, edit tiles: [Tile]) {
   claim never panics
   claim @stores(tiles) and tiles.size == old tiles.size
   claim every index, tile in tiles { tile.is_moved((old tiles)[index]) }
+  claim @size() <= 2 * population(old tiles)
 
   order = in_arena_order(tiles)
   var end: Size = 0
   for done, index in order {
     invariant @stores(tiles) and tiles.size == order.size and end + lanes <= @spots.size
+    invariant end <= 2 * items_before(old tiles, order, done)
     invariant every i, tile in tiles { tile.is_moved((old tiles)[i]) }
     invariant every k in 0..done { tiles[order[k]].start + tiles[order[k]].room <= end }
     invariant every k in done..order.size {

@@ -63,7 +63,7 @@ pub fn Directory.of(tiles: [Tile]) -> Directory {
   proved require have_own_addresses(tiles)
   claim never panics
   claim result.is_valid() and result.collisions_left > 0
-  claim result.lists_first(tiles, tiles.size)
+  claim result.lists_first(tiles, tiles.size) and result.slot_count() <= 8 * tiles.size + 1
 
   (size, row_step) = layout_for(tiles)
   var directory = Directory {
@@ -78,7 +78,7 @@ pub fn Directory.of(tiles: [Tile]) -> Directory {
 
   for index, tile in tiles {
     invariant directory.is_valid() and directory.collisions_left >= -index
-    invariant directory.lists_first(tiles, index)
+    invariant directory.lists_first(tiles, index) and directory.slot_count() == size
 
     if tile.size > 0 { directory.add(tiles, TileIndex(index)) }
   }
@@ -93,7 +93,7 @@ pub fn Directory.of(tiles: [Tile]) -> Directory {
 fn layout_for(tiles: [Tile]) -> (Size, u64) {
   proved require tiles.size <= contested
   claim never panics
-  claim result.0 <= 1 << 40 and u64(result.0).is_power_of_two()
+  claim result.0 <= 8 * tiles.size + 1 and u64(result.0).is_power_of_two()
 
   var left = Int.max_value(), right = Int.min_value(), top = left, bottom = right
   for tile in tiles {
@@ -115,7 +115,11 @@ fn layout_for(tiles: [Tile]) -> (Size, u64) {
   }
 }
 
-fn power_of_two_above(n: Size) -> Size { 1 << u64(n).bit_width() }
+fn power_of_two_above(n: Size) -> Size {
+  claim n < result <= 2 * n + 1
+
+  1 << u64(n).bit_width()
+}
 
 // Whether the table should be rebuilt before another tile is added.
 pub fn Directory.is_worn(self, tile_count: Size) -> Bool {
@@ -182,6 +186,7 @@ pub fn Directory.add(edit self, tiles: [Tile], index: TileIndex) {
   proved require every _, listing in @listings { listing.address != tiles[index].address }
   claim never panics
   claim @is_valid() and @collisions_left >= old @collisions_left - 1
+  claim @slot_count() == (old self).slot_count()
   claim identical(@listings, (old @listings).with_entry(index, listing_of(tiles[index])))
 
   address = tiles[index].address
@@ -204,6 +209,7 @@ pub fn Directory.remove(edit self, tiles: [Tile], index: TileIndex) {
   proved require @is_valid(), @has_addresses_of(tiles), @listings.has(index)
   claim never panics
   claim @is_valid() and identical(@listings, (old @listings).without(index))
+  claim @slot_count() == (old self).slot_count()
 
   address = tiles[index].address
   slot = @slot_of(address)
@@ -222,6 +228,7 @@ pub fn Directory.refresh(edit self, tiles: [Tile], index: TileIndex) {
   proved require @is_valid(), @has_addresses_of(tiles), @listings.has(index)
   claim never panics
   claim @is_valid()
+  claim @slot_count() == (old self).slot_count()
   claim identical(@listings, (old @listings).with_entry(index, listing_of(tiles[index])))
 
   slot = @slot_of(tiles[index].address)
@@ -284,6 +291,18 @@ spec fn Directory.is_listed_at(self, index: TileIndex, address: Address) -> Bool
 spec fn Directory.candidate_for(self, address: Address) -> TileIndex {
   index = @slots[@slot_of(address)]
   if index == contested { @collided.get(address) else no_tile } else { index }
+}
+
+pub spec fn Directory.slot_count(self) -> Int { @slots.size }
+
+// The tiles that the table really has an entry for, whatever the listings say.
+pub spec fn Directory.stored(self) -> [TileIndex] {
+  claim if @is_valid() {
+    every index in result { @listings.has(index) }
+  }
+
+  @slots.filter(index => index != no_tile and index != contested)
+    + @collided.entry_list().map(entry => entry.value)
 }
 
 // The tile that's listed at an address, or `no_tile`.

@@ -61,6 +61,13 @@ pub spec fn Points.is_sound(self) -> Bool {
     and is_indexed(@tiles.all, @items.keys, @items.model, @homes)
 }
 
+// Whether no upkeep is overdue, so that the room that's in use is in proportion to the items.
+pub spec fn Points.is_tidy(self) -> Bool {
+  not @items.are_scattered() and @has_small_arena() and @tiles.all.size <= 4 * @items.keys.size + 9
+}
+
+pub spec fn Points.has_small_arena(self) -> Bool { @arena.size() <= 3 * @items.keys.size + 34 }
+
 // Whether the roster has each key's place.
 pub spec fn Points.is_listed_in(self, places: Map<K, Place>) -> Bool {
   every key: K { places.get(key) == @homes.get(key) }
@@ -82,7 +89,7 @@ pub spec fn keeps_key<K: Key + Owned + Copy>(
 pub fn Points.new(plane: Plane) -> Points<K> {
   proved require plane.x.cell_size == plane.y.cell_size
   claim never panics
-  claim result.is_valid() and result.plane == plane and not result.items.are_scattered()
+  claim result.is_valid() and result.plane == plane and result.is_tidy()
   claim result.items.keys.is_empty() and every key: K { not result.homes.has(key) }
 
   shift = shift_for(plane.x.cell_size)
@@ -124,7 +131,7 @@ pub fn Points.position_in(self, tile: Tile, slot: Size) -> Point {
 // Adds an item at a wrapped position.
 pub fn Points.insert(edit self, take key: K, position: Point) -> Place {
   proved require @is_valid(), not @homes.has(key), @plane.is_wrapped(position)
-  proved require @items.keys.size < max_items, not @items.are_scattered()
+  proved require @items.keys.size < max_items, @is_tidy()
   claim never panics
   claim @is_valid() and @plane == old @plane and @items.keys.size == old @items.keys.size + 1
   claim identical(@items.model, (old @items.model).with_entry(key, position))
@@ -181,7 +188,7 @@ pub fn Points.move_between_tiles(
   edit places: Map<K, Place>,
 ) -> Place {
   proved require @is_valid(), @homes.get(key) == place, @is_listed_apart_from(key, places)
-  proved require @plane.is_wrapped(to), not @items.are_scattered()
+  proved require @plane.is_wrapped(to), @is_tidy()
   claim never panics
   claim @is_valid() and @has_moved(old self, key, to) and @homes.get(key) == result
   claim @is_listed_apart_from(key, places) and keeps_key(places, old places, key)
@@ -298,7 +305,7 @@ pub inline fn Points.try_move_in_cell(
       and @has_moved(old self, key, to)
       and @plane.is_wrapped(to)
       and identical(@homes, old @homes)
-      and @items.strays == old @items.strays
+      and @is_tidy() == (old self).is_tidy()
   } else {
     identical(self, old self)
   }
@@ -362,7 +369,7 @@ pub fn Points.try_move_in_tile(edit self, key: ProofOnly<K>, place: Place, to: P
     @is_valid()
       and @has_moved(old self, key, to)
       and identical(@homes, old @homes)
-      and @items.strays == old @items.strays
+      and @is_tidy() == (old self).is_tidy()
   } else {
     identical(self, old self)
   }
@@ -438,9 +445,9 @@ proof fn Points.has_replaced(self, before: Points<K>, key: K, member: Member) {
 
 // Does whatever upkeep the changes so far have paid for. That may renumber the tiles in `places`.
 pub fn Points.tidy(edit self, edit places: Map<K, Place>) {
-  proved require @is_valid(), @is_listed_in(places)
+  proved require @is_valid(), @is_listed_in(places), places.size == @items.keys.size
   claim never panics
-  claim @is_valid() and @has_items_of(old self) and not @items.are_scattered()
+  claim @is_valid() and @has_items_of(old self) and @is_tidy()
   claim @is_listed_in(places) and places.size == old places.size
 
   if @arena.is_wasteful(places.size, @tiles.size()) { @pack() }
@@ -458,6 +465,7 @@ fn Points.pack(edit self) {
   proved require @is_valid()
   claim never panics
   claim @is_valid() and @has_items_of(old self) and identical(@homes, old @homes)
+  claim @has_small_arena()
 
   @arena.pack(edit @tiles.all)
   proof layout.alike_tiles_stay_in_order(@tiles.all, old @tiles.all, @plane, @shift)
@@ -469,7 +477,7 @@ fn Points.renumber(edit self) {
   proved require @is_valid()
   claim never panics
   claim @is_valid() and @has_items_of(old self) and identical(@homes, old @homes)
-  claim @items.strays == 0
+  claim @items.strays == 0 and @arena.size() == (old @arena).size()
 
   order = arena.in_arena_order(@tiles.all)
   before: ProofOnly<Arena> = proof_only(@arena)
@@ -502,6 +510,7 @@ fn Points.compact(edit self, edit places: Map<K, Place>) {
   proved require @is_valid(), @is_listed_in(places)
   claim never panics
   claim @is_valid() and @plane == old @plane and identical(@items, old @items)
+  claim identical(@arena, old @arena) and @tiles.all.size <= @items.keys.size + 1
   claim @is_listed_in(places) and places.size == old places.size
 
   new_indexes = @tiles.compact()

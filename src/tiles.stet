@@ -10,7 +10,7 @@ pub type Tiles {
   pub all: List<Tile>,
   // The indexes in `all` whose tiles were dropped, for new ones to reuse with their room.
   vacant: List<TileIndex>,
-  directory: Directory,
+  pub readonly directory: Directory,
 }
 
 // Whether each tile either holds an item and can be found, or is vacant. So the directory has
@@ -26,6 +26,7 @@ pub spec fn Tiles.is_tracking(self, changing: Int) -> Bool {
   0 < @all.size <= contested
     and @all[no_tile].size == 0
     and @directory.is_valid()
+    and @directory.slot_count() <= 8 * @all.size + 1
     and @directory.has_addresses_of(@all)
     and is_distinct(@vacant)
     and (every index in @vacant { no_tile < index < @all.size })
@@ -62,7 +63,14 @@ pub fn Tiles.new() -> Tiles {
 pub fn Tiles.size(self) -> Int {
   proved require @is_tracking(-1)
   claim never panics
-  claim 0 <= result < @all.size
+  claim 0 <= result < @all.size and result <= population(@all)
+
+  // Each tile that's empty is vacant, apart from the first.
+  spec empty = range_list(1, @all.size).filter(index => @all[index].size == 0)
+  proof pigeonhole(empty, index => TileIndex.wrap(index), @vacant)
+  prove every end in 1..@all.size + 1 {
+    end - 1 <= population(@all[..end]) + range_list(1, end).count(index => @all[index].size == 0)
+  }
 
   proof pigeonhole_in_range(@vacant, index => Int(index), 1, @all.size)
   @all.size - 1 - @vacant.size
@@ -157,8 +165,9 @@ pub fn Tiles.note_packing(edit self) {
 // Whether it's time to compact. That visits each item, so it waits until enough tiles have been
 // dropped to pay for it.
 pub fn Tiles.is_wasteful(self, item_count: Size) -> Bool {
-  proved require @is_valid()
+  proved require @is_valid(), item_count == population(@all)
   claim never panics
+  claim result or @all.size <= 4 * item_count + 9
 
   @vacant.size > max(8, max(3 * @size(), item_count / 8))
 }
@@ -168,6 +177,7 @@ pub fn Tiles.compact(edit self) -> List<TileIndex> {
   proved require @is_valid()
   claim never panics
   claim @is_valid() and has_compacted(@all, old @all, result, old @all.size)
+  claim @all.size <= population(@all) + 1
 
   var kept: List<Tile> = [@all[no_tile]], new_indexes = List.filled(@all.size, no_tile)
   for index, tile in @all {
@@ -178,6 +188,7 @@ pub fn Tiles.compact(edit self) -> List<TileIndex> {
     kept.push(tile)
   }
 
+  proof sum_le(kept[1..], _ => 1, tile => Int(tile.size))
   @directory = Directory.of(kept)
   @all = kept
   @vacant = []
