@@ -95,6 +95,7 @@ pub fn Grid.wrap(self, point: Point) -> Point {
 pub fn Grid.insert(edit self, key: K, at: Point) fails KeyError {
   require @size() < max_size or @has(key)
   claim never panics
+  claim terminates
   claim if (old self).has(key) {
     fails :already_present and identical(self, old self)
   } else {
@@ -113,6 +114,7 @@ pub fn Grid.insert(edit self, key: K, at: Point) fails KeyError {
 // changes nothing.
 pub fn Grid.move(edit self, key: K, to: Point) fails KeyError {
   claim never panics
+  claim terminates
   claim if (old self).has(key) {
     succeeds and @position(key) == @wrap(to) and @size() == (old self).size()
   } else {
@@ -143,6 +145,7 @@ fn Grid.relocate(edit self, key: ProofOnly<K>, index: roster.Index, to: Point) {
 // Removes an item and returns where it was, or returns none if there's no such item.
 pub fn Grid.remove(edit self, key: K) -> ignorable Point? {
   claim never panics
+  claim terminates
   claim result == (old self).position(key) and @position(key) is none
   claim @size() == (old self).size() - Int(result is not none)
   claim if result is none { identical(self, old self) }

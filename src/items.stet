@@ -97,6 +97,7 @@ pub fn Items.are_scattered(self) -> Bool { @strays > @keys.size / 2 + 64 }
 pub fn Items.renumber(edit self, edit old_ids: [Id]) {
   proved require @is_valid(), old_ids.size == @keys.size <= u32.max_value(), is_shuffle(old_ids)
   claim never panics
+  claim terminates
   claim @is_valid() and @keeps_positions == old @keeps_positions and @strays == 0
   claim identical(@model, old @model) and @keys.size == old @keys.size
   claim every id, old_id in old old_ids { @keys[id] == (old @keys)[old_id] }
@@ -117,8 +118,17 @@ pub fn Items.renumber(edit self, edit old_ids: [Id]) {
         @keys[source_of(old_ids, first, id, i)] == (old @keys)[(old old_ids)[i]]
       }
 
+      decreases misplaced(old_ids)
+
+      spec before = old_ids
       source = replace(edit old_ids[id], Id(id))
       if source == first { break }
+      proof count_differs_at(
+        range_list(0, old_ids.size),
+        id,
+        i => before[i] != i,
+        i => old_ids[i] != i,
+      )
       @keys.swap(id, source)
       if @keeps_positions { @positions.swap(id, source) }
       id = source
@@ -148,3 +158,5 @@ spec fn is_shuffle_carrying(old_ids: [Id], first: Int, carried: Int) -> Bool {
       }
     }
 }
+
+spec fn misplaced(old_ids: [Id]) -> Int { range_list(0, old_ids.size).count(i => old_ids[i] != i) }
