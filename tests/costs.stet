@@ -1,0 +1,40 @@
+// Loads whose work and memory test/costs.py measures.
+import random
+import spatialgrid { Grid, Length, Point }
+
+// More than any of these loads needs.
+pub const ballast_size = 32 << 20
+
+// Only a run's peak can be measured. Once the ballast is there, that's it and what the grid holds.
+fn weigh(grid: Grid<Int>) -> Int {
+  ballast = List.filled(ballast_size, u8(1))
+  ballast[grid.size()] + grid.within(Point { x: 0, y: 0 }, 0).size
+}
+
+// Fills a grid, moves its items out of turn, and removes all but some.
+pub fn drain(cell_size: Length, spacing: Int, count: Size, kept: Size) -> Int {
+  var grid = Grid<Int>.new(cell_size), rng = random.new(1), keys = List.filled_by(count, key => key)
+  for key in keys {
+    grid.insert(key, Point { x: key % 100 * spacing, y: key / 100 * spacing })
+  }
+
+  rng.shuffle(edit keys)
+  for key in keys {
+    grid.move(key, Point { x: key / 100 * spacing, y: key % 100 * spacing })
+  }
+
+  for key in kept..count { grid.remove(key) }
+  keys = []
+  weigh(grid)
+}
+
+// Sends a few items on a long way, through tiles that none of them comes back to.
+pub fn roam(count: Size, steps: Size) -> Int {
+  var grid = Grid<Int>.new(cell_size: 10)
+  for key in 0..count { grid.insert(key, Point { x: 0, y: key << 30 }) }
+  for step in 1..=steps {
+    for key in 0..count { grid.move(key, Point { x: step * 100, y: key << 30 }) }
+  }
+
+  weigh(grid)
+}
