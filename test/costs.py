@@ -37,5 +37,36 @@ def check_memory():
         check(call, case["peak_bytes"] - BALLAST, 8000 + 1000 * items, "bytes")
 
 
+def check_steady(name, small, large, times):
+    """Checks that repeating a call is at most twice as much work in one load as in the other."""
+    calls = [f"{load}, {n})" for load in [small, large] for n in [0, times]]
+    small_setup, small_total, large_setup, large_total = [case["work"] for case in measure(calls)]
+    each_small = (small_total - small_setup) / times
+    check(name, (large_total - large_setup) / times, 2 * each_small, "units of work")
+
+
+def check_queries():
+    # A cell size, whether the world wraps, a corner and a radius. Only the first takes the fast path.
+    for name, setting in [
+        ("the usual query", "10, false, 0, 10"),
+        ("a radius of several cells", "10, false, 0, 35"),
+        ("large cells", "1_000_000, false, 0, 1_000_000"),
+        ("the edge of a world that wraps", "10, true, 0, 10"),
+        ("far from zero", "10, false, 1 << 60, 10"),
+        ("a radius that's too large to sieve", "8000, false, 0, 20_000"),
+    ]:
+        check_steady(name, f"query({setting}, 12", f"query({setting}, 120", 200)
+
+    # Both of these find every item, so only the empty space differs.
+    check_steady("a huge query", "query(1, false, 0, 1 << 20, 12", "query(1, false, 0, 1 << 62, 12", 20)
+
+
+def check_moves():
+    for name, distance in [("a cell", 1), ("a tile", 10), ("the plane", 1000)]:
+        check_steady(f"a crowd moves within {name}", f"shuttle({distance}, 100", f"shuttle({distance}, 10_000", 40_000)
+
+
 check_memory()
+check_queries()
+check_moves()
 sys.exit(f"too costly: {'; '.join(failures)}" if failures else 0)

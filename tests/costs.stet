@@ -38,3 +38,37 @@ pub fn roam(count: Size, steps: Size) -> Int {
 
   weigh(grid)
 }
+
+// Puts an item in each cell of a square that starts at (corner, corner), and queries that corner.
+pub fn query(
+  cell_size: Length,
+  wraps: Bool,
+  corner: Int,
+  radius: Int,
+  cells_across: Size,
+  times: Size,
+) -> Int {
+  period: Length? = if wraps { cells_across * cell_size } else { none }
+  var grid = Grid<Int>.new(cell_size, period, period), found = 0
+  for key in 0..cells_across * cells_across {
+    x = corner + key % cells_across * cell_size
+    grid.insert(key, Point { x, y: corner + key / cells_across * cell_size })
+  }
+
+  for _ in 0..times {
+    found += grid.within(Point { x: corner, y: corner }, radius).size
+  }
+
+  found
+}
+
+// Moves a crowd from one spot to another and back, `distance` away.
+pub fn shuttle(distance: Int, count: Size, times: Size) -> Int {
+  var grid = Grid<Int>.new(cell_size: 10)
+  for key in 0..count { grid.insert(key, Point { x: 0, y: 0 }) }
+  for turn in 0..times {
+    grid.move(turn % count, Point { x: (1 - turn / count % 2) * distance, y: 0 })
+  }
+
+  grid.occupied_cells()
+}
