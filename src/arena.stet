@@ -58,7 +58,7 @@ pub spec fn has_new_members(tiles: [Tile], before: [Tile], index: Int, members: 
 }
 
 // Adds an item to the end of a tile.
-pub fn Arena.push(
+internal fn Arena.push(
   edit self,
   edit tiles: [Tile],
   index: Size,
@@ -81,7 +81,7 @@ pub fn Arena.push(
 }
 
 // Takes an item out of a tile and returns its id. The tile's last item fills the gap.
-pub fn Arena.swap_remove(edit self, edit tiles: [Tile], index: Size, slot: u32) -> Id {
+internal fn Arena.swap_remove(edit self, edit tiles: [Tile], index: Size, slot: u32) -> Id {
   proved require @stores(tiles), index < tiles.size, slot < tiles[index].members.size
   claim never panics
   claim @stores(tiles) and result == (old tiles)[index].members[slot].id
@@ -97,7 +97,7 @@ pub fn Arena.swap_remove(edit self, edit tiles: [Tile], index: Size, slot: u32) 
 }
 
 // Gives an item another id.
-pub fn Arena.set_id(edit self, edit tiles: [Tile], index: Size, slot: u32, id: Id) {
+internal fn Arena.set_id(edit self, edit tiles: [Tile], index: Size, slot: u32, id: Id) {
   spec members = (old tiles)[index].members
   proved require @stores(tiles), index < tiles.size, slot < members.size
   claim never panics
@@ -153,7 +153,7 @@ pub fn Arena.is_wasteful(self, item_count: Size, tile_count: Size) -> Bool {
 }
 
 // Closes the gaps between the runs, and takes back the room that tiles have stopped using.
-pub fn Arena.pack(edit self, edit tiles: [Tile]) {
+internal fn Arena.pack(edit self, edit tiles: [Tile]) {
   proved require @stores(tiles), tiles.size <= u32.max_value()
   claim never panics
   claim @stores(tiles) and tiles.size == old tiles.size
@@ -189,7 +189,7 @@ pub fn Arena.pack(edit self, edit tiles: [Tile]) {
 
 // The first half of numbering the items afresh, in the order of their entries. It lists their ids
 // at the front of `ids`, where they take no more memory, and returns how many there are.
-pub fn Arena.gather_ids(edit self, tiles: [Tile], order: [u32]) -> Size {
+internal fn Arena.gather_ids(edit self, tiles: [Tile], order: [u32]) -> Size {
   proved require @stores(tiles), is_arena_order(order, tiles)
   claim never panics
   claim result == items_before(tiles, order, order.size) and result <= @ids.size
@@ -233,7 +233,7 @@ pub spec fn has_gathered(ids: [Id], tiles: [Tile], order: [u32], done: Int) -> B
 }
 
 // The second half, which gives each item the position in that list as its id.
-pub fn Arena.deal_ids(edit self, edit tiles: [Tile], order: [u32], before: ProofOnly<Arena>) {
+internal fn Arena.deal_ids(edit self, edit tiles: [Tile], order: [u32], before: ProofOnly<Arena>) {
   proved require before.stores(tiles), is_arena_order(order, tiles)
   proved require @spots == before.spots, @ids.size == before.ids.size
   proved require items_before(tiles, order, order.size) <= u32.max_value()
@@ -319,7 +319,7 @@ pub spec fn is_arena_order(order: [u32], tiles: [Tile]) -> Bool {
     }
 }
 
-pub fn in_arena_order(tiles: [Tile]) -> List<u32> {
+internal fn in_arena_order(tiles: [Tile]) -> List<u32> {
   proved require tiles.size <= u32.max_value()
   claim never panics
   claim is_arena_order(result, tiles)

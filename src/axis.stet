@@ -44,12 +44,24 @@ pub proof fn distance_is_symmetric(axis: Axis, a: Int, b: Int) {
   claim axis.distance(a, b) == axis.distance(b, a)
 }
 
+proof fn laps_do_not_count(n: Int, laps: Int, period: Int) {
+  require period >= 1
+  claim (n + laps * period).floor_mod(period) == n.floor_mod(period)
+}
+
 // Returns the usual name for a coordinate, which on an axis that wraps is in 0..period.
 pub fn Axis.wrap(self, coordinate: Int) -> Int {
   claim @is_wrapped(result) and @is_same_spot(result, coordinate)
   claim every other: Int { @distance(result, other) == @distance(coordinate, other) }
 
   period = @period else return coordinate
+  prove every other: Int {
+    (other - coordinate.floor_mod(period)).floor_mod(period)
+      == (other - coordinate).floor_mod(period)
+  } by {
+    laps_do_not_count(other - coordinate, coordinate.floor_div(period), period)
+  }
+
   if 0 <= coordinate < period { coordinate } else { coordinate.floor_mod(period) }
 }
 
@@ -162,7 +174,7 @@ pub spec fn Axis.has_tiles_near(self, tiles: Span, center: Int, radius: Int) -> 
 }
 
 // Returns the tiles that have a coordinate within `radius` of a wrapped center.
-pub fn Axis.tiles_near(self, center: Int, radius: Int) -> Span {
+internal fn Axis.tiles_near(self, center: Int, radius: Int) -> Span {
   proved require @is_wrapped(center), radius >= 0
   claim never panics
   claim @has_tiles_near(result, center, radius)

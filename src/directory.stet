@@ -58,7 +58,7 @@ pub type Directory {
 } where summaries.size == slots.size > 0
 
 // Makes a directory of the tiles that hold an item.
-pub fn Directory.of(tiles: [Tile]) -> Directory {
+internal fn Directory.of(tiles: [Tile]) -> Directory {
   proved require tiles.size <= contested, tiles.size == 0 or tiles[no_tile].size == 0
   proved require have_own_addresses(tiles)
   claim never panics
@@ -140,7 +140,7 @@ inline fn slot_among(count: Size, row_step: u64, address: Address) -> Int {
 }
 
 // Returns the tile at an address, or `no_tile`.
-pub fn Directory.find(self, tiles: [Tile], address: Address) -> TileIndex {
+internal fn Directory.find(self, tiles: [Tile], address: Address) -> TileIndex {
   proved require @is_valid(), @has_addresses_of(tiles), tiles.size > 0
   claim never panics
   claim result == @index_at(address)
@@ -152,7 +152,7 @@ pub fn Directory.find(self, tiles: [Tile], address: Address) -> TileIndex {
 
 // Returns the start and the size of the run at an address. Whether there's a tile can't be
 // predicted, so this doesn't branch on that.
-pub inline fn Directory.run_at(self, tiles: [Tile], column: Small, row: Small) -> (Size, u32) {
+internal inline fn Directory.run_at(self, tiles: [Tile], column: Small, row: Small) -> (Size, u32) {
   proved require @is_valid(),
     @lists_first(tiles, tiles.size),
     tiles.size > 0,
@@ -180,7 +180,7 @@ fn Directory.find_run(self, tiles: [Tile], address: Address) -> (Size, u32) {
   (tile.start, tile.size)
 }
 
-pub fn Directory.add(edit self, tiles: [Tile], index: TileIndex) {
+internal fn Directory.add(edit self, tiles: [Tile], index: TileIndex) {
   proved require @is_valid(), @has_addresses_of(tiles), @collisions_left > Int.min_value()
   proved require no_tile < index < tiles.size <= contested, not @listings.has(index)
   proved require every _, listing in @listings { listing.address != tiles[index].address }
@@ -205,7 +205,7 @@ pub fn Directory.add(edit self, tiles: [Tile], index: TileIndex) {
   @listings = proof_only(@listings.with_entry(index, listing_of(tiles[index])))
 }
 
-pub fn Directory.remove(edit self, tiles: [Tile], index: TileIndex) {
+internal fn Directory.remove(edit self, tiles: [Tile], index: TileIndex) {
   proved require @is_valid(), @has_addresses_of(tiles), @listings.has(index)
   claim never panics
   claim @is_valid() and identical(@listings, (old @listings).without(index))
@@ -224,7 +224,7 @@ pub fn Directory.remove(edit self, tiles: [Tile], index: TileIndex) {
 }
 
 // Call this after changing the start or the size of a tile.
-pub fn Directory.refresh(edit self, tiles: [Tile], index: TileIndex) {
+internal fn Directory.refresh(edit self, tiles: [Tile], index: TileIndex) {
   proved require @is_valid(), @has_addresses_of(tiles), @listings.has(index)
   claim never panics
   claim @is_valid()

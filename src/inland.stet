@@ -71,7 +71,7 @@ pub inline fn Inland.has(self, point: Point, margin: Margin) -> Bool {
 }
 
 // Returns the column or the row of the tile that an inland coordinate is in.
-pub inline fn Inland.tile_of(self, coordinate: Coordinate) -> Int {
+internal inline fn Inland.tile_of(self, coordinate: Coordinate) -> Int {
   proved require @can_divide(), @is_in_reach(coordinate, 0)
   claim never panics
   claim 0 <= coordinate - result * 2 * @cell_size < 2 * @cell_size and -extent <= result <= extent
@@ -98,7 +98,7 @@ proof fn multiplying_divides(n: Int, divisor: Int, reciprocal: Int) {
 }
 
 // Returns the tile that's `margin` before a coordinate, and the coordinate from that tile's start.
-pub inline fn Inland.tile_before(
+internal inline fn Inland.tile_before(
   self,
   coordinate: Coordinate,
   margin: Margin,

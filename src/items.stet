@@ -35,7 +35,7 @@ pub fn Items.new(keeps_positions: Bool) -> Items<K> {
 }
 
 // Adds an item, with the next id.
-pub fn Items.push(edit self, take key: K, position: Point) -> Id {
+internal fn Items.push(edit self, take key: K, position: Point) -> Id {
   proved require @is_valid(),
     not @model.has(key),
     @keys.size < u32.max_value(),
@@ -52,7 +52,7 @@ pub fn Items.push(edit self, take key: K, position: Point) -> Id {
   Id(@keys.size - 1)
 }
 
-pub inline fn Items.set_position(edit self, id: Id, position: Point) {
+internal inline fn Items.set_position(edit self, id: Id, position: Point) {
   proved require @is_valid(), id < @keys.size
   claim never panics
   claim @is_valid() and @keeps_positions == old @keeps_positions and @strays == old @strays
@@ -63,7 +63,7 @@ pub inline fn Items.set_position(edit self, id: Id, position: Point) {
 }
 
 // The same, where no positions are kept, and so only the model changes.
-pub inline fn Items.note_position(edit self, id: Id, position: ProofOnly<Point>) {
+internal inline fn Items.note_position(edit self, id: Id, position: ProofOnly<Point>) {
   proved require @is_valid(), id < @keys.size, not @keeps_positions
   claim @is_valid() and @keeps_positions == old @keeps_positions and @strays == old @strays
   claim @keys == old @keys and identical(@model, (old @model).with_entry(@keys[id], position))
@@ -72,7 +72,7 @@ pub inline fn Items.note_position(edit self, id: Id, position: ProofOnly<Point>)
 }
 
 // Removes an item. The last one takes over its id.
-pub fn Items.swap_remove(edit self, id: Id) {
+internal fn Items.swap_remove(edit self, id: Id) {
   proved require @is_valid(), id < @keys.size
   claim never panics
   claim @is_valid() and @keeps_positions == old @keeps_positions and @strays == old @strays
@@ -94,7 +94,7 @@ pub inline fn Items.note_stray(edit self) { @strays += 1 }
 pub fn Items.are_scattered(self) -> Bool { @strays > @keys.size / 2 + 64 }
 
 // Renumbers the items, given the old id for each new one. It overwrites that list as it goes.
-pub fn Items.renumber(edit self, edit old_ids: [Id]) {
+internal fn Items.renumber(edit self, edit old_ids: [Id]) {
   proved require @is_valid(), old_ids.size == @keys.size <= u32.max_value(), is_shuffle(old_ids)
   claim never panics
   claim terminates

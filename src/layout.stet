@@ -47,7 +47,7 @@ pub proof fn cell_gives_tile(plane: Plane, position: Point) {
 }
 
 // Returns the spot of a position that's in the tile at an address.
-pub fn spot_of(plane: Plane, shift: Int, position: Point, address: Address) -> Spot {
+internal fn spot_of(plane: Plane, shift: Int, position: Point, address: Address) -> Spot {
   proved require has_shift(plane, shift), is_address_of(address, plane, position)
   claim never panics
   claim is_spot_of(result, plane, shift, position)
@@ -76,7 +76,7 @@ pub spec fn is_spot_of(spot: Spot, plane: Plane, shift: Int, position: Point) ->
 }
 
 // Returns the position that an exact spot stands for.
-pub inline fn position_at(
+internal inline fn position_at(
   plane: Plane,
   address: Address,
   spot: Spot,

@@ -79,7 +79,7 @@ pub proof fn cells_are_counted<K: Key + Owned + Copy>(points: Points<K>) {
   spec tiles = points.tiles.all
   spec cells = cells_counted(tiles)
   claim points.occupied_cells == cells.size and is_distinct(cells)
-  claim every key, position in points.items.model { cells.has(points.plane.cell_of(position)) }
+  claim every _, position in points.items.model { cells.has(points.plane.cell_of(position)) }
   claim every cell in cells {
     any key in points.items.keys {
       points.items.model.get(key) is some(position) and points.plane.cell_of(position) == cell

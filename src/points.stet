@@ -86,7 +86,7 @@ pub spec fn keeps_key<K: Key + Owned + Copy>(
   places.size == before.size and places.position(key) == before.position(key)
 }
 
-pub fn Points.new(plane: Plane) -> Points<K> {
+internal fn Points.new(plane: Plane) -> Points<K> {
   proved require plane.x.cell_size == plane.y.cell_size
   claim never panics
   claim result.is_valid() and result.plane == plane and result.is_tidy()
@@ -109,7 +109,7 @@ pub inline fn Points.id_count(self) -> ProofOnly<Int> { proof_only(@items.keys.s
 
 pub fn Points.has_exact_spots(self) -> Bool { @shift == 0 }
 
-pub fn Points.position(self, place: Place) -> Point {
+internal fn Points.position(self, place: Place) -> Point {
   proved require @is_sound(), has_place(@tiles.all, place)
   claim never panics
   claim result == member_at(@tiles.all, place).position
@@ -117,7 +117,7 @@ pub fn Points.position(self, place: Place) -> Point {
   @position_in(@tiles.all[place.tile], place.slot)
 }
 
-pub fn Points.position_in(self, tile: Tile, slot: Size) -> Point {
+internal fn Points.position_in(self, tile: Tile, slot: Size) -> Point {
   proved require @is_sound(), @tiles.all.has(tile), slot < tile.members.size
   claim never panics
   claim result == tile.members[slot].position
@@ -129,7 +129,7 @@ pub fn Points.position_in(self, tile: Tile, slot: Size) -> Point {
 }
 
 // Adds an item at a wrapped position.
-pub fn Points.insert(edit self, take key: K, position: Point) -> Place {
+internal fn Points.insert(edit self, take key: K, position: Point) -> Place {
   proved require @is_valid(), not @homes.has(key), @plane.is_wrapped(position)
   proved require @items.keys.size < max_items, @is_tidy()
   claim never panics
@@ -142,7 +142,7 @@ pub fn Points.insert(edit self, take key: K, position: Point) -> Place {
 }
 
 // Removes an item, and updates the place of any other that this shifts.
-pub fn Points.remove(edit self, key: ProofOnly<K>, place: Place, edit places: Map<K, Place>) {
+internal fn Points.remove(edit self, key: ProofOnly<K>, place: Place, edit places: Map<K, Place>) {
   proved require @is_valid(), @homes.get(key) == place, @is_listed_apart_from(key, places)
   claim never panics
   claim @is_valid() and @plane == old @plane and @items.keys.size == old @items.keys.size - 1
@@ -180,7 +180,7 @@ pub proof fn Points.has_member(self, key: K) {
 }
 
 // Moves an item to a wrapped position in another tile, and returns its new place.
-pub fn Points.move_between_tiles(
+internal fn Points.move_between_tiles(
   edit self,
   key: ProofOnly<K>,
   place: Place,
@@ -292,7 +292,7 @@ fn Points.vacate(edit self, key: ProofOnly<K>, place: Place, edit places: Map<K,
 }
 
 // Makes the usual move, which stays inside an inland cell, and returns false for any other.
-pub inline fn Points.try_move_in_cell(
+internal inline fn Points.try_move_in_cell(
   edit self,
   key: ProofOnly<K>,
   place: Place,
@@ -362,7 +362,7 @@ proof fn signs_of(a: Int, b: Int) {
 }
 
 // Moves an item to a wrapped position if that's in the same tile, and otherwise returns false.
-pub fn Points.try_move_in_tile(edit self, key: ProofOnly<K>, place: Place, to: Point) -> Bool {
+internal fn Points.try_move_in_tile(edit self, key: ProofOnly<K>, place: Place, to: Point) -> Bool {
   proved require @is_valid(), @homes.get(key) == place, @plane.is_wrapped(to)
   claim never panics
   claim if result {
@@ -444,7 +444,7 @@ proof fn Points.has_replaced(self, before: Points<K>, key: K, member: Member) {
 }
 
 // Does whatever upkeep the changes so far have paid for. That may renumber the tiles in `places`.
-pub fn Points.tidy(edit self, edit places: Map<K, Place>) {
+internal fn Points.tidy(edit self, edit places: Map<K, Place>) {
   proved require @is_valid(), @is_listed_in(places), places.size == @items.keys.size
   claim never panics
   claim @is_valid() and @has_items_of(old self) and @is_tidy()

@@ -17,7 +17,7 @@ import ./window { Log, Run, Window, report }
 const few_items = 16
 
 // Calls `visit` with the id and the offset of each item within `radius` of a center.
-pub inline fn each_within<K: Key + Owned + Copy, E>(
+internal inline fn each_within<K: Key + Owned + Copy, E>(
   points: Points<K>,
   center: Point,
   radius: Int,

@@ -48,7 +48,7 @@ pub proof fn sieve_is_exact(spot: Spot, x: Coordinate, y: Coordinate, radius: Ra
 pub type Steps = [Step; lanes]
 
 // Returns the steps to the spots from an entry on.
-pub inline fn steps_from(spots: [Spot], entry: Size, origin: Origin) -> Steps {
+internal inline fn steps_from(spots: [Spot], entry: Size, origin: Origin) -> Steps {
   proved require entry + lanes <= spots.size
   claim never panics
   claim every lane in 0..lanes { result[lane] == step_to(spots[entry + lane], origin) }

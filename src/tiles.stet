@@ -60,7 +60,7 @@ pub fn Tiles.new() -> Tiles {
   Tiles { all, vacant: [], directory }
 }
 
-pub fn Tiles.size(self) -> Int {
+internal fn Tiles.size(self) -> Int {
   proved require @is_tracking(-1)
   claim never panics
   claim 0 <= result < @all.size and result <= population(@all)
@@ -77,7 +77,7 @@ pub fn Tiles.size(self) -> Int {
 }
 
 // Returns the tile at an address, or `no_tile`.
-pub fn Tiles.at(self, address: Address) -> TileIndex {
+internal fn Tiles.at(self, address: Address) -> TileIndex {
   proved require @is_valid()
   claim never panics
   claim is_tile_at(@all, result, address)
@@ -86,7 +86,7 @@ pub fn Tiles.at(self, address: Address) -> TileIndex {
 }
 
 // Returns the start and the size of the run of items at an address.
-pub inline fn Tiles.run_at(self, column: Small, row: Small) -> (Size, u32) {
+internal inline fn Tiles.run_at(self, column: Small, row: Small) -> (Size, u32) {
   proved require @is_valid()
   claim never panics
   claim is_run_of(result.0, result.1, @all, @index_at(Address { column, row }))
@@ -101,7 +101,7 @@ pub spec fn Tiles.index_at(self, address: Address) -> TileIndex {
 }
 
 // Returns the tile at an address, and first adds an empty one if there's none.
-pub fn Tiles.find_or_add(edit self, address: Address) -> TileIndex {
+internal fn Tiles.find_or_add(edit self, address: Address) -> TileIndex {
   proved require @is_valid(), population(@all) < contested - 1
   claim never panics
   claim @is_changing(result) and has_opened(@all, old @all, result, address)
@@ -133,7 +133,7 @@ pub spec fn has_opened(tiles: [Tile], before: [Tile], index: Int, address: Addre
 }
 
 // Call this after changing a tile's start or size. It drops a tile whose last item has left.
-pub fn Tiles.note_change(edit self, index: TileIndex) {
+internal fn Tiles.note_change(edit self, index: TileIndex) {
   proved require @is_changing(index)
   claim never panics
   claim @is_valid() and @all == old @all
@@ -147,7 +147,7 @@ pub fn Tiles.note_change(edit self, index: TileIndex) {
 }
 
 // Call this after moving all of the tiles' runs.
-pub fn Tiles.note_packing(edit self) {
+internal fn Tiles.note_packing(edit self) {
   proved require @is_tracking(-1)
   claim never panics
   claim @is_valid() and @all == old @all
@@ -164,7 +164,7 @@ pub fn Tiles.note_packing(edit self) {
 
 // Whether it's time to compact. That visits each item, so it waits until enough tiles have been
 // dropped to pay for it.
-pub fn Tiles.is_wasteful(self, item_count: Size) -> Bool {
+internal fn Tiles.is_wasteful(self, item_count: Size) -> Bool {
   proved require @is_valid(), item_count == population(@all)
   claim never panics
   claim result or @all.size <= 4 * item_count + 9
@@ -173,7 +173,7 @@ pub fn Tiles.is_wasteful(self, item_count: Size) -> Bool {
 }
 
 // Forgets the tiles that were dropped, and returns the new index of each of the others.
-pub fn Tiles.compact(edit self) -> List<TileIndex> {
+internal fn Tiles.compact(edit self) -> List<TileIndex> {
   proved require @is_valid()
   claim never panics
   claim @is_valid() and has_compacted(@all, old @all, result, old @all.size)
@@ -216,7 +216,7 @@ pub spec fn has_compacted(
 
 // Returns the tiles that are in both spans. It goes through the spans' addresses or the tiles,
 // whichever are fewer, so a huge span costs no more than a look at each tile.
-pub fn Tiles.find(self, columns: Span, rows: Span) -> List<TileIndex> {
+internal fn Tiles.find(self, columns: Span, rows: Span) -> List<TileIndex> {
   proved require @is_valid()
   claim never panics
   claim are_tiles_in(result, @all, columns, rows)

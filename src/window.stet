@@ -63,7 +63,7 @@ pub spec fn Run.step(self, arena: Arena, slot: Int) -> Step {
 }
 
 // Calls `visit` with the id and the offset of each item in the circle.
-pub inline fn Window.each<E>(
+internal inline fn Window.each<E>(
   self,
   arena: Arena,
   id_count: ProofOnly<Int>,

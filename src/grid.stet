@@ -1,0 +1,270 @@
+// The grid's public calls, and what they promise. spatialgrid.stet offers them to users.
+//
+// Each function in this folder that has a `proved require` is `internal`. If one were `pub`, every
+// program that used the package would have to prove all of this again before it could be released.
+
+import ./axis { Axis, Length }
+import ./distinct { is_distinct }
+import ./index { member_at }
+import ./occupancy
+import ./plane { Cell, Plane, Point }
+import ./points { Points, max_items }
+import ./roster { Roster }
+import ./scene { scene_of }
+import ./search
+import ./window { Log, Sighting }
+
+pub type KeyError = already_present | missing
+
+KeyError is Shown {
+  fn text(self) -> Text {
+    match self {
+      :already_present => "the grid already has an item with that key"
+      :missing => "the grid has no item with that key"
+    }
+  }
+}
+
+pub type Grid<K: Key + Owned + Copy> { roster: Roster<K>, internal readonly points: Points<K> }
+  claim @points.is_valid() and @points.is_listed_in(@roster.places)
+  claim @roster.places.size == @points.items.keys.size and @points.is_tidy()
+
+// Makes an empty grid of square cells. The cell size only affects speed, and the usual radius of
+// your queries is a good choice. With `wrap_x: 100`, x runs from 0 to 99 and then starts again.
+pub fn Grid.new(cell_size: Length, wrap_x: Length? = none, wrap_y: Length? = none) -> Grid<K> {
+  claim result.points.plane.x.period == wrap_x and result.points.plane.y.period == wrap_y
+  claim result.size() == 0 and every key: K { result.position(key) is none }
+
+  plane = Plane { x: Axis { cell_size, period: wrap_x }, y: Axis { cell_size, period: wrap_y } }
+  Grid { roster: Roster.new(), points: Points.new(plane) }
+}
+
+// Returns the number of items.
+pub fn Grid.size(self) -> Size { @roster.places.size }
+
+// Returns the number of cells that hold an item.
+pub fn Grid.occupied_cells(self) -> Size {
+  // It's the size of a list that has each of those cells once, and no others.
+  spec cells = occupancy.cells_counted(@points.tiles.all)
+  claim result == cells.size and is_distinct(cells)
+  claim every cell: Cell {
+    cells.has(cell) == any key: K { @is_in_cell(key, cell) }
+  }
+
+  proof occupancy.cells_are_counted(@points)
+  @points.occupied_cells
+}
+
+pub fn Grid.has(self, key: K) -> Bool {
+  claim result == (@position(key) is not none)
+
+  @roster.places.has(key)
+}
+
+// Returns where an item is, as `wrap` gives it.
+pub fn Grid.position(self, key: K) -> Point? {
+  claim never panics
+  claim terminates
+  claim result == @points.items.model.get(key)
+
+  place = try @roster.places.get(key)
+  proof @points.has_member(key)
+  @points.position(place)
+}
+
+// Returns the same spot, with each coordinate that wraps brought inside the world.
+pub fn Grid.wrap(self, point: Point) -> Point {
+  claim @points.plane.is_wrapped(result)
+  claim @points.plane.x.is_same_spot(result.x, point.x)
+    and @points.plane.y.is_same_spot(result.y, point.y)
+
+  @points.plane.wrap(point)
+}
+
+// Adds an item. If its key is already in use, this fails and changes nothing.
+pub fn Grid.insert(edit self, key: K, at: Point) fails KeyError {
+  require @size() < max_items or @has(key)
+  claim never panics
+  claim terminates
+  claim if (old self).has(key) {
+    fails :already_present and identical(self, old self)
+  } else {
+    succeeds and @position(key) == @wrap(at) and @size() == (old self).size() + 1
+  }
+
+  claim @is_same_apart_from(key, old self)
+
+  if @has(key) { fail :already_present }
+  place = @points.insert(key, @wrap(at))
+  @roster.places[key] = place
+  @points.tidy(edit @roster.places)
+}
+
+// Moves an item, in expected amortised constant time. If there's no such item, this fails and
+// changes nothing.
+pub fn Grid.move(edit self, key: K, to: Point) fails KeyError {
+  claim never panics
+  claim terminates
+  claim if (old self).has(key) {
+    succeeds and @position(key) == @wrap(to) and @size() == (old self).size()
+  } else {
+    fails :missing and identical(self, old self)
+  }
+
+  claim @is_same_apart_from(key, old self)
+
+  index = @roster.take_turn(key) else fail :missing
+  if not @points.try_move_in_cell(proof_only(key), @roster.places.value_at(index), to) {
+    @relocate(proof_only(key), index, @wrap(to))
+  }
+}
+
+// Makes any move to a wrapped position.
+fn Grid.relocate(edit self, key: ProofOnly<K>, index: roster.Index, to: Point) {
+  proved require @roster.places.position(key) == Int(index), @points.plane.is_wrapped(to)
+  claim never panics
+  claim @points.has_moved(old @points, key, to)
+
+  place = @roster.places.value_at(index)
+  if @points.try_move_in_tile(key, place, to) { return }
+  new_place = @points.move_between_tiles(key, place, to, edit @roster.places)
+  @roster.places.value_at(index) = new_place
+  @points.tidy(edit @roster.places)
+}
+
+// Removes an item and returns where it was, or returns none if there's no such item.
+pub fn Grid.remove(edit self, key: K) -> ignorable Point? {
+  claim never panics
+  claim terminates
+  claim result == (old self).position(key) and @position(key) is none
+  claim @size() == (old self).size() - Int(result is not none)
+  claim if result is none { identical(self, old self) }
+  claim @is_same_apart_from(key, old self)
+
+  place = try @roster.remove(key)
+  proof @points.has_member(key)
+  position = @points.position(place)
+  @points.remove(proof_only(key), place, edit @roster.places)
+  @points.tidy(edit @roster.places)
+  position
+}
+
+// Returns the key of each item that's at most `radius` from `center`, once, in no particular order.
+pub fn Grid.within(self, center: Point, radius: Int) -> List<K> {
+  claim never panics
+  claim terminates
+  claim every key: K { result.has(key) == @is_near(key, center, radius) }
+  claim is_distinct(result)
+
+  var found = List<K>(), log: Log = proof_only([])
+  @each_logged(center, radius, edit log, (key, _) => {
+    invariant found.size == log.size
+      and every i, sighting in log { @points.items.keys.get(sighting.id) == found[i] }
+
+    found.push(key)
+  })
+
+  proof @log_has_near_keys(center, radius, log, found)
+  found
+}
+
+internal proof fn Grid.log_has_near_keys(
+  self,
+  center: Point,
+  radius: Int,
+  log: [Sighting],
+  found: [K],
+) {
+  spec view = scene_of(@points, @points.plane.wrap(center), radius)
+
+  require view.is_answered_by(log), found.size == log.size
+  require every i, sighting in log { @points.items.keys.get(sighting.id) == found[i] }
+
+  claim every key: K { found.has(key) == @is_near(key, center, radius) }
+  claim is_distinct(found)
+
+  prove every id, key in @points.items.keys { view.is_near(id) == @is_near(key, center, radius) }
+  prove every key: K {
+    if @is_near(key, center, radius) { found.has(key) }
+  } by {
+    @points.has_member(key)
+    id = member_at(@points.tiles.all, @points.homes[key]).id
+    prove log.has(view.sighting(id))
+  }
+}
+
+// Calls `visit` for each item that `within` would return, with its key and the shortest step from
+// `center` to it. This copies no keys, and stops at the first call that fails.
+pub inline fn Grid.each_within<K: Key + Owned + Copy, E>(
+  self,
+  center: Point,
+  radius: Int,
+  visit: fn(K, Point) fails E,
+) fails E {
+  var log: Log = proof_only([])
+  @each_logged(center, radius, edit log, visit)
+}
+
+// Makes those visits, and notes each in a log, which a proof can compare with what `visit` did.
+internal inline fn Grid.each_logged<K: Key + Owned + Copy, E>(
+  self,
+  center: Point,
+  radius: Int,
+  edit log: Log,
+  visit: fn(K, Point) fails E,
+) fails E {
+  proved require log.is_empty()
+
+  search.each_within(
+    @points,
+    center,
+    radius,
+    edit log,
+    (id, offset) => visit(@points.items.keys[id], offset),
+  )
+}
+
+// Whether two grids have the same shape, and agree on where every other item is.
+pub spec fn Grid.is_same_apart_from(self, key: K, other: Grid<K>) -> Bool {
+  @points.plane == other.points.plane
+    and every rest: K { rest == key or @position(rest) == other.position(rest) }
+}
+
+// Whether there's an item with this key, at most `radius` from `center`.
+pub spec fn Grid.is_near(self, key: K, center: Point, radius: Int) -> Bool {
+  @position(key) is some(position) and @points.plane.reaches(center, position, radius)
+}
+
+// Whether there's an item with this key, and an offset is the shortest step from `center` to it.
+pub spec fn Grid.is_offset(self, key: K, center: Point, offset: Point) -> Bool {
+  @position(key) is some(position)
+    and @points.plane.x.is_shortest_step(center.x, offset.x, position.x)
+    and @points.plane.y.is_shortest_step(center.y, offset.y, position.y)
+}
+
+spec fn Grid.is_in_cell(self, key: K, cell: Cell) -> Bool {
+  @position(key) is some(position) and @points.plane.cell_of(position) == cell
+}
+
+// The hash table has an entry only for a tile that holds an item.
+pub proof fn nothing_empty_is_stored<K: Key + Owned + Copy>(grid: Grid<K>) {
+  spec tiles = grid.points.tiles
+  claim every index in tiles.directory.stored() {
+    index < tiles.all.size and tiles.all[index].size > 0
+  }
+}
+
+// However far apart the items are, and however many there once were, the lists that arrange them
+// are no longer than their number calls for. This doesn't count a list's spare capacity.
+pub proof fn empty_space_costs_nothing<K: Key + Owned + Copy>(grid: Grid<K>) {
+  claim grid.points.tiles.all.size <= 4 * grid.size() + 9
+  claim grid.points.tiles.directory.slot_count() <= 32 * grid.size() + 73
+  claim grid.points.arena.size() <= 3 * grid.size() + 34
+}
+
+pub proof fn Grid.measures_both_ways(self, a: Point, b: Point, radius: Int) {
+  claim @points.plane.reaches(a, b, radius) == @points.plane.reaches(b, a, radius)
+
+  axis.distance_is_symmetric(@points.plane.x, a.x, b.x)
+  axis.distance_is_symmetric(@points.plane.y, a.y, b.y)
+}
