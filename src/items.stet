@@ -120,6 +120,13 @@ internal fn Items.renumber(edit self, edit old_ids: [Id]) {
 
       decreases misplaced(old_ids)
 
+      // The ids before `first` are each their own source, so they aren't this one's.
+      prove old_ids[id] >= first by {
+        if old_ids[id] < first {
+          prove source_of(old_ids, first, id, old_ids[id]) == source_of(old_ids, first, id, id)
+        }
+      }
+
       spec before = old_ids
       source = replace(edit old_ids[id], Id(id))
       if source == first { break }

@@ -5,13 +5,13 @@ import json
 import subprocess
 import sys
 
-BALLAST = 32 << 20  # As in tests/costs.stet.
+BALLAST = 32 << 20  # As in tests/costs.tests.
 failures = []
 
 
 def measure(calls):
-    """Makes each call of tests/costs.stet, and returns its cost."""
-    command = ["stet", "eval", "tests/costs.stet", "--cost", "--json"]
+    """Makes each call of tests/costs.tests, and returns its cost."""
+    command = ["stet", "eval", "tests/costs.tests", "--cost", "--json"]
     run = subprocess.run(command, input="\n".join(calls), capture_output=True, text=True)
     cases = [case for line in json.loads(run.stdout)["lines"] for case in line["cases"]]
     if len(cases) != len(calls) or any(case["ending"] != "finished" for case in cases):

@@ -3,7 +3,7 @@ import random
 import spatialgrid { Grid, Length, Point }
 
 // More than any of these loads needs.
-pub const ballast_size = 32 << 20
+const ballast_size = 32 << 20
 
 // Only a run's peak can be measured. Once the ballast is there, that's it and what the grid holds.
 fn weigh(grid: Grid<Int>) -> Int {
@@ -12,7 +12,7 @@ fn weigh(grid: Grid<Int>) -> Int {
 }
 
 // Fills a grid, moves its items out of turn, and removes all but some.
-pub fn drain(cell_size: Length, spacing: Int, count: Size, kept: Size) -> Int {
+fn drain(cell_size: Length, spacing: Int, count: Size, kept: Size) -> Int {
   var grid = Grid<Int>.new(cell_size), rng = random.new(1), keys = List.filled_by(count, key => key)
   for key in keys {
     grid.insert(key, Point { x: key % 100 * spacing, y: key / 100 * spacing })
@@ -29,7 +29,7 @@ pub fn drain(cell_size: Length, spacing: Int, count: Size, kept: Size) -> Int {
 }
 
 // Sends a few items on a long way, through tiles that none of them comes back to.
-pub fn roam(count: Size, steps: Size) -> Int {
+fn roam(count: Size, steps: Size) -> Int {
   var grid = Grid<Int>.new(cell_size: 10)
   for key in 0..count { grid.insert(key, Point { x: 0, y: key << 30 }) }
   for step in 1..=steps {
@@ -40,7 +40,7 @@ pub fn roam(count: Size, steps: Size) -> Int {
 }
 
 // Puts an item in each cell of a square that starts at (corner, corner), and queries that corner.
-pub fn query(
+fn query(
   cell_size: Length,
   wraps: Bool,
   corner: Int,
@@ -63,7 +63,7 @@ pub fn query(
 }
 
 // Moves a crowd from one spot to another and back, `distance` away.
-pub fn shuttle(distance: Int, count: Size, times: Size) -> Int {
+fn shuttle(distance: Int, count: Size, times: Size) -> Int {
   var grid = Grid<Int>.new(cell_size: 10)
   for key in 0..count { grid.insert(key, Point { x: 0, y: 0 }) }
   for turn in 0..times {
