@@ -165,7 +165,6 @@ internal fn Arena.pack(edit self, edit tiles: [Tile]) {
   for done, index in order {
     invariant @stores(tiles) and tiles.size == order.size and end + lanes <= @spots.size
     invariant end <= 2 * items_before(old tiles, order, done)
-    invariant every i, tile in tiles { tile.is_moved((old tiles)[i]) }
     invariant every k in 0..done { tiles[order[k]].start + tiles[order[k]].room <= end }
     invariant every k in done..order.size {
       tiles[order[k]] == (old tiles)[order[k]]
@@ -198,8 +197,9 @@ internal fn Arena.gather_ids(edit self, tiles: [Tile], order: [u32]) -> Size {
 
   var count: Size = 0
   for done, index in order {
-    invariant count == items_before(tiles, order, done) and count <= @ids.size == old @ids.size
+    // The list only overwrites entries that have been gathered already, or that no tile has.
     invariant has_gathered(@ids[..count], tiles, order, done)
+    invariant count == items_before(tiles, order, done) and count <= @ids.size == old @ids.size
     invariant every k in done..order.size {
       tiles[order[k]].room == 0 or count <= tiles[order[k]].start
     }

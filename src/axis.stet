@@ -44,11 +44,6 @@ pub proof fn distance_is_symmetric(axis: Axis, a: Int, b: Int) {
   claim axis.distance(a, b) == axis.distance(b, a)
 }
 
-proof fn laps_do_not_count(n: Int, laps: Int, period: Int) {
-  require period >= 1
-  claim (n + laps * period).floor_mod(period) == n.floor_mod(period)
-}
-
 // Returns the usual name for a coordinate, which on an axis that wraps is in 0..period.
 pub fn Axis.wrap(self, coordinate: Int) -> Int {
   claim @is_wrapped(result) and @is_same_spot(result, coordinate)
@@ -58,8 +53,6 @@ pub fn Axis.wrap(self, coordinate: Int) -> Int {
   prove every other: Int {
     (other - coordinate.floor_mod(period)).floor_mod(period)
       == (other - coordinate).floor_mod(period)
-  } by {
-    laps_do_not_count(other - coordinate, coordinate.floor_div(period), period)
   }
 
   if 0 <= coordinate < period { coordinate } else { coordinate.floor_mod(period) }
@@ -179,9 +172,7 @@ internal fn Axis.tiles_near(self, center: Int, radius: Int) -> Span {
   claim never panics
   claim @has_tiles_near(result, center, radius)
 
-  prove every coordinate: Int { @cell_of(coordinate) >> 1 == @tile_of(coordinate) } by {
-    tiles_are_pairs_of_cells(self, coordinate)
-  }
+  prove every coordinate: Int { @cell_of(coordinate) >> 1 == @tile_of(coordinate) }
 
   cells = @span(center, radius)
   tiles = cells.in_tiles()
@@ -190,7 +181,6 @@ internal fn Axis.tiles_near(self, center: Int, radius: Int) -> Span {
       @is_near(2 * tile * @cell_size, 2 * @cell_size, center, radius)
     }
   } by {
-    prove cells.has(2 * tile) or cells.has(2 * tile + 1)
     prove @is_near(2 * tile * @cell_size, @cell_size, center, radius)
       or @is_near((2 * tile + 1) * @cell_size, @cell_size, center, radius)
   }

@@ -94,8 +94,6 @@ pub proof fn rearranging<K: Key + Owned + Copy>(
 ) {
   require is_indexed(before, keys, model, homes), have_same_members(tiles, before)
   claim is_indexed(tiles, keys, model, homes)
-
-  unfold is_indexed(before, keys, model, homes)
 }
 
 pub proof fn adding<K: Key + Owned + Copy>(
@@ -114,8 +112,6 @@ pub proof fn adding<K: Key + Owned + Copy>(
   require place.tile < before.size, place.slot == before[place.tile].members.size
   require has_members(tiles, before, place.tile, before[place.tile].members + [member])
   claim is_indexed(tiles, keys, model, homes.with_entry(keys[member.id], place))
-
-  unfold is_indexed(before, keys, model, homes)
 }
 
 // The tile's last member takes over the place, unless that's the one that leaves.
@@ -167,8 +163,6 @@ pub proof fn moving<K: Key + Owned + Copy>(
     before[place.tile].members.with_item_at(place.slot, member),
   )
   claim is_indexed(tiles, keys, model.with_entry(key, member.position), homes)
-
-  unfold is_indexed(before, keys, model, homes)
 }
 
 // A key that's in no tile is dropped, and the last key's member is given its id.
@@ -196,8 +190,6 @@ pub proof fn dropping<K: Key + Owned + Copy>(
   }
 
   claim is_indexed(tiles, keys.swap_removed(id), model.without(keys[id]), homes)
-
-  unfold is_indexed(before, keys, model, homes)
 }
 
 pub proof fn renumbering<K: Key + Owned + Copy>(
@@ -217,8 +209,6 @@ pub proof fn renumbering<K: Key + Owned + Copy>(
   }
 
   claim is_indexed(tiles, new_keys, model, homes)
-
-  unfold is_indexed(before, keys, model, homes)
 }
 
 pub proof fn compacting<K: Key + Owned + Copy>(

@@ -88,13 +88,12 @@ proof fn multiplying_divides(n: Int, divisor: Int, reciprocal: Int) {
   require 1 << 64 <= reciprocal * divisor < (1 << 64) + divisor
   claim n * reciprocal / (1 << 64) == n / divisor
 
+  // The reciprocal's error, even times n, is too small to carry into the quotient.
+  prove 0 <= n * (reciprocal * divisor - (1 << 64)) < 1 << 64
+
   quotient = n / divisor
-  error = reciprocal * divisor - (1 << 64)
-  prove 0 <= n * error < 1 << 64
-  prove n * reciprocal * divisor == n * (1 << 64) + n * error
   prove quotient * (1 << 64) * divisor <= n * reciprocal * divisor
   prove n * reciprocal * divisor < (quotient + 1) * (1 << 64) * divisor
-  prove quotient * (1 << 64) <= n * reciprocal < (quotient + 1) * (1 << 64)
 }
 
 // Returns the tile that's `margin` before a coordinate, and the coordinate from that tile's start.

@@ -104,9 +104,13 @@ internal fn Items.renumber(edit self, edit old_ids: [Id]) {
 
   @strays = 0
   for first in 0..old_ids.size {
-    invariant @is_valid() and @keys.size == old_ids.size and is_shuffle(old_ids)
+    // Between cycles, `old_ids` still says where to find the item that's bound for each id.
+    invariant @is_valid()
+      and @keys.size == old_ids.size
+      and is_shuffle(old_ids)
+      and every i, source in old_ids { @keys[source] == (old @keys)[(old old_ids)[i]] }
+
     invariant every i in 0..first { old_ids[i] == i }
-    invariant every i, source in old_ids { @keys[source] == (old @keys)[(old old_ids)[i]] }
 
     // Each swap brings one item to its new id, and carries the first on round its cycle.
     var id = first

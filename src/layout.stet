@@ -43,7 +43,6 @@ pub proof fn cell_gives_tile(plane: Plane, position: Point) {
   claim quarter_of(plane.cell_of(position)) == quarter_at(plane, position)
 
   axis.tiles_are_pairs_of_cells(plane.x, position.x)
-  axis.tiles_are_pairs_of_cells(plane.y, position.y)
 }
 
 // Returns the spot of a position that's in the tile at an address.
@@ -151,15 +150,6 @@ pub proof fn alike_tiles_stay_in_order(tiles: [Tile], before: [Tile], plane: Pla
   require every index, tile in tiles { are_alike(tile, before[index]) }
   claim are_in_order(tiles, plane, shift)
   claim population(tiles) == population(before) and cells_in_use(tiles) == cells_in_use(before)
-
-  prove every index, tile in tiles { is_in_order(tile, plane, shift) } by {
-    alike_tile_stays_in_order(tile, before[index], plane, shift)
-  }
-}
-
-proof fn alike_tile_stays_in_order(tile: Tile, before: Tile, plane: Plane, shift: Int) {
-  require is_in_order(before, plane, shift), are_alike(tile, before)
-  claim is_in_order(tile, plane, shift)
 }
 
 pub proof fn member_is_counted(tile: Tile, plane: Plane, shift: Int, slot: Int) {
@@ -219,8 +209,6 @@ pub proof fn opening(
   claim every quarter in 0..4 {
     tiles[index].cell_counts[quarter] <= tiles[index].size <= population(tiles)
   }
-
-  prove is_in_order(tiles[index], plane, shift)
 }
 
 pub proof fn changing_one(tiles: [Tile], before: [Tile], plane: Plane, shift: Int, index: Int) {
@@ -245,7 +233,6 @@ pub proof fn compacting(
   claim population(tiles) == population(before) and cells_in_use(tiles) == cells_in_use(before)
 
   prove every tile in before { tile.size > 0 or cells_used_by(tile) == 0 }
-  prove cells_in_use(before.filter(tile => tile.size > 0)) == cells_in_use(before)
 }
 
 // If a coordinate near zero seems to be in an item's tile by wrapping arithmetic, it really is.
@@ -254,8 +241,4 @@ pub proof fn wrapping_is_harmless(axis: Axis, item: Int, coordinate: Int, measur
   require -(1 << 50) <= coordinate <= 1 << 50, 0 <= measured < 2 * axis.cell_size
   require measured == coordinate -% axis.tile_of(item) *% (2 * axis.cell_size)
   claim axis.tile_of(coordinate) == axis.tile_of(item) and axis.in_tile(coordinate) == measured
-
-  prove measured == coordinate - 2 * axis.tile_of(item) * axis.cell_size
-
-  tiles_do_not_overlap(axis, coordinate, axis.tile_of(item))
 }

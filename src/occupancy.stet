@@ -36,15 +36,12 @@ proof fn one_tile_is_counted(tile: Tile, plane: Plane, shift: Int) {
   claim every cell: Cell { cells.has(cell) == has_item_in(tile, plane, cell) }
   claim every cell in cells { tile.size > 0 and layout.address_of(cell) == tile.address }
 
-  unfold is_in_order(tile, plane, shift)
   prove every member in tile.members {
     cell = plane.cell_of(member.position)
     cell.column == 2 * tile.address.column + member.quarter % 2
       and cell.row == 2 * tile.address.row + member.quarter / 2
   } by {
-    unfold layout.belongs(member, plane, shift, tile.address)
     axis.tiles_are_pairs_of_cells(plane.x, member.position.x)
-    axis.tiles_are_pairs_of_cells(plane.y, member.position.y)
   }
 
   prove every quarter in 0..4 {
@@ -89,7 +86,6 @@ pub proof fn cells_are_counted<K: Key + Owned + Copy>(points: Points<K>) {
   tiles_are_counted(tiles, points.plane, points.shift)
   prove every key, position in points.items.model { cells.has(points.plane.cell_of(position)) } by {
     points.has_member(key)
-    prove has_item_in(tiles[points.homes[key].tile], points.plane, points.plane.cell_of(position))
   }
 
   unfold indexing.is_indexed(tiles, points.items.keys, points.items.model, points.homes)

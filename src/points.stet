@@ -122,7 +122,6 @@ internal fn Points.position_in(self, tile: Tile, slot: Size) -> Point {
   claim never panics
   claim result == tile.members[slot].position
 
-  proof layout.member_is_counted(tile, @plane, @shift, slot)
   if not @has_exact_spots() { return @items.positions[@arena.ids[tile.start + slot]] }
   spot = @arena.spots[tile.start + slot]
   layout.position_at(@plane, tile.address, spot, proof_only(tile.members[slot]))
@@ -176,7 +175,6 @@ pub proof fn Points.has_member(self, key: K) {
   claim @tiles.all[home.tile].cell_counts[member_at(@tiles.all, home).quarter] > 0
 
   indexing.key_has_member(@tiles.all, @items.keys, @items.model, @homes, key)
-  layout.member_is_counted(@tiles.all[home.tile], @plane, @shift, home.slot)
 }
 
 // Moves an item to a wrapped position in another tile, and returns its new place.
@@ -222,8 +220,6 @@ fn Points.settle(edit self, id: Id, position: Point) -> Place {
   spec opened = @tiles.all
   spec member = Member { id, spot, quarter, position }
   proof layout.opening(opened, old @tiles.all, @plane, @shift, index, address_of(cell))
-  proof indexing.rearranging(opened, old @tiles.all, @items.keys, @items.model, @homes)
-  prove @arena.stores(opened)
 
   place = Place { tile: index, slot: @tiles.all[index].size }
   @arena.push(edit @tiles.all, index, id, spot, proof_only(member))
@@ -232,8 +228,6 @@ fn Points.settle(edit self, id: Id, position: Point) -> Place {
     layout.entering(@tiles.all[index], opened[index], @plane, @shift, member)
     layout.changing_one(@tiles.all, opened, @plane, @shift, index)
     indexing.adding(@tiles.all, opened, @items.keys, @items.model, @homes, place, member)
-    prove @arena.stores(@tiles.all)
-    prove @occupied_cells == cells_in_use(@tiles.all)
   }
 
   @tiles.note_change(index)
@@ -253,7 +247,6 @@ fn Points.vacate(edit self, key: ProofOnly<K>, place: Place, edit places: Map<K,
   position = @position(place)
   proof layout.cell_gives_tile(@plane, position)
   quarter = quarter_of(@plane.cell_of(position))
-  prove quarter == member_at(@tiles.all, place).quarter
   prove @occupied_cells > 0
   id = @arena.swap_remove(edit @tiles.all, place.tile, place.slot)
   @homes = proof_only(@homes.without(key))
@@ -436,7 +429,6 @@ proof fn Points.has_replaced(self, before: Points<K>, key: K, member: Member) {
   )
 
   layout.replacing(tile, was, before.plane, before.shift, home.slot, member)
-  layout.changing_one(@tiles.all, before.tiles.all, before.plane, before.shift, home.tile)
   indexing.moving(
     @tiles.all, before.tiles.all, before.items.keys, before.items.model, before.homes, key, home,
     member,
@@ -514,7 +506,6 @@ fn Points.compact(edit self, edit places: Map<K, Place>) {
   claim @is_listed_in(places) and places.size == old places.size
 
   new_indexes = @tiles.compact()
-  prove every _, place in places { place.tile < new_indexes.size }
   renumber_tiles(edit places, new_indexes)
   @homes = proof_only(SpecMap.of(places))
   proof layout.compacting(@tiles.all, old @tiles.all, @plane, @shift, new_indexes)

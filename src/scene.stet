@@ -70,20 +70,6 @@ pub proof fn scene_is_valid<K: Key + Owned + Copy>(points: Points<K>, center: Po
   spec scene = scene_of(points, center, radius)
   claim scene.is_valid()
   claim if points.shift > 0 { scene.positions == points.items.positions }
-
-  prove every id, home in scene.homes {
-    has_place(scene.tiles, home) and member_at(scene.tiles, home).id == id
-  } by {
-    points.has_member(points.items.keys[id])
-  }
-
-  prove every tile in scene.tiles {
-    every member in tile.members { belongs(member, scene.plane, scene.shift, tile.address) }
-  } by {
-    unfold layout.is_in_order(tile, scene.plane, scene.shift)
-  }
-
-  unfold indexing.is_indexed(points.tiles.all, points.items.keys, points.items.model, points.homes)
 }
 
 pub spec fn Scene.is_near(self, id: Int) -> Bool {
@@ -179,11 +165,7 @@ proof fn Scene.searches_tile(self, index: Int, count: Int) {
     if @is_near(id) and home.tile == index and home.slot < count { log.has(@sighting(id)) }
   }
 
-  if count > 0 {
-    @searches_tile(index, count - 1)
-    @has_member(index, count - 1)
-    unfold @is_valid()
-  }
+  if count > 0 { @searches_tile(index, count - 1) }
 }
 
 proof fn Scene.searches_tiles(self, searched: [TileIndex]) {
@@ -201,10 +183,8 @@ proof fn Scene.searches_tiles(self, searched: [TileIndex]) {
 
   if searched.last() is some(last) {
     earlier = searched[..searched.size - 1]
-    @has_homes()
     @searches_tiles(earlier)
     @searches_tile(last, @tiles[last].size)
-    prove log == @sightings_in(earlier) + @sightings_at(last)
   }
 }
 
@@ -212,7 +192,6 @@ pub proof fn Scene.is_answered(self, searched: [TileIndex]) {
   require @is_valid(), @is_covered_by(searched)
   claim @is_answered_by(@sightings_in(searched))
 
-  @has_homes()
   @searches_tiles(searched)
 }
 
@@ -277,18 +256,14 @@ proof fn Scene.measures_member(self, index: Int, slot: Int, x: Int, y: Int) {
     @sighting(member.id) == Sighting { id: member.id, x: dx, y: dy }
   }
 
-  prove @plane.is_wrapped(@center) and slot < @tiles[index].size by { unfold @is_valid() }
-  @has_member(index, slot)
   position = member.position
   prove @plane.is_wrapped(position)
     and layout.is_address_of(@tiles[index].address, @plane, position)
   axis.step_is_shortest(@plane.x, @center.x, position.x)
-  axis.step_is_shortest(@plane.y, @center.y, position.y)
   step_x = @plane.x.step(@center.x, position.x)
   step_y = @plane.y.step(@center.y, position.y)
   prove step_x == dx or (max(step_x, -step_x) > @radius and max(dx, -dx) > @radius)
   prove step_y == dy or (max(step_y, -step_y) > @radius and max(dy, -dy) > @radius)
-  prove @is_near(member.id) == (step_x * step_x + step_y * step_y <= @radius * @radius)
   fits_square(step_x, step_y, @radius)
   fits_square(dx, dy, @radius)
 }
@@ -321,7 +296,6 @@ pub proof fn Scene.sifts_exactly(
 
   if count > 0 {
     @sifts_exactly(index, run, x, y, radius, count - 1)
-    @has_member(index, count - 1)
     @measures_member(index, count - 1, x, y)
     member = @tiles[index].members[count - 1]
     prove layout.is_spot_of(member.spot, @plane, 0, member.position)
@@ -392,14 +366,12 @@ proof fn rounding_loses_nothing(item_x: Int, item_y: Int, x: Int, y: Int, radius
   claim across * across + down * down <= wider * wider
 
   unit = 1 << shift
-  fits_square(item_x - x, item_y - y, radius)
-  prove -unit <= across * unit - (item_x - x) <= unit
-  prove -unit <= down * unit - (item_y - y) <= unit
+
+  // Rounding moves each coordinate by less than a unit, and the radius has two units to spare.
   prove wider * unit >= radius + 2 * unit
   square_grows(across * unit, item_x - x, unit, radius)
   square_grows(down * unit, item_y - y, unit, radius)
   prove (wider * unit) * (wider * unit) >= (radius + 2 * unit) * (radius + 2 * unit)
-  prove (across * across + down * down) * (unit * unit) <= (wider * wider) * (unit * unit)
 }
 
 proof fn square_grows(rounded: Int, exact: Int, unit: Int, radius: Int) {
@@ -415,8 +387,8 @@ pub proof fn Scene.is_answered_by_all(self) {
   require @is_valid(), @tiles.size <= u32.max_value()
   claim @is_answered_by(@sightings_in(indexes_below(@tiles.size)))
 
-  @has_homes()
   prove every home in @homes { indexes_below(@tiles.size).get(home.tile) == home.tile }
+
   @is_answered(indexes_below(@tiles.size))
 }
 
@@ -460,10 +432,6 @@ proof fn is_in_first_or_next(
   require is_inside(axis, center, radius, tile, has_next), axis.is_wrapped(coordinate)
   require axis.distance(center, coordinate) <= radius
   claim axis.tile_of(coordinate) == tile or (has_next and axis.tile_of(coordinate) == tile + 1)
-
-  step_is_shortest(axis, center, coordinate)
-  tiles_do_not_overlap(axis, coordinate, tile)
-  tiles_do_not_overlap(axis, coordinate, tile + 1)
 }
 
 pub proof fn corner_tiles_cover(
@@ -512,12 +480,6 @@ pub proof fn Scene.has_four(self, searched: [TileIndex]) {
       + @sightings_of(searched, 2)
       + @sightings_of(searched, 3)
 
-  prove every i in 0..searched.size {
-    @sightings_in(searched[..i + 1]) == @sightings_in(searched[..i]) + @sightings_at(searched[i])
-  }
-
-  prove searched == searched[..searched.size]
-
   cases searched.size
 }
 
@@ -552,7 +514,6 @@ pub proof fn Scene.spans_cover(self, nearby: [TileIndex], columns: Span, rows: S
   claim @is_answered_by(@sightings_in(nearby))
   claim every index in nearby { @is_nearby(index) }
 
-  @has_homes()
   @is_answered(nearby)
 }
 
@@ -597,6 +558,8 @@ proof fn can_measure_near(axis: Axis, center: Int, radius: Int, item: Int, shift
   claim can_measure(axis, tile, center, shift)
   claim measures(axis, center, radius, tile, from_start(axis, tile, center))
 
+  // A near tile starts less than half a lap from the center, so the short way round is the right
+  // one.
   measures_near(axis, center, radius, tile)
   if shift > 0 {
     prove -(radius >> shift) - 1
@@ -619,7 +582,6 @@ pub proof fn Scene.measures_nearby(self, index: Int, radius: Radius) {
 
   @has_member(index, 0)
   position = @tiles[index].members[0].position
-  prove @plane.is_wrapped(position) and layout.is_address_of(address, @plane, position)
   can_measure_near(@plane.x, @center.x, @radius, position.x, @shift)
   can_measure_near(@plane.y, @center.y, @radius, position.y, @shift)
 }
@@ -637,7 +599,6 @@ pub proof fn Scene.sifts_nearby(self, index: Int, run: Run, radius: Radius) {
 
   claim @yields(run.sightings(@arena, radius, run.size), @sightings_at(index))
 
-  @measures_nearby(index, radius)
   if @shift == 0 {
     @sifts_exactly(index, run, x, y, radius, run.size)
     @searches_tile(index, run.size)

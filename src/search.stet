@@ -31,7 +31,6 @@ internal inline fn each_within<K: Key + Owned + Copy, E>(
   proof scene_is_valid(points, view.center, radius)
   inland = points.inland
   if 0 <= radius <= inland.cell_size and inland.has(center, radius) {
-    prove view.center == center
     window_around(points.tiles, inland, center, radius, proof_only(view))
       .each(points.arena, points.id_count(), edit log, visit)
   } else if radius >= 0 {
@@ -84,10 +83,6 @@ inline fn window_around(
   proof corner_tiles_cover(view, tiles, column, row, has_right, has_down)
   proof view.is_answered(searched)
   prove view.sightings_at(no_tile).is_empty()
-  prove every corner in 0..4 {
-    runs[corner].sightings(view.arena, radius, runs[corner].size)
-      == view.sightings_at(searched[corner])
-  }
 
   proof view.has_four(searched)
   Window { runs, radius }
@@ -116,9 +111,7 @@ inline fn run_at(
   run = Run { start, size, origin: sieve.origin_at(x, y) }
   proof {
     scene.measures_inland(view.plane.x, view.center.x, view.radius, column, x)
-    scene.measures_inland(view.plane.y, view.center.y, view.radius, row, y)
     view.sifts_exactly(index, run, x, y, view.radius, size)
-    prove view.arena.stores(view.tiles)
   }
 
   run
@@ -228,7 +221,6 @@ inline fn each_checked<K: Key + Owned + Copy, E>(
   }
 
   proof view.has_homes()
-  prove points.plane.is_wrapped(center)
   var candidates: Log = proof_only([])
   window.each(points.arena, points.id_count(), edit candidates, (id, _) => {
     invariant log == old log + view.checked(candidates)
@@ -258,6 +250,7 @@ fn window_of<K: Key + Owned + Copy>(
   prove view.arena.stores(view.tiles) and layout.has_shift(view.plane, view.shift)
   var runs = [Run {}; 4]
   for corner, index in group {
+    // Each run so far gives its tile's items that are in range, and the rest are empty.
     invariant every i in 0..4 {
       runs[i].is_in(view.arena)
         and if i < corner {

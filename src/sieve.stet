@@ -40,9 +40,6 @@ pub proof fn sieve_is_exact(spot: Spot, x: Coordinate, y: Coordinate, radius: Ra
   spec dy = y_of(spot) - y
   claim across(step) == dx and down(step) == dy
   claim passes(step, radius) == (dx * dx + dy * dy <= radius * radius)
-
-  prove spot +% origin_at(x, y) == (dx + 0x8000 + dy * 0x1_0000).floor_mod(1 << 32)
-  prove across(step) == dx and down(step) == dy
 }
 
 pub type Steps = [Step; lanes]

@@ -279,10 +279,6 @@ fn Tiles.find_by_scan(self, columns: Span, rows: Span) -> List<TileIndex> {
 
   var found = List<TileIndex>()
   for done, tile in @all {
-    invariant is_distinct(found) and every index: TileIndex {
-      found.has(index) == (index < done and is_in(@all[index], columns, rows))
-    }
-
     if tile.size > 0 and columns.has(tile.address.column) and rows.has(tile.address.row) {
       found.push(TileIndex(done))
     }

@@ -99,7 +99,6 @@ proof fn sighting_has_offset(
   scene.scene_is_valid(grid.points, view.center, radius)
   view.has_homes()
   position = view.positions[sighting.id]
-  prove grid.position(key) == position
   axis.step_is_shortest_from(plane.x, center.x, view.center.x, position.x)
   axis.step_is_shortest_from(plane.y, center.y, view.center.y, position.y)
 }

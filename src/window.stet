@@ -76,12 +76,10 @@ internal inline fn Window.each<E>(
   spec all = @sightings(arena)
   if (@runs[0].size | @runs[1].size | @runs[2].size | @runs[3].size) < lanes {
     spec line = Line { window: self, arena, firsts: [0, lanes, 2 * lanes, 3 * lanes, 4 * lanes] }
-    prove line.is_valid()
     proof line.has_all_sightings()
     var found = @sift_short_runs(arena.spots, proof_only(line))
     spec var done = 0
     while found != 0 {
-      invariant 0 <= done <= 4 * lanes and line.rank(done) <= all.size
       invariant log == old log + all[..line.rank(done)]
       invariant every i in 0..64 {
         has_bit(found, i) == (done <= i < 4 * lanes and line.is_hit(i))
@@ -115,7 +113,6 @@ internal inline fn Window.each<E>(
   proof line.has_all_sightings()
   var batch = Batch {}
   loop {
-    invariant batch.next_row % lanes == 0 and batch.next_row <= line.firsts[4] and not batch.is_last
     invariant line.rank(batch.next_row) <= all.size
       and log == old log + all[..line.rank(batch.next_row)]
     decreases line.firsts[4] - batch.next_row
@@ -125,7 +122,6 @@ internal inline fn Window.each<E>(
       invariant done + hit <= all.size and log == old log + all[..done + hit]
 
       prove all.get(done + hit) == batch.sighting(hit)
-      prove batch.ids[hit] < id_count
       report(
         batch.ids[hit],
         Point { x: batch.steps[2 * hit], y: batch.steps[2 * hit + 1] },
@@ -152,8 +148,6 @@ simd fn Window.sift_short_runs(self, spots: [Spot], line: ProofOnly<Line>) -> u6
     run = @runs[corner]
     steps = sieve.steps_from(spots, run.start, run.origin)
     mask = sieve.lanes_within(steps, run.size, @radius)
-    prove every lane in 0..lanes { has_bit(mask, lane) == line.is_hit(corner * lanes + lane) }
-    proof byte_is_added(found, mask, corner)
     found |= u64(mask) << (corner * lanes)
   }
 

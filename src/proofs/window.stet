@@ -88,9 +88,6 @@ proof fn Line.has_all_sightings(self) {
   @goes_through_run(2, @firsts[3] - @firsts[2])
   @goes_through_run(3, @firsts[4] - @firsts[3])
   prove @sightings(@firsts[4]) == all
-  prove every position in 0..@firsts[4] + 1 { @rank(position) <= all.size } by {
-    @only_grows(position, @firsts[4])
-  }
 
   prove every position in 0..@firsts[4] {
     not @is_hit(position) or all.get(@rank(position)) == @sighting(position)
@@ -99,25 +96,9 @@ proof fn Line.has_all_sightings(self) {
   }
 }
 
-proof fn byte_is_added(found: u64, mask: u8, corner: Int) {
-  require 0 <= corner < 4
-  claim every i in 0..64 {
-    has_bit(found | (u64(mask) << (corner * lanes)), i)
-      == (has_bit(found, i) or has_bit(mask, i - corner * lanes) and i < (corner + 1) * lanes)
-  }
-}
-
 // How many of the lanes before one are set in a mask.
 spec fn bits_below(mask: u8, lane: Int) -> Int {
   if lane <= 0 { 0 } else { bits_below(mask, lane - 1) + Int(has_bit(mask, lane - 1)) }
-}
-
-proof fn Line.counts_bits(self, row: Int, mask: u8, end: Int) {
-  require row >= 0, 0 <= end <= lanes
-  require every lane in 0..lanes { has_bit(mask, lane) == @is_hit(row + lane) }
-  claim @rank(row + end) == @rank(row) + bits_below(mask, end)
-
-  if end > 0 { @counts_bits(row, mask, end - 1) }
 }
 
 proof fn orders_are_right(mask: u8) {
@@ -137,7 +118,5 @@ proof fn Line.packs(self, row: Int, mask: u8) {
   }
 
   orders_are_right(mask)
-  prove every end in 0..lanes + 1 { @rank(row + end) == @rank(row) + bits_below(mask, end) } by {
-    @counts_bits(row, mask, end)
-  }
+  prove every end in 0..lanes + 1 { @rank(row + end) == @rank(row) + bits_below(mask, end) }
 }
