@@ -32,7 +32,8 @@ pub type Grid<K: Key + Owned + Copy> { roster: Roster<K>, internal readonly poin
 // Makes an empty grid of square cells. The cell size only affects speed, and the usual radius of
 // your queries is a good choice. With `wrap_x: 100`, x runs from 0 to 99 and then starts again.
 pub fn Grid.new(cell_size: Length, wrap_x: Length? = none, wrap_y: Length? = none) -> Grid<K> {
-  claim result.points.plane.x.period == wrap_x and result.points.plane.y.period == wrap_y
+  claim result.points.plane.x == Axis { cell_size, period: wrap_x }
+  claim result.points.plane.y == Axis { cell_size, period: wrap_y }
   claim result.size() == 0 and every key: K { result.position(key) is none }
 
   plane = Plane { x: Axis { cell_size, period: wrap_x }, y: Axis { cell_size, period: wrap_y } }
