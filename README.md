@@ -27,7 +27,7 @@ demo/main.stet is a longer example, with warehouse robots.
 | Call | What it does |
 |-|-|
 | `Grid<K>.new(cell_size, wrap_x, wrap_y)` | Makes an empty grid. K is any key that a Map could own and copy. Leave out a `wrap_` for an axis that doesn't wrap. |
-| `insert(key, at)` | Adds an item, or fails with `:already_present`. |
+| `insert(key, at)` | Adds an item, or fails with `:already_present`. A grid holds up to `max_size` items, which is 2^32 - 2, and one more is a panic. |
 | `move(key, to)` | Moves an item, or fails with `:missing`. |
 | `remove(key)` | Removes an item, and returns where it was, or none. |
 | `within(center, radius)` | Returns the key of each item that's at most `radius` away, once, in no particular order. |
@@ -64,25 +64,32 @@ These are two whole programs, counting their own time and memory as well as the 
 | bench/warehouse.stet | 5,000 named robots each move and list those nearby, for 5,000 ticks | 2.2 s | 2.2 MB |
 
 ## What's proved
-For every cell size, world size and position, and with Int keys:
-- A new grid is empty, and wraps as it was asked to.
-- `wrap` returns the same spot, inside the world.
-- On an axis that wraps, the distance that queries are tested against is the shortest way round.
-- When `move` guesses which item is next, it never picks one with another key.
+These hold for any grid, whatever its cell size, its world and the calls that made it, and for any position and radius. They're about the code that really runs, fast paths included. The claims are in src/grid.stet and proved.stet.
+- `within` returns exactly the items whose distance is at most the radius, and none of them twice.
+- On an axis that wraps, that distance is the shortest way round.
+- `each_within` visits those same keys, once each. Each offset is the shortest step to its item, and halfway round it's the one that doesn't cross the edge.
+- `insert`, `move` and `remove` change their own item as asked, leave every other where it was, and keep `size` right. They fail, or return none, just when the table above says, and then change nothing.
+- After a move, every position and any query's items are the same as after removing the item and inserting it again.
+- A query at the spot where an item was put finds it, and if one item is within a radius of another, the reverse is true too.
+- `insert`, `move`, `remove` and `within` always end, and never panic, short of running out of memory or inserting more than `max_size` items.
+- `occupied_cells` is the number of cells that hold an item.
+- Only a tile that holds an item has an entry in the hash table. With n items there are at most 4n + 9 tiles, 32n + 73 slots in that table and 3n + 34 entries for items, however far apart they are and however many there once were.
+- A new grid is empty, and has the cells and the wrapping that it was asked for. `wrap` returns the same spot, inside the world, and `has` agrees with `position`.
 
-The exact distance test, the offset and the choice of cells and tiles to search are proved too (src/axis.stet and src/plane.stet), but most queries take a faster path that doesn't use them. So no query's answer is proved.
+Where the proofs stop:
+- The calls are proved with Int keys and with Text keys, and the laws in proved.stet with Text keys. The code is the same for other keys, but they're only tested.
+- `each_within` is proved with a `visit` that lists what it's given, and never fails.
+- The limits on tiles, slots and entries count the lengths of those lists, and not their spare capacity or the rest of the grid.
+- The proofs assume that the standard library keeps its claims, as when it sorts a list.
 
 ## What's only tested
-The first six are `tested claim`s, in spatialgrid.stet and proved.stet. They were proved before the grid was tuned, and haven't been proved again.
-- `within` returns exactly the items whose distance is at most the radius, and none of them twice.
-- `insert`, `move` and `remove` change their own item as asked, and leave every other where it was. A call that fails changes nothing.
-- After a move, queries find the same items as after removing the item and inserting it again.
-- `each_within` visits the keys that `within` returns.
-- Only a tile that holds an item has a place in the hash table.
-- `insert`, `move`, `remove` and `within` never panic, short of running out of memory.
-- The offsets that `each_within` gives, and `occupied_cells`. They're compared with a model that checks every item, as all the other answers are (tests/model.tests).
-- That `each_within` stops when a visit fails, and that a huge query finishes.
-- When spare memory is given back.
-- The two programs above print what they did before the tuning (test/loads.sh).
+- That spare capacity is given back as items leave, and that items which roam don't use up more. test/costs.py measures the bytes that a grid really holds.
+- That a small query takes at most twice the work in a grid of 100 times the items, on each of its paths, and so does a move in a cell that's 100 times as crowded. Nor does a huge query's work grow with its radius. test/costs.py counts that work.
+- That `each_within` stops when a visit fails, and visits keys in the order that `within` lists them.
+- That the built code, with its vector instructions, prints what it did before the tuning for the two programs above (test/loads.sh).
+- That a program which adds the package has none of these proofs to do again (test/user.sh).
 
-How long a call takes is only measured, by the benchmarks.
+Every answer is also compared with a model that checks each item, on grids that are built by generated calls (tests/model.tests). How long a call takes is only measured, by the benchmarks.
+
+## Changing it
+The proofs work from a model that a build drops: each tile lists its `members`, and `Items.model` says where each key is. `Points.is_valid` ties those to what's really stored, and each change has to keep it (src/index.stet and src/layout.stet have the lemmas). A query notes its visits in a log, and src/scene.stet shows that the log has the right items. `stet prove` takes about ten minutes from nothing, so name the function that you're working on.
