@@ -77,7 +77,7 @@ These hold for any grid, whatever its cell size, its world and the calls that ma
 - A new grid is empty, and has the cells and the wrapping that it was asked for. `wrap` returns the same spot, inside the world, and `has` agrees with `position`.
 
 Where the proofs stop:
-- The calls are proved with Int keys and with Text keys, and the laws in proved.stet with Text keys. The code is the same for other keys, but they're only tested.
+- The calls are proved with Int keys and with Text keys, the laws in proved.stet with Text keys, and the facts about tiles, slots and entries with Int keys. The code is the same for other keys, but they're only tested.
 - `each_within` is proved with a `visit` that lists what it's given, and never fails.
 - The limits on tiles, slots and entries count the lengths of those lists, and not their spare capacity or the rest of the grid.
 - The proofs assume that the standard library keeps its claims, as when it sorts a list.
