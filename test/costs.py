@@ -66,7 +66,21 @@ def check_moves():
         check_steady(f"a crowd moves within {name}", f"shuttle({distance}, 100", f"shuttle({distance}, 10_000", 40_000)
 
 
+def check_upkeep():
+    # These keep the grid packing, compacting, rebuilding its hash table and shrinking its lists. The
+    # items are in one crowd, in a line of tiles, or in a line whose tiles all want the same slot.
+    crowd, line, colliding = 0, 2, 1 << 32
+    for load, spacings in [
+        ("leapfrog", [line, colliding]),
+        ("scout", [crowd, line, colliding]),
+        ("refill", [crowd, line, colliding]),
+    ]:
+        for spacing in spacings:
+            check_steady(f"{load}, {spacing} apart", f"{load}({spacing}, 100", f"{load}({spacing}, 10_000", 40_000)
+
+
 check_memory()
 check_queries()
 check_moves()
+check_upkeep()
 sys.exit(f"too costly: {'; '.join(failures)}" if failures else 0)

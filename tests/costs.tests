@@ -72,3 +72,45 @@ fn shuttle(distance: Int, count: Size, times: Size) -> Int {
 
   grid.occupied_cells()
 }
+
+// Lines items up with a tile each, `spacing` apart.
+fn line_of(spacing: Int, count: Size) -> Grid<Int> {
+  var grid = Grid<Int>.new(cell_size: 1)
+  for key in 0..count { grid.insert(key, Point { x: key * spacing, y: 0 }) }
+  grid
+}
+
+// Moves the last of a line to its front, again and again, so that each move opens a new tile.
+fn leapfrog(spacing: Int, count: Size, times: Size) -> Int {
+  var grid = line_of(spacing, count)
+  for turn in 0..times {
+    grid.move(turn % count, Point { x: (count + turn) * spacing, y: 0 })
+  }
+
+  grid.occupied_cells()
+}
+
+// Sends some scouts out to tiles of their own, and calls them back to the first item. That leaves
+// their tiles vacant. They go in no fixed order, so their keys have to be looked up.
+fn scout(spacing: Int, count: Size, times: Size) -> Int {
+  var grid = line_of(spacing, count), rng = random.new(1), scouts = List.filled_by(20, i => i + 1)
+  for turn in 0..times {
+    if turn % scouts.size == 0 { rng.shuffle(edit scouts) }
+    is_away = turn / scouts.size % 2 == 0
+    grid.move(scouts[turn % scouts.size], Point { x: 0, y: if is_away { 2 * turn + 2 } else { 0 } })
+  }
+
+  grid.occupied_cells()
+}
+
+// Fills a new grid and empties it again, until it has made `times` calls.
+fn refill(spacing: Int, count: Size, times: Size) -> Int {
+  var left = 0
+  for _ in 0..times / (2 * count) {
+    var grid = line_of(spacing, count)
+    for key in 0..count { grid.remove(key) }
+    left += grid.size()
+  }
+
+  left
+}
