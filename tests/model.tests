@@ -55,6 +55,19 @@ fn Model.occupied_cells(self) -> Size {
   Set.of(positions.map(point => (point.x.floor_div(size), point.y.floor_div(size)))).size
 }
 
+data Stop {}
+
+// Fails one of a query's visits, which has to be its last.
+fn check_stopping(grid: Grid<u8>, center: Point, radius: Int, last: Int) {
+  var visits = 0
+  expect grid.each_within(center, radius, (_, _) => {
+    visits += 1
+    if visits == last { fail Stop {} }
+  }) fails Stop {}
+
+  expect visits == last
+}
+
 type Step = insert(u8, Point) | move(u8, Point) | remove(u8) | query(Point, Int)
 
 fn compare(world: World, steps: [Step]) {
@@ -79,7 +92,8 @@ fn compare(world: World, steps: [Step]) {
       }
       :query(center, radius) => {
         expected = model.within(center, radius)
-        expect grid.within(center, radius).sorted() == expected
+        found = grid.within(center, radius)
+        expect found.sorted() == expected
 
         var visited = List<u8>()
         grid.each_within(center, radius, (key, offset) => {
@@ -88,7 +102,8 @@ fn compare(world: World, steps: [Step]) {
           expect is_shortest_step(offset.y, center.y, model.positions[key].y, world.wrap_y)
         })
 
-        expect visited.sorted() == expected
+        expect visited == found
+        if not found.is_empty() { check_stopping(grid, center, radius, found.size / 2 + 1) }
       }
     }
 
