@@ -168,3 +168,6 @@ test "rounding the positions in large cells loses nothing on a circle's edge" {
     expect grid.within(at(2047, 2047), radius - 1).is_empty()
   }
 }
+
+// The claims on `insert` take their limit from this constant, so they'd hold of any smaller one.
+test "a grid holds as many items as README.md says" { expect max_size == 4_294_967_294 }
