@@ -1,6 +1,9 @@
 #!/bin/sh
 # Adds the package to programs that make claims of their own about a grid, as a user would. Each has
 # to prove the claims of ours that it relies on, without our saved proofs, so this is slow.
+#
+# There's a program for each call that makes a claim. It calls as little else as it can, since
+# another call may bring in a claim that the proof would otherwise lack.
 set -eu
 package=$(pwd)
 folder=$(mktemp -d)
@@ -31,4 +34,11 @@ PROGRAM
 }
 
 prove 'result == floor.is_near(key, at, 5)' 'floor.within(at, 5).has(key)'
+prove 'if succeeds { floor.position(key) == floor.wrap(at) }' 'floor.insert(key, at); true'
+prove 'if succeeds { floor.position(key) == floor.wrap(at) }' 'floor.move(key, at); true'
+prove 'floor.is_same_apart_from(key, old floor)' 'floor.remove(key) is none'
+prove 'if floor.is_near(key, at, 5) { result }' 'floor.has(key)'
+prove 'if floor.is_offset(key, at, at) { result }' 'floor.position(key) is not none'
+prove 'if floor.has(key) { result }' 'floor.occupied_cells() > 0'
+prove 'never panics' 'var seen = false; floor.each_within(at, 5, (_, _) => { seen = true }); seen'
 exit $status
