@@ -232,7 +232,9 @@ pub spec fn Grid.is_same_apart_from(self, key: K, other: Grid<K>) -> Bool {
 
 // Whether there's an item with this key, at most `radius` from `center`.
 pub spec fn Grid.is_near(self, key: K, center: Point, radius: Int) -> Bool {
-  @position(key) is some(position) and @points.plane.reaches(center, position, radius)
+  // This is `@position(key)`. But if it called that, a user's claim about `within` could only be
+  // proved in a program that also calls `position`.
+  @points.items.model.get(key) is some(position) and @points.plane.reaches(center, position, radius)
 }
 
 // Whether there's an item with this key, and an offset is the shortest step from `center` to it.
