@@ -73,6 +73,8 @@ pub spec fn Axis.in_tile(self, coordinate: Int) -> Int {
 }
 
 pub proof fn tiles_are_pairs_of_cells(axis: Axis, coordinate: Int) {
+  // Our own proof would take this for granted, but that of a program which uses the package won't.
+  require Int.min_value() <= coordinate <= Int.max_value()
   claim axis.cell_of(coordinate)
     == 2 * axis.tile_of(coordinate) + Int(axis.in_tile(coordinate) >= axis.cell_size)
 }
