@@ -71,7 +71,7 @@ These hold for any grid, whatever its cell size, its world and the calls that ma
 - `insert`, `move` and `remove` change their own item as asked, leave every other where it was, and keep `size` right. They fail, or return none, just when the table above says, and then change nothing.
 - After a move, every position and any query's items are the same as after removing the item and inserting it again.
 - A query at the spot where an item was put finds it, and if one item is within a radius of another, the reverse is true too.
-- `insert`, `move`, `remove` and `within` always end, and never panic, short of running out of memory or inserting more than `max_size` items.
+- `new`, `insert`, `move`, `remove`, `position`, `wrap` and `within` always end, and never panic, short of running out of memory or inserting more than `max_size` items.
 - `occupied_cells` is the number of cells that hold an item.
 - Only a tile that holds an item has an entry in the hash table. With n items there are at most 4n + 9 tiles, 32n + 73 slots in that table and 3n + 34 entries for items, however far apart they are and however many there once were.
 - A new grid is empty, and has the cells and the wrapping that it was asked for. `wrap` returns the same spot, inside the world, and `has` agrees with `position`.

@@ -32,6 +32,8 @@ pub type Grid<K: Key + Owned + Copy> { roster: Roster<K>, internal readonly poin
 // Makes an empty grid of square cells. The cell size only affects speed, and the usual radius of
 // your queries is a good choice. With `wrap_x: 100`, x runs from 0 to 99 and then starts again.
 pub fn Grid.new(cell_size: Length, wrap_x: Length? = none, wrap_y: Length? = none) -> Grid<K> {
+  claim never panics
+  claim terminates
   claim result.points.plane.x == Axis { cell_size, period: wrap_x }
   claim result.points.plane.y == Axis { cell_size, period: wrap_y }
   claim result.size() == 0 and every key: K { result.position(key) is none }
@@ -74,6 +76,8 @@ pub fn Grid.position(self, key: K) -> Point? {
 
 // Returns the same spot, with each coordinate that wraps brought inside the world.
 pub fn Grid.wrap(self, point: Point) -> Point {
+  claim never panics
+  claim terminates
   claim @points.plane.is_wrapped(result)
   claim @points.plane.x.is_same_spot(result.x, point.x)
     and @points.plane.y.is_same_spot(result.y, point.y)
