@@ -77,10 +77,12 @@ These hold for any grid, whatever its cell size, its world and the calls that ma
 - A new grid is empty, and has the cells and the wrapping that it was asked for. `wrap` returns the same spot, inside the world, and `has` agrees with `position`.
 
 Where the proofs stop:
-- The calls are proved with Int keys and with Text keys, the laws in proved.stet with Text keys, and the facts about tiles, slots and entries with Int keys. The code is the same for other keys, but they're only tested.
+- The calls are proved with Int keys and with Text keys, `each_within` and the laws in proved.stet only with Text keys, and the facts about tiles, slots and entries with Int keys. The code is the same for other keys, but they're only tested.
 - `each_within` is proved with a `visit` that lists what it's given, and never fails.
 - The limits on tiles, slots and entries count the lengths of those lists, and not their spare capacity or the rest of the grid.
 - The proofs assume that the standard library keeps its claims, as when it sorts a list.
+
+To rule out a panic in your own code that uses a grid, write `claim never panics` on that function. `must not panic` refuses the grid's calls, since it doesn't take their claims into account.
 
 ## What's only tested
 - That spare capacity is given back as items leave, and that items which roam don't use up more. test/costs.py measures the bytes that a grid really holds.
@@ -88,9 +90,9 @@ Where the proofs stop:
 - That `insert`, `move` and `remove` take at most twice the work, on average, with 100 times the items. test/costs.py counts that too, as a grid fills and empties, as its items travel, and as they scatter and gather again.
 - That `each_within` stops when a visit fails, and visits keys in the order that `within` lists them.
 - That the built code, with its vector instructions, prints what it did before the tuning for the two programs above (test/loads.sh).
-- That a program which adds the package has none of these proofs to do again (test/user.sh).
+- That a program which adds the package has none of these proofs to do again (test/user.sh), unless it makes claims of its own that rely on them. It then proves the ones that it needs, which takes about a minute the first time. slow/user_claims.sh tries that with each call, and the gate doesn't run it.
 
 Every answer is also compared with a model that checks each item, on grids that are built by generated calls (tests/model.tests). How long a call takes is only measured, by the benchmarks.
 
 ## Changing it
-The proofs work from a model that a build drops: each tile lists its `members`, and `Items.model` says where each key is. `Points.is_valid` ties those to what's really stored, and each change has to keep it (src/index.stet and src/layout.stet have the lemmas). A query notes its visits in a log, and src/scene.stet shows that the log has the right items. `stet prove` takes about ten minutes from nothing, so name the function that you're working on.
+The proofs work from a model that a build drops: each tile lists its `members`, and `Items.model` says where each key is. `Points.is_valid` ties those to what's really stored, and each change has to keep it (src/index.stet and src/layout.stet have the lemmas). A query notes its visits in a log, and src/scene.stet shows that the log has the right items. `stet prove` takes about ten minutes from nothing, so name the function that you're working on. After changing a claim or a lemma, run slow/user_claims.sh, since a proof that passes here can still fail in a user's program.
