@@ -118,6 +118,15 @@ test "an item that isn't there can't be moved" {
   expect grid.size() == 0 and grid.occupied_cells() == 0
 }
 
+test "a refused insert or move changes nothing" {
+  var grid = Grid<Text>.new(cell_size: 10)
+  grid.insert("a", at(1, 2))
+  expect grid.insert("a", at(50, 50)) fails :already_present
+  expect grid.move("b", at(1, 2)) fails :missing
+  expect grid.position("a") == at(1, 2) and not grid.has("b")
+  expect grid.size() == 1 and grid.occupied_cells() == 1
+}
+
 test "each_within says which way a neighbour is, even across an edge" {
   var grid = Grid<Text>.new(cell_size: 10, wrap_x: 100), seen = List<(Text, Point)>()
   grid.insert("wren", at(98, 24))
