@@ -79,8 +79,35 @@ def check_upkeep():
             check_steady(f"{load}, {spacing} apart", f"{load}({spacing}, 100", f"{load}({spacing}, 10_000", 40_000)
 
 
+def work_per_call(cell_size, count, moves):
+    """Returns the average work of each kind of call, as a flock is spawned, moved and despawned."""
+    moved = count if moves else 0
+    stages = [(0, 0, 0), (count, 0, 0), (count, moved, 0), (count, moved, count)]
+    calls = [f"despawn({cell_size}, {a}, {b}, {c})" for a, b, c in stages]
+    totals = [case["work"] for case in measure(calls)]
+    insert, move, remove = [(after - before) / count for before, after in zip(totals, totals[1:])]
+    return {"insert": insert, **({"move": move} if moves else {}), "remove": remove}
+
+
+def check_flocks(count):
+    # Only large cells keep a list of positions, and only moves out of turn start one of successors.
+    # Each kind of call is counted alone, so that the work of the others can't hide a copy.
+    for cell_size in [1000, 1_000_000]:
+        for moves in [False, True]:
+            small, large = [work_per_call(cell_size, n, moves) for n in [count // 100, count]]
+            flock = f"{count} items{' that move backwards' if moves else ''}, in cells of {cell_size}"
+            for call in large:
+                check(f"{call} with {flock}", large[call], 2 * small[call], "units of work")
+
+
 check_memory()
 check_queries()
 check_moves()
 check_upkeep()
+check_flocks(20_000)
+
+# This shows a rarer copy. It would run out of time on a frequent one, and then give no count.
+if not failures:
+    check_flocks(200_000)
+
 sys.exit(f"too costly: {'; '.join(failures)}" if failures else 0)

@@ -114,3 +114,25 @@ fn refill(spacing: Int, count: Size, times: Size) -> Int {
 
   left
 }
+
+// Where a key is in a flock that has 1,000 to a row, half a cell apart.
+fn perch(cell_size: Length, key: Int) -> Point {
+  Point { x: key % 1000 * (cell_size / 2), y: key / 1000 * (cell_size / 2) }
+}
+
+fn flock_of(cell_size: Length, count: Size) -> Grid<Int> {
+  var grid = Grid<Int>.new(cell_size)
+  for key in 0..count { grid.insert(key, perch(cell_size, key)) }
+  grid
+}
+
+// Spawns a flock, moves its first `moved` items on the spot from last to first, and then removes
+// its first `removed`.
+fn despawn(cell_size: Length, count: Size, moved: Size, removed: Size) -> Int {
+  var grid = flock_of(cell_size, count)
+  for key in reverse 0..moved { grid.move(key, perch(cell_size, key)) }
+  for key in 0..removed { expect grid.remove(key) == perch(cell_size, key) }
+  expect grid.size() == count - removed
+  expect (grid.occupied_cells() == 0) == (removed == count)
+  grid.size()
+}
