@@ -100,14 +100,20 @@ def check_flocks(count):
                 check(f"{call} with {flock}", large[call], 2 * small[call], "units of work")
 
 
+def check_stragglers():
+    [case] = measure(["leave_stragglers()"])
+    check("the last 10 of 200000 items", case["peak_bytes"] - BALLAST, 18_000, "bytes")
+
+
 check_memory()
 check_queries()
 check_moves()
 check_upkeep()
 check_flocks(20_000)
 
-# This shows a rarer copy. It would run out of time on a frequent one, and then give no count.
+# A larger flock shows a rarer copy. With a frequent one it would run out of time, and give no count.
 if not failures:
     check_flocks(200_000)
+    check_stragglers()
 
 sys.exit(f"too costly: {'; '.join(failures)}" if failures else 0)

@@ -136,3 +136,13 @@ fn despawn(cell_size: Length, count: Size, moved: Size, removed: Size) -> Int {
   expect (grid.occupied_cells() == 0) == (removed == count)
   grid.size()
 }
+
+// Despawns all of a large flock but the end of its last row.
+fn leave_stragglers() -> Int {
+  var grid = flock_of(1_000_000, 200_000)
+  for key in 0..199_990 { grid.remove(key) }
+  expect grid.size() == 10 and grid.occupied_cells() == 5
+  found = grid.within(Point { x: 499_500_000, y: 99_500_000 }, 1_000_000)
+  expect found.sorted() == [199_997, 199_998, 199_999]
+  weigh(grid)
+}
