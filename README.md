@@ -87,7 +87,7 @@ To rule out a panic in your own code that uses a grid, write `claim never panics
 ## What's only tested
 - That spare capacity is given back as items leave, and that items which roam don't use up more. test/costs.py measures the bytes that a grid really holds.
 - That a small query takes at most twice the work in a grid of 100 times the items, on each of its paths, and so does a move in a cell that's 100 times as crowded. Nor does a huge query's work grow with its radius. test/costs.py counts that work.
-- That `insert`, `move` and `remove` take at most twice the work, on average, with 100 times the items. test/costs.py counts that too, as a grid fills and empties, as its items travel, and as they scatter and gather again.
+- That `insert`, `move` and `remove` take at most twice the work, on average, with 100 times the items. test/costs.py counts that too, as a grid fills and empties, as its items travel, and as they scatter and gather again. It also counts each kind of call alone, for flocks of up to 200,000 items in small and large cells, with and without moves that are out of turn. The count includes copying a list, though a copy that's rare enough can still fit in that limit.
 - That `each_within` stops when a visit fails, and visits keys in the order that `within` lists them.
 - That the built code, with its vector instructions, prints what it did before the tuning for the two programs above (test/loads.sh).
 - That a program which adds the package has none of these proofs to do again (test/user.sh), unless it makes claims of its own that rely on them. It then proves the ones that it needs, which takes about a minute the first time. slow/user_claims.sh tries that with each call, and the gate doesn't run it.
