@@ -97,6 +97,19 @@ pub fn Axis.gap(self, from: Int, to: Int) -> u64 {
   min(direct, u64(period) - direct)
 }
 
+// Returns the coordinate of a tile that's nearest to a wrapped center. The tile has to be in the
+// world.
+pub fn Axis.nearest_in_tile(self, center: Int, tile: Int) -> Int {
+  start = @tile_start(tile)
+  end = start + i128(@cell_size) * 2
+  if start <= center < end { return center }
+  period = @period else return Int(if center < start { start } else { end - 1 })
+
+  // Either end may be the nearer, and the last tile stops where the world does.
+  (first, last) = (Int(start), Int(min(end, period) - 1))
+  if @gap(center, first) <= @gap(center, last) { first } else { last }
+}
+
 // Returns the shortest step from one wrapped coordinate to another. If both ways round are equally
 // long, it's the one that doesn't cross the edge. Their gap has to fit in an Int.
 pub fn Axis.offset(self, from: Int, to: Int) -> Int {

@@ -49,3 +49,25 @@ test "a span stops at the ends of Int" {
   expect cells_of(axis.span(Int.max_value(), 1)) == [Int.max_value() - 1, Int.max_value()]
   expect cells_of(axis.span(Int.min_value(), 1)) == [Int.min_value(), Int.min_value() + 1]
 }
+
+test "no coordinate of a tile is nearer than its nearest, in every small world" {
+  for period in 1..=12 {
+    for cell_size in 1..=period + 1 {
+      axis = Axis { cell_size, period }
+      for center in 0..period {
+        for other in 0..period {
+          tile = other / (2 * cell_size)
+          nearest = axis.nearest_in_tile(center, tile)
+          expect 0 <= nearest < period and nearest / (2 * cell_size) == tile
+          expect axis.gap(center, nearest) <= axis.gap(center, other)
+        }
+      }
+    }
+  }
+}
+
+test "a tile's nearest coordinate is an Int, even if the tile goes past the end of Int" {
+  expect [-1, 0, 1].map(tile => line.nearest_in_tile(5, tile)) == [-1, 5, 20]
+  expect line.nearest_in_tile(0, Int.min_value().floor_div(20)) == Int.min_value() + 7
+  expect line.nearest_in_tile(0, Int.max_value() / 20) == Int.max_value() - 7
+}

@@ -53,6 +53,14 @@ pub fn Plane.is_within(self, from: Point, to: Point, radius: Int) -> Bool {
   i128(across) * across + i128(down) * down <= i128(radius) * radius
 }
 
+// Returns the square of the distance between two wrapped points. It's none if they're too far apart
+// along an axis for any radius to reach.
+pub inline fn Plane.squared_gap(self, from: Point, to: Point) -> i128? {
+  across = try Int.of(@x.gap(from.x, to.x))
+  down = try Int.of(@y.gap(from.y, to.y))
+  i128(across) * across + i128(down) * down
+}
+
 // Returns the shortest step between two wrapped points that are within some radius of each other.
 pub fn Plane.offset(self, from: Point, to: Point) -> Point {
   Point { x: @x.offset(from.x, to.x), y: @y.offset(from.y, to.y) }
