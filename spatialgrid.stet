@@ -1,4 +1,5 @@
-// Tracks points that move in a plane, and finds those within a radius of any spot.
+// Tracks points that move in a plane, and finds those within a radius of any spot, or nearest to
+// it.
 //
 // Coordinates are Ints, in whatever unit suits you, so no answer depends on rounding. Any Int will
 // do, and either axis may wrap around.
@@ -14,6 +15,9 @@ import ./src/points
 pub type Grid<K: Key + Owned + Copy> = grid.Grid<K>
 
 pub type Point = plane.Point
+
+// An item that `nearest` found: its `key`, and its `offset` from the center.
+pub type Neighbour<K: Key + Owned + Copy> = grid.Neighbour<K>
 
 // An Int of 1 or more. `Length.of(n)` checks one that comes from outside.
 pub type Length = axis.Length

@@ -6,6 +6,7 @@
 import ./axis { Axis, Length }
 import ./distinct { is_distinct }
 import ./index { member_at }
+import ./nearest
 import ./occupancy
 import ./plane { Cell, Plane, Point }
 import ./points { Points, max_items }
@@ -24,6 +25,9 @@ KeyError is Shown {
     }
   }
 }
+
+// An item that `nearest` found, and the shortest step to it from the center.
+pub data Neighbour<K: Key + Owned + Copy> { key: K, offset: Point }
 
 pub type Grid<K: Key + Owned + Copy> { roster: Roster<K>, internal readonly points: Points<K> }
   claim @points.is_valid() and @points.is_listed_in(@roster.places)
@@ -227,6 +231,31 @@ internal inline fn Grid.each_logged<K: Key + Owned + Copy, E>(
     (id, offset) => visit(@points.items.keys[id], offset),
   )
 }
+
+// Returns the `count` items that are nearest to `center`, nearest first, of those that are within
+// `radius` and that `accepts` returns true for. Any that tie with the last come too, so the list
+// may be longer than `count`. Those at the same distance are in no particular order.
+//
+// `accepts` is asked at most once about an item, and never about one that's outside the radius. If
+// it fails, so does this.
+pub fn Grid.nearest<K: Key + Owned + Copy, E>(
+  self,
+  center: Point,
+  count: Int,
+  radius: Int = Int.max_value(),
+  accepts: fn(K) -> Bool fails E = accept_any,
+) -> List<Neighbour<K>> fails E {
+  if count <= 0 or radius < 0 { return [] }
+  from = @wrap(center)
+  found = nearest.find(@points, from, count, radius, id => accepts(@points.items.keys[id]))
+  found.map(candidate => Neighbour {
+    key: @points.items.keys[@points.id_at(candidate.place)],
+    offset: @points.plane.offset(from, @points.position(candidate.place)),
+  })
+}
+
+// The test that `nearest` uses if it's given none.
+pub fn accept_any<K: Key + Owned + Copy>(_key: K) -> Bool { true }
 
 // Whether two grids have the same shape, and agree on where every other item is.
 pub spec fn Grid.is_same_apart_from(self, key: K, other: Grid<K>) -> Bool {

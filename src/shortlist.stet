@@ -1,9 +1,9 @@
 // Keeps the nearest few of the candidates that it's given, and any that tie with the last of them.
 
-import ./arena { Id }
+import ./points { Place }
 
 // Distances are squared, so that they're exact.
-pub data Candidate { id: Id, distance: i128 }
+pub data Candidate { place: Place, distance: i128 }
 
 pub type Count = Int where it >= 1
 
