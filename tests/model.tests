@@ -68,7 +68,66 @@ fn check_stopping(grid: Grid<u8>, center: Point, radius: Int, last: Int) {
   expect visits == last
 }
 
-type Step = insert(u8, Point) | move(u8, Point) | remove(u8) | query(Point, Int)
+// What's asked of `nearest`. Its test turns down a key if `refused` has the bit `key % 8`.
+data Search { center: Point, count: Int, radius: Int, refused: u8 }
+
+fn Search.accepts(self, key: u8) -> Bool { (@refused >> (key % 8)) & 1 == 0 }
+
+fn Model.squared_distance(self, key: u8, center: Point) -> Integer {
+  across = squared(gap(@positions[key].x, center.x, @world.wrap_x))
+  across.add(squared(gap(@positions[key].y, center.y, @world.wrap_y)))
+}
+
+// A candidate is returned just when fewer than `count` candidates are strictly nearer.
+fn Model.nearest(self, search: Search, in_range: [u8]) -> List<u8> {
+  candidates = in_range.filter(key => search.accepts(key))
+  distances = candidates.map(key => @squared_distance(key, search.center))
+  candidates.filter(key => {
+    distance = @squared_distance(key, search.center)
+    distances.count(other => other.compare(distance) < 0) < search.count
+  })
+}
+
+fn check_nearest(grid: Grid<u8>, model: Model, search: Search) {
+  center = search.center
+  var asked = List<u8>()
+  found = grid.nearest(center, search.count, search.radius, key => {
+    asked.push(key)
+    search.accepts(key)
+  })
+
+  in_range = model.within(center, search.radius)
+  expect found.map(neighbour => neighbour.key).sorted() == model.nearest(search, in_range)
+  expect Set.of(asked).size == asked.size and asked.all(key => in_range.has(key))
+
+  distances = found.map(neighbour => model.squared_distance(neighbour.key, center))
+  for i, neighbour in found {
+    position = model.positions[neighbour.key]
+    expect i == 0 or distances[i - 1].compare(distances[i]) <= 0
+    expect is_shortest_step(neighbour.offset.x, center.x, position.x, model.world.wrap_x)
+    expect is_shortest_step(neighbour.offset.y, center.y, position.y, model.world.wrap_y)
+  }
+}
+
+type Step = insert(u8, Point) | move(u8, Point) | remove(u8) | query(Point, Int) | nearest(Search)
+
+// Follows each radius query with a search for the nearest, from the same spot. Half of those have
+// its radius too.
+fn with_searches(steps: [Step], edit rng: random.Rng) -> List<Step> {
+  var all = List<Step>()
+  for step in steps {
+    all.push(step)
+    :query(center, radius) = step else continue
+    all.push(:nearest(Search {
+      center,
+      count: [1, 2, 3, 8, 30, Int.max_value()][rng.below(6)],
+      radius: if rng.chance(0.5) { radius } else { Int.max_value() },
+      refused: if rng.chance(0.5) { u8(rng.below(256)) } else { 0 },
+    }))
+  }
+
+  all
+}
 
 fn compare(world: World, steps: [Step]) {
   var grid = Grid<u8>.new(world.cell_size, world.wrap_x, world.wrap_y), model = Model { world }
@@ -105,6 +164,7 @@ fn compare(world: World, steps: [Step]) {
         expect visited == found
         if not found.is_empty() { check_stopping(grid, center, radius, found.size / 2 + 1) }
       }
+      :nearest(search) => check_nearest(grid, model, search)
     }
 
     expect grid.size() == model.positions.size and grid.occupied_cells() == model.occupied_cells()
@@ -129,7 +189,8 @@ test "the grid agrees with the model on any numbers, with more than a few items"
   points = List.filled_by(20, i => Point { x: xs[i % 5], y: ys[i % 4] })
   inserts: List<Step> = List.filled_by(20, i => Step.insert(u8(100 + i), points[i]))
   queries: List<Step> = List.filled_by(4, i => Step.query(points[i], radius >> (16 * i)))
-  compare(world, inserts + queries + steps)
+  var rng = random.new(radius)
+  compare(world, with_searches(inserts + queries + steps, edit rng))
 }
 
 // Here items share cells and sit on boundaries, and small queries look their cells up.
@@ -138,7 +199,7 @@ test "the grid agrees with the model in busy little worlds" {
   wrap_x: Length? = if rng.chance(0.6) { 1 + rng.below(30) } else { none }
   wrap_y: Length? = if rng.chance(0.6) { 1 + rng.below(30) } else { none }
   steps = List.filled_by(300, _ => random_step(edit rng))
-  compare(World { cell_size: 1 + rng.below(9), wrap_x, wrap_y }, steps)
+  compare(World { cell_size: 1 + rng.below(9), wrap_x, wrap_y }, with_searches(steps, edit rng))
 }
 
 fn random_step(edit rng: random.Rng) -> Step {
@@ -218,7 +279,7 @@ test "the grid agrees with the model at every scale" {
     }
   }
 
-  compare(World { cell_size, wrap_x: xs.period, wrap_y: ys.period }, steps)
+  compare(World { cell_size, wrap_x: xs.period, wrap_y: ys.period }, with_searches(steps, edit rng))
 }
 
 fn random_query_through(point: Point, cell_size: Length, edit rng: random.Rng) -> Step {
@@ -245,5 +306,5 @@ test "the grid agrees with the model as a crowd gathers and leaves" {
     }
   }
 
-  compare(World { cell_size, wrap_x: none, wrap_y: 20 * cell_size }, steps)
+  compare(World { cell_size, wrap_x: none, wrap_y: 20 * cell_size }, with_searches(steps, edit rng))
 }
