@@ -37,8 +37,7 @@ internal fn find<K: Key + Owned + Copy, E>(
     wanted = Int(min(i128(reach) * 2, radius))
   }
 
-  best.trim()
-  best.kept
+  best.finish()
 }
 
 // Returns a reach, and the tiles in the square that goes that far. The reach is the one that's

@@ -1,24 +1,35 @@
+import random
+
 fn candidate_at(slot: u32, distance: i128) -> Candidate {
   Candidate { place: Place { tile: 1, slot }, distance }
 }
 
-test "a candidate is kept just when fewer than the count are nearer" (
-  distances: List<u8>,
-  few: u8,
-) {
-  count: Count = each(Int(few % 8) + 1, Int.max_value())
+fn check(distances: [u8], count: Count) {
   all = List.filled_by(distances.size, slot => candidate_at(u32(slot), distances[slot] % 16))
   var shortlist = Shortlist.new(count, 12)
   for candidate in all {
     if candidate.distance <= shortlist.limit { shortlist.add(candidate) }
   }
 
-  shortlist.trim()
+  found = shortlist.finish()
   due = all.filter(
     one => one.distance <= 12 and all.count(other => other.distance < one.distance) < count
   )
-  expect shortlist.kept.sorted_by(candidate => candidate.place.slot) == due
-  expect shortlist.kept.map(candidate => candidate.distance).is_sorted()
+  expect found.sorted_by(candidate => candidate.place.slot) == due
+  expect found.map(candidate => candidate.distance).is_sorted()
+}
+
+test "a candidate is kept just when fewer than the count are nearer" (
+  distances: List<u8>,
+  few: u8,
+) {
+  check(distances, each(Int(few % 8) + 1, Int.max_value()))
+}
+
+test "that's so as a list goes from short to long and back" {
+  var rng = random.new(each(0..10))
+  distances = List.filled_by(300, i => u8(if i < 50 { 11 } else { rng.below(16) }))
+  check(distances, each(1, short_size - 1, short_size, short_size + 1, 100, Int.max_value()))
 }
 
 test "the limit shrinks as soon as there are enough candidates" {
