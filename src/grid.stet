@@ -246,11 +246,10 @@ pub fn Grid.nearest<K: Key + Owned + Copy, E>(
   accepts: fn(K) -> Bool fails E = accept_any,
 ) -> List<Neighbour<K>> fails E {
   if count <= 0 or radius < 0 { return [] }
-  from = @wrap(center)
-  found = nearest.find(@points, from, count, radius, id => accepts(@points.items.keys[id]))
+  found = nearest.find(@points, @wrap(center), count, radius, id => accepts(@points.items.keys[id]))
   found.map(candidate => Neighbour {
-    key: @points.items.keys[@points.id_at(candidate.place)],
-    offset: @points.plane.offset(from, @points.position(candidate.place)),
+    key: @points.items.keys[candidate.id],
+    offset: candidate.offset,
   })
 }
 

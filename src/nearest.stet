@@ -6,7 +6,7 @@
 import ./arena { Id }
 import ./directory { TileIndex }
 import ./plane { Point }
-import ./points { Place, Points }
+import ./points { Points }
 import ./shortlist { Candidate, Count, Shortlist }
 
 // A tile that's waiting to be searched, and the squared distance of its nearest point.
@@ -22,9 +22,13 @@ internal fn find<K: Key + Owned + Copy, E>(
   radius: Int,
   accepts: fn(Id) -> Bool fails E,
 ) -> List<Candidate> fails E {
+  proved require points.is_valid(), points.plane.is_wrapped(center), radius >= 0
+
   var best = Shortlist.new(count, i128(radius) * radius)
   var searched: i128 = -1, wanted = min(points.plane.x.cell_size, radius)
   while searched < best.limit {
+    invariant wanted >= 0
+
     (reach, tiles) = tiles_out_to(points, center, wanted, radius)
     outer = i128(reach) * reach
     var ring =
@@ -49,6 +53,9 @@ fn tiles_out_to<K: Key + Owned + Copy>(
   wanted: Int,
   radius: Int,
 ) -> (Int, List<TileIndex>) {
+  proved require points.tiles.is_valid(), points.plane.is_wrapped(center), wanted >= 0, radius >= 0
+  claim result.0 == wanted or result.0 == radius
+
   columns = points.plane.x.tiles_near(center.x, wanted)
   rows = points.plane.y.tiles_near(center.y, wanted)
 
@@ -93,12 +100,16 @@ fn search_tile<K: Key + Owned + Copy, E>(
   edit best: Shortlist,
   accepts: fn(Id) -> Bool fails E,
 ) fails E {
+  proved require points.is_sound()
+
   tile = points.tiles.all[index]
   for slot in 0..tile.size {
-    distance = points.plane.squared_gap(center, points.position_in(tile, slot)) else continue
-    place = Place { tile: index, slot }
-    if distance <= best.limit and accepts(points.id_at(place)) {
-      best.add(Candidate { place, distance })
+    position = points.position_in(tile, slot)
+    distance = points.plane.squared_gap(center, position) else continue
+    if distance > best.limit { continue }
+    id = points.arena.ids[tile.start + slot]
+    if accepts(id) {
+      best.add(Candidate { id, offset: points.plane.offset(center, position), distance })
     }
   }
 }

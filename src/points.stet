@@ -109,10 +109,6 @@ pub inline fn Points.id_count(self) -> ProofOnly<Int> { proof_only(@items.keys.s
 
 pub fn Points.has_exact_spots(self) -> Bool { @shift == 0 }
 
-internal fn Points.id_at(self, place: Place) -> Id {
-  @arena.ids[@tiles.all[place.tile].start + place.slot]
-}
-
 internal fn Points.position(self, place: Place) -> Point {
   proved require @is_sound(), has_place(@tiles.all, place)
   claim never panics

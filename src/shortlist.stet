@@ -1,9 +1,10 @@
 // Keeps the nearest few of the candidates that it's given, and any that tie with the last of them.
 
-import ./points { Place }
+import ./arena { Id }
+import ./plane { Point }
 
 // Distances are squared, so that they're exact.
-pub data Candidate { place: Place, distance: i128 }
+pub data Candidate { id: Id, offset: Point, distance: i128 }
 
 pub type Count = Int where it >= 1
 

@@ -1,11 +1,11 @@
 import random
 
-fn candidate_at(slot: u32, distance: i128) -> Candidate {
-  Candidate { place: Place { tile: 1, slot }, distance }
+fn candidate_at(id: Id, distance: i128) -> Candidate {
+  Candidate { id, offset: Point { x: 0, y: 0 }, distance }
 }
 
 fn check(distances: [u8], count: Count) {
-  all = List.filled_by(distances.size, slot => candidate_at(u32(slot), distances[slot] % 16))
+  all = List.filled_by(distances.size, id => candidate_at(Id(id), distances[id] % 16))
   var shortlist = Shortlist.new(count, 12)
   for candidate in all {
     if candidate.distance <= shortlist.limit { shortlist.add(candidate) }
@@ -15,7 +15,7 @@ fn check(distances: [u8], count: Count) {
   due = all.filter(
     one => one.distance <= 12 and all.count(other => other.distance < one.distance) < count
   )
-  expect found.sorted_by(candidate => candidate.place.slot) == due
+  expect found.sorted_by(candidate => candidate.id) == due
   expect found.map(candidate => candidate.distance).is_sorted()
 }
 
