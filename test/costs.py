@@ -105,8 +105,23 @@ def check_stragglers():
     check("the last 10 of 200000 items", case["peak_bytes"] - BALLAST, 18_000, "bytes")
 
 
+def check_nearest():
+    huge = 1 << 62
+    for name, small, large, times in [
+        ("in a larger lattice", "search_lattice(100", "search_lattice(1000", 200),
+        ("from farther away", "straggle(5_000_000_000", "straggle(5_000_000_000_000_000", 5),
+        ("with a generous radius", "search_corner(100, none, 3, 1000, 3", f"search_corner(100, none, 3, {huge}, 3", 200),
+        ("with too few in range", "search_corner(12, none, 9, 2000, 6", f"search_corner(120, none, {huge}, 2000, 6", 200),
+        ("in a full world that wraps", "search_corner(8, 8000, 99, 8000, 64", f"search_corner(8, 8000, {huge}, {huge}, 64", 20),
+        ("in front of a larger crowd", "search_by_crowd(100, 1, 1", "search_by_crowd(10_000, 1, 1", 200),
+        ("for each of more ties", "list_ties(100", "list_ties(10_000", 40_000),
+    ]:
+        check_steady(f"the nearest, {name}", small, large, times)
+
+
 check_memory()
 check_queries()
+check_nearest()
 check_moves()
 check_upkeep()
 check_flocks(20_000)

@@ -146,3 +146,64 @@ fn leave_stragglers() -> Int {
   expect found.sorted() == [199_997, 199_998, 199_999]
   weigh(grid)
 }
+
+// Searches from one spot again and again, and expects `due` items each time.
+fn search(grid: Grid<Int>, center: Point, count: Int, radius: Int, due: Size, times: Size) -> Int {
+  for _ in 0..times { expect grid.nearest(center, count, radius).size == due }
+  grid.size()
+}
+
+// Has an item at the corner of each cell of a square. Its key is 1,000 times its column, plus its
+// row.
+fn lattice_of(side: Size, period: Length? = none) -> Grid<Int> {
+  var grid = Grid<Int>.new(1000, period, period)
+  for j in 0..side {
+    for i in 0..side {
+      grid.insert(1000 * i + j, Point { x: 1000 * i, y: 1000 * j })
+    }
+  }
+
+  grid
+}
+
+fn search_lattice(side: Size, times: Size) -> Int {
+  grid = lattice_of(side)
+  for _ in 0..times {
+    for count in [5, 6] {
+      keys = grid.nearest(Point { x: 50_000, y: 50_000 }, count).map(neighbour => neighbour.key)
+      diagonals: List<Int> = if count == 5 { [] } else { [49_049, 49_051, 51_049, 51_051] }
+      expect keys[0] == 50_050 and keys[1..5].sorted() == [49_050, 50_049, 50_051, 51_050]
+      expect keys[5..].sorted() == diagonals
+    }
+  }
+
+  grid.size()
+}
+
+fn straggle(distance: Int, times: Size) -> Int {
+  search(lattice_of(100), Point { x: -distance, y: 50_000 }, 1, Int.max_value(), 1, times)
+}
+
+fn search_corner(
+  side: Size,
+  period: Length?,
+  count: Int,
+  radius: Int,
+  due: Size,
+  times: Size,
+) -> Int {
+  search(lattice_of(side, period), Point { x: 0, y: 0 }, count, radius, due, times)
+}
+
+// Searches a grid that has one item at (500, 0), and a crowd on one spot that's farther off.
+fn search_by_crowd(crowd: Size, count: Int, due: Size, times: Size) -> Int {
+  var grid = Grid<Int>.new(cell_size: 10)
+  grid.insert(-1, Point { x: 500, y: 0 })
+  for key in 0..crowd { grid.insert(key, Point { x: 600, y: 0 }) }
+  search(grid, Point { x: 0, y: 0 }, count, Int.max_value(), due, times)
+}
+
+// Searches into a crowd that all tie, until it has listed that many of them.
+fn list_ties(crowd: Size, listed: Size) -> Int {
+  search_by_crowd(crowd, 2, crowd + 1, listed / crowd)
+}
