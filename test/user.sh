@@ -22,7 +22,12 @@ fn main() {
     Console.print("{name.label} is {offset.x}, {offset.y} away")
   })
 
+  for bird in birds.nearest(Point { x: 1, y: 20 }, 7, accepts: name => name.flock == 1) {
+    Console.print("{bird.key.label} is nearest")
+  }
+
   birds.remove(wren)
+  Console.print("{birds.nearest(Point { x: 1, y: 20 }, 7).size} nearest")
   Console.print("{birds.within(Point { x: 1, y: 20 }, 5).size} left")
 }
 END
@@ -34,5 +39,7 @@ if grep '^Proved' proved; then exit 1; fi
 stet run src/main.stet > printed
 diff - printed <<'END'
 wren is -3, 4 away
+wren is nearest
+0 nearest
 0 left
 END
