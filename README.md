@@ -1,5 +1,5 @@
 # spatialgrid
-Tracks points that move in a plane, and finds those within a radius of any spot: each bird's neighbours in a flock, or the robots that are getting too close. Either axis may wrap around.
+Tracks points that move in a plane, and finds those within a radius of any spot, or the few that are nearest to it: each bird's neighbours in a flock, or the robots that are getting too close. Either axis may wrap around.
 
 Add it to your project with `stet add DIR me/spatialgrid`, where DIR is this folder.
 
@@ -32,11 +32,38 @@ demo/main.stet is a longer example, with warehouse robots.
 | `remove(key)` | Removes an item, and returns where it was, or none. |
 | `within(center, radius)` | Returns the key of each item that's at most `radius` away, once, in no particular order. |
 | `each_within(center, radius, visit)` | Calls `visit(key, offset)` for the same items, where `offset` is the shortest step from `center` to the item. It stops if `visit` fails. |
+| `nearest(center, count, radius, accepts)` | Returns the `count` nearest items and any that tie with the last, nearest first. Each is a `Neighbour`, with a `key` and an `offset`. You can leave out `radius`, `accepts` or both. |
 | `position(key)`, `has(key)` | Look an item up. |
 | `size()`, `occupied_cells()` | Count the items, and the cells that hold any. |
 | `wrap(point)` | Brings a point inside the world. The other calls do this for you, so `position` returns a wrapped point. |
 
 **Coordinates are Ints,** so that no answer depends on rounding, and any Int will do. If you simulate in floats, choose a unit that's fine enough, such as a millimetre, and round to it. The cell size and the `wrap_` lengths have to be at least 1: check one that comes from outside with `Length.of(n)`.
+
+## The nearest few
+```stet
+import me/spatialgrid { Grid, Point }
+
+fn main() {
+  var birds = Grid<Text>.new(cell_size: 10)
+  here = Point { x: 0, y: 0 }
+  birds.insert("wren", here)
+  birds.insert("robin", Point { x: 1, y: 0 })
+  birds.insert("lark", Point { x: 3, y: 4 })
+  birds.insert("owl", Point { x: -5, y: 0 })
+  birds.insert("swift", Point { x: 900, y: 900 })
+
+  // The wren's two nearest others are the robin, and then the lark and the owl, which tie.
+  for bird in birds.nearest(here, 2, accepts: name => name != "wren") {
+    Console.print("{bird.key} is {bird.offset.x}, {bird.offset.y} away")
+  }
+}
+```
+
+The candidates are the items that are within `radius`, boundary included, and whose keys `accepts` returns true for. Without a radius it's 2^63 - 1, and without a test every key is accepted. If there are fewer candidates than `count`, you get them all. A count of zero or less finds nothing, and so does a negative radius.
+
+**A tie is never split.** A candidate is returned just when fewer than `count` candidates are strictly nearer, so the answer can be longer than `count`, as it is above. Those at the same distance come in no promised order. If you need exactly `count`, break the tie by a rule of your own, since just cutting the list would make your answer depend on the grid's cell size and history.
+
+`accepts` is asked at most once about an item, and never about one outside the radius. It's asked in no particular order, and may be asked about an item that isn't returned. If it fails, the search stops with that failure.
 
 ## Speed
 The cell size never changes what's found, but it matters for speed. Start with your usual radius. Inserting, moving and removing take expected amortised constant time, though a single call may reorganise the whole grid. Items are kept in tiles of two by two cells. A query goes through the tiles in the square around its circle, or through all the stored ones if those are fewer, so even the largest radius costs no more than a look at every item. Memory is in proportion to the items, however far apart they are, and is given back as they leave.
@@ -63,28 +90,42 @@ These are two whole programs, counting their own time and memory as well as the 
 | bench/flock.stet | 100,000 birds each visit 10 to 40 neighbours and move, for 100 frames | 2.3 s | 10 MB |
 | bench/warehouse.stet | 5,000 named robots each move and list those nearby, for 5,000 ticks | 2.2 s | 2.2 MB |
 
+`nearest` goes outward through the tiles, and stops soon after its last item, so a generous radius costs nothing. Once it would have to look in as many places as there are stored tiles, it goes through those instead, and only measures the items of the nearest. These times are from bench/nearest.stet, for a bird's eight nearest others among 100,000, in cells of 1,000. "By hand" starts with a radius of one cell, doubles it until there are enough, and sorts. That's still quicker where a radius of one cell happens to find about as many as you want.
+
+| The bird | To a cell | `nearest` | By hand |
+|-|-:|-:|-:|
+| In a sparse flock | 0.1 | 4.7 µs | 5.0 µs |
+| In a middling flock | 3 | 1.2 µs | 0.8 µs |
+| In a dense flock | 100 | 4.5 µs | 5.2 µs |
+| A straggler, 10,000 cells from the sparse flock | 0.1 | 3,000 µs | 6,000 µs |
+| A straggler, as far from the middling flock | 3 | 240 µs | 4,400 µs |
+| A straggler, as far from the dense flock | 100 | 27 µs | 3,200 µs |
+
 ## What's proved
 These hold for any grid, whatever its cell size, its world and the calls that made it, and for any position and radius. They're about the code that really runs, fast paths included. The claims are in src/grid.stet and proved.stet.
 - `within` returns exactly the items whose distance is at most the radius, and none of them twice.
 - On an axis that wraps, that distance is the shortest way round.
 - `each_within` visits those same keys, once each. Each offset is the shortest step to its item, and halfway round it's the one that doesn't cross the edge.
 - `insert`, `move` and `remove` change their own item as asked, leave every other where it was, and keep `size` right. They fail, or return none, just when the table above says, and then change nothing.
-- After a move, every position and any query's items are the same as after removing the item and inserting it again.
-- A query at the spot where an item was put finds it, and if one item is within a radius of another, the reverse is true too.
+- After a move, every position and any radius query's items are the same as after removing the item and inserting it again.
+- A radius query at the spot where an item was put finds it, and if one item is within a radius of another, the reverse is true too.
 - `new`, `insert`, `move`, `remove`, `position`, `wrap` and `within` always end, and never panic, short of running out of memory or inserting more than `max_size` items.
 - `occupied_cells` is the number of cells that hold an item.
 - Only a tile that holds an item has an entry in the hash table. With n items there are at most 4n + 9 tiles, 32n + 73 slots in that table and 3n + 34 entries for items, however far apart they are and however many there once were.
 - A new grid is empty, and has the cells and the wrapping that it was asked for. `wrap` returns the same spot, inside the world, and `has` agrees with `position`.
 
 Where the proofs stop:
+- Nothing is proved about what `nearest` returns, or that it ends and never panics.
 - The calls are proved with Int keys and with Text keys, `each_within` and the laws in proved.stet only with Text keys, and the facts about tiles, slots and entries with Int keys. The code is the same for other keys, but they're only tested.
 - `each_within` is proved with a `visit` that lists what it's given, and never fails.
 - The limits on tiles, slots and entries count the lengths of those lists, and not their spare capacity or the rest of the grid.
 - The proofs assume that the standard library keeps its claims, as when it sorts a list.
 
-To rule out a panic in your own code that uses a grid, write `claim never panics` on that function. `must not panic` refuses the grid's calls, since it doesn't take their claims into account.
+To rule out a panic in your own code that uses a grid, write `claim never panics` on that function. `must not panic` refuses the grid's calls, since it doesn't take their claims into account. `nearest` doesn't make that claim yet.
 
 ## What's only tested
+- That `nearest` returns the right items, in order and with their offsets, and asks its test at most once about each item in range and never about another (tests/nearest.tests and tests/model.tests).
+- That `nearest` takes at most twice the work with 100 times the items beyond its last, with a huge radius or count, or from a million times as far away, and at most twice as much for each item when 100 times as many tie. test/costs.py counts that work.
 - That spare capacity is given back as items leave, and that items which roam don't use up more. test/costs.py measures the bytes that a grid really holds.
 - That a small query takes at most twice the work in a grid of 100 times the items, on each of its paths, and so does a move in a cell that's 100 times as crowded. Nor does a huge query's work grow with its radius. test/costs.py counts that work.
 - That `insert`, `move` and `remove` take at most twice the work, on average, with 100 times the items. test/costs.py counts that too, as a grid fills and empties, as its items travel, and as they scatter and gather again. It also counts each kind of call alone, for flocks of up to 200,000 items in small and large cells, with and without moves that are out of turn. The count includes copying a list, though a copy that's rare enough can still fit in that limit.
