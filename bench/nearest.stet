@@ -51,8 +51,12 @@ fn flock(birds_per_cell: F64) {
   side =
     ((F64(bird_count) / birds_per_cell).sqrt() * F64(cell_size)).to_int() else panic("too wide")
   var rng = random.new(1), sky = Grid<Int>.new(cell_size)
-  birds = List.filled_by(bird_count, _ => Point { x: rng.below(side), y: rng.below(side) })
-  for key, bird in birds { sky.insert(key, bird) }
+  for key in 0..bird_count {
+    sky.insert(key, Point { x: rng.below(side), y: rng.below(side) })
+  }
+
+  // `stet prove` of the whole project needs this call of `position`, which `insert`'s claims name.
+  birds = List.filled_by(bird_count, key => sky.position(key) else panic("every bird was inserted"))
   compare("In a flock of {birds_per_cell} to a cell", sky, birds)
 
   stragglers = List.filled_by(50, _ => Point { x: -10_000 * cell_size, y: rng.below(side) })
