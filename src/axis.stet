@@ -110,6 +110,17 @@ pub fn Axis.nearest_in_tile(self, center: Int, tile: Int) -> Int {
   if @gap(center, first) <= @gap(center, last) { first } else { last }
 }
 
+// A step that's short enough for its square, and the sum of two such, to fit in an Int.
+pub type Short = Int where -(1 << 30) <= it <= 1 << 30
+
+// Measures a wrapped center from the start of a tile. It's none if that's far, or if the shortest
+// way to some of the tile might cross the edge.
+pub fn Axis.short_way_from(self, tile: Int, center: Int) -> Short? {
+  step = try Short.of(try Int.of(center - @tile_start(tile)))
+  period = @period else return step
+  if step.abs() + i128(@cell_size) * 2 <= period / 2 { step } else { none }
+}
+
 // Returns the shortest step from one wrapped coordinate to another. If both ways round are equally
 // long, it's the one that doesn't cross the edge. Their gap has to fit in an Int.
 pub fn Axis.offset(self, from: Int, to: Int) -> Int {

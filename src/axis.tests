@@ -71,3 +71,12 @@ test "a tile's nearest coordinate is an Int, even if the tile goes past the end 
   expect line.nearest_in_tile(0, Int.min_value().floor_div(20)) == Int.min_value() + 7
   expect line.nearest_in_tile(0, Int.max_value() / 20) == Int.max_value() - 7
 }
+
+test "a center is only measured from a tile that it reaches by a short, direct way" {
+  expect line.short_way_from(2, 5) == -35 and line.short_way_from(-1, 5) == 25
+  expect line.short_way_from(0, each((1 << 30) + 1, Int.min_value())) is none
+
+  long_ring = Axis { cell_size: 5, period: 100 }
+  expect long_ring.short_way_from(4, 5) == -35
+  expect long_ring.short_way_from(each(5, 9), 5) is none
+}

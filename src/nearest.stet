@@ -4,10 +4,12 @@
 // the first that's too far away to have an item for the shortlist.
 
 import ./arena { Id }
+import ./axis { Short }
 import ./directory { TileIndex }
 import ./plane { Point }
 import ./points { Points }
 import ./shortlist { Candidate, Count, Shortlist }
+import ./tile { Address, Spot, x_of, y_of }
 
 // A tile that's waiting to be searched, and the squared distance of its nearest point.
 data Lead { tile: TileIndex, distance: i128 }
@@ -103,7 +105,10 @@ fn search_tile<K: Key + Owned + Copy, E>(
   proved require points.is_sound()
 
   tile = points.tiles.all[index]
-  for slot in 0..tile.size {
+  origin = origin_for(points, center, tile.address)
+  for slot, spot in points.arena.spots[tile.start..tile.start + tile.size] {
+    // Most of a crowd is too far away, and its spots show that at little cost.
+    if origin is some(from) and from.squared_gap(spot) > best.limit { continue }
     position = points.position_in(tile, slot)
     distance = points.plane.squared_gap(center, position) else continue
     if distance > best.limit { continue }
@@ -112,4 +117,25 @@ fn search_tile<K: Key + Owned + Copy, E>(
       best.add(Candidate { id, offset: points.plane.offset(center, position), distance })
     }
   }
+}
+
+// The center, measured as a tile's spots are.
+data Origin { x: Short, y: Short }
+
+// It's none unless that gives the exact distance to each of them.
+fn origin_for<K: Key + Owned + Copy>(
+  points: Points<K>,
+  center: Point,
+  address: Address,
+) -> Origin? {
+  if not points.has_exact_spots() { return none }
+  Origin {
+    x: try points.plane.x.short_way_from(address.column, center.x),
+    y: try points.plane.y.short_way_from(address.row, center.y),
+  }
+}
+
+inline fn Origin.squared_gap(self, spot: Spot) -> Int {
+  (across, down) = (x_of(spot) - @x, y_of(spot) - @y)
+  across * across + down * down
 }
