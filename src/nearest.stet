@@ -44,6 +44,7 @@ internal fn find<K: Key + Owned + Copy, E>(
   }
 
   best.finish()
+  best.kept
 }
 
 // Returns a reach, and the tiles in the square that goes that far. The reach is the one that's

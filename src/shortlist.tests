@@ -11,7 +11,8 @@ fn check(distances: [u8], count: Count) {
     if candidate.distance <= shortlist.limit { shortlist.add(candidate) }
   }
 
-  found = shortlist.finish()
+  shortlist.finish()
+  found = shortlist.kept
   due = all.filter(
     one => one.distance <= 12 and all.count(other => other.distance < one.distance) < count
   )
