@@ -97,9 +97,42 @@ pub fn Axis.gap(self, from: Int, to: Int) -> u64 {
   min(direct, u64(period) - direct)
 }
 
-// Returns the coordinate of a tile that's nearest to a wrapped center. The tile has to be in the
-// world.
-pub fn Axis.nearest_in_tile(self, center: Int, tile: Int) -> Int {
+// Whether some wrapped coordinate is in a tile.
+pub spec fn Axis.has_tile(self, tile: Int) -> Bool {
+  start = 2 * tile * @cell_size
+  Int.min_value() - 2 * @cell_size < start <= Int.max_value() and @is_wrapped(start)
+}
+
+// The coordinate of a tile that's nearest to a wrapped center.
+pub spec fn Axis.closest(self, center: Int, tile: Int) -> Int {
+  opaque
+
+  start = 2 * tile * @cell_size
+  end = start + 2 * @cell_size
+  if start <= center < end { return center }
+  period = @period else return if center < start { start } else { end - 1 }
+  last = min(end, period) - 1
+  if @distance(center, start) <= @distance(center, last) { start } else { last }
+}
+
+// That's in the tile, and no other coordinate there is nearer.
+pub proof fn none_is_closer(axis: Axis, center: Int, other: Int) {
+  require axis.is_wrapped(center), axis.is_wrapped(other)
+
+  spec closest = axis.closest(center, axis.tile_of(other))
+  claim axis.is_wrapped(closest) and axis.tile_of(closest) == axis.tile_of(other)
+  claim 0 <= axis.distance(center, closest) <= axis.distance(center, other)
+
+  tiles_do_not_overlap(axis, other, axis.tile_of(other))
+  tiles_do_not_overlap(axis, closest, axis.tile_of(other))
+}
+
+// Returns the coordinate of a tile that's nearest to a wrapped center.
+internal fn Axis.nearest_in_tile(self, center: Int, tile: Int) -> Int {
+  proved require @is_wrapped(center), @has_tile(tile)
+  claim never panics
+  claim result == @closest(center, tile) and @is_wrapped(result)
+
   start = @tile_start(tile)
   end = start + i128(@cell_size) * 2
   if start <= center < end { return center }
@@ -116,6 +149,14 @@ pub type Short = Int where -(1 << 30) <= it <= 1 << 30
 // Measures a wrapped center from the start of a tile. It's none if that's far, or if the shortest
 // way to some of the tile might cross the edge.
 pub fn Axis.short_way_from(self, tile: Int, center: Int) -> Short? {
+  claim if result is some(step) and @is_wrapped(center) {
+    every other: Int {
+      if @is_wrapped(other) and @tile_of(other) == tile {
+        @distance(center, other) == max(@in_tile(other) - step, step - @in_tile(other))
+      }
+    }
+  }
+
   step = try Short.of(try Int.of(center - @tile_start(tile)))
   period = @period else return step
   if step.abs() + i128(@cell_size) * 2 <= period / 2 { step } else { none }

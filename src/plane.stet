@@ -17,6 +17,15 @@ pub spec fn Plane.reaches(self, from: Point, to: Point, radius: Int) -> Bool {
   radius >= 0 and across * across + down * down <= radius * radius
 }
 
+// The square of the distance between any two points, in exact arithmetic.
+pub spec fn Plane.squared_distance(self, from: Point, to: Point) -> Int {
+  opaque
+
+  across = @x.distance(from.x, to.x)
+  down = @y.distance(from.y, to.y)
+  across * across + down * down
+}
+
 // Each point of a circle is in the square around it.
 pub proof fn circle_is_in_square(plane: Plane, from: Point, to: Point, radius: Int) {
   require plane.reaches(from, to, radius)
@@ -55,7 +64,15 @@ pub fn Plane.is_within(self, from: Point, to: Point, radius: Int) -> Bool {
 
 // Returns the square of the distance between two wrapped points. It's none if they're too far apart
 // along an axis for any radius to reach.
-pub inline fn Plane.squared_gap(self, from: Point, to: Point) -> i128? {
+internal inline fn Plane.squared_gap(self, from: Point, to: Point) -> i128? {
+  proved require @is_wrapped(from), @is_wrapped(to)
+  claim never panics
+  claim if result is some(squared) {
+    squared == @squared_distance(from, to)
+  } else {
+    @squared_distance(from, to) > Int.max_value() * Int.max_value()
+  }
+
   across = try Int.of(@x.gap(from.x, to.x))
   down = try Int.of(@y.gap(from.y, to.y))
   i128(across) * across + i128(down) * down
