@@ -115,7 +115,11 @@ pub spec fn Axis.closest(self, center: Int, tile: Int) -> Int {
   if @distance(center, start) <= @distance(center, last) { start } else { last }
 }
 
-// That's in the tile, and no other coordinate there is nearer.
+pub spec fn Axis.distance_to_tile(self, center: Int, tile: Int) -> Int {
+  @distance(center, @closest(center, tile))
+}
+
+// A tile's closest coordinate is in that tile, and no other there is nearer.
 pub proof fn none_is_closer(axis: Axis, center: Int, other: Int) {
   require axis.is_wrapped(center), axis.is_wrapped(other)
 
@@ -149,17 +153,20 @@ pub type Short = Int where -(1 << 30) <= it <= 1 << 30
 // Measures a wrapped center from the start of a tile. It's none if that's far, or if the shortest
 // way to some of the tile might cross the edge.
 pub fn Axis.short_way_from(self, tile: Int, center: Int) -> Short? {
-  claim if result is some(step) and @is_wrapped(center) {
-    every other: Int {
-      if @is_wrapped(other) and @tile_of(other) == tile {
-        @distance(center, other) == max(@in_tile(other) - step, step - @in_tile(other))
-      }
-    }
-  }
+  claim if result is some(step) and @is_wrapped(center) { @is_measured_from(tile, center, step) }
 
   step = try Short.of(try Int.of(center - @tile_start(tile)))
   period = @period else return step
   if step.abs() + i128(@cell_size) * 2 <= period / 2 { step } else { none }
+}
+
+// Whether a step from a tile's start to a center gives the distance to each of its coordinates.
+pub spec fn Axis.is_measured_from(self, tile: Int, center: Int, step: Int) -> Bool {
+  every other: Int {
+    if @is_wrapped(other) and @tile_of(other) == tile {
+      @distance(center, other) == max(@in_tile(other) - step, step - @in_tile(other))
+    }
+  }
 }
 
 // Returns the shortest step from one wrapped coordinate to another. If both ways round are equally

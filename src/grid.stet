@@ -3,6 +3,7 @@
 // Each function in this folder that has a `proved require` is `internal`. If one were `pub`, every
 // program that used the package would have to prove all of this again before it could be released.
 
+import ./arena { Id }
 import ./axis { Axis, Length }
 import ./distinct { is_distinct }
 import ./index { member_at }
@@ -13,6 +14,7 @@ import ./points { Points, max_items }
 import ./roster { Roster }
 import ./scene { scene_of }
 import ./search
+import ./shortlist { Candidate }
 import ./window { Log, Sighting }
 
 pub type KeyError = already_present | missing
@@ -245,12 +247,103 @@ pub fn Grid.nearest<K: Key + Owned + Copy, E>(
   radius: Int = Int.max_value(),
   accepts: fn(K) -> Bool fails E = accept_any,
 ) -> List<Neighbour<K>> fails E {
+  claim never panics
+  claim terminates
+
+  // Each that's returned is a candidate, and has its own offset.
+  claim if succeeds {
+    every neighbour in result {
+      @is_near(neighbour.key, center, radius)
+        and @is_offset(neighbour.key, center, neighbour.offset)
+    }
+  }
+
+  claim if succeeds {
+    every neighbour in result { accepts(neighbour.key) returns true }
+  }
+
+  claim if succeeds { @are_ranked(result, center, count) }
+  claim if succeeds {
+    every key: K {
+      if @is_near(key, center, radius) and not @is_accounted_for(key, result, center, count) {
+        accepts(key) returns false
+      }
+    }
+  }
+
   if count <= 0 or radius < 0 { return [] }
-  found = nearest.find(@points, @wrap(center), count, radius, id => accepts(@points.items.keys[id]))
-  found.map(candidate => Neighbour {
+  var answers: nearest.Answers = proof_only(SpecMap<Id, Bool>())
+  found = nearest.find(@points, @wrap(center), count, radius, edit answers, accepts)
+  neighbours = found.map(candidate => Neighbour {
     key: @points.items.keys[candidate.id],
     offset: candidate.offset,
   })
+
+  proof @has_named_nearest(center, count, radius, found, answers, neighbours)
+  neighbours
+}
+
+proof fn Grid.has_named_nearest(
+  self,
+  center: Point,
+  count: Int,
+  radius: Int,
+  found: [Candidate],
+  answers: SpecMap<Id, Bool>,
+  neighbours: [Neighbour<K>],
+) {
+  spec view = scene_of(@points, @points.plane.wrap(center), radius)
+  spec keys = @points.items.keys
+
+  require nearest.are_nearest(found, view, count, answers), neighbours.size == found.size
+  require every i, candidate in found {
+    keys.get(candidate.id) == neighbours[i].key and candidate.offset == neighbours[i].offset
+  }
+
+  claim every neighbour in neighbours {
+    @is_near(neighbour.key, center, radius) and @is_offset(neighbour.key, center, neighbour.offset)
+  }
+
+  claim every neighbour in neighbours {
+    any id: Id { keys.get(id) == neighbour.key and answers.get(id) == true }
+  }
+
+  claim @are_ranked(neighbours, center, count)
+  claim every key: K {
+    if @is_near(key, center, radius) and not @is_accounted_for(key, neighbours, center, count) {
+      any id: Id { keys.get(id) == key and answers.get(id) == false }
+    }
+  }
+
+  scene.scene_is_valid(@points, view.center, radius)
+  view.has_homes()
+  prove every id, key in keys { view.is_near(id) == @is_near(key, center, radius) }
+  prove every id, key in keys {
+    nearest.distance_of(id, view) == @squared_distance(key, center)
+  }
+
+  prove every i, neighbour in neighbours {
+    found[i].distance == @squared_distance(neighbour.key, center)
+  }
+
+  prove every i, neighbour in neighbours {
+    @is_offset(neighbour.key, center, neighbour.offset)
+  } by {
+    position = view.positions[found[i].id]
+    axis.step_is_shortest_from(view.plane.x, center.x, view.center.x, position.x)
+    axis.step_is_shortest_from(view.plane.y, center.y, view.center.y, position.y)
+  }
+
+  prove every key: K {
+    if @is_near(key, center, radius) and not @is_accounted_for(key, neighbours, center, count) {
+      any id: Id { keys.get(id) == key and answers.get(id) == false }
+    }
+  } by {
+    @points.has_member(key)
+    id = member_at(@points.tiles.all, @points.homes[key]).id
+    prove view.is_near(id) and not nearest.has_id(found, id)
+    prove answers.get(id) == false
+  }
 }
 
 // The test that `nearest` uses if it's given none.
@@ -274,6 +367,36 @@ pub spec fn Grid.is_offset(self, key: K, center: Point, offset: Point) -> Bool {
   @position(key) is some(position)
     and @points.plane.x.is_shortest_step(center.x, offset.x, position.x)
     and @points.plane.y.is_shortest_step(center.y, offset.y, position.y)
+}
+
+// The square of an item's distance from `center`.
+pub spec fn Grid.squared_distance(self, key: K, center: Point) -> Int {
+  @points.plane.squared_distance(center, @points.items.model.get(key) else center)
+}
+
+// Whether some items come nearest first and once each, and only go past `count` to finish a tie.
+pub spec fn Grid.are_ranked(self, found: [Neighbour<K>], center: Point, count: Int) -> Bool {
+  (count > 0 or found.is_empty()) and every j, later in found {
+    distance = @squared_distance(later.key, center)
+    (j < count or distance == @squared_distance(found[count - 1].key, center))
+      and every earlier in found[..j] {
+        earlier.key != later.key and @squared_distance(earlier.key, center) <= distance
+      }
+  }
+}
+
+// Whether an item was found, or else at least `count` were, and all of them are strictly nearer.
+pub spec fn Grid.is_accounted_for(
+  self,
+  key: K,
+  found: [Neighbour<K>],
+  center: Point,
+  count: Int,
+) -> Bool {
+  (any neighbour in found { neighbour.key == key })
+    or (found.size >= count and every neighbour in found {
+      @squared_distance(neighbour.key, center) < @squared_distance(key, center)
+    })
 }
 
 spec fn Grid.is_in_cell(self, key: K, cell: Cell) -> Bool {

@@ -3,13 +3,22 @@
 // The search goes outward in rings of tiles, and takes each ring's tiles nearest first. It stops at
 // the first that's too far away to have an item for the shortlist.
 
+part proofs/nearest
+
 import ./arena { Id }
-import ./axis { Short }
+import ./axis { Short, Span }
 import ./directory { TileIndex }
-import ./plane { Point }
+import ./distinct { is_distinct }
+import ./layout
+import ./plane { Plane, Point }
 import ./points { Points }
-import ./shortlist { Candidate, Count, Shortlist }
-import ./tile { Address, Spot, x_of, y_of }
+import ./scene { Scene, scene_is_valid, scene_of }
+import ./shortlist { Candidate, Count, Shortlist, have_distinct_ids, is_in_order }
+import ./tile { Address, Member, Spot, x_of, y_of }
+import ./tiles { are_tiles_in }
+
+// What the user's test has said of each item that it was asked about.
+pub type Answers = ProofOnly<SpecMap<Id, Bool>>
 
 // A tile that's waiting to be searched, and the squared distance of its nearest point.
 data Lead { tile: TileIndex, distance: i128 }
@@ -22,28 +31,42 @@ internal fn find<K: Key + Owned + Copy, E>(
   center: Point,
   count: Count,
   radius: Int,
-  accepts: fn(Id) -> Bool fails E,
+  edit answers: Answers,
+  accepts: fn(K) -> Bool fails E,
 ) -> List<Candidate> fails E {
   proved require points.is_valid(), points.plane.is_wrapped(center), radius >= 0
+  proved require every id: Id { not answers.has(id) }
+  spec view = scene_of(points, center, radius)
+  claim never panics
+  claim terminates
+  claim if succeeds { are_nearest(result, view, count, answers) }
+  claim if succeeds { were_given(answers, old answers, points.items.keys, accepts) }
 
+  proof scene_is_valid(points, center, radius)
   var best = Shortlist.new(count, i128(radius) * radius)
   var searched: i128 = -1, wanted = min(points.plane.x.cell_size, radius)
   while searched < best.limit {
-    invariant wanted >= 0
+    invariant 0 <= wanted <= radius and (wanted > 0 or radius == 0)
+    invariant searched < wanted * wanted or searched == radius * radius
+    invariant best.count == count and has_judged(best, view, answers)
+    invariant has_searched_out_to(searched, view, best.limit, answers)
+    invariant were_given(answers, old answers, points.items.keys, accepts)
+    decreases radius * radius - searched
 
-    (reach, tiles) = tiles_out_to(points, center, wanted, radius)
+    (reach, tiles) = tiles_out_to(points, center, wanted, radius, proof_only(view))
     outer = i128(reach) * reach
-    var ring =
-      Heap.of(leads_between(points, center, tiles, searched, min(outer, best.limit)), is_nearer)
-    while ring.pop(is_nearer) is some(lead) and lead.distance <= best.limit {
-      search_tile(points, center, lead.tile, edit best, accepts)
-    }
-
+    leads = leads_between(points, center, tiles, searched, min(outer, best.limit), proof_only(view))
+    spec (ring, was, limit) = (leads, answers, best.limit)
+    proof ring_is_new(view, leads, tiles, searched, min(outer, limit), limit, was)
+    search_ring(points, center, leads, edit best, edit answers, proof_only(view), accepts)
+    proof ring_is_done(view, ring, tiles, searched, outer, limit, was, best.limit, answers)
     searched = outer
     wanted = Int(min(i128(reach) * 2, radius))
   }
 
+  spec unsorted = best
   best.finish()
+  proof search_is_done(view, best, unsorted, searched, answers)
   best.kept
 }
 
@@ -55,21 +78,28 @@ fn tiles_out_to<K: Key + Owned + Copy>(
   center: Point,
   wanted: Int,
   radius: Int,
+  view: ProofOnly<Scene>,
 ) -> (Int, List<TileIndex>) {
-  proved require points.tiles.is_valid(), points.plane.is_wrapped(center), wanted >= 0, radius >= 0
+  proved require is_view_of(view, points, center), wanted >= 0, radius >= 0
+  claim never panics
   claim result.0 == wanted or result.0 == radius
+  claim has_tiles_within(result.1, view, result.0 * result.0)
 
   columns = points.plane.x.tiles_near(center.x, wanted)
   rows = points.plane.y.tiles_near(center.y, wanted)
 
   // The blank tile isn't counted, or the square would never be large enough in a world that's full.
   if columns.size().checked_mul(rows.size()) is some(area) and area < points.tiles.all.size - 1 {
-    return (wanted, points.tiles.find(columns, rows))
+    near = points.tiles.find(columns, rows)
+    proof square_has_tiles(view, near, columns, rows, wanted)
+    return (wanted, near)
   }
 
   all_columns = points.plane.x.tiles_near(center.x, radius)
   all_rows = points.plane.y.tiles_near(center.y, radius)
-  (radius, points.tiles.find(all_columns, all_rows))
+  all = points.tiles.find(all_columns, all_rows)
+  proof square_has_tiles(view, all, all_columns, all_rows, radius)
+  (radius, all)
 }
 
 // Returns those of some tiles whose squared distance is over `inner` and at most `outer`.
@@ -79,20 +109,93 @@ fn leads_between<K: Key + Owned + Copy>(
   tiles: [TileIndex],
   inner: i128,
   outer: i128,
+  view: ProofOnly<Scene>,
 ) -> List<Lead> {
+  proved require is_view_of(view, points, center), are_stored(tiles, view)
+  proved require outer <= Int.max_value() * Int.max_value()
+  claim never panics
+  claim are_leads_between(result, view, tiles, inner, outer)
+
   var leads = List<Lead>()
-  for tile in tiles {
+  for done, tile in tiles {
+    invariant are_leads_between(leads, view, tiles[..done], inner, outer)
+
+    proof tile_is_in_world(view, tile)
     address = points.tiles.all[tile].address
     nearest = Point {
       x: points.plane.x.nearest_in_tile(center.x, address.column),
       y: points.plane.y.nearest_in_tile(center.y, address.row),
     }
 
+    prove distance_of_tile(tile, view) == points.plane.squared_distance(center, nearest)
     distance = points.plane.squared_gap(center, nearest) else continue
     if inner < distance <= outer { leads.push(Lead { tile, distance }) }
   }
 
   leads
+}
+
+// Searches some tiles, nearest first, until the rest are too far away.
+fn search_ring<K: Key + Owned + Copy, E>(
+  points: Points<K>,
+  center: Point,
+  take leads: List<Lead>,
+  edit best: Shortlist,
+  edit answers: Answers,
+  view: ProofOnly<Scene>,
+  accepts: fn(K) -> Bool fails E,
+) fails E {
+  proved require is_view_of(view, points, center), has_judged(best, view, answers)
+  proved require are_waiting(leads, view, answers)
+  claim never panics
+  claim terminates
+  claim if succeeds {
+    has_judged(best, view, answers)
+      and best.count == old best.count
+      and best.limit <= old best.limit
+  }
+
+  claim if succeeds {
+    has_followed(old leads, [], view, best.limit, answers, old answers)
+  }
+
+  claim if succeeds { were_given(answers, old answers, points.items.keys, accepts) }
+
+  var ring = Heap.of(leads, is_nearer)
+  proof ring_starts(view, old leads, ring.items(), best.limit, answers)
+  loop {
+    invariant has_judged(best, view, answers)
+      and best.count == old best.count
+      and best.limit <= old best.limit
+    invariant is_heap(ring.items(), is_nearer) and are_waiting(ring.items(), view, answers)
+    invariant has_followed(old leads, ring.items(), view, best.limit, answers, old answers)
+    invariant were_given(answers, old answers, points.items.keys, accepts)
+
+    decreases ring.size
+
+    spec (waiting, was, limit) = (ring.items(), answers, best.limit)
+    lead = ring.pop(is_nearer) else return
+    if lead.distance > best.limit {
+      proof rest_are_too_far(view, old leads, waiting, limit, answers, old answers)
+      return
+    }
+
+    prove waiting.has(lead)
+    proof lead_is_new(view, waiting, lead, answers)
+    search_tile(points, center, lead.tile, edit best, edit answers, view, accepts)
+    proof lead_is_done(
+      view,
+      old leads,
+      waiting,
+      ring.items(),
+      lead,
+      limit,
+      best.limit,
+      old answers,
+      was,
+      answers,
+    )
+  }
 }
 
 // Adds each of a tile's items that's near enough and is accepted.
@@ -101,23 +204,78 @@ fn search_tile<K: Key + Owned + Copy, E>(
   center: Point,
   index: TileIndex,
   edit best: Shortlist,
-  accepts: fn(Id) -> Bool fails E,
+  edit answers: Answers,
+  view: ProofOnly<Scene>,
+  accepts: fn(K) -> Bool fails E,
 ) fails E {
-  proved require points.is_sound()
+  proved require is_view_of(view, points, center), has_judged(best, view, answers)
+  proved require are_stored([index], view), is_unasked(index, view, answers)
+  claim never panics
+  claim terminates
+  claim if succeeds {
+    has_judged(best, view, answers)
+      and best.count == old best.count
+      and best.limit <= old best.limit
+  }
+
+  claim if succeeds {
+    has_searched(index, view.tiles[index].size, view, best.limit, answers, old answers)
+  }
+
+  claim if succeeds { were_given(answers, old answers, points.items.keys, accepts) }
 
   tile = points.tiles.all[index]
+  proof tile_is_in_world(view, index)
   origin = origin_for(points, center, tile.address)
   for slot, spot in points.arena.spots[tile.start..tile.start + tile.size] {
+    invariant has_judged(best, view, answers)
+      and best.count == old best.count
+      and best.limit <= old best.limit
+    invariant has_searched(index, slot, view, best.limit, answers, old answers)
+    invariant were_given(answers, old answers, points.items.keys, accepts)
+
+    spec member = tile.members[slot]
+    spec (before, was) = (best, answers)
+    proof view.has_member(index, slot)
+    proof slot_is_next(view, index, slot, best.limit, answers, old answers)
+
     // Most of a crowd is too far away, and its spots show that at little cost.
+    proof if origin is some(from) {
+      spot_is_exact(from, view.plane, center, tile.address, member)
+    }
+
     if origin is some(from) and from.squared_gap(spot) > best.limit { continue }
     position = points.position_in(tile, slot)
+    prove distance_of(member.id, view) == points.plane.squared_distance(center, position)
     distance = points.plane.squared_gap(center, position) else continue
     if distance > best.limit { continue }
     id = points.arena.ids[tile.start + slot]
-    if accepts(id) {
-      best.add(Candidate { id, offset: points.plane.offset(center, position), distance })
+    proof item_is_in_range(view, id)
+    if ask(points.items.keys, id, edit answers, view, accepts) {
+      candidate = Candidate { id, offset: points.plane.offset(center, position), distance }
+      best.add(candidate)
+      proof accepting(view, best, before, candidate, was)
+    } else {
+      proof refusing(view, best, id, was)
     }
+
+    proof slot_is_done(view, index, slot, before.limit, best.limit, old answers, was, answers)
   }
+}
+
+// The only call of the user's test. It's about an item that's in range and hasn't been asked about.
+inline fn ask<K: Key + Owned + Copy, E>(
+  keys: [K],
+  id: Id,
+  edit answers: Answers,
+  view: ProofOnly<Scene>,
+  accepts: fn(K) -> Bool fails E,
+) -> Bool fails E {
+  proved require id < keys.size, view.is_near(id), not answers.has(id)
+
+  is_accepted = accepts(keys[id])
+  answers = proof_only(answers.with_entry(id, is_accepted))
+  is_accepted
 }
 
 // The center, measured as a tile's spots are.
@@ -129,6 +287,14 @@ fn origin_for<K: Key + Owned + Copy>(
   center: Point,
   address: Address,
 ) -> Origin? {
+  proved require points.plane.is_wrapped(center),
+    points.plane.x.has_tile(address.column),
+    points.plane.y.has_tile(address.row)
+  claim never panics
+  claim if result is some(origin) {
+    points.shift == 0 and origin.measures(points.plane, center, address)
+  }
+
   if not points.has_exact_spots() { return none }
   Origin {
     x: try points.plane.x.short_way_from(address.column, center.x),
