@@ -1,7 +1,7 @@
 // Laws about several calls, which also have the package's claims proved for Text keys. This file
 // has no "pub module" line, so the package's users can't import it.
 
-import ./spatialgrid { Grid, Point }
+import ./spatialgrid { Grid, Neighbour, Point }
 import ./src/distinct { is_distinct }
 import ./src/visits { visits }
 
@@ -72,4 +72,84 @@ pub fn each_within_visits_what_is_within(
       and (every key: Text { seen.keys.has(key) == near.has(key) })
       and seen.has_offsets(grid, center)
   )
+}
+
+// Two grids with the same items in the same world have the same nearest, whatever their cell sizes
+// and the calls that made them. The test can be any at all, since `chosen` can have any keys.
+pub fn nearest_depends_only_on_positions(
+  a: Grid<Text>,
+  b: Grid<Text>,
+  center: Point,
+  count: Int,
+  radius: Int,
+  chosen: Set<Text>,
+) -> ProofOnly<Bool> {
+  proved require a.has_same_items_as(b)
+  claim never panics
+  claim result
+
+  in_a = a.nearest(center, count, radius, key => chosen.has(key))
+  in_b = b.nearest(center, count, radius, key => chosen.has(key))
+  prove every key: Text {
+    a.squared_distance(key, center) == b.squared_distance(key, center)
+      and a.is_near(key, center, radius) == b.is_near(key, center, radius)
+  }
+
+  prove every one in in_a { lists(in_b, one.key) } by {
+    none_is_missed(a, in_a, in_b, center, count, one)
+  }
+
+  prove every one in in_b { lists(in_a, one.key) } by {
+    none_is_missed(b, in_b, in_a, center, count, one)
+  }
+
+  proof_only(every key: Text { lists(in_a, key) == lists(in_b, key) })
+}
+
+spec fn lists(found: [Neighbour<Text>], key: Text) -> Bool {
+  any neighbour in found { neighbour.key == key }
+}
+
+// If `theirs` lacked an item, it would have `count` nearer ones, which `ours` would have too.
+proof fn none_is_missed(
+  grid: Grid<Text>,
+  ours: [Neighbour<Text>],
+  theirs: [Neighbour<Text>],
+  center: Point,
+  count: Int,
+  one: Neighbour<Text>,
+) {
+  require grid.are_ranked(ours, center, count), grid.are_ranked(theirs, center, count)
+  require ours.has(one), grid.is_accounted_for(one.key, theirs, center, count)
+  require every other in theirs { grid.is_accounted_for(other.key, ours, center, count) }
+  claim lists(theirs, one.key)
+
+  if not lists(theirs, one.key) {
+    before_last = ours[..min(ours.size, count - 1)].map(neighbour => neighbour.key)
+    prove every other in theirs { lists(ours, other.key) }
+    prove every i in count - 1..ours.size {
+      grid.squared_distance(one.key, center) <= grid.squared_distance(ours[i].key, center)
+    }
+
+    prove every other in theirs { before_last.has(other.key) }
+    pigeonhole(theirs, other => other.key, before_last)
+  }
+}
+
+// A bird that looks for its nearest other isn't given itself, nor left alone if another is in
+// range.
+pub fn a_search_finds_someone_else(
+  grid: Grid<Text>,
+  me: Text,
+  other: Text,
+  center: Point,
+  radius: Int,
+) -> Bool {
+  claim never panics
+  claim terminates
+  claim result
+
+  if other == me or not grid.within(center, radius).has(other) { return true }
+  found = grid.nearest(center, 1, radius, key => key != me)
+  not found.is_empty() and found.all(neighbour => neighbour.key != me)
 }

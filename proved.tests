@@ -30,6 +30,7 @@ test "the laws hold in any small grid" (
 
     expect an_item_is_found_where_it_was_put(edit grid, key, item.point(), radius)
     expect nearness_is_mutual(grid, key, previous, radius)
+    expect a_search_finds_someone_else(grid, key, previous, item.point(), radius)
     expect visits(grid, item.point(), radius).keys == grid.within(item.point(), radius)
     previous = key
   }

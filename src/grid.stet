@@ -355,6 +355,13 @@ pub spec fn Grid.is_same_apart_from(self, key: K, other: Grid<K>) -> Bool {
     and every rest: K { rest == key or @position(rest) == other.position(rest) }
 }
 
+// Whether two grids wrap alike and agree on where every item is. Their cells may differ.
+pub spec fn Grid.has_same_items_as(self, other: Grid<K>) -> Bool {
+  @points.plane.x.period == other.points.plane.x.period
+    and @points.plane.y.period == other.points.plane.y.period
+    and every key: K { @position(key) == other.position(key) }
+}
+
 // Whether there's an item with this key, at most `radius` from `center`.
 pub spec fn Grid.is_near(self, key: K, center: Point, radius: Int) -> Bool {
   // This is `@position(key)`. But if it called that, a user's claim about `within` could only be
