@@ -41,4 +41,7 @@ prove 'if floor.is_near(key, at, 5) { result }' 'floor.has(key)'
 prove 'if floor.is_offset(key, at, at) { result }' 'floor.position(key) is not none'
 prove 'if floor.has(key) { result }' 'floor.occupied_cells() > 0'
 prove 'never panics' 'var seen = false; floor.each_within(at, 5, (_, _) => { seen = true }); seen'
+prove 'if result { floor.is_near(key, at, 5) }' 'floor.nearest(at, 3, 5).any(one => one.key == key)'
+prove 'if floor.is_near(key, at, 5) { result }' 'not floor.nearest(at, 1, 5, one => one == key).is_empty()'
+prove 'never panics' 'floor.nearest(at, 7, accepts: other => other != key).is_empty()'
 exit $status

@@ -248,9 +248,36 @@ proof fn tiles_come_first(view: Scene) {
   prove every id, home in view.homes {
     0 <= distance_of_tile(home.tile, view) <= distance_of(id, view)
   } by {
-    axis.none_is_closer(view.plane.x, view.center.x, view.positions[id].x)
-    axis.none_is_closer(view.plane.y, view.center.y, view.positions[id].y)
+    tile_comes_first(view, home.tile, view.positions[id])
   }
+}
+
+proof fn tile_comes_first(view: Scene, index: Int, position: Point) {
+  require 0 <= index < view.tiles.size,
+    view.plane.is_wrapped(view.center),
+    view.plane.is_wrapped(position)
+  require layout.is_address_of(view.tiles[index].address, view.plane, position)
+  claim 0 <= distance_of_tile(index, view) <= view.plane.squared_distance(view.center, position)
+
+  axis.none_is_closer(view.plane.x, view.center.x, position.x)
+  axis.none_is_closer(view.plane.y, view.center.y, position.y)
+
+  // A user's program has none of our saved proofs, and needs these steps to find its own.
+  unfold distance_of_tile(index, view)
+  unfold view.plane.squared_distance(view.center, position)
+  squares_grow(
+    view.plane.x.distance_to_tile(view.center.x, view.tiles[index].address.column),
+    view.plane.x.distance(view.center.x, position.x),
+  )
+  squares_grow(
+    view.plane.y.distance_to_tile(view.center.y, view.tiles[index].address.row),
+    view.plane.y.distance(view.center.y, position.y),
+  )
+}
+
+proof fn squares_grow(low: Int, high: Int) {
+  require 0 <= low <= high
+  claim 0 <= low * low <= high * high
 }
 
 proof fn square_has_tiles(view: Scene, tiles: [TileIndex], columns: Span, rows: Span, reach: Int) {
@@ -292,6 +319,19 @@ proof fn spot_is_exact(
 ) {
   require origin.measures(plane, center, address), layout.belongs(member, plane, 0, address)
   claim origin.squared_gap(member.spot) == plane.squared_distance(center, member.position)
+
+  // A user's program has none of our saved proofs, and needs these steps to find its own.
+  position = member.position
+  prove x_of(member.spot) == plane.x.in_tile(position.x)
+    and y_of(member.spot) == plane.y.in_tile(position.y)
+  prove plane.is_wrapped(position) and layout.is_address_of(address, plane, position)
+  squares_agree(x_of(member.spot) - origin.x, plane.x.distance(center.x, position.x))
+  squares_agree(y_of(member.spot) - origin.y, plane.y.distance(center.y, position.y))
+}
+
+proof fn squares_agree(step: Int, distance: Int) {
+  require distance == step or distance == -step
+  claim step * step == distance * distance
 }
 
 proof fn item_is_in_range(view: Scene, id: Int) {
