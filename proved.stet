@@ -126,11 +126,8 @@ proof fn none_is_missed(
 
   if not lists(theirs, one.key) {
     before_last = ours[..min(ours.size, count - 1)].map(neighbour => neighbour.key)
-    prove every other in theirs { lists(ours, other.key) }
-    prove every i in count - 1..ours.size {
-      grid.squared_distance(one.key, center) <= grid.squared_distance(ours[i].key, center)
-    }
 
+    // Each of theirs is nearer than that item, so it's among our first `count - 1`.
     prove every other in theirs { before_last.has(other.key) }
     pigeonhole(theirs, other => other.key, before_last)
   }

@@ -342,7 +342,6 @@ proof fn Grid.has_named_nearest(
     @points.has_member(key)
     id = member_at(@points.tiles.all, @points.homes[key]).id
     prove view.is_near(id) and not nearest.has_id(found, id)
-    prove answers.get(id) == false
   }
 }
 

@@ -108,18 +108,11 @@ inline fn insert_in_order(edit kept: List<Candidate>, candidate: Candidate) {
   var at = kept.size
   kept.push(candidate)
   while at > 0 and kept[at - 1].distance > candidate.distance {
-    invariant 0 <= at < kept.size == old kept.size + 1
-    invariant every i in 0..at { kept[i] == (old kept)[i] }
-    invariant every i in at + 1..kept.size {
-      kept[i] == (old kept)[i - 1] and kept[i].distance > candidate.distance
-    }
-
     kept[at] = kept[at - 1]
     at -= 1
   }
 
   kept[at] = candidate
-  prove kept == (old kept)[..at] + [candidate] + (old kept)[at..]
 }
 
 fn Shortlist.sort(edit self) {
@@ -143,12 +136,7 @@ inline fn Shortlist.trim(edit self) {
   last = @kept.get(@count - 1) else return
   @limit = last.distance
   var size = @kept.size
-  while @kept[size - 1].distance > @limit {
-    invariant @count <= size <= @kept.size
-      and every i in size..@kept.size { @kept[i].distance > @limit }
-
-    size -= 1
-  }
+  while @kept[size - 1].distance > @limit { size -= 1 }
 
   @kept.truncate(size)
 }

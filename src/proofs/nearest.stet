@@ -231,10 +231,6 @@ proof fn tile_is_in_world(view: Scene, index: Int) {
   claim view.plane.x.has_tile(tile.address.column) and view.plane.y.has_tile(tile.address.row)
 
   view.has_member(index, 0)
-  position = tile.members[0].position
-  prove view.plane.is_wrapped(position) and layout.is_address_of(tile.address, view.plane, position)
-  axis.tiles_do_not_overlap(view.plane.x, position.x, tile.address.column)
-  axis.tiles_do_not_overlap(view.plane.y, position.y, tile.address.row)
 }
 
 // No item is nearer than its tile is.
@@ -244,7 +240,6 @@ proof fn tiles_come_first(view: Scene) {
     0 <= distance_of_tile(home.tile, view) <= distance_of(id, view)
   }
 
-  view.has_homes()
   prove every id, home in view.homes {
     0 <= distance_of_tile(home.tile, view) <= distance_of(id, view)
   } by {
@@ -264,7 +259,6 @@ proof fn tile_comes_first(view: Scene, index: Int, position: Point) {
 
   // A user's program has none of our saved proofs, and needs these steps to find its own.
   unfold distance_of_tile(index, view)
-  unfold view.plane.squared_distance(view.center, position)
   squares_grow(
     view.plane.x.distance_to_tile(view.center.x, view.tiles[index].address.column),
     view.plane.x.distance(view.center.x, position.x),
@@ -293,8 +287,6 @@ proof fn square_has_tiles(view: Scene, tiles: [TileIndex], columns: Span, rows: 
   } by {
     view.has_member(index, 0)
     position = tile.members[0].position
-    prove view.plane.is_wrapped(position)
-      and layout.is_address_of(tile.address, view.plane, position)
     axis.none_is_closer(view.plane.x, view.center.x, position.x)
     axis.none_is_closer(view.plane.y, view.center.y, position.y)
     prove view.plane.x.distance_to_tile(view.center.x, tile.address.column) <= reach
@@ -322,9 +314,6 @@ proof fn spot_is_exact(
 
   // A user's program has none of our saved proofs, and needs these steps to find its own.
   position = member.position
-  prove x_of(member.spot) == plane.x.in_tile(position.x)
-    and y_of(member.spot) == plane.y.in_tile(position.y)
-  prove plane.is_wrapped(position) and layout.is_address_of(address, plane, position)
   squares_agree(x_of(member.spot) - origin.x, plane.x.distance(center.x, position.x))
   squares_agree(y_of(member.spot) - origin.y, plane.y.distance(center.y, position.y))
 }
@@ -360,9 +349,6 @@ proof fn accepting(
   prove candidate.distance > best.limit or best.kept.has(candidate)
   prove every other in before.kept { other.distance > best.limit or best.kept.has(other) }
   prove every other in best.kept { other == candidate or before.kept.has(other) }
-  prove every id: Id {
-    if has_id(before.kept, id) and distance_of(id, view) <= best.limit { has_id(best.kept, id) }
-  }
 }
 
 proof fn refusing(view: Scene, best: Shortlist, id: Id, answers: SpecMap<Id, Bool>) {
@@ -418,9 +404,6 @@ proof fn ring_starts(
   require are_waiting(leads, view, answers), is_permutation(heap, leads)
   claim are_waiting(heap, view, answers)
     and has_followed(leads, heap, view, limit, answers, answers)
-
-  permutation_distinct(heap, leads, lead => lead.tile)
-  permutation_has_same_items(heap, leads)
 }
 
 proof fn lead_is_new(view: Scene, waiting: [Lead], lead: Lead, answers: SpecMap<Id, Bool>) {
@@ -445,12 +428,6 @@ proof fn lead_is_done(
   require has_followed(leads, waiting, view, old_limit, before, first)
   require has_searched(lead.tile, view.tiles[lead.tile].size, view, limit, answers, before)
   claim are_waiting(rest, view, answers) and has_followed(leads, rest, view, limit, answers, first)
-
-  view.has_homes()
-  permutation_distinct(rest + [lead], waiting, one => one.tile)
-  permutation_has_same_items(rest + [lead], waiting)
-  prove waiting.has(lead) and every other in rest { waiting.has(other) and other.tile != lead.tile }
-  prove every other in waiting { other == lead or rest.has(other) }
 }
 
 proof fn rest_are_too_far(
