@@ -90,41 +90,43 @@ These are two whole programs, counting their own time and memory as well as the 
 | bench/flock.stet | 100,000 birds each visit 10 to 40 neighbours and move, for 100 frames | 2.3 s | 10 MB |
 | bench/warehouse.stet | 5,000 named robots each move and list those nearby, for 5,000 ticks | 2.2 s | 2.2 MB |
 
-`nearest` goes outward through the tiles, and stops soon after its last item, so a generous radius costs nothing. Once it would have to look in as many places as there are stored tiles, it goes through those instead, and only measures the items of the nearest. These times are from bench/nearest.stet, for a bird's eight nearest others among 100,000, in cells of 1,000. "By hand" starts with a radius of one cell, doubles it until there are enough, and sorts. That's still quicker where a radius of one cell happens to find about as many as you want.
+`nearest` goes outward through the tiles, and stops soon after its last item, so a generous radius costs nothing. Once it would have to look in as many places as there are stored tiles, it goes through those instead, and only measures the items of the nearest. If it has to visit them all, as when the test turns down every key, it puts them all in order of distance, which took 6 s for 5,000,000 tiles. These times are from bench/nearest.stet, for a bird's eight nearest others among 100,000, in cells of 1,000. "By hand" starts with a radius of one cell, doubles it until there are enough, and sorts. That's still quicker where a radius of one cell happens to find about as many as you want.
 
 | The bird | To a cell | `nearest` | By hand |
 |-|-:|-:|-:|
-| In a sparse flock | 0.1 | 4.7 µs | 5.0 µs |
-| In a middling flock | 3 | 1.2 µs | 0.8 µs |
-| In a dense flock | 100 | 4.5 µs | 5.2 µs |
-| A straggler, 10,000 cells from the sparse flock | 0.1 | 3,000 µs | 6,000 µs |
-| A straggler, as far from the middling flock | 3 | 240 µs | 4,400 µs |
-| A straggler, as far from the dense flock | 100 | 27 µs | 3,200 µs |
+| In a sparse flock | 0.1 | 6.2 µs | 6.3 µs |
+| In a middling flock | 3 | 1.1 µs | 0.8 µs |
+| In a dense flock | 100 | 3.2 µs | 6.9 µs |
+| A straggler, 10,000 cells from the sparse flock | 0.1 | 3,300 µs | 7,700 µs |
+| A straggler, as far from the middling flock | 3 | 310 µs | 5,500 µs |
+| A straggler, as far from the dense flock | 100 | 15 µs | 4,700 µs |
 
 ## What's proved
 These hold for any grid, whatever its cell size, its world and the calls that made it, and for any position and radius. They're about the code that really runs, fast paths included. The claims are in src/grid.stet and proved.stet.
 - `within` returns exactly the items whose distance is at most the radius, and none of them twice.
 - On an axis that wraps, that distance is the shortest way round.
 - `each_within` visits those same keys, once each. Each offset is the shortest step to its item, and halfway round it's the one that doesn't cross the edge.
+- `nearest` returns only items that are within the radius and accepted, nearest first, once each and with those same offsets. It goes past `count` only with items that tie with the last. It leaves a candidate out only if it returns at least `count`, all of them strictly nearer.
+- Two grids that wrap alike and have the same items in the same places give the same nearest items, whatever their cell sizes and the calls that made them.
 - `insert`, `move` and `remove` change their own item as asked, leave every other where it was, and keep `size` right. They fail, or return none, just when the table above says, and then change nothing.
 - After a move, every position and any radius query's items are the same as after removing the item and inserting it again.
 - A radius query at the spot where an item was put finds it, and if one item is within a radius of another, the reverse is true too.
-- `new`, `insert`, `move`, `remove`, `position`, `wrap` and `within` always end, and never panic, short of running out of memory or inserting more than `max_size` items.
+- `new`, `insert`, `move`, `remove`, `position`, `wrap`, `within` and `nearest` always end, and never panic, short of running out of memory or inserting more than `max_size` items.
 - `occupied_cells` is the number of cells that hold an item.
 - Only a tile that holds an item has an entry in the hash table. With n items there are at most 4n + 9 tiles, 32n + 73 slots in that table and 3n + 34 entries for items, however far apart they are and however many there once were.
 - A new grid is empty, and has the cells and the wrapping that it was asked for. `wrap` returns the same spot, inside the world, and `has` agrees with `position`.
 
 Where the proofs stop:
-- Nothing is proved about what `nearest` returns, or that it ends and never panics.
 - The calls are proved with Int keys and with Text keys, `each_within` and the laws in proved.stet only with Text keys, and the facts about tiles, slots and entries with Int keys. The code is the same for other keys, but they're only tested.
 - `each_within` is proved with a `visit` that lists what it's given, and never fails.
+- `nearest` is proved with a test that looks a Text key up in any set, and with one that turns down a single Int key. Tests that fail or change something are only tested, and one that panics or never ends takes the search with it.
 - The limits on tiles, slots and entries count the lengths of those lists, and not their spare capacity or the rest of the grid.
 - The proofs assume that the standard library keeps its claims, as when it sorts a list.
 
-To rule out a panic in your own code that uses a grid, write `claim never panics` on that function. `must not panic` refuses the grid's calls, since it doesn't take their claims into account. `nearest` doesn't make that claim yet.
+To rule out a panic in your own code that uses a grid, write `claim never panics` on that function. `must not panic` refuses the grid's calls, since it doesn't take their claims into account.
 
 ## What's only tested
-- That `nearest` returns the right items, in order and with their offsets, and asks its test at most once about each item in range and never about another (tests/nearest.tests and tests/model.tests).
+- That `nearest` stops when its test fails, and asks it at most once about each item in range and never about another (tests/nearest.tests and tests/model.tests). The last two are proved of `ask` in src/nearest.stet, but nothing proves that the test is only called from there.
 - That `nearest` takes at most twice the work with 100 times the items beyond its last, with a huge radius or count, or from a million times as far away, and at most twice as much for each item when 100 times as many tie. test/costs.py counts that work.
 - That spare capacity is given back as items leave, and that items which roam don't use up more. test/costs.py measures the bytes that a grid really holds.
 - That a small query takes at most twice the work in a grid of 100 times the items, on each of its paths, and so does a move in a cell that's 100 times as crowded. Nor does a huge query's work grow with its radius. test/costs.py counts that work.
@@ -136,4 +138,4 @@ To rule out a panic in your own code that uses a grid, write `claim never panics
 Every answer is also compared with a model that checks each item, on grids that are built by generated calls (tests/model.tests). How long a call takes is only measured, by the benchmarks.
 
 ## Changing it
-The proofs work from a model that a build drops: each tile lists its `members`, and `Items.model` says where each key is. `Points.is_valid` ties those to what's really stored, and each change has to keep it (src/index.stet and src/layout.stet have the lemmas). A query notes its visits in a log, and src/scene.stet shows that the log has the right items. `stet prove` takes about ten minutes from nothing, so name the function that you're working on. After changing a claim or a lemma, run slow/user_claims.sh, since a proof that passes here can still fail in a user's program.
+The proofs work from a model that a build drops: each tile lists its `members`, and `Items.model` says where each key is. `Points.is_valid` ties those to what's really stored, and each change has to keep it (src/index.stet and src/layout.stet have the lemmas). A query notes its visits in a log, and src/scene.stet shows that the log has the right items. A search for the nearest notes its test's answers instead, and src/proofs/nearest.stet shows that each item is either asked about or too far away. `stet prove` takes about ten minutes from nothing, so name the function that you're working on. After changing a claim or a lemma, run slow/user_claims.sh, since a proof that passes here can still fail in a user's program.
