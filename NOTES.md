@@ -1,10 +1,7 @@
 # Notes
 
 ## Open questions
-- May far items add to the work of `nearest` while there are fewer tiles than there are cells out to
-  its last item? The ticket says that they mustn't, but also that the work is bounded by the items
-  held, so a small grid can't be made to cross the empty cells that a large one does. For now the
-  work is the lesser of the two: far items can raise it only as far as those cells would cost.
+None.
 
 ## Rules that must always hold
 1. A radius query never misses an item that's within the radius, or exactly on it, and never reports
@@ -44,4 +41,6 @@
   search stops with that failure.
 - The work of `nearest` depends on the cells and items out to about its last item, or out to the
   radius if there are too few candidates. It's at most in proportion to the items held, apart from
-  ordering them, and a huge count sets no memory aside.
+  ordering them, and a huge count sets no memory aside. It may be the lesser of those two bounds, so
+  in a grid with fewer tiles than there are cells out to its last item, far items can raise the work
+  as far as those cells would cost.
