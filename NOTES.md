@@ -1,12 +1,18 @@
 # Notes
 
 ## Open questions
-None.
+- Should a rectangle that goes all the way round the world give an item once for each lap? "Wherever
+  the rectangle covers an item" can be read that way, but rule 2 forbids it, and a huge rectangle in
+  a small world would break rule 7. For now each item comes once, with its lowest offset on each
+  axis, and a viewer adds the world's length to draw it again.
+- May a rectangle's work include the items in the cells just beside it? The ticket names only the
+  cells that it covers. But a tile keeps the items of two by two cells together, and keeping them
+  apart would slow the other calls. For now it reads all of each tile that it touches.
 
 ## Rules that must always hold
 1. A radius query never misses an item that's within the radius, or exactly on it, and never reports
    one that's farther, whatever the cell size.
-2. A query reports no item twice, even if its radius goes round the world.
+2. A query reports no item twice, even if its radius or its rectangle goes round the world.
 3. On an axis that wraps, distance is measured the shortest way round.
 4. An item stays where I last put it until I move or remove it, and moving it gives the same answers
    as removing it and inserting it again.
@@ -15,13 +21,17 @@ None.
    it's given back as they leave.
 6. Inserting, moving or removing an item takes expected amortised constant time, whatever the cell
    size and the order of the earlier calls, and however crowded its cell is.
-7. A huge query doesn't hang: its work is bounded by what the grid holds, and not by its radius.
+7. A huge query doesn't hang: its work is bounded by what the grid holds, and not by its radius or
+   its rectangle's size.
 8. The nearest items are exactly those that checking every item's distance would give, nearest first
    and each once. No candidate that's left out is as near as one that's returned.
 9. Which items are nearest depends only on where the items are now and on what's asked, and never on
    the cell size or on the calls that put them there.
 10. A search for the nearest doesn't hang, however empty the world is and however large the radius
     or the count.
+11. A rectangle's answer misses no item that's inside it or on its edge, and has none that's outside
+    it, whatever the cell size.
+12. Stepping from a rectangle's corner by an item's offset leads to where that item is.
 
 ## Other rules
 - A radius query promises no order, before or after a move. Two answers are the same if they have
@@ -44,3 +54,11 @@ None.
   ordering them, and a huge count sets no memory aside. It may be the lesser of those two bounds, so
   in a grid with fewer tiles than there are cells out to its last item, far items can raise the work
   as far as those cells would cost.
+- A rectangle runs from its corner to that corner plus its width and height. On an axis that wraps it
+  carries on across the edge, and its corner may be outside the world. On one that doesn't, it may
+  reach past the end of Int, and covers nothing there.
+- A rectangle's offsets run from 0 to its width and height, so they needn't be the shortest way
+  round. Its items come in no promised order.
+- A width or height of zero makes a line or a point, and a negative one finds nothing.
+- A rectangle's work depends on the tiles that it touches and their items, and not on the circle
+  around it.
