@@ -215,6 +215,14 @@ pub proof fn step_is_shortest_from(axis: Axis, from: Int, wrapped: Int, to: Int)
   }
 }
 
+// Returns the shortest step forward from one wrapped coordinate to another, or none if there's no
+// such step of at most `length`.
+pub fn Axis.step_ahead(self, from: Int, to: Int, length: Int) -> Int? {
+  var step = i128(to) - from
+  if step < 0 and @period is some(period) { step += period }
+  if 0 <= step <= length { Int(step) } else { none }
+}
+
 // Whether a stretch of the axis comes within `radius` of a center, directly or across the edge.
 pub spec fn Axis.is_near(self, start: Int, length: Int, center: Int, radius: Int) -> Bool {
   lap = @period else 0
@@ -282,16 +290,31 @@ pub fn Axis.span(self, center: Int, radius: Int) -> Span {
     return @span_between(center.saturating_sub(radius), center.saturating_add(radius))
   }
 
-  everything = @span_between(0, period - 1)
-  if radius >= period / 2 { return everything }
+  if radius >= period / 2 { return @span_between(0, period - 1) }
 
   // The ends are wrapped as coordinates, and not as cells, since the last cell may be narrow.
   low = if radius <= center { center - radius } else { center - radius + period }
   high = if radius < period - center { center + radius } else { center - period + radius }
+  @span_round(low, high, period)
+}
+
+// Returns the cells that have a coordinate from 0 to `length` ahead of a wrapped start.
+pub fn Axis.span_ahead(self, start: Int, length: Int) -> Span {
+  require length >= 0
+
+  // No item can be past the end of Int, so the span stops there.
+  period = @period else return @span_between(start, start.saturating_add(length))
+  if length >= period { return @span_between(0, period - 1) }
+  end = if length < period - start { start + length } else { start - period + length }
+  @span_round(start, end, period)
+}
+
+// Returns the cells from one wrapped coordinate forward to another, across the edge if need be.
+inline fn Axis.span_round(self, low: Int, high: Int, period: Length) -> Span {
   if low <= high { return @span_between(low, high) }
 
   // The span crosses the edge. If its two ends are in one cell, that mustn't be counted twice.
-  if @cell_of(low) == @cell_of(high) { return everything }
+  if @cell_of(low) == @cell_of(high) { return @span_between(0, period - 1) }
   Span { ..@span_between(low, period - 1), wrapped: @cell_of(high) + 1 }
 }
 

@@ -21,6 +21,15 @@ test "halfway round, an offset doesn't cross the edge" {
   expect ring.offset(10, 60) == 50 and ring.offset(60, 10) == -50
 }
 
+test "a step ahead crosses the edge if it has to, and never goes back" {
+  expect ring.step_ahead(10, 90, 80) == 80 and ring.step_ahead(10, 90, 79) is none
+  expect ring.step_ahead(95, 5, 10) == 10 and ring.step_ahead(95, 5, 9) is none
+  expect ring.step_ahead(5, 5, each(0, 100, 1000)) == 0
+  expect line.step_ahead(95, 5, 1000) is none
+  expect line.step_ahead(Int.min_value(), -1, Int.max_value()) == Int.max_value()
+  expect line.step_ahead(Int.min_value(), each(0, Int.max_value()), Int.max_value()) is none
+}
+
 test "a gap can span all of Int" {
   expect line.gap(Int.min_value(), Int.max_value()) == 0xffff_ffff_ffff_ffff
 }
@@ -44,10 +53,25 @@ test "a span has just the cells and tiles that it reaches, once each, in every s
   }
 }
 
+test "a span ahead has just the cells that it reaches, once each, in every small world" {
+  for period in 1..=12 {
+    for cell_size in 1..=period + 1 {
+      axis = Axis { cell_size, period }
+      for start in 0..period {
+        for length in 0..=2 * period {
+          reached = List.filled_by(length + 1, i => (start + i) % period / cell_size)
+          expect cells_of(axis.span_ahead(start, length)) == Set.of(reached).keys().sorted()
+        }
+      }
+    }
+  }
+}
+
 test "a span stops at the ends of Int" {
   axis = Axis { cell_size: 1, period: none }
   expect cells_of(axis.span(Int.max_value(), 1)) == [Int.max_value() - 1, Int.max_value()]
   expect cells_of(axis.span(Int.min_value(), 1)) == [Int.min_value(), Int.min_value() + 1]
+  expect cells_of(axis.span_ahead(Int.max_value() - 1, 5)) == [Int.max_value() - 1, Int.max_value()]
 }
 
 test "no coordinate of a tile is nearer than its nearest, in every small world" {
