@@ -1,5 +1,5 @@
-// Tracks points that move in a plane, and finds those within a radius of any spot, or nearest to
-// it.
+// Tracks points that move in a plane, and finds those within a radius of any spot, those nearest
+// to it, or those in a rectangle.
 //
 // Coordinates are Ints, in whatever unit suits you, so no answer depends on rounding. Any Int will
 // do, and either axis may wrap around.
@@ -16,7 +16,8 @@ pub type Grid<K: Key + Owned + Copy> = grid.Grid<K>
 
 pub type Point = plane.Point
 
-// An item that `nearest` found: its `key`, and its `offset` from the center.
+// An item that `nearest` or `within_rectangle` found: its `key`, and its `offset` from the center
+// or the corner.
 pub type Neighbour<K: Key + Owned + Copy> = grid.Neighbour<K>
 
 // An Int of 1 or more. `Length.of(n)` checks one that comes from outside.

@@ -11,6 +11,7 @@ import ./nearest
 import ./occupancy
 import ./plane { Cell, Plane, Point }
 import ./points { Points, max_items }
+import ./rectangle
 import ./roster { Roster }
 import ./scene { scene_of }
 import ./search
@@ -28,7 +29,7 @@ KeyError is Shown {
   }
 }
 
-// An item that `nearest` found, and the shortest step to it from the center.
+// An item that was found, and the step to it from the center of `nearest` or a rectangle's corner.
 pub data Neighbour<K: Key + Owned + Copy> { key: K, offset: Point }
 
 pub type Grid<K: Key + Owned + Copy> { roster: Roster<K>, internal readonly points: Points<K> }
@@ -347,6 +348,17 @@ proof fn Grid.has_named_nearest(
 
 // The test that `nearest` uses if it's given none.
 pub fn accept_any<K: Key + Owned + Copy>(_key: K) -> Bool { true }
+
+// Returns each item that's inside a rectangle or on its edge, in no particular order, with its
+// offset from `corner`, which is the one with the lowest x and y. A negative width or height finds
+// nothing.
+//
+// If the rectangle goes all the way round the world, each item still comes once, with the lowest of
+// its offsets.
+pub fn Grid.within_rectangle(self, corner: Point, width: Int, height: Int) -> List<Neighbour<K>> {
+  if width < 0 or height < 0 { return [] }
+  rectangle.find(@points, @wrap(corner), width, height)
+}
 
 // Whether two grids have the same shape, and agree on where every other item is.
 pub spec fn Grid.is_same_apart_from(self, key: K, other: Grid<K>) -> Bool {
