@@ -109,10 +109,73 @@ fn check_nearest(grid: Grid<u8>, model: Model, search: Search) {
   }
 }
 
-type Step = insert(u8, Point) | move(u8, Point) | remove(u8) | query(Point, Int) | nearest(Search)
+data Rectangle { corner: Point, width: Int, height: Int }
+
+// Returns the lowest offset from 0 to `length` that leads from a side's start to a coordinate.
+fn offset_along(start: Int, length: Int, coordinate: Int, period: Length?) -> Int? {
+  direct = i128(coordinate) - start
+  offset = if period is some(lap) { direct.floor_mod(lap) } else { direct }
+  if 0 <= offset <= length { Int(offset) } else { none }
+}
+
+fn check_rectangle(grid: Grid<u8>, model: Model, rectangle: Rectangle) {
+  Rectangle { corner, width, height } = rectangle
+  expected = model.positions.filter_map((key, position) => {
+    x = try offset_along(corner.x, width, position.x, model.world.wrap_x)
+    y = try offset_along(corner.y, height, position.y, model.world.wrap_y)
+    (key, x, y)
+  })
+
+  found = grid.within_rectangle(corner, width, height)
+  expect found.map(item => (item.key, item.offset.x, item.offset.y)).sorted() == expected.sorted()
+}
+
+type Step =
+  | insert(u8, Point)
+  | move(u8, Point)
+  | remove(u8)
+  | query(Point, Int)
+  | nearest(Search)
+  | rectangle(Rectangle)
+
+// Returns a rectangle with two points at opposite corners, give or take one on each side.
+fn rectangle_between(a: Point, b: Point, edit rng: random.Rng) -> Rectangle {
+  low = Point { x: min(a.x, b.x), y: min(a.y, b.y) }
+  corner = shifted(low, rng.between(-1, 1), rng.between(-1, 1))
+  far = shifted(Point { x: max(a.x, b.x), y: max(a.y, b.y) }, -rng.below(2), -rng.below(2))
+  Rectangle {
+    corner,
+    width: far.x.saturating_sub(corner.x),
+    height: far.y.saturating_sub(corner.y),
+  }
+}
+
+// Follows some of the inserts and moves with a rectangle from that item to the one before. Some are
+// shifted by their own size, which takes them over the edge of a world that wraps.
+fn with_rectangles(steps: [Step], edit rng: random.Rng) -> List<Step> {
+  var all = List<Step>(), previous = Point { x: 0, y: 0 }
+  for step in steps {
+    all.push(step)
+    point = match step {
+      :insert(_, position) | :move(_, position) => position
+      else => continue
+    }
+
+    if rng.chance(0.3) {
+      var rectangle = rectangle_between(previous, point, edit rng)
+      x = rectangle.width * rng.below(2)
+      rectangle.corner = shifted(rectangle.corner, x, rectangle.height * rng.below(2))
+      all.push(:rectangle(rectangle))
+    }
+
+    previous = point
+  }
+
+  all
+}
 
 // Follows each radius query with a search for the nearest, from the same spot. Half of those have
-// its radius too.
+// its radius too. It then adds some rectangles.
 fn with_searches(steps: [Step], edit rng: random.Rng) -> List<Step> {
   var all = List<Step>()
   for step in steps {
@@ -126,7 +189,7 @@ fn with_searches(steps: [Step], edit rng: random.Rng) -> List<Step> {
     }))
   }
 
-  all
+  with_rectangles(all, edit rng)
 }
 
 fn compare(world: World, steps: [Step]) {
@@ -165,6 +228,7 @@ fn compare(world: World, steps: [Step]) {
         if not found.is_empty() { check_stopping(grid, center, radius, found.size / 2 + 1) }
       }
       :nearest(search) => check_nearest(grid, model, search)
+      :rectangle(rectangle) => check_rectangle(grid, model, rectangle)
     }
 
     expect grid.size() == model.positions.size and grid.occupied_cells() == model.occupied_cells()
