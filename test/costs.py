@@ -119,9 +119,21 @@ def check_nearest():
         check_steady(f"the nearest, {name}", small, large, times)
 
 
+def check_rectangles():
+    huge = 1 << 62
+    for name, small, large in [
+        ("along an aisle", "check_aisle(10", "check_aisle(1000"),
+        ("across the edges of a larger world", "frame_edges(12", "frame_edges(120"),
+        ("over more empty space", "frame_all(none, 11_000", f"frame_all(none, {huge}"),
+        ("many times round the world", "frame_all(12_000, 11_000", f"frame_all(12_000, {huge}"),
+    ]:
+        check_steady(f"a rectangle, {name}", small, large, 20)
+
+
 check_memory()
 check_queries()
 check_nearest()
+check_rectangles()
 check_moves()
 check_upkeep()
 check_flocks(20_000)

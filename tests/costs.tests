@@ -207,3 +207,42 @@ fn search_by_crowd(crowd: Size, count: Int, due: Size, times: Size) -> Int {
 fn list_ties(crowd: Size, listed: Size) -> Int {
   search_by_crowd(crowd, 2, crowd + 1, listed / crowd)
 }
+
+// Asks for one long row of a lattice that has 1,000 columns.
+fn check_aisle(rows: Size, times: Size) -> Int {
+  var grid = Grid<Int>.new(cell_size: 1000)
+  for j in 0..rows {
+    for i in 0..1000 {
+      grid.insert(1000 * j + i, Point { x: 1000 * i, y: 1000 * j })
+    }
+  }
+
+  // Only the first answer is checked, so that the work of checking can't hide that of the others.
+  corner = Point { x: 0, y: 5000 }
+  found = grid.within_rectangle(corner, 999_000, 500).sorted_by(item => item.key)
+  expect found.size == 1000
+  for i, item in found {
+    expect item.key == 5000 + i and item.offset == Point { x: 1000 * i, y: 0 }
+  }
+
+  frame(grid, corner, 999_000, 500, 1000, times)
+}
+
+// Asks for one rectangle again and again, and expects `due` items each time.
+fn frame(grid: Grid<Int>, corner: Point, width: Int, height: Int, due: Size, times: Size) -> Int {
+  for _ in 0..times {
+    expect grid.within_rectangle(corner, width, height).size == due
+  }
+
+  grid.size()
+}
+
+// Asks for a square that lies across both edges of a full world.
+fn frame_edges(side: Size, times: Size) -> Int {
+  frame(lattice_of(side, side * 1000), Point { x: -2000, y: -2000 }, 4000, 4000, 25, times)
+}
+
+// Asks for a square that has all of a small lattice.
+fn frame_all(period: Length?, length: Int, times: Size) -> Int {
+  frame(lattice_of(12, period), Point { x: 0, y: 0 }, length, length, 144, times)
+}
