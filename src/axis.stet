@@ -215,9 +215,34 @@ pub proof fn step_is_shortest_from(axis: Axis, from: Int, wrapped: Int, to: Int)
   }
 }
 
+// How far one coordinate is ahead of another. It's only negative on an axis that doesn't wrap.
+pub spec fn Axis.lead(self, from: Int, to: Int) -> Int {
+  if @period is some(period) { (to - from).floor_mod(period) } else { to - from }
+}
+
+// A step of that length arrives, from any name for the same spot, and no step forward is shorter.
+pub proof fn lead_is_lowest(axis: Axis, from: Int, wrapped: Int, to: Int) {
+  require axis.is_same_spot(wrapped, from)
+
+  spec lead = axis.lead(wrapped, to)
+  claim axis.is_same_spot(from + lead, to)
+  claim every step: Int {
+    if step >= 0 and axis.is_same_spot(from + step, to) { 0 <= lead <= step }
+  }
+}
+
 // Returns the shortest step forward from one wrapped coordinate to another, or none if there's no
 // such step of at most `length`.
 pub fn Axis.step_ahead(self, from: Int, to: Int, length: Int) -> Int? {
+  claim never panics
+  claim if @is_wrapped(from) and @is_wrapped(to) {
+    if result is some(step) {
+      step == @lead(from, to) and 0 <= step <= length
+    } else {
+      not (0 <= @lead(from, to) <= length)
+    }
+  }
+
   var step = i128(to) - from
   if step < 0 and @period is some(period) { step += period }
   if 0 <= step <= length { Int(step) } else { none }
@@ -301,6 +326,11 @@ pub fn Axis.span(self, center: Int, radius: Int) -> Span {
 // Returns the cells that have a coordinate from 0 to `length` ahead of a wrapped start.
 pub fn Axis.span_ahead(self, start: Int, length: Int) -> Span {
   require length >= 0
+  claim every coordinate: Int {
+    if @is_wrapped(start) and @is_wrapped(coordinate) and 0 <= @lead(start, coordinate) <= length {
+      result.has(@cell_of(coordinate))
+    }
+  }
 
   // No item can be past the end of Int, so the span stops there.
   period = @period else return @span_between(start, start.saturating_add(length))
