@@ -150,3 +150,20 @@ pub fn a_search_finds_someone_else(
   found = grid.nearest(center, 1, radius, key => key != me)
   not found.is_empty() and found.all(neighbour => neighbour.key != me)
 }
+
+// An aisle never looks clear just after a robot was put in it, wherever the world's edges are.
+pub fn an_aisle_with_a_robot_is_not_clear(
+  edit grid: Grid<Text>,
+  key: Text,
+  at: Point,
+  corner: Point,
+  width: Int,
+  height: Int,
+) -> Bool {
+  require 0 <= i128(at.x) - corner.x <= width, 0 <= i128(at.y) - corner.y <= height
+  claim succeeds and result
+
+  if grid.has(key) { grid.move(key, at) } else { grid.insert(key, at) }
+  prove grid.is_at(key, corner, Point { x: at.x - corner.x, y: at.y - corner.y })
+  grid.within_rectangle(corner, width, height).any(item => item.key == key)
+}

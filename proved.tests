@@ -29,6 +29,8 @@ test "the laws hold in any small grid" (
     }
 
     expect an_item_is_found_where_it_was_put(edit grid, key, item.point(), radius)
+    corner = Point { x: Int(item.x) - radius, y: item.y }
+    expect an_aisle_with_a_robot_is_not_clear(edit grid, key, item.point(), corner, radius, 0)
     expect nearness_is_mutual(grid, key, previous, radius)
     expect a_search_finds_someone_else(grid, key, previous, item.point(), radius)
     expect visits(grid, item.point(), radius).keys == grid.within(item.point(), radius)

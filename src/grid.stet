@@ -11,7 +11,7 @@ import ./nearest
 import ./occupancy
 import ./plane { Cell, Plane, Point }
 import ./points { Points, max_items }
-import ./rectangle
+import ./rectangle { Rectangle }
 import ./roster { Roster }
 import ./scene { scene_of }
 import ./search
@@ -356,8 +356,53 @@ pub fn accept_any<K: Key + Owned + Copy>(_key: K) -> Bool { true }
 // If the rectangle goes all the way round the world, each item still comes once, with the lowest of
 // its offsets.
 pub fn Grid.within_rectangle(self, corner: Point, width: Int, height: Int) -> List<Neighbour<K>> {
+  claim never panics
+  claim terminates
+
+  // Each offset is in the rectangle, and leads to its item.
+  claim every item in result {
+    0 <= item.offset.x <= width
+      and 0 <= item.offset.y <= height
+      and @is_at(item.key, corner, item.offset)
+  }
+
+  // If any offset in the rectangle leads to an item, it's returned, with one that's no higher.
+  claim every key: K {
+    every offset: Point {
+      if 0 <= offset.x <= width and 0 <= offset.y <= height and @is_at(key, corner, offset) {
+        any item in result {
+          item.key == key and item.offset.x <= offset.x and item.offset.y <= offset.y
+        }
+      }
+    }
+  }
+
+  claim every j, later in result {
+    every earlier in result[..j] { earlier.key != later.key }
+  }
+
   if width < 0 or height < 0 { return [] }
-  rectangle.find(@points, @wrap(corner), width, height)
+  area = Rectangle { corner: @wrap(corner), width, height }
+  found = rectangle.find(@points, area)
+  prove every item in found { @is_at(item.key, corner, item.offset) } by {
+    position = @points.items.model[item.key]
+    axis.lead_is_lowest(@points.plane.x, corner.x, area.corner.x, position.x)
+    axis.lead_is_lowest(@points.plane.y, corner.y, area.corner.y, position.y)
+  }
+
+  prove every key: K {
+    every offset: Point {
+      if offset.x >= 0 and offset.y >= 0 and @is_at(key, corner, offset) {
+        0 <= @points.plane.x.lead(area.corner.x, @points.items.model[key].x) <= offset.x
+          and 0 <= @points.plane.y.lead(area.corner.y, @points.items.model[key].y) <= offset.y
+      }
+    }
+  } by {
+    axis.lead_is_lowest(@points.plane.x, corner.x, area.corner.x, @points.items.model[key].x)
+    axis.lead_is_lowest(@points.plane.y, corner.y, area.corner.y, @points.items.model[key].y)
+  }
+
+  found
 }
 
 // Whether two grids have the same shape, and agree on where every other item is.
@@ -385,6 +430,13 @@ pub spec fn Grid.is_offset(self, key: K, center: Point, offset: Point) -> Bool {
   @position(key) is some(position)
     and @points.plane.x.is_shortest_step(center.x, offset.x, position.x)
     and @points.plane.y.is_shortest_step(center.y, offset.y, position.y)
+}
+
+// Whether there's an item with this key, and stepping from `corner` by an offset leads to it.
+pub spec fn Grid.is_at(self, key: K, corner: Point, offset: Point) -> Bool {
+  @points.items.model.get(key) is some(position)
+    and @points.plane.x.is_same_spot(corner.x + offset.x, position.x)
+    and @points.plane.y.is_same_spot(corner.y + offset.y, position.y)
 }
 
 // The square of an item's distance from `center`.

@@ -1,31 +1,89 @@
 // Finds the items that are in a rectangle.
 
+part proofs/rectangle
+
+import ./directory { TileIndex }
 import ./grid { Neighbour }
+import ./index as indexing { has_place, member_at }
+import ./layout
 import ./plane { Point }
-import ./points { Points }
+import ./points { Place, Points }
 
-// Returns each item that's in the rectangle at a wrapped corner, with its offset from that corner.
-internal fn find<K: Key + Owned + Copy>(
-  points: Points<K>,
-  corner: Point,
-  width: Int,
-  height: Int,
-) -> List<Neighbour<K>> {
-  proved require points.is_valid(), points.plane.is_wrapped(corner), width >= 0, height >= 0
+// The corner is the one with the lowest x and y.
+pub data Rectangle { corner: Point, width: Int, height: Int }
 
-  columns = points.plane.x.span_ahead(corner.x, width).in_tiles()
-  rows = points.plane.y.span_ahead(corner.y, height).in_tiles()
+// Returns each item that's in a rectangle, with its offset from the corner.
+internal fn find<K: Key + Owned + Copy>(points: Points<K>, area: Rectangle) -> List<Neighbour<K>> {
+  proved require points.is_valid(), points.plane.is_wrapped(area.corner)
+  proved require area.width >= 0, area.height >= 0
+  claim never panics
+  claim terminates
+  claim are_inside(result, points, area)
+  claim every key: K {
+    if is_inside(key, points, area) { lists(result, key) }
+  }
+
+  columns = points.plane.x.span_ahead(area.corner.x, area.width).in_tiles()
+  rows = points.plane.y.span_ahead(area.corner.y, area.height).in_tiles()
+  touched = points.tiles.find(columns, rows)
   var found = List<Neighbour<K>>()
-  for index in points.tiles.find(columns, rows) {
-    tile = points.tiles.all[index]
-    for slot in 0..tile.size {
-      position = points.position_in(tile, slot)
-      x = points.plane.x.step_ahead(corner.x, position.x, width) else continue
-      y = points.plane.y.step_ahead(corner.y, position.y, height) else continue
-      id = points.arena.ids[tile.start + slot]
-      found.push(Neighbour { key: points.items.keys[id], offset: Point { x, y } })
+  for done, index in touched {
+    invariant are_inside(found, points, area)
+    invariant every key: K {
+      lists(found, key)
+        == (is_inside(key, points, area) and touched[..done].has(points.homes[key].tile))
     }
+
+    add_tile(points, area, index, edit found)
+  }
+
+  prove every key: K {
+    if is_inside(key, points, area) { touched.has(points.homes[key].tile) }
+  } by {
+    points.has_member(key)
+    layout.cell_gives_tile(points.plane, points.items.model[key])
   }
 
   found
+}
+
+// Adds those of a tile's items that are in a rectangle.
+fn add_tile<K: Key + Owned + Copy>(
+  points: Points<K>,
+  area: Rectangle,
+  index: TileIndex,
+  edit found: List<Neighbour<K>>,
+) {
+  proved require points.is_valid(), points.plane.is_wrapped(area.corner)
+  proved require index < points.tiles.all.size, are_inside(found, points, area)
+  proved require every item in found { points.homes[item.key].tile != index }
+  claim never panics
+  claim are_inside(found, points, area)
+  claim every key: K {
+    lists(found, key)
+      == (lists(old found, key)
+        or (is_inside(key, points, area) and points.homes[key].tile == index))
+  }
+
+  tile = points.tiles.all[index]
+  for slot in 0..tile.size {
+    invariant are_inside(found, points, area)
+    invariant every key: K {
+      lists(found, key)
+        == (lists(old found, key)
+          or (is_inside(key, points, area)
+            and points.homes[key].tile == index
+            and points.homes[key].slot < slot))
+    }
+
+    proof slot_has_one_key(points, Place { tile: index, slot })
+    position = points.position_in(tile, slot)
+    x = points.plane.x.step_ahead(area.corner.x, position.x, area.width) else continue
+    y = points.plane.y.step_ahead(area.corner.y, position.y, area.height) else continue
+    id = points.arena.ids[tile.start + slot]
+    item = Neighbour { key: points.items.keys[id], offset: Point { x, y } }
+    prove points.plane.is_wrapped(position) and points.items.model.get(item.key) == position
+    proof one_more(found, item, points, area)
+    found.push(item)
+  }
 }
