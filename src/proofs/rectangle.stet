@@ -55,13 +55,4 @@ proof fn slot_has_one_key<K: Key + Owned + Copy>(points: Points<K>, place: Place
   claim every key: K {
     (points.homes.get(key) == place) == (points.items.keys.get(member.id) == key)
   }
-
-  indexing.member_has_key(
-    points.tiles.all, points.items.keys, points.items.model, points.homes, place,
-  )
-  prove every key: K {
-    if points.homes.get(key) == place { points.items.keys.get(member.id) == key }
-  } by {
-    points.has_member(key)
-  }
 }
