@@ -44,4 +44,6 @@ prove 'never panics' 'var seen = false; floor.each_within(at, 5, (_, _) => { see
 prove 'if result { floor.is_near(key, at, 5) }' 'floor.nearest(at, 3, 5).any(one => one.key == key)'
 prove 'if floor.is_near(key, at, 5) { result }' 'not floor.nearest(at, 1, 5, one => one == key).is_empty()'
 prove 'never panics' 'floor.nearest(at, 7, accepts: other => other != key).is_empty()'
+prove 'if floor.is_at(key, at, Point { x: 3, y: 4 }) { not result }' 'floor.within_rectangle(at, 9, 5).is_empty()'
+prove 'result' 'floor.within_rectangle(at, 9, 5).all(one => 0 <= one.offset.x <= 9)'
 exit $status

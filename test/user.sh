@@ -26,6 +26,10 @@ fn main() {
     Console.print("{bird.key.label} is nearest")
   }
 
+  for bird in birds.within_rectangle(Point { x: -5, y: 20 }, 15, 5) {
+    Console.print("{bird.key.label} is on screen at {bird.offset.x}, {bird.offset.y}")
+  }
+
   birds.remove(wren)
   Console.print("{birds.nearest(Point { x: 1, y: 20 }, 7).size} nearest")
   Console.print("{birds.within(Point { x: 1, y: 20 }, 5).size} left")
@@ -40,6 +44,7 @@ stet run src/main.stet > printed
 diff - printed <<'END'
 wren is -3, 4 away
 wren is nearest
+wren is on screen at 3, 4
 0 nearest
 0 left
 END
