@@ -1,5 +1,5 @@
 # spatialgrid
-Tracks points that move in a plane, and finds those within a radius of any spot, or the few that are nearest to it: each bird's neighbours in a flock, or the robots that are getting too close. Either axis may wrap around.
+Tracks points that move in a plane, and finds those within a radius of any spot, the few that are nearest to it, or those in a rectangle: each bird's neighbours in a flock, the robots that are getting too close, or whatever is on screen. Either axis may wrap around.
 
 Add it to your project with `stet add DIR me/spatialgrid`, where DIR is this folder.
 
@@ -33,6 +33,7 @@ demo/main.stet is a longer example, with warehouse robots.
 | `within(center, radius)` | Returns the key of each item that's at most `radius` away, once, in no particular order. |
 | `each_within(center, radius, visit)` | Calls `visit(key, offset)` for the same items, where `offset` is the shortest step from `center` to the item. It stops if `visit` fails. |
 | `nearest(center, count, radius, accepts)` | Returns the `count` nearest items and any that tie with the last, nearest first. Each is a `Neighbour`, with a `key` and an `offset`. You can leave out `radius`, `accepts` or both. |
+| `within_rectangle(corner, width, height)` | Returns each item that's inside a rectangle or on its edge, once, in no particular order. Each is a `Neighbour`, whose `offset` is from `corner`. |
 | `position(key)`, `has(key)` | Look an item up. |
 | `size()`, `occupied_cells()` | Count the items, and the cells that hold any. |
 | `wrap(point)` | Brings a point inside the world. The other calls do this for you, so `position` returns a wrapped point. |
@@ -64,6 +65,27 @@ The candidates are the items that are within `radius`, boundary included, and wh
 **A tie is never split.** A candidate is returned just when fewer than `count` candidates are strictly nearer, so the answer can be longer than `count`, as it is above. Those at the same distance come in no promised order. If you need exactly `count`, break the tie by a rule of your own, since just cutting the list would make your answer depend on the grid's cell size and history.
 
 `accepts` is asked at most once about an item, and never about one outside the radius. It's asked in no particular order, and may be asked about an item that isn't returned. If it fails, the search stops with that failure.
+
+## A rectangle
+```stet
+import me/spatialgrid { Grid, Point }
+
+fn main() {
+  var birds = Grid<Text>.new(cell_size: 10, wrap_x: 100)
+  birds.insert("wren", Point { x: 98, y: 24 })
+  birds.insert("robin", Point { x: 10, y: 20 })
+  birds.insert("owl", Point { x: 51, y: 20 })
+
+  // The screen lies across the edge. It shows the wren at 3, 4 and the robin at 15, 0.
+  for bird in birds.within_rectangle(Point { x: 95, y: 20 }, width: 15, height: 5) {
+    Console.print("draw {bird.key} at {bird.offset.x}, {bird.offset.y}")
+  }
+}
+```
+
+Give the corner with the lowest x and y, which may be outside the world. Edges are included, so an offset's x is from 0 to `width`, and its y from 0 to `height`. A width or height of zero makes a line or a point, and a negative one finds nothing.
+
+**An item comes only once,** even if the rectangle goes all the way round the world and covers it again. It has the lowest of its offsets. To draw it on every lap, keep adding `wrap_x` to the offset's x while that's at most `width`, and likewise for y.
 
 ## Speed
 The cell size never changes what's found, but it matters for speed. Start with your usual radius. Inserting, moving and removing take expected amortised constant time, though a single call may reorganise the whole grid. Items are kept in tiles of two by two cells. A query goes through the tiles in the square around its circle, or through all the stored ones if those are fewer, so even the largest radius costs no more than a look at every item. Memory is in proportion to the items, however far apart they are, and is given back as they leave.
@@ -101,17 +123,21 @@ These are two whole programs, counting their own time and memory as well as the 
 | A straggler, as far from the middling flock | 3 | 310 µs | 5,500 µs |
 | A straggler, as far from the dense flock | 100 | 15 µs | 4,700 µs |
 
+`within_rectangle` goes through the tiles that the rectangle touches, or through all the stored ones if those are fewer, so a long aisle doesn't pay for the circle around it. It checks every item of a tile that it touches, so a crowd in the next cell can add to its work. It checks them one at a time, so for a shape that's nearly square, `each_within` on the circle around it can still be quicker.
+
 ## What's proved
-These hold for any grid, whatever its cell size, its world and the calls that made it, and for any position and radius. They're about the code that really runs, fast paths included. The claims are in src/grid.stet and proved.stet.
+These hold for any grid, whatever its cell size, its world and the calls that made it, and for any position, radius and rectangle. They're about the code that really runs, fast paths included. The claims are in src/grid.stet and proved.stet.
 - `within` returns exactly the items whose distance is at most the radius, and none of them twice.
 - On an axis that wraps, that distance is the shortest way round.
 - `each_within` visits those same keys, once each. Each offset is the shortest step to its item, and halfway round it's the one that doesn't cross the edge.
 - `nearest` returns only items that are within the radius and accepted, nearest first, once each and with those same offsets. It goes past `count` only with items that tie with the last. It leaves a candidate out only if it returns at least `count`, all of them strictly nearer.
 - Two grids that wrap alike and have the same items in the same places give the same nearest items, whatever their cell sizes and the calls that made them.
+- `within_rectangle` returns exactly the items that are inside the rectangle or on its edge, and none of them twice. Each offset is from 0 to the width and height, leads from the corner to its item, and is the lowest that does.
+- A rectangle around the spot where an item was put finds it.
 - `insert`, `move` and `remove` change their own item as asked, leave every other where it was, and keep `size` right. They fail, or return none, just when the table above says, and then change nothing.
 - After a move, every position and any radius query's items are the same as after removing the item and inserting it again.
 - A radius query at the spot where an item was put finds it, and if one item is within a radius of another, the reverse is true too.
-- `new`, `insert`, `move`, `remove`, `position`, `wrap`, `within` and `nearest` always end, and never panic, short of running out of memory or inserting more than `max_size` items.
+- `new`, `insert`, `move`, `remove`, `position`, `wrap`, `within`, `nearest` and `within_rectangle` always end, and never panic, short of running out of memory or inserting more than `max_size` items.
 - `occupied_cells` is the number of cells that hold an item.
 - Only a tile that holds an item has an entry in the hash table. With n items there are at most 4n + 9 tiles, 32n + 73 slots in that table and 3n + 34 entries for items, however far apart they are and however many there once were.
 - A new grid is empty, and has the cells and the wrapping that it was asked for. `wrap` returns the same spot, inside the world, and `has` agrees with `position`.
@@ -128,6 +154,7 @@ To rule out a panic in your own code that uses a grid, write `claim never panics
 ## What's only tested
 - That `nearest` stops when its test fails, and asks it at most once about each item in range and never about another (tests/nearest.tests and tests/model.tests). The last two are proved of `ask` in src/nearest.stet, but nothing proves that the test is only called from there.
 - That `nearest` takes at most twice the work with 100 times the items beyond its last, with a huge radius or count, or from a million times as far away, and at most twice as much for each item when 100 times as many tie. test/costs.py counts that work.
+- That `within_rectangle` takes at most twice the work with 100 times the items outside it, along an aisle or across the edges of the world, and that a huge rectangle's work doesn't grow with its size. test/costs.py counts that work.
 - That spare capacity is given back as items leave, and that items which roam don't use up more. test/costs.py measures the bytes that a grid really holds.
 - That a small query takes at most twice the work in a grid of 100 times the items, on each of its paths, and so does a move in a cell that's 100 times as crowded. Nor does a huge query's work grow with its radius. test/costs.py counts that work.
 - That `insert`, `move` and `remove` take at most twice the work, on average, with 100 times the items. test/costs.py counts that too, as a grid fills and empties, as its items travel, and as they scatter and gather again. It also counts each kind of call alone, for flocks of up to 200,000 items in small and large cells, with and without moves that are out of turn. The count includes copying a list, though a copy that's rare enough can still fit in that limit.
@@ -138,4 +165,4 @@ To rule out a panic in your own code that uses a grid, write `claim never panics
 Every answer is also compared with a model that checks each item, on grids that are built by generated calls (tests/model.tests). How long a call takes is only measured, by the benchmarks.
 
 ## Changing it
-The proofs work from a model that a build drops: each tile lists its `members`, and `Items.model` says where each key is. `Points.is_valid` ties those to what's really stored, and each change has to keep it (src/index.stet and src/layout.stet have the lemmas). A query notes its visits in a log, and src/scene.stet shows that the log has the right items. A search for the nearest notes its test's answers instead, and src/proofs/nearest.stet shows that each item is either asked about or too far away. `stet prove` takes about ten minutes from nothing, so name the function that you're working on. After changing a claim or a lemma, run slow/user_claims.sh, since a proof that passes here can still fail in a user's program.
+The proofs work from a model that a build drops: each tile lists its `members`, and `Items.model` says where each key is. `Points.is_valid` ties those to what's really stored, and each change has to keep it (src/index.stet and src/layout.stet have the lemmas). A query notes its visits in a log, and src/scene.stet shows that the log has the right items. A search for the nearest notes its test's answers instead, and src/proofs/nearest.stet shows that each item is either asked about or too far away. A rectangle's search needs no log, and its terms are in src/proofs/rectangle.stet. `stet prove` takes about ten minutes from nothing, so name the function that you're working on. After changing a claim or a lemma, run slow/user_claims.sh, since a proof that passes here can still fail in a user's program.
