@@ -143,7 +143,7 @@ These hold for any grid, whatever its cell size, its world and the calls that ma
 - A new grid is empty, and has the cells and the wrapping that it was asked for. `wrap` returns the same spot, inside the world, and `has` agrees with `position`.
 
 Where the proofs stop:
-- The calls are proved with Int keys and with Text keys, `each_within` and the laws in proved.stet only with Text keys, and the facts about tiles, slots and entries with Int keys. The code is the same for other keys, but they're only tested.
+- The calls are proved with Int keys and with Text keys, `each_within`, `within_rectangle` and the laws in proved.stet only with Text keys, and the facts about tiles, slots and entries with Int keys. The code is the same for other keys, but they're only tested.
 - `each_within` is proved with a `visit` that lists what it's given, and never fails.
 - `nearest` is proved with a test that looks a Text key up in any set, and with one that turns down a single Int key. Tests that fail or change something are only tested, and one that panics or never ends takes the search with it.
 - The limits on tiles, slots and entries count the lengths of those lists, and not their spare capacity or the rest of the grid.
