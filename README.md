@@ -129,27 +129,29 @@ These are two whole programs, counting their own time and memory as well as the 
 These hold for any grid, whatever its cell size, its world and the calls that made it, and for any position, radius and rectangle. They're about the code that really runs, fast paths included. The claims are in src/grid.stet and proved.stet.
 - `within` returns exactly the items whose distance is at most the radius, and none of them twice.
 - On an axis that wraps, that distance is the shortest way round.
-- `each_within` visits those same keys, once each. Each offset is the shortest step to its item, and halfway round it's the one that doesn't cross the edge.
+- `each_within` visits those same keys, once each. Each offset is the shortest step to its item. If both ways round are equally short, it's the one that doesn't cross the edge.
 - `nearest` returns only items that are within the radius and accepted, nearest first, once each and with those same offsets. It goes past `count` only with items that tie with the last. It leaves a candidate out only if it returns at least `count`, all of them strictly nearer.
 - Two grids that wrap alike and have the same items in the same places give the same nearest items, whatever their cell sizes and the calls that made them.
 - `within_rectangle` returns exactly the items that are inside the rectangle or on its edge, and none of them twice. Each offset is from 0 to the width and height, leads from the corner to its item, and is the lowest that does.
 - A rectangle around the spot where an item was put finds it.
-- `insert`, `move` and `remove` change their own item as asked, leave every other where it was, and keep `size` right. They fail, or return none, just when the table above says, and then change nothing.
+- `insert`, `move` and `remove` change their own item as asked, leave every other where it was, and keep `size` right. `insert` fails just when the key is already there. `move` fails, and `remove` returns none, just when it isn't. In those cases nothing changes.
 - After a move, every position and any radius query's items are the same as after removing the item and inserting it again.
 - A radius query at the spot where an item was put finds it, and if one item is within a radius of another, the reverse is true too.
 - `new`, `insert`, `move`, `remove`, `position`, `wrap`, `within`, `nearest` and `within_rectangle` always end, and never panic, short of running out of memory or inserting more than `max_size` items.
 - `occupied_cells` is the number of cells that hold an item.
-- Only a tile that holds an item has an entry in the hash table. With n items there are at most 4n + 9 tiles, 32n + 73 slots in that table and 3n + 34 entries for items, however far apart they are and however many there once were.
+- Empty space isn't stored: only a tile that holds an item is in the hash table.
+- The grid's main lists stay in proportion to its items, however far apart they are and however many there once were. With n items it has at most 4n + 9 tiles, 32n + 73 slots in the hash table and 3n + 34 entries for items.
 - A new grid is empty, and has the cells and the wrapping that it was asked for. `wrap` returns the same spot, inside the world, and `has` agrees with `position`.
 
 Where the proofs stop:
-- The calls are proved with Int keys and with Text keys, `each_within`, `within_rectangle` and the laws in proved.stet only with Text keys, and the facts about tiles, slots and entries with Int keys. The code is the same for other keys, but they're only tested.
+- Most of these rules are proved with both Int keys and Text keys. Those about `each_within`, `within_rectangle` or several calls together are proved with Text keys, and the two about what's stored with Int keys. The code is the same for other keys, but they're only tested.
 - `each_within` is proved with a `visit` that lists what it's given, and never fails.
-- `nearest` is proved with a test that looks a Text key up in any set, and with one that turns down a single Int key. Tests that fail or change something are only tested, and one that panics or never ends takes the search with it.
-- The limits on tiles, slots and entries count the lengths of those lists, and not their spare capacity or the rest of the grid.
+- `nearest` is proved with an `accepts` that looks a Text key up in any set, and with one that turns down a single Int key. One that fails or changes something is only tested, and one that panics or never ends takes the search with it.
+- What `nearest` does when you leave out `radius` or `accepts` is only tested.
+- No limit on bytes or on time is proved. The limits above count the lengths of three lists, and not their spare capacity or the rest of the grid.
 - The proofs assume that the standard library keeps its claims, as when it sorts a list.
 
-To rule out a panic in your own code that uses a grid, write `claim never panics` on that function. `must not panic` refuses the grid's calls, since it doesn't take their claims into account.
+To rule out a panic in your own code that uses a grid, write `claim never panics` on that function. If it calls `insert`, check `size() < max_size` first, or the claim can't be proved. `must not panic` refuses the grid's calls, since it doesn't take their claims into account.
 
 ## What's only tested
 - That `nearest` stops when its test fails, and asks it at most once about each item in range and never about another (tests/nearest.tests and tests/model.tests). The last two are proved of `ask` in src/nearest.stet, but nothing proves that the test is only called from there.
