@@ -31,3 +31,40 @@ These are all documented, but each could hurt a user. The first two are open in 
 3. **`nearest` without a radius can find nothing in a grid that has an item.** With one item at
    (2^63 - 1, 1), the nearest one to (0, 0) is an empty list, since the radius defaults to 2^63 - 1.
    That only matters to a user whose coordinates span about half of Int.
+
+## 2027-01-07, a second look at the same code
+**No bug was found.** This looked where the review above didn't.
+
+### What was tried
+- Larger grids that live longer, against a separate model in Stet: 110 random worlds with Text keys,
+  which grew and shrank between 0 and 140,000 items. Each of the four queries was checked about 7,000
+  times, from a parallel loop, with counts for `nearest` of 1 to 20,000. The worlds were shared among
+  a plain build, `--no-avx512`, `--min`, `--dev` and Wasm. Every answer agreed. ARM, macOS and Windows
+  weren't tried, since their runtimes aren't installed.
+- Calls that go back and forth over the points where the grid reorganises itself: 1,200 random cycles
+  of inserts, moves and removals in ten layouts, each with 2,048 and with 262,144 items. The worst
+  averaged 1.8 µs a call.
+- `nearest` among 1,000,000 items in one tile, stored nearest first, farthest first, mixed, and in
+  ties of 50,000. The slowest took 0.25 s, for a count of 500,000.
+- Memory while 20,000 items come, move and go: its peak didn't rise between 1 and 200 million calls.
+- The two benchmark programs, before and after the rectangle: the same output, and no clear change
+  in time or memory.
+- A grid as a constant, in a Frozen, in a user's generic type, and shared by 1,000 tasks. Eight more
+  kinds of key, including variants, boxes and large arrays. Changing the grid in a loop over an
+  answer, which stays fast, and inside a visit, which the compiler refuses.
+- `stet release` of the package, of a user's program under `must only panic explicitly`, and of one
+  with `claim never panics` on a loop of moves, queries and removals. All pass, the second once it
+  checks `size()` before `insert`.
+
+### For the owner to decide
+The three above still stand. These two could hurt a user as well.
+1. **A bad length can turn wrapping off without warning.** README.md says to check a length from
+   outside with `Length.of(n)`. That gives none for a bad one, and none is also how `new` is told that
+   an axis doesn't wrap. So `Grid<Int>.new(cell_size: 10, wrap_x: Length.of(n))` compiles, and with n
+   of 0 it makes a world that doesn't wrap, where `wrap_x: n` panics. README.md doesn't show the
+   `else` that the check needs.
+2. **One `move` can take longer than a frame.** README.md says that a call may reorganise the whole
+   grid, but gives only average times. In a flock that drifts for 50 frames, the slowest `move` took
+   0.3 ms with 10,000 items, 15 ms with 100,000 and 190 ms with 1,000,000, at 100 cells to an item.
+   With three items to a cell it took 0.1, 4 and 52 ms. SPEC.md only asks for amortised time, but a
+   controller with a deadline would notice.
