@@ -15,6 +15,15 @@ test "a position is wrapped only on an axis that wraps" {
   expect grid.position("wren") == at(-1, 99)
 }
 
+test "an axis doesn't wrap if its length is left out, or is none" {
+  var grid = each(Grid<Text>.new(cell_size: 10), Grid<Text>.new(cell_size: 10, wrap_x: none))
+  var seen = List<(Text, Point)>()
+  grid.insert("wren", at(98, 24))
+  expect grid.within(at(1, 20), 97).is_empty()
+  grid.each_within(at(1, 20), 98, (key, offset) => seen.push((key, offset)))
+  expect seen == [("wren", at(97, 4))]
+}
+
 test "a key can't be inserted twice" {
   var grid = Grid<Text>.new(cell_size: 10)
   grid.insert("wren", at(1, 1))

@@ -1,0 +1,53 @@
+#!/usr/bin/env python3
+# Checks the instructions for a length that comes from outside, by running README.md's own example
+# in a user's program. To `new`, a failed check looks like an axis that's meant not to wrap, so only
+# the code that users copy can refuse a bad length.
+import re
+import subprocess
+import sys
+import tempfile
+from pathlib import Path
+
+PACKAGE = Path.cwd()
+failures = []
+
+
+def stet(project, *args):
+    run = subprocess.run(["stet", *args], cwd=project, capture_output=True, text=True)
+    if run.returncode != 0:
+        failures.append(f"stet {args[0]} failed: {run.stdout}{run.stderr}")
+    return run.returncode == 0
+
+
+def check_widths(program):
+    for width, due in [
+        ("100", (0, "wren is -3, 4 away\n", "")),
+        ("1", (0, "wren is 0, 4 away\n", "")),
+        ("0", (1, "", "a world can't be 0 wide\n")),
+        ("-100", (1, "", "a world can't be -100 wide\n")),
+        ("wide", (1, "", "give the world's width as a number\n")),
+    ]:
+        run = subprocess.run([program, width], capture_output=True, text=True)
+        ending = (run.returncode, run.stdout, run.stderr)
+        if ending != due:
+            failures.append(f"with a width of {width}, the example gave {ending}, and not {due}")
+
+
+def check_example():
+    blocks = re.findall(r"```stet\n(.*?)```", Path("README.md").read_text(), re.DOTALL)
+    examples = [block for block in blocks if "Length.of" in block]
+    if len(examples) != 1:
+        failures.append(f"README.md has {len(examples)} examples that check a length, and not 1")
+        return
+
+    with tempfile.TemporaryDirectory() as folder:
+        project = Path(folder)
+        stet(project, "new", ".", "tool", "empty")
+        stet(project, "add", PACKAGE, "me/spatialgrid")
+        (project / "src/main.stet").write_text(examples[0])
+        if stet(project, "build", "src/main.stet", "--dev", "-o", "example"):
+            check_widths(project / "example")
+
+
+check_example()
+sys.exit("\n".join(failures) if failures else 0)
