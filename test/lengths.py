@@ -11,6 +11,17 @@ from pathlib import Path
 PACKAGE = Path.cwd()
 failures = []
 
+# This goes beside the example, and has Stet choose the widths.
+ANY_WIDTH = """\
+test "a width is refused, or x wraps at just that width" (width: Int) {
+  if width < 1 {
+    expect make_sky(width) fails BadWidth { .. }
+  } else {
+    expect make_sky(width).wrap(Point { x: -1, y: -1 }) == Point { x: width - 1, y: -1 }
+  }
+}
+"""
+
 
 def stet(project, *args):
     run = subprocess.run(["stet", *args], cwd=project, capture_output=True, text=True)
@@ -47,7 +58,18 @@ def check_example():
         (project / "src/main.stet").write_text(examples[0])
         if stet(project, "build", "src/main.stet", "--dev", "-o", "example"):
             check_widths(project / "example")
+        (project / "src/main.tests").write_text(ANY_WIDTH)
+        stet(project, "test", "src/main.tests", "--thorough")
 
 
+def check_advice():
+    """Checks that whatever a user reads never shows the check without its `else`."""
+    for path in ["README.md", "spatialgrid.stet", "src/grid.stet", "demo/main.stet"]:
+        for number, line in enumerate(Path(path).read_text().splitlines(), 1):
+            if re.search(r"Length\.of\b(?!\(.*?\) else\b)", line):
+                failures.append(f"{path}:{number} shows `Length.of` without an `else`")
+
+
+check_advice()
 check_example()
 sys.exit("\n".join(failures) if failures else 0)
