@@ -32,8 +32,12 @@
 11. A rectangle's answer misses no item that's inside it or on its edge, and has none that's outside
     it, whatever the cell size.
 12. Stepping from a rectangle's corner by an item's offset leads to where that item is.
+13. If I check a length as README.md shows, a bad one is refused, and never gives me a world that
+    doesn't wrap.
 
 ## Other rules
+- An axis with no length doesn't wrap, even if that none came from a check that failed. So wherever
+  the check is recommended, there's a warning of this.
 - A radius query promises no order, before or after a move. Two answers are the same if they have
   the same items.
 - Inserting a key that's there is refused, and so is moving one that isn't. Neither changes anything.

@@ -38,7 +38,43 @@ demo/main.stet is a longer example, with warehouse robots.
 | `size()`, `occupied_cells()` | Count the items, and the cells that hold any. |
 | `wrap(point)` | Brings a point inside the world. The other calls do this for you, so `position` returns a wrapped point. |
 
-**Coordinates are Ints,** so that no answer depends on rounding, and any Int will do. If you simulate in floats, choose a unit that's fine enough, such as a millimetre, and round to it. The cell size and the `wrap_` lengths have to be at least 1: check one that comes from outside with `Length.of(n)`.
+**Coordinates are Ints,** so that no answer depends on rounding, and any Int will do. If you simulate in floats, choose a unit that's fine enough, such as a millimetre, and round to it.
+
+## A length from outside
+The cell size and the `wrap_` lengths have to be at least 1. Check one that comes from outside with `Length.of(n) else …`, and refuse it in the `else`.
+
+**Never give a check's result straight to `new`.** A check that fails gives none, and to `new`, none means that the axis doesn't wrap. So with a width of 0 you'd get no warning, and a world in which neighbours across the edge go unnoticed. The same goes for `wrap_y`, and for anything else that gives none when it fails, such as `text.to_int()`.
+
+```stet
+import me/spatialgrid { Grid, Length, Point }
+
+type BadWidth { width: Int }
+
+fn make_sky(width: Int) -> Grid<Text> {
+  // Without the `else`, a bad width would be none, and x wouldn't wrap.
+  wrap_x: Length = Length.of(width) else fail BadWidth { width }
+  Grid<Text>.new(cell_size: 10, wrap_x)
+}
+
+fn main() -> u8 {
+  width = Env.args().first()?.to_int() else {
+    Log.line("give the world's width as a number")
+    return 1
+  }
+
+  var birds = make_sky(width) catch e {
+    Log.line("a world can't be {e.width} wide")
+    return 1
+  }
+
+  birds.insert("wren", Point { x: 98, y: 24 })
+  birds.each_within(Point { x: 1, y: 20 }, 5, (name, offset) => {
+    Console.print("{name} is {offset.x}, {offset.y} away")  // With 100: wren is -3, 4 away
+  })
+
+  0
+}
+```
 
 ## The nearest few
 ```stet
@@ -162,6 +198,7 @@ To rule out a panic in your own code that uses a grid, write `claim never panics
 - That `insert`, `move` and `remove` take at most twice the work, on average, with 100 times the items. test/costs.py counts that too, as a grid fills and empties, as its items travel, and as they scatter and gather again. It also counts each kind of call alone, for flocks of up to 200,000 items in small and large cells, with and without moves that are out of turn. The count includes copying a list, though a copy that's rare enough can still fit in that limit.
 - That `each_within` stops when a visit fails, and visits keys in the order that `within` lists them.
 - That the built code, with its vector instructions, prints what it did before the tuning for the two programs above (test/loads.sh).
+- That the example under "A length from outside" refuses a width below 1, and otherwise wraps at just that width. test/lengths.py runs it as it's written there.
 - That a program which adds the package has none of these proofs to do again (test/user.sh), unless it makes claims of its own that rely on them. It then proves the ones that it needs, which takes about a minute the first time. slow/user_claims.sh tries that with each call, and the gate doesn't run it.
 
 Every answer is also compared with a model that checks each item, on grids that are built by generated calls (tests/model.tests). How long a call takes is only measured, by the benchmarks.

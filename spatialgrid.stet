@@ -20,7 +20,9 @@ pub type Point = plane.Point
 // or the corner.
 pub type Neighbour<K: Key + Owned + Copy> = grid.Neighbour<K>
 
-// An Int of 1 or more. `Length.of(n)` checks one that comes from outside.
+// An Int of 1 or more. Check one that comes from outside with `Length.of(n) else …`, and refuse it
+// in the `else`. Never give the check's result straight to `Grid.new`: a bad length would be none,
+// which there means that the axis doesn't wrap. README.md has a whole example.
 pub type Length = axis.Length
 
 // Either `already_present` or `missing`.

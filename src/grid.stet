@@ -38,6 +38,9 @@ pub type Grid<K: Key + Owned + Copy> { roster: Roster<K>, internal readonly poin
 
 // Makes an empty grid of square cells. The cell size only affects speed, and the usual radius of
 // your queries is a good choice. With `wrap_x: 100`, x runs from 0 to 99 and then starts again.
+//
+// An axis whose length is left out, or is none, doesn't wrap. A check that fails gives none too, so
+// refuse a bad length before you call this, with `Length.of(n) else …`.
 pub fn Grid.new(cell_size: Length, wrap_x: Length? = none, wrap_y: Length? = none) -> Grid<K> {
   claim never panics
   claim terminates
