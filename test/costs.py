@@ -110,6 +110,7 @@ def check_nearest():
     for name, small, large, times in [
         ("in a larger lattice", "search_lattice(100", "search_lattice(1000", 200),
         ("from farther away", "straggle(5_000_000_000", "straggle(5_000_000_000_000_000", 5),
+        ("for each item of a larger sparse flock", "search_sparse(30", "search_sparse(300", 90_000),
         ("with a generous radius", "search_corner(100, none, 3, 1000, 3", f"search_corner(100, none, 3, {huge}, 3", 200),
         ("with too few in range", "search_corner(12, none, 9, 2000, 6", f"search_corner(120, none, {huge}, 2000, 6", 200),
         ("in a full world that wraps", "search_corner(8, 8000, 99, 8000, 64", f"search_corner(8, 8000, {huge}, {huge}, 64", 20),

@@ -1,6 +1,6 @@
 // Loads whose work and memory test/costs.py measures.
 import random
-import spatialgrid { Grid, Length, Point }
+import spatialgrid { Grid, Length, Neighbour, Point }
 
 // More than any of these loads needs.
 const ballast_size = 32 << 20
@@ -182,6 +182,24 @@ fn search_lattice(side: Size, times: Size) -> Int {
 
 fn straggle(distance: Int, times: Size) -> Int {
   search(lattice_of(100), Point { x: -distance, y: 50_000 }, 1, Int.max_value(), 1, times)
+}
+
+// Searches from far outside a square that has an item in each of its tiles. It goes on until the
+// searches have had `items` to look through in all, so that the work is counted for each item held.
+fn search_sparse(side: Size, items: Size) -> Int {
+  var grid = Grid<Int>.new(cell_size: 1000)
+  for j in 0..side {
+    for i in 0..side {
+      grid.insert(1000 * i + j, Point { x: 2000 * i, y: 2000 * j })
+    }
+  }
+
+  for _ in 0..items / grid.size() {
+    found = grid.nearest(Point { x: -5_000_000_000, y: 0 }, 1)
+    expect found == [Neighbour<Int> { key: 0, offset: Point { x: 5_000_000_000, y: 0 } }]
+  }
+
+  grid.size()
 }
 
 fn search_corner(
