@@ -106,11 +106,11 @@ def check_stragglers():
 
 
 def check_nearest():
-    huge = 1 << 62
+    huge, far = 1 << 62, 5_000_000_000
     for name, small, large, times in [
         ("in a larger lattice", "search_lattice(100", "search_lattice(1000", 200),
         ("from farther away", "straggle(5_000_000_000", "straggle(5_000_000_000_000_000", 5),
-        ("for each item of a larger sparse flock", "search_sparse(30", "search_sparse(300", 90_000),
+        ("for each item of a larger sparse flock", sparse_flock(30, 30, far, 0), sparse_flock(300, 300, far, 0), 90_000),
         ("with a generous radius", "search_corner(100, none, 3, 1000, 3", f"search_corner(100, none, 3, {huge}, 3", 200),
         ("with too few in range", "search_corner(12, none, 9, 2000, 6", f"search_corner(120, none, {huge}, 2000, 6", 200),
         ("in a full world that wraps", "search_corner(8, 8000, 99, 8000, 64", f"search_corner(8, 8000, {huge}, {huge}, 64", 20),
@@ -118,6 +118,28 @@ def check_nearest():
         ("for each of more ties", "list_ties(100", "list_ties(10_000", 40_000),
     ]:
         check_steady(f"the nearest, {name}", small, large, times)
+
+
+def sparse_flock(columns, rows, x, y, spacing=2000, wraps="none, none"):
+    return f"search_sparse({wraps}, {spacing}, Point {{ x: {x}, y: {y} }}, {columns}, {rows}"
+
+
+def check_sparse_flocks(side):
+    """Checks that each item of a large, far flock costs at most twice what one of a small, near flock does."""
+    # A world that's one tile across has few cells within any reach, so a search widens more often.
+    count = side * side
+    for wraps, (x, y), small, large in [
+        ("none, none", (1, 1), (10, 10), (side, side)),
+        ("1 << 62, 1 << 62", (0, 1), (10, 10), (side, side)),
+        ("none, 2000", (1, 0), (100, 1), (count, 1)),
+        ("2000, none", (0, 1), (1, 100), (1, count)),
+    ]:
+        # There's an item in each tile, or one to 100 cells and on the searcher's other side.
+        for spacing, sign in [(2000, 1), (-10_000, -1)]:
+            near = sparse_flock(*small, sign * x * 1_000_000, sign * y * 1_000_000, spacing, wraps)
+            for distance in [5_000_000_000, 1 << 60]:
+                far = sparse_flock(*large, sign * x * distance, sign * y * distance, spacing, wraps)
+                check_steady(f"the nearest, for each item of {far})", near, far, count)
 
 
 def check_rectangles():
@@ -134,13 +156,16 @@ def check_rectangles():
 check_memory()
 check_queries()
 check_nearest()
+check_sparse_flocks(80)
 check_rectangles()
 check_moves()
 check_upkeep()
 check_flocks(20_000)
 
-# A larger flock shows a rarer copy. With a frequent one it would run out of time, and give no count.
+# A larger flock shows a rarer copy, or a search that's only slow far out. With a worse fault it would
+# run out of time, and give no count.
 if not failures:
+    check_sparse_flocks(320)
     check_flocks(200_000)
     check_stragglers()
 

@@ -184,19 +184,28 @@ fn straggle(distance: Int, times: Size) -> Int {
   search(lattice_of(100), Point { x: -distance, y: 50_000 }, 1, Int.max_value(), 1, times)
 }
 
-// Searches from far outside a square that has an item in each of its tiles. It goes on until the
-// searches have had `items` to look through in all, so that the work is counted for each item held.
-fn search_sparse(side: Size, items: Size) -> Int {
-  var grid = Grid<Int>.new(cell_size: 1000)
-  for j in 0..side {
-    for i in 0..side {
-      grid.insert(1000 * i + j, Point { x: 2000 * i, y: 2000 * j })
+// Searches from `offset` short of a flock whose first item is at zero, and is the nearest. It goes
+// on until the searches have had `items` to look through in all, so the work is counted for each
+// item.
+fn search_sparse(
+  wrap_x: Length?,
+  wrap_y: Length?,
+  spacing: Int,
+  offset: Point,
+  columns: Size,
+  rows: Size,
+  items: Size,
+) -> Int {
+  var grid = Grid<Int>.new(1000, wrap_x, wrap_y)
+  for j in 0..rows {
+    for i in 0..columns {
+      grid.insert(columns * j + i, Point { x: spacing * i, y: spacing * j })
     }
   }
 
   for _ in 0..items / grid.size() {
-    found = grid.nearest(Point { x: -5_000_000_000, y: 0 }, 1)
-    expect found == [Neighbour<Int> { key: 0, offset: Point { x: 5_000_000_000, y: 0 } }]
+    found = grid.nearest(Point { x: -offset.x, y: -offset.y }, 1)
+    expect found == [Neighbour<Int> { key: 0, offset }]
   }
 
   grid.size()
