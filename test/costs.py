@@ -145,7 +145,8 @@ def check_sparse_flocks(side):
 def check_rectangles():
     huge = 1 << 62
     for name, small, large in [
-        ("along an aisle", "check_aisle(10", "check_aisle(1000"),
+        ("along an aisle in x", "check_aisle(:x, 10", "check_aisle(:x, 1000"),
+        ("along an aisle in y", "check_aisle(:y, 10", "check_aisle(:y, 1000"),
         ("across the edges of a larger world", "frame_edges(12", "frame_edges(120"),
         ("over more empty space", "frame_all(none, 11_000", f"frame_all(none, {huge}"),
         ("many times round the world", "frame_all(12_000, 11_000", f"frame_all(12_000, {huge}"),

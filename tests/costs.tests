@@ -235,24 +235,29 @@ fn list_ties(crowd: Size, listed: Size) -> Int {
   search_by_crowd(crowd, 2, crowd + 1, listed / crowd)
 }
 
-// Asks for one long row of a lattice that has 1,000 columns.
-fn check_aisle(rows: Size, times: Size) -> Int {
+// The axis that an aisle runs along.
+type Heading = x | y
+
+fn Heading.point(self, along: Int, across: Int) -> Point {
+  if self is :x { Point { x: along, y: across } } else { Point { x: across, y: along } }
+}
+
+// Asks for one lane of a lattice whose lanes each have 1,000 items.
+fn check_aisle(heading: Heading, lanes: Size, times: Size) -> Int {
   var grid = Grid<Int>.new(cell_size: 1000)
-  for j in 0..rows {
-    for i in 0..1000 {
-      grid.insert(1000 * j + i, Point { x: 1000 * i, y: 1000 * j })
-    }
+  for j in 0..lanes {
+    for i in 0..1000 { grid.insert(1000 * j + i, heading.point(1000 * i, 1000 * j)) }
   }
 
   // Only the first answer is checked, so that the work of checking can't hide that of the others.
-  corner = Point { x: 0, y: 5000 }
-  found = grid.within_rectangle(corner, 999_000, 500).sorted_by(item => item.key)
+  (corner, size) = (heading.point(0, 5000), heading.point(999_000, 500))
+  found = grid.within_rectangle(corner, size.x, size.y).sorted_by(item => item.key)
   expect found.size == 1000
   for i, item in found {
-    expect item.key == 5000 + i and item.offset == Point { x: 1000 * i, y: 0 }
+    expect item.key == 5000 + i and item.offset == heading.point(1000 * i, 0)
   }
 
-  frame(grid, corner, 999_000, 500, 1000, times)
+  frame(grid, corner, size.x, size.y, 1000, times)
 }
 
 // Asks for one rectangle again and again, and expects `due` items each time.
