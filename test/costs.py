@@ -145,8 +145,6 @@ def check_sparse_flocks(side):
 def check_rectangles():
     huge = 1 << 62
     for name, small, large in [
-        ("along an aisle in x", "check_aisle(:x, 10", "check_aisle(:x, 1000"),
-        ("along an aisle in y", "check_aisle(:y, 10", "check_aisle(:y, 1000"),
         ("across the edges of a larger world", "frame_edges(12", "frame_edges(120"),
         ("over more empty space", "frame_all(none, 11_000", f"frame_all(none, {huge}"),
         ("many times round the world", "frame_all(12_000, 11_000", f"frame_all(12_000, {huge}"),
@@ -154,11 +152,25 @@ def check_rectangles():
         check_steady(f"a rectangle, {name}", small, large, 20)
 
 
+def check_aisles():
+    # Whether the world wraps, and the aisle's corner among 10 lanes and among 1,000.
+    for name, wraps, small, large in [
+        ("with the other lanes ahead", "false", "0, 5000", "0, 5000"),
+        ("with the other lanes behind", "false", "0, 5000", "0, 995_000"),
+        ("that crosses the world's edge", "true", "500_000, 5000", "500_000, 5000"),
+        ("that lies on the world's edge", "true", "0, -250", "0, -250"),
+    ]:
+        for axis in "xy":
+            aisle = f"check_aisle(:{axis}, {wraps}"
+            check_steady(f"an aisle along {axis} {name}", f"{aisle}, {small}, 10", f"{aisle}, {large}, 1000", 20)
+
+
 check_memory()
 check_queries()
 check_nearest()
 check_sparse_flocks(80)
 check_rectangles()
+check_aisles()
 check_moves()
 check_upkeep()
 check_flocks(20_000)

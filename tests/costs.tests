@@ -242,19 +242,30 @@ fn Heading.point(self, along: Int, across: Int) -> Point {
   if self is :x { Point { x: along, y: across } } else { Point { x: across, y: along } }
 }
 
-// Asks for one lane of a lattice whose lanes each have 1,000 items.
-fn check_aisle(heading: Heading, lanes: Size, times: Size) -> Int {
-  var grid = Grid<Int>.new(cell_size: 1000)
+// Asks for one lane of a lattice whose lanes each have 1,000 items. The corner is `along` the lanes
+// and `across` them.
+fn check_aisle(
+  heading: Heading,
+  wraps: Bool,
+  along: Int,
+  across: Int,
+  lanes: Size,
+  times: Size,
+) -> Int {
+  world = heading.point(1_000_000, 1000 * lanes)
+  var grid = if wraps { Grid<Int>.new(1000, world.x, world.y) } else { Grid<Int>.new(1000) }
   for j in 0..lanes {
     for i in 0..1000 { grid.insert(1000 * j + i, heading.point(1000 * i, 1000 * j)) }
   }
 
   // Only the first answer is checked, so that the work of checking can't hide that of the others.
-  (corner, size) = (heading.point(0, 5000), heading.point(999_000, 500))
+  (corner, size) = (heading.point(along, across), heading.point(999_000, 500))
   found = grid.within_rectangle(corner, size.x, size.y).sorted_by(item => item.key)
   expect found.size == 1000
+  lane = across.ceil_div(1000)
   for i, item in found {
-    expect item.key == 5000 + i and item.offset == heading.point(1000 * i, 0)
+    offset = heading.point((1000 * i - along).floor_mod(1_000_000), 1000 * lane - across)
+    expect item.key == 1000 * lane + i and item.offset == offset
   }
 
   frame(grid, corner, size.x, size.y, 1000, times)
