@@ -141,6 +141,19 @@ These times are from bench/main.stet (`stet build bench/main.stet`), with Int ke
 | 10,000 | 1,000,000 | 3 | 10 | 40 ns | 290 ns |
 | 1,000,000 | 1,000 | 3 | 10 | 320 ns | 510 ns |
 
+**One call can take far longer than the average.** The grid reorganises itself as it fills and empties, and every few frames while its items move, and a single call does all of that work. If you have a deadline, allow for a pause that grows with the number of items. These times are from bench/slowest.stet, for a flock in cells of 1,000 that's inserted, drifts for 50 frames by up to a fifth of a cell along each axis, and is removed.
+
+| Flock | Items | To a cell | Average `move` | Slowest `move` | Slowest `insert` | Slowest `remove` |
+|-|-:|-:|-:|-:|-:|-:|
+| Sparse | 10,000 | 0.01 | 27 ns | 0.3 ms | 0.1 ms | 0.2 ms |
+| Sparse | 100,000 | 0.01 | 51 ns | 5 ms | 4 ms | 4 ms |
+| Sparse | 1,000,000 | 0.01 | 95 ns | 90 ms | 53 ms | 57 ms |
+| Middling | 10,000 | 3 | 24 ns | 0.08 ms | 0.06 ms | 0.05 ms |
+| Middling | 100,000 | 3 | 43 ns | 1.3 ms | 0.9 ms | 0.5 ms |
+| Middling | 1,000,000 | 3 | 120 ns | 47 ms | 21 ms | 20 ms |
+
+Each is the median of three runs, and none is a limit: at other times, the same machine's slowest `move` among 1,000,000 took up to 190 ms. So run the benchmark on your own, which takes about two minutes. These averages are of a flock that has been moving for a while, whereas the 320 ns above is of its first frame.
+
 These are two whole programs, counting their own time and memory as well as the grid's.
 
 | Program | Its load | Time | Peak memory |
