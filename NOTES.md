@@ -1,13 +1,7 @@
 # Notes
 
 ## Open questions
-- Should a rectangle that goes all the way round the world give an item once for each lap? "Wherever
-  the rectangle covers an item" can be read that way, but rule 2 forbids it, and a huge rectangle in
-  a small world would break rule 7. For now each item comes once, with its lowest offset on each
-  axis, and a viewer adds the world's length to draw it again.
-- May a rectangle's work include the items in the cells just beside it? The ticket names only the
-  cells that it covers. But a tile keeps the items of two by two cells together, and keeping them
-  apart would slow the other calls. For now it reads all of each tile that it touches.
+None.
 
 ## Rules that must always hold
 1. A radius query never misses an item that's within the radius, or exactly on it, and never reports
@@ -34,6 +28,9 @@
 12. Stepping from a rectangle's corner by an item's offset leads to where that item is.
 13. If I check a length as README.md shows, a bad one is refused, and never gives me a world that
     doesn't wrap.
+14. However far I am from a sparse flock, finding the nearest costs at most in proportion to the
+    items held, apart from ordering them.
+15. An aisle doesn't pay for the square around it, whichever axis it runs along.
 
 ## Other rules
 - An axis with no length doesn't wrap, even if that none came from a check that failed. So wherever
@@ -63,6 +60,7 @@
   reach past the end of Int, and covers nothing there.
 - A rectangle's offsets run from 0 to its width and height, so they needn't be the shortest way
   round. Its items come in no promised order.
+- A rectangle that laps the world gives each item once, with its lowest offset on each axis.
 - A width or height of zero makes a line or a point, and a negative one finds nothing.
-- A rectangle's work depends on the tiles that it touches and their items, and not on the circle
-  around it.
+- A rectangle's work depends on the tiles that it touches, and may include every item of each, even
+  those in a cell that it doesn't cover.

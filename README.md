@@ -205,7 +205,8 @@ To rule out a panic in your own code that uses a grid, write `claim never panics
 ## What's only tested
 - That `nearest` stops when its test fails, and asks it at most once about each item in range and never about another (tests/nearest.tests and tests/model.tests). The last two are proved of `ask` in src/nearest.stet, but nothing proves that the test is only called from there.
 - That `nearest` takes at most twice the work with 100 times the items beyond its last, with a huge radius or count, or from a million times as far away, and at most twice as much for each item when 100 times as many tie. test/costs.py counts that work.
-- That `within_rectangle` takes at most twice the work with 100 times the items outside it, along an aisle or across the edges of the world, and that a huge rectangle's work doesn't grow with its size. test/costs.py counts that work.
+- That `nearest` takes at most twice the work for each item held when a sparse flock has up to 1,000 times the items and is as far off as 2^60, whether or not the world wraps. test/costs.py counts that work.
+- That `within_rectangle` takes at most twice the work with 100 times the items outside it, along an aisle on either axis or across the edges of the world, and that a huge rectangle's work doesn't grow with its size. test/costs.py counts that work.
 - That spare capacity is given back as items leave, and that items which roam don't use up more. test/costs.py measures the bytes that a grid really holds.
 - That a small query takes at most twice the work in a grid of 100 times the items, on each of its paths, and so does a move in a cell that's 100 times as crowded. Nor does a huge query's work grow with its radius. test/costs.py counts that work.
 - That `insert`, `move` and `remove` take at most twice the work, on average, with 100 times the items. test/costs.py counts that too, as a grid fills and empties, as its items travel, and as they scatter and gather again. It also counts each kind of call alone, for flocks of up to 200,000 items in small and large cells, with and without moves that are out of turn. The count includes copying a list, though a copy that's rare enough can still fit in that limit.

@@ -68,3 +68,8 @@ The three above still stand. These two could hurt a user as well.
    0.3 ms with 10,000 items, 15 ms with 100,000 and 190 ms with 1,000,000, at 100 cells to an item.
    With three items to a cell it took 0.1, 4 and 52 ms. SPEC.md only asks for amortised time, but a
    controller with a deadline would notice.
+
+## 2027-01-07, what the owner decided
+The first review's three points are settled: what the grid does is right, and NOTES.md has each as a
+rule. For the second's two, the grid stays as it is, and README.md shows how to refuse a bad length
+and gives the slowest calls' times.

@@ -97,6 +97,14 @@ test "huge distances are compared exactly, out to the largest radius" {
   expect keys(all) == ["b", "a", "c"] and all[2].offset == at(Int.min_value() + 1, 0)
 }
 
+test "without a radius, an item that's farther than the largest Int is left out" {
+  high = Int.max_value()
+  var grid = lettered(each(cell_sizes), [at(high, 1)])
+  expect grid.nearest(origin, 1).is_empty()
+  grid.move("a", at(high, 0))
+  expect grid.nearest(origin, 1) == [Neighbour<Text> { key: "a", offset: at(high, 0) }]
+}
+
 data Unknown {}
 
 test "a search stops when its test fails" {

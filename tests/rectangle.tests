@@ -75,6 +75,12 @@ test "a rectangle that goes round the world has each item once, with its lowest 
   expect listed(grid, at(11, 20), each(99, 250), 0) == "owl (40, 0), robin (99, 0)"
 }
 
+test "a rectangle that covers an item on two laps gives only the first" {
+  var grid = Grid<Text>.new(each(cell_sizes), wrap_x: 100)
+  grid.insert("wren", at(5, 0))
+  expect listed(grid, at(0, 0), 120, 10) == "wren (5, 0)"
+}
+
 test "a rectangle is exact far from zero" {
   n = 4_000_000_000_000_000_000
   grid = lettered(each(cell_sizes), [at(n, 1), at(n + 3, 0), at(n + 4, 0), at(-n, 0)])
