@@ -152,7 +152,7 @@ These times are from bench/main.stet (`stet build bench/main.stet`), with Int ke
 | Middling | 100,000 | 3 | 43 ns | 1.3 ms | 0.9 ms | 0.5 ms |
 | Middling | 1,000,000 | 3 | 120 ns | 47 ms | 21 ms | 20 ms |
 
-Each is the median of three runs, and none is a limit: at other times, the same machine's slowest `move` among 1,000,000 took up to 190 ms. So run the benchmark on your own, which takes about two minutes. These averages are of a flock that has been moving for a while, whereas the 320 ns above is of its first frame.
+Each is the median of three runs, and none is a limit: a second try on the same machine gave up to three times as much. So run the benchmark on your own machine, which takes about two minutes. These averages are of a flock that has been moving for a while, whereas the 320 ns above is of its first frame.
 
 These are two whole programs, counting their own time and memory as well as the grid's.
 
