@@ -1,4 +1,4 @@
-fn at(x: Int, y: Int) -> Point { Point { x, y } }
+import ./tests/helpers { at }
 
 test "an item stays where it was put until it's removed" {
   var grid = Grid<Text>.new(cell_size: 10)

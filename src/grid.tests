@@ -1,4 +1,4 @@
-fn at(x: Int, y: Int) -> Point { Point { x, y } }
+import /tests/helpers { at }
 
 test "a flock that drops one bird in each cell leaves little spare room, and loses nobody" {
   var grid = Grid<Int>.new(cell_size: 1)

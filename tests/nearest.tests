@@ -1,17 +1,8 @@
 // Examples of `nearest`. tests/model.tests compares it with a model.
 import spatialgrid { Grid, Length, Neighbour, Point }
+import ./helpers { at, cell_sizes, lettered, wrapping_sky }
 
-const cell_sizes = [1, 7, 10, 1_000_000]
 const origin = Point { x: 0, y: 0 }
-
-fn at(x: Int, y: Int) -> Point { Point { x, y } }
-
-// Makes a grid of items that are named "a", "b" and so on.
-fn lettered(cell_size: Length, positions: [Point]) -> Grid<Text> {
-  var grid = Grid<Text>.new(cell_size)
-  for i, position in positions { grid.insert("abcdef"[i..i + 1], position) }
-  grid
-}
 
 fn keys(found: [Neighbour<Text>]) -> List<Text> { found.map(neighbour => neighbour.key) }
 fn offsets(found: [Neighbour<Text>]) -> List<Point> { found.map(neighbour => neighbour.offset) }
@@ -77,11 +68,7 @@ test "a tie is never split" {
 }
 
 test "the nearest are measured the shortest way round, and come once each" {
-  var grid = Grid<Text>.new(each(cell_sizes), wrap_x: 100, wrap_y: 30)
-  grid.insert("wren", at(98, 24))
-  grid.insert("robin", at(10, 20))
-  grid.insert("lark", at(1, 2))
-  grid.insert("owl", at(51, 20))
+  grid = wrapping_sky(each(cell_sizes))
   expect keys(grid.nearest(at(101, -10), 1)) == ["wren"]
   all = grid.nearest(at(101, -10), 1_000_000_000_000)
   expect keys(all) == ["wren", "robin", "lark", "owl"]

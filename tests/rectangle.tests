@@ -1,9 +1,6 @@
 // Examples of `within_rectangle`.
-import spatialgrid { Grid, Length, Point }
-
-const cell_sizes = [1, 7, 10, 1_000_000]
-
-fn at(x: Int, y: Int) -> Point { Point { x, y } }
+import spatialgrid { Grid, Point }
+import ./helpers { at, cell_sizes, lettered, wrapping_sky }
 
 // Lists what's in a rectangle by key, as in "a (0, 0), b (30, 20)".
 fn listed(grid: Grid<Text>, corner: Point, width: Int, height: Int) -> Text {
@@ -11,13 +8,6 @@ fn listed(grid: Grid<Text>, corner: Point, width: Int, height: Int) -> Text {
     .map(item => "{item.key} ({item.offset.x}, {item.offset.y})")
     .sorted()
     .join(", ")
-}
-
-// Makes a grid of items that are named "a", "b" and so on.
-fn lettered(cell_size: Length, positions: [Point]) -> Grid<Text> {
-  var grid = Grid<Text>.new(cell_size)
-  for i, position in positions { grid.insert("abcdef"[i..i + 1], position) }
-  grid
 }
 
 const scattered = [at(0, 0), at(30, 20), at(15, 5), at(31, 10), at(10, -1), at(-7, -3)]
@@ -50,15 +40,6 @@ test "a rectangle sees moves and removals" {
   grid.move("d", at(29, 10))
   grid.remove("c")
   expect listed(grid, at(0, 0), 30, 20) == "a (30, 20), b (30, 20), d (29, 10)"
-}
-
-fn wrapping_sky(cell_size: Length) -> Grid<Text> {
-  var grid = Grid<Text>.new(cell_size, wrap_x: 100, wrap_y: 30)
-  grid.insert("wren", at(98, 24))
-  grid.insert("robin", at(10, 20))
-  grid.insert("lark", at(1, 2))
-  grid.insert("owl", at(51, 20))
-  grid
 }
 
 test "a rectangle carries on across the edge of the world" {
