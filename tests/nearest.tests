@@ -1,4 +1,4 @@
-// Examples of `nearest`. tests/model.tests compares it with a model.
+// Examples of `nearest`.
 import spatialgrid { Grid, Length, Neighbour, Point }
 import ./helpers { at, cell_sizes, lettered, wrapping_sky }
 
