@@ -175,8 +175,8 @@ fn with_rectangles(steps: [Step], edit rng: random.Rng) -> List<Step> {
 }
 
 // Follows each radius query with a search for the nearest, from the same spot. Half of those have
-// its radius too. It then adds some rectangles.
-fn with_searches(steps: [Step], edit rng: random.Rng) -> List<Step> {
+// its radius too.
+fn with_nearest(steps: [Step], edit rng: random.Rng) -> List<Step> {
   var all = List<Step>()
   for step in steps {
     all.push(step)
@@ -189,7 +189,12 @@ fn with_searches(steps: [Step], edit rng: random.Rng) -> List<Step> {
     }))
   }
 
-  with_rectangles(all, edit rng)
+  all
+}
+
+// Adds the other two kinds of query to some steps that have only radius queries.
+fn with_all_queries(steps: [Step], edit rng: random.Rng) -> List<Step> {
+  with_rectangles(with_nearest(steps, edit rng), edit rng)
 }
 
 fn compare(world: World, steps: [Step]) {
@@ -254,7 +259,7 @@ test "the grid agrees with the model on any numbers, with more than a few items"
   inserts: List<Step> = List.filled_by(20, i => Step.insert(u8(100 + i), points[i]))
   queries: List<Step> = List.filled_by(4, i => Step.query(points[i], radius >> (16 * i)))
   var rng = random.new(radius)
-  compare(world, with_searches(inserts + queries + steps, edit rng))
+  compare(world, with_all_queries(inserts + queries + steps, edit rng))
 }
 
 // Here items share cells and sit on boundaries, and small queries look their cells up.
@@ -263,7 +268,7 @@ test "the grid agrees with the model in busy little worlds" {
   wrap_x: Length? = if rng.chance(0.6) { 1 + rng.below(30) } else { none }
   wrap_y: Length? = if rng.chance(0.6) { 1 + rng.below(30) } else { none }
   steps = List.filled_by(300, _ => random_step(edit rng))
-  compare(World { cell_size: 1 + rng.below(9), wrap_x, wrap_y }, with_searches(steps, edit rng))
+  compare(World { cell_size: 1 + rng.below(9), wrap_x, wrap_y }, with_all_queries(steps, edit rng))
 }
 
 fn random_step(edit rng: random.Rng) -> Step {
@@ -343,7 +348,10 @@ test "the grid agrees with the model at every scale" {
     }
   }
 
-  compare(World { cell_size, wrap_x: xs.period, wrap_y: ys.period }, with_searches(steps, edit rng))
+  compare(
+    World { cell_size, wrap_x: xs.period, wrap_y: ys.period },
+    with_all_queries(steps, edit rng),
+  )
 }
 
 fn random_query_through(point: Point, cell_size: Length, edit rng: random.Rng) -> Step {
@@ -370,5 +378,8 @@ test "the grid agrees with the model as a crowd gathers and leaves" {
     }
   }
 
-  compare(World { cell_size, wrap_x: none, wrap_y: 20 * cell_size }, with_searches(steps, edit rng))
+  compare(
+    World { cell_size, wrap_x: none, wrap_y: 20 * cell_size },
+    with_all_queries(steps, edit rng),
+  )
 }
