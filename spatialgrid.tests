@@ -26,11 +26,22 @@ test "an axis doesn't wrap if its length is left out, or is none" {
   expect seen == [("wren", at(97, 4))]
 }
 
-test "a key can't be inserted twice" {
+test "a key can't be inserted twice, and trying changes nothing" {
   var grid = Grid<Text>.new(cell_size: 10)
   grid.insert("wren", at(1, 1))
   expect grid.insert("wren", at(50, 50)) fails :already_present
-  expect grid.position("wren") == at(1, 1) and grid.occupied_cells() == 1
+  expect grid.position("wren") == at(1, 1) and grid.size() == 1 and grid.occupied_cells() == 1
+}
+
+test "an item that isn't there can't be moved, and trying changes nothing" {
+  var grid = Grid<Text>.new(cell_size: 10)
+  expect grid.move("wren", at(1, 2)) fails :missing
+  expect grid.size() == 0 and grid.occupied_cells() == 0
+
+  grid.insert("robin", at(1, 2))
+  expect grid.move("wren", at(1, 2)) fails :missing
+  expect grid.position("robin") == at(1, 2) and not grid.has("wren")
+  expect grid.size() == 1 and grid.occupied_cells() == 1
 }
 
 test "a cell is dropped with its last item, whichever leaves first" {
@@ -55,21 +66,6 @@ test "an item is found where it moved to, and not where it was" {
   expect grid.position("wren") == grid.wrap(destination)
   expect grid.within(destination, 0) == ["wren"] and grid.within(at(1, 1), 1).is_empty()
   expect grid.remove("robin") == at(2, 2) and grid.occupied_cells() == 1
-}
-
-test "an item that isn't there can't be moved" {
-  var grid = Grid<Text>.new(cell_size: 10)
-  expect grid.move("wren", at(1, 1)) fails :missing
-  expect grid.size() == 0 and grid.occupied_cells() == 0
-}
-
-test "a refused insert or move changes nothing" {
-  var grid = Grid<Text>.new(cell_size: 10)
-  grid.insert("a", at(1, 2))
-  expect grid.insert("a", at(50, 50)) fails :already_present
-  expect grid.move("b", at(1, 2)) fails :missing
-  expect grid.position("a") == at(1, 2) and not grid.has("b")
-  expect grid.size() == 1 and grid.occupied_cells() == 1
 }
 
 // The claims on `insert` take their limit from this constant, so they'd hold of any smaller one.
