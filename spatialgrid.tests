@@ -1,6 +1,6 @@
 // Examples of making a grid, and of inserting, moving and removing its items. Each kind of query
 // has its own in tests/.
-import ./tests/helpers { at }
+import ./tests/helpers { at, chain_and_loner }
 
 test "an item stays where it was put until it's removed" {
   var grid = Grid<Text>.new(cell_size: 10)
@@ -66,6 +66,54 @@ test "an item is found where it moved to, and not where it was" {
   expect grid.position("wren") == grid.wrap(destination)
   expect grid.within(destination, 0) == ["wren"] and grid.within(at(1, 1), 1).is_empty()
   expect grid.remove("robin") == at(2, 2) and grid.occupied_cells() == 1
+}
+
+test "a refusal says what was wrong" {
+  var grid = chain_and_loner(), messages = List<Text>()
+  grid.insert("a", at(0, 0)) catch e { messages.push("{e}") }
+  grid.move("z", at(0, 0)) catch e { messages.push("{e}") }
+  expect messages
+    == ["the grid already has an item with that key", "the grid has no item with that key"]
+}
+
+test "a grid and its copy change apart" {
+  var original = chain_and_loner()
+  var copied = copy original
+  copied.move("a", at(50, 1))
+  copied.remove("b")
+  original.insert("e", at(50, 2))
+  expect original.size() == 5 and original.position("a") == at(98, 0)
+  expect original.within(at(50, 0), 5).sorted() == ["d", "e"]
+  expect copied.size() == 3 and copied.within(at(50, 0), 5).sorted() == ["a", "d"]
+}
+
+test "in a world of one spot, every query finds each item there once" {
+  var grid = Grid<Text>.new(cell_size: 10, wrap_x: 1, wrap_y: 1), seen = List<Neighbour<Text>>()
+  grid.insert("a", at(Int.min_value(), 7))
+  grid.insert("b", at(-3, Int.max_value()))
+  expect grid.position("a") == at(0, 0) and grid.position("b") == at(0, 0)
+  expect grid.occupied_cells() == 1 and grid.within(at(5, -5), 0).sorted() == ["a", "b"]
+
+  grid.each_within(at(5, -5), 0, (key, offset) => seen.push(Neighbour<Text> { key, offset }))
+  for found in [seen, grid.nearest(at(5, -5), 1), grid.within_rectangle(at(5, -5), 9, 9)] {
+    expect found.map(item => item.key).sorted() == ["a", "b"]
+    expect found.all(item => item.offset == at(0, 0))
+  }
+}
+
+test "none is a key like any other" {
+  var grid = Grid<Int?>.new(cell_size: 10)
+  grid.insert(none, at(0, 0))
+  grid.insert(0, at(3, 4))
+  grid.move(none, at(30, 40))
+  expect grid.size() == 2
+  expect grid.nearest(at(0, 0), 2) == [
+    Neighbour<Int?> { key: 0, offset: at(3, 4) },
+    Neighbour<Int?> { key: none, offset: at(30, 40) },
+  ]
+
+  expect grid.remove(none) == at(30, 40)
+  expect grid.has(0) and not grid.has(none)
 }
 
 // The claims on `insert` take their limit from this constant, so they'd hold of any smaller one.

@@ -1,6 +1,6 @@
 // Examples of `nearest`.
 import spatialgrid { Grid, Length, Neighbour, Point }
-import ./helpers { at, cell_sizes, lettered, wrapping_sky }
+import ./helpers { at, cell_sizes, chain_and_loner, lettered, wrapping_sky }
 
 const origin = Point { x: 0, y: 0 }
 
@@ -90,6 +90,15 @@ test "without a radius, an item that's farther than the largest Int is left out"
   expect grid.nearest(origin, 1).is_empty()
   grid.move("a", at(high, 0))
   expect grid.nearest(origin, 1) == [Neighbour<Text> { key: "a", offset: at(high, 0) }]
+}
+
+test "a search's test may query the same grid" {
+  grid = chain_and_loner()
+  loners = grid.nearest(origin, 1, accepts: key => {
+    grid.position(key) is some(position) and grid.within(position, 5).size == 1
+  })
+
+  expect loners == [Neighbour<Text> { key: "d", offset: at(50, 0) }]
 }
 
 data Unknown {}

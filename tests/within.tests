@@ -1,6 +1,6 @@
 // Examples of `within` and `each_within`.
 import spatialgrid { Grid, Length, Point }
-import ./helpers { at }
+import ./helpers { at, chain_and_loner }
 
 test "the boundary is included, and the corners of the square aren't" {
   var grid = Grid<Text>.new(cell_size: each(1, 2, 5, 7, 1000))
@@ -117,4 +117,24 @@ test "rounding the positions in large cells loses nothing on a circle's edge" {
     expect grid.within(at(2047, 2047), radius) == [0]
     expect grid.within(at(2047, 2047), radius - 1).is_empty()
   }
+}
+
+test "a visit may query the same grid" {
+  grid = chain_and_loner()
+  var outer_keys = List<Text>(), seen = List<Text>()
+  grid.each_within(at(0, 0), 5, (outer, center) => {
+    outer_keys.push(outer)
+    grid.each_within(center, 5, (inner, offset) => {
+      seen.push("{outer} sees {inner} at ({offset.x}, {offset.y})")
+    })
+  })
+
+  expect outer_keys.sorted() == ["a", "b"]
+  expect seen.sorted() == [
+    "a sees a at (0, 0)",
+    "a sees b at (3, 4)",
+    "b sees a at (-3, -4)",
+    "b sees b at (0, 0)",
+    "b sees c at (3, 4)",
+  ]
 }
