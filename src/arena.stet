@@ -49,7 +49,7 @@ spec fn are_apart(a: Tile, b: Tile) -> Bool {
 }
 
 // Whether some tiles are as they were, but for one's members and where its run is.
-pub spec fn has_new_members(tiles: [Tile], before: [Tile], index: Int, members: [Member]) -> Bool {
+spec fn has_new_members(tiles: [Tile], before: [Tile], index: Int, members: [Member]) -> Bool {
   0 <= index < tiles.size == before.size
     and tiles == before.with_item_at(index, tiles[index])
     and tiles[index].address == before[index].address
@@ -214,7 +214,7 @@ internal fn Arena.gather_ids(edit self, tiles: [Tile], order: [u32]) -> Size {
 }
 
 // How many items are in the first few tiles of an order.
-pub spec fn items_before(tiles: [Tile], order: [u32], done: Int) -> Int {
+spec fn items_before(tiles: [Tile], order: [u32], done: Int) -> Int {
   require 0 <= done <= order.size
   claim result >= 0
 
@@ -222,7 +222,7 @@ pub spec fn items_before(tiles: [Tile], order: [u32], done: Int) -> Int {
 }
 
 // Whether a list starts with the ids of the first few tiles of an order.
-pub spec fn has_gathered(ids: [Id], tiles: [Tile], order: [u32], done: Int) -> Bool {
+spec fn has_gathered(ids: [Id], tiles: [Tile], order: [u32], done: Int) -> Bool {
   require 0 <= done <= order.size, every index in order { index < tiles.size }
 
   every k in 0..done {
@@ -306,7 +306,7 @@ pub proof fn ids_lead_back(tiles: [Tile], before: [Tile], order: [u32], old_ids:
 }
 
 // Whether a list has the index of each tile once, in the order of their runs.
-pub spec fn is_arena_order(order: [u32], tiles: [Tile]) -> Bool {
+spec fn is_arena_order(order: [u32], tiles: [Tile]) -> Bool {
   order.size == tiles.size
     and (every index in order { index < tiles.size })
     and (every index in 0..tiles.size {

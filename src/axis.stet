@@ -104,7 +104,7 @@ pub spec fn Axis.has_tile(self, tile: Int) -> Bool {
 }
 
 // The coordinate of a tile that's nearest to a wrapped center.
-pub spec fn Axis.closest(self, center: Int, tile: Int) -> Int {
+spec fn Axis.closest(self, center: Int, tile: Int) -> Int {
   opaque
 
   start = 2 * tile * @cell_size

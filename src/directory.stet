@@ -326,7 +326,7 @@ pub spec fn Directory.has_addresses_of(self, tiles: [Tile]) -> Bool {
 }
 
 // Whether the listings are those of the first `count` tiles that hold an item, and are up to date.
-pub spec fn Directory.lists_first(self, tiles: [Tile], count: Int) -> Bool {
+spec fn Directory.lists_first(self, tiles: [Tile], count: Int) -> Bool {
   count <= tiles.size and every index: TileIndex {
     if index < count and tiles[index].size > 0 {
       @listings.get(index) == listing_of(tiles[index])

@@ -68,7 +68,7 @@ pub proof fn member_has_key<K: Key + Owned + Copy>(
 }
 
 // Whether some tiles have the members that they had, and any new tile has none.
-pub spec fn have_same_members(tiles: [Tile], before: [Tile]) -> Bool {
+spec fn have_same_members(tiles: [Tile], before: [Tile]) -> Bool {
   tiles.size >= before.size and every index, tile in tiles {
     if index < before.size {
       tile.members == before[index].members
@@ -79,7 +79,7 @@ pub spec fn have_same_members(tiles: [Tile], before: [Tile]) -> Bool {
 }
 
 // Whether one tile has these members, and the others have those that they had.
-pub spec fn has_members(tiles: [Tile], before: [Tile], changed: Int, members: [Member]) -> Bool {
+spec fn has_members(tiles: [Tile], before: [Tile], changed: Int, members: [Member]) -> Bool {
   tiles.size == before.size and every index, tile in tiles {
     if index == changed { tile.members == members } else { tile.members == before[index].members }
   }

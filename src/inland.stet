@@ -57,11 +57,11 @@ pub proof fn inland_is_simple(plane: Plane, point: Point, margin: Margin) {
   claim plane.y.is_wrapped(point.y - margin) and plane.y.is_wrapped(point.y + margin)
 }
 
-pub spec fn Inland.can_divide(self) -> Bool {
+spec fn Inland.can_divide(self) -> Bool {
   1 << 64 <= @reciprocal * 2 * @cell_size < (1 << 64) + 2 * @cell_size
 }
 
-pub spec fn Inland.is_in_reach(self, coordinate: Int, margin: Int) -> Bool {
+spec fn Inland.is_in_reach(self, coordinate: Int, margin: Int) -> Bool {
   -extent * 2 * @cell_size + margin <= coordinate <= extent * 2 * @cell_size - margin
 }
 

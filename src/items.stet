@@ -148,7 +148,7 @@ internal fn Items.renumber(edit self, edit old_ids: [Id]) {
 }
 
 // Whether a list has each number from 0 up to its size once.
-pub spec fn is_shuffle(ids: [Id]) -> Bool {
+spec fn is_shuffle(ids: [Id]) -> Bool {
   is_distinct(ids) and every id in ids { id < ids.size }
 }
 

@@ -1,6 +1,6 @@
 // How a position becomes a tile, a quarter of that tile and a spot.
 
-import ./axis { Axis, Length, tiles_do_not_overlap }
+import ./axis { Axis, Length }
 import ./directory { TileIndex }
 import ./plane { Cell, Plane, Point }
 import ./tile { Address, Member, Quarter, Spot, Tile, max_side, population, spot_at, x_of, y_of }
@@ -33,7 +33,7 @@ pub spec fn is_address_of(address: Address, plane: Plane, position: Point) -> Bo
   address.column == plane.x.tile_of(position.x) and address.row == plane.y.tile_of(position.y)
 }
 
-pub spec fn quarter_at(plane: Plane, position: Point) -> Int {
+spec fn quarter_at(plane: Plane, position: Point) -> Int {
   Int(plane.x.in_tile(position.x) >= plane.x.cell_size)
     + 2 * Int(plane.y.in_tile(position.y) >= plane.y.cell_size)
 }
@@ -114,7 +114,7 @@ pub spec fn is_in_order(tile: Tile, plane: Plane, shift: Int) -> Bool {
     and every quarter in 0..4 { tile.cell_counts[quarter] == count_in(tile.members, quarter) }
 }
 
-pub spec fn count_in(members: [Member], quarter: Int) -> Int {
+spec fn count_in(members: [Member], quarter: Int) -> Int {
   members.count(member => member.quarter == quarter)
 }
 

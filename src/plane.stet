@@ -26,12 +26,6 @@ pub spec fn Plane.squared_distance(self, from: Point, to: Point) -> Int {
   across * across + down * down
 }
 
-// Each point of a circle is in the square around it.
-pub proof fn circle_is_in_square(plane: Plane, from: Point, to: Point, radius: Int) {
-  require plane.reaches(from, to, radius)
-  claim plane.x.distance(from.x, to.x) <= radius and plane.y.distance(from.y, to.y) <= radius
-}
-
 pub fn Plane.wrap(self, point: Point) -> Point {
   claim @is_wrapped(result)
   claim @x.is_same_spot(result.x, point.x) and @y.is_same_spot(result.y, point.y)

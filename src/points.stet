@@ -66,19 +66,19 @@ pub spec fn Points.is_tidy(self) -> Bool {
   not @items.are_scattered() and @has_small_arena() and @tiles.all.size <= 4 * @items.keys.size + 9
 }
 
-pub spec fn Points.has_small_arena(self) -> Bool { @arena.size() <= 3 * @items.keys.size + 34 }
+spec fn Points.has_small_arena(self) -> Bool { @arena.size() <= 3 * @items.keys.size + 34 }
 
 // Whether the roster has each key's place.
 pub spec fn Points.is_listed_in(self, places: Map<K, Place>) -> Bool {
   every key: K { places.get(key) == @homes.get(key) }
 }
 
-pub spec fn Points.is_listed_apart_from(self, key: K, places: Map<K, Place>) -> Bool {
+spec fn Points.is_listed_apart_from(self, key: K, places: Map<K, Place>) -> Bool {
   every other: K { other == key or places.get(other) == @homes.get(other) }
 }
 
 // Whether a Map is the same size as it was, and has one key where it was, or still lacks it.
-pub spec fn keeps_key<K: Key + Owned + Copy>(
+spec fn keeps_key<K: Key + Owned + Copy>(
   places: Map<K, Place>,
   before: Map<K, Place>,
   key: K,
@@ -447,7 +447,7 @@ internal fn Points.tidy(edit self, edit places: Map<K, Place>) {
   if @tiles.is_wasteful(places.size) { @compact(edit places) }
 }
 
-pub spec fn Points.has_items_of(self, before: Points<K>) -> Bool {
+spec fn Points.has_items_of(self, before: Points<K>) -> Bool {
   @plane == before.plane
     and @items.keys.size == before.items.keys.size
     and identical(@items.model, before.items.model)

@@ -1,7 +1,7 @@
 // What a query should find, and why searching some tiles finds it. This is all for proofs.
 
 import ./arena { Arena }
-import ./axis { Axis, Span, step_is_shortest, tiles_do_not_overlap }
+import ./axis { Axis, Span }
 import ./directory { Small, TileIndex, no_tile }
 import ./distinct { is_distinct }
 import ./index as indexing { has_place, member_at }

@@ -18,11 +18,11 @@ pub type Tiles {
 pub spec fn Tiles.is_valid(self) -> Bool { @is_tracking(-1) and @is_fresh(-1) }
 
 // The same, while one tile is being changed, and may be empty.
-pub spec fn Tiles.is_changing(self, index: Int) -> Bool {
+spec fn Tiles.is_changing(self, index: Int) -> Bool {
   no_tile < index < @all.size and @is_tracking(index) and @is_fresh(index)
 }
 
-pub spec fn Tiles.is_tracking(self, changing: Int) -> Bool {
+spec fn Tiles.is_tracking(self, changing: Int) -> Bool {
   0 < @all.size <= contested
     and @all[no_tile].size == 0
     and @directory.is_valid()
@@ -44,7 +44,7 @@ spec fn Tiles.is_fresh(self, changing: Int) -> Bool {
 }
 
 // Whether this is the tile that holds the items at an address, or `no_tile` if there are none.
-pub spec fn is_tile_at(tiles: [Tile], index: Int, address: Address) -> Bool {
+spec fn is_tile_at(tiles: [Tile], index: Int, address: Address) -> Bool {
   0 <= index < tiles.size
     and (tiles[index].size > 0) == (index != no_tile)
     and every other, tile in tiles {
