@@ -8,11 +8,14 @@ import ./tile { max_side }
 // The inland goes this many tiles from zero, unless the world ends first.
 const extent = 1 << 30
 
+// Like any coordinate, this is measured from zero.
 pub type Coordinate = Int where -extent * max_side <= it <= extent * max_side
 pub type TileNumber = Int where -extent <= it <= extent
 pub type Margin = Int where 0 <= it <= max_side / 2
-pub type Local = Int where 0 <= it < max_side + max_side / 2
 pub type CellSize = Int where 1 <= it <= max_side / 2
+
+// A center, measured from the start of the first tile that its circle reaches.
+pub type FromFirstTile = Int where 0 <= it < max_side + max_side / 2
 
 pub type Inland {
   pub readonly cell_size: CellSize,
@@ -101,7 +104,7 @@ internal inline fn Inland.tile_before(
   self,
   coordinate: Coordinate,
   margin: Margin,
-) -> (TileNumber, Local) {
+) -> (TileNumber, FromFirstTile) {
   proved require @can_divide(), @is_in_reach(coordinate, margin)
   claim never panics
   claim result.1 == coordinate - 2 * result.0 * @cell_size

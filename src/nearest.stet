@@ -278,7 +278,7 @@ inline fn ask<K: Key + Owned + Copy, E>(
   is_accepted
 }
 
-// The center, measured as a tile's spots are.
+// The center, measured from a tile's corner as its spots are.
 data Origin { x: Short, y: Short }
 
 // It's none unless that gives the exact distance to each of them.

@@ -8,7 +8,7 @@ import ./index as indexing { has_place, member_at }
 import ./layout { belongs, has_shift }
 import ./plane { Plane, Point }
 import ./points { Place, Points }
-import ./sieve { Coordinate, Radius }
+import ./sieve { FromTile, Radius }
 import ./tile { Address, Tile, max_side }
 import ./tiles { Tiles, are_tiles_in }
 import ./window { Run, Sighting, Window }
@@ -274,10 +274,10 @@ proof fn fits_square(x: Int, y: Int, radius: Int) {
 }
 
 // Whether a run has a tile's entries, and the center at (x, y) in the units of spots.
-pub spec fn is_run_for(run: Run, tile: Tile, x: Coordinate, y: Coordinate) -> Bool {
+pub spec fn is_run_for(run: Run, tile: Tile, x: FromTile, y: FromTile) -> Bool {
   run.size == tile.size
     and (run.size == 0 or run.start == tile.start)
-    and run.origin == sieve.origin_at(x, y)
+    and run.bias == sieve.bias_for(x, y)
 }
 
 // If spots are exact, sifting a run finds just its tile's items that are in range.
@@ -285,8 +285,8 @@ pub proof fn Scene.sifts_exactly(
   self,
   index: Int,
   run: Run,
-  x: Coordinate,
-  y: Coordinate,
+  x: FromTile,
+  y: FromTile,
   radius: Radius,
   count: Int,
 ) {
@@ -328,7 +328,7 @@ pub proof fn Scene.sifts_roughly(
 ) {
   require @is_valid(), 0 < @shift < 64, @radius >= 0, radius == (@radius >> @shift) + 3
   require 0 <= index < @tiles.size, count <= run.size, @is_measured(@tiles[index], x, y)
-  require is_coordinate(x >> @shift), is_coordinate(y >> @shift)
+  require fits_sieve(x >> @shift), fits_sieve(y >> @shift)
   require is_run_for(run, @tiles[index], x >> @shift, y >> @shift)
   claim @checked(run.sightings(@arena, radius, count)) == @sightings_among(@tiles[index], count)
   claim @are_items(run.sightings(@arena, radius, count))
@@ -354,7 +354,8 @@ pub proof fn Scene.sifts_roughly(
   }
 }
 
-pub spec fn is_coordinate(n: Int) -> Bool { -max_side <= n < max_side + sieve.max_radius }
+// Whether a number is a `FromTile`.
+pub spec fn fits_sieve(n: Int) -> Bool { -max_side <= n < max_side + sieve.max_radius }
 
 proof fn rounding_loses_nothing(item_x: Int, item_y: Int, x: Int, y: Int, radius: Int, shift: Int) {
   require 0 <= shift < 64, radius >= 0
@@ -544,7 +545,7 @@ pub spec fn can_measure(axis: Axis, tile: Int, center: Int, shift: Int) -> Bool 
     and -(1 << 62) <= tile < 1 << 62
     and axis.is_wrapped(center)
     and axis.is_wrapped(2 * tile * axis.cell_size)
-    and is_coordinate(from_start(axis, tile, center) >> shift)
+    and fits_sieve(from_start(axis, tile, center) >> shift)
 }
 
 proof fn can_measure_near(axis: Axis, center: Int, radius: Int, item: Int, shift: Int) {
@@ -593,8 +594,8 @@ pub proof fn Scene.sifts_nearby(self, index: Int, run: Run, radius: Radius) {
   spec x = from_start(@plane.x, tile.address.column, @center.x)
   spec y = from_start(@plane.y, tile.address.row, @center.y)
 
-  require is_coordinate(x >> @shift),
-    is_coordinate(y >> @shift),
+  require fits_sieve(x >> @shift),
+    fits_sieve(y >> @shift),
     is_run_for(run, tile, x >> @shift, y >> @shift)
 
   claim @yields(run.sightings(@arena, radius, run.size), @sightings_at(index))

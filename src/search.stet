@@ -8,7 +8,7 @@ import ./layout
 import ./plane { Point }
 import ./points { Points }
 import ./scene { Scene, corner_tiles, corner_tiles_cover, is_clear, scene_is_valid, scene_of }
-import ./sieve { Coordinate, Radius }
+import ./sieve { FromTile, Radius }
 import ./tile { Address }
 import ./tiles { Tiles }
 import ./window { Log, Run, Window, report }
@@ -92,8 +92,8 @@ inline fn run_at(
   tiles: Tiles,
   column: Small,
   row: Small,
-  x: Coordinate,
-  y: Coordinate,
+  x: FromTile,
+  y: FromTile,
   view: ProofOnly<Scene>,
 ) -> Run {
   proved require view.is_valid(), view.tiles == tiles.all, tiles.is_valid(), view.shift == 0
@@ -108,7 +108,7 @@ inline fn run_at(
   claim result.sightings(view.arena, view.radius, result.size) == view.sightings_at(index)
 
   (start, size) = tiles.run_at(column, row)
-  run = Run { start, size, origin: sieve.origin_at(x, y) }
+  run = Run { start, size, bias: sieve.bias_for(x, y) }
   proof {
     scene.measures_inland(view.plane.x, view.center.x, view.radius, column, x)
     view.sifts_exactly(index, run, x, y, view.radius, size)
@@ -267,7 +267,7 @@ fn window_of<K: Key + Owned + Copy>(
     proof view.measures_nearby(index, radius)
     x = from_tile_start(points.plane.x, center.x, tile.address.column, points.shift)
     y = from_tile_start(points.plane.y, center.y, tile.address.row, points.shift)
-    runs[corner] = Run { start: tile.start, size: tile.size, origin: sieve.origin_at(x, y) }
+    runs[corner] = Run { start: tile.start, size: tile.size, bias: sieve.bias_for(x, y) }
     proof view.sifts_nearby(index, runs[corner], radius)
   }
 
@@ -300,12 +300,12 @@ fn has_one_way(axis: Axis, radius: Int) -> Bool {
 }
 
 // Measures a center from the start of a tile that's near it, in the units of spots.
-fn from_tile_start(axis: Axis, center: Int, tile: Int, shift: Int) -> Coordinate {
+fn from_tile_start(axis: Axis, center: Int, tile: Int, shift: Int) -> FromTile {
   proved require scene.can_measure(axis, tile, center, shift)
   claim never panics
   claim result == scene.from_start(axis, tile, center) >> shift
 
   start = axis.tile_start(tile)
   step = if axis.period is none { center - start } else { i128(axis.offset(Int(start), center)) }
-  Coordinate(Int(step >> shift))
+  FromTile(Int(step >> shift))
 }

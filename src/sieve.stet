@@ -9,18 +9,18 @@ pub const max_radius = 1 << 14
 pub type Radius = Int where 0 <= it <= max_radius
 
 // A center, measured from the corner of a tile that its circle comes near.
-pub type Coordinate = Int where -max_side <= it < max_side + max_radius
+pub type FromTile = Int where -max_side <= it < max_side + max_radius
 
 // Adding this to a spot subtracts a center from both of its coordinates. It adds 2^15 to x too, so
 // that x can't borrow from y.
-pub type Origin = u32
+pub type Bias = u32
 
-pub fn origin_at(x: Coordinate, y: Coordinate) -> Origin { u32.wrap(0x8000 - x - y * 0x1_0000) }
+pub fn bias_for(x: FromTile, y: FromTile) -> Bias { u32.wrap(0x8000 - x - y * 0x1_0000) }
 
 // The step from a center to a spot, with a signed x in the low 16 bits and a signed y in the high.
 pub type Step = u32
 
-pub inline fn step_to(spot: Spot, origin: Origin) -> Step { (spot +% origin) ^ 0x8000 }
+pub inline fn step_to(spot: Spot, bias: Bias) -> Step { (spot +% bias) ^ 0x8000 }
 pub inline fn across(step: Step) -> i32 { i16.wrap(step) }
 pub inline fn down(step: Step) -> i32 { i32.wrap(step) >> 16 }
 
@@ -32,10 +32,10 @@ pub spec fn passes(step: Step, radius: Radius) -> Bool {
 }
 
 // That arithmetic is exact, for any spot and any center.
-pub proof fn sieve_is_exact(spot: Spot, x: Coordinate, y: Coordinate, radius: Radius) {
+pub proof fn sieve_is_exact(spot: Spot, x: FromTile, y: FromTile, radius: Radius) {
   require x_of(spot) < max_side, y_of(spot) < max_side
 
-  spec step = step_to(spot, origin_at(x, y))
+  spec step = step_to(spot, bias_for(x, y))
   spec dx = x_of(spot) - x
   spec dy = y_of(spot) - y
   claim across(step) == dx and down(step) == dy
@@ -45,14 +45,14 @@ pub proof fn sieve_is_exact(spot: Spot, x: Coordinate, y: Coordinate, radius: Ra
 pub type Steps = [Step; lanes]
 
 // Returns the steps to the spots from an entry on.
-internal inline fn steps_from(spots: [Spot], entry: Size, origin: Origin) -> Steps {
+internal inline fn steps_from(spots: [Spot], entry: Size, bias: Bias) -> Steps {
   proved require entry + lanes <= spots.size
   claim never panics
-  claim every lane in 0..lanes { result[lane] == step_to(spots[entry + lane], origin) }
+  claim every lane in 0..lanes { result[lane] == step_to(spots[entry + lane], bias) }
 
   row = spots[entry..entry + lanes]
   var steps = [Step(0); lanes]
-  for lane in 0..lanes { steps[lane] = step_to(row[lane], origin) }
+  for lane in 0..lanes { steps[lane] = step_to(row[lane], bias) }
   steps
 }
 

@@ -2,7 +2,7 @@ import ./tile { spot_at }
 
 type Inside = Int where 0 <= it < max_side
 
-fn compare_with_plain(points: [(Inside, Inside)], x: Coordinate, y: Coordinate, radius: Radius) {
+fn compare_with_plain(points: [(Inside, Inside)], x: FromTile, y: FromTile, radius: Radius) {
   var spots = List<Spot>(), expected: u32 = 0
   for slot, (spot_x, spot_y) in points {
     spots.push(spot_at(spot_x, spot_y))
@@ -10,13 +10,13 @@ fn compare_with_plain(points: [(Inside, Inside)], x: Coordinate, y: Coordinate, 
   }
 
   spots.grow_by(lanes, 0)
-  expect lanes_within(steps_from(spots, 0, origin_at(x, y)), points.size, radius) == expected
+  expect lanes_within(steps_from(spots, 0, bias_for(x, y)), points.size, radius) == expected
 }
 
 test "a sieve passes just the items in its circle" (
   spots: List<(Inside, Inside)>,
-  x: Coordinate,
-  y: Coordinate,
+  x: FromTile,
+  y: FromTile,
   radius: Radius,
 ) {
   if not spots.is_empty() { compare_with_plain(spots.first_items(lanes), x, y, radius) }

@@ -5,11 +5,11 @@ part proofs/window
 import masks
 import ./arena { Arena, Id, lanes }
 import ./plane { Point }
-import ./sieve { Origin, Radius, Step, Steps }
+import ./sieve { Bias, Radius, Step, Steps }
 import ./tile { Spot }
 
-// A tile's entries, and the circle's center as measured from that tile.
-pub data Run { start: Size = 0, size: u32 = 0, origin: Origin = 0 }
+// A tile's entries, and the bias that turns their spots into steps from the circle's center.
+pub data Run { start: Size = 0, size: u32 = 0, bias: Bias = 0 }
 
 pub data Window { runs: [Run; 4], radius: Radius }
 
@@ -59,7 +59,7 @@ pub spec fn Run.sighting(self, arena: Arena, slot: Int) -> Sighting {
 }
 
 pub spec fn Run.step(self, arena: Arena, slot: Int) -> Step {
-  sieve.step_to(arena.spots.get(@start + slot) else 0, @origin)
+  sieve.step_to(arena.spots.get(@start + slot) else 0, @bias)
 }
 
 // Calls `visit` with the id and the offset of each item in the circle.
@@ -92,7 +92,7 @@ internal inline fn Window.each<E>(
       proof line.skips(done, bit)
       run = @runs[bit / lanes]
       entry = run.start + bit % lanes
-      step = sieve.step_to(arena.spots[entry], run.origin)
+      step = sieve.step_to(arena.spots[entry], run.bias)
       prove all.get(line.rank(bit))
         == Sighting { id: arena.ids[entry], x: sieve.across(step), y: sieve.down(step) }
       prove arena.ids[entry] < id_count
@@ -146,7 +146,7 @@ simd fn Window.sift_short_runs(self, spots: [Spot], line: ProofOnly<Line>) -> u6
     invariant every i in 0..64 { has_bit(found, i) == (i < corner * lanes and line.is_hit(i)) }
 
     run = @runs[corner]
-    steps = sieve.steps_from(spots, run.start, run.origin)
+    steps = sieve.steps_from(spots, run.start, run.bias)
     mask = sieve.lanes_within(steps, run.size, @radius)
     found |= u64(mask) << (corner * lanes)
   }
@@ -237,7 +237,7 @@ simd fn Window.fill(
     prove entry == @runs[corner].start + row - firsts[corner]
       and firsts[corner] <= row < ends[corner]
     prove ends[corner] == firsts[corner] + @runs[corner].size and row + lanes <= firsts[corner + 1]
-    steps = sieve.steps_from(spots, entry, @runs[corner].origin)
+    steps = sieve.steps_from(spots, entry, @runs[corner].bias)
     mask = sieve.lanes_within(steps, ends[corner] - row, @radius)
     var row_ids = [Id(0); lanes]
     for lane in 0..lanes { row_ids[lane] = ids[entry + lane] }
