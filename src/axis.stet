@@ -216,18 +216,18 @@ pub proof fn step_is_shortest_from(axis: Axis, from: Int, wrapped: Int, to: Int)
 }
 
 // How far one coordinate is ahead of another. It's only negative on an axis that doesn't wrap.
-pub spec fn Axis.lead(self, from: Int, to: Int) -> Int {
+pub spec fn Axis.distance_ahead(self, from: Int, to: Int) -> Int {
   if @period is some(period) { (to - from).floor_mod(period) } else { to - from }
 }
 
 // A step of that length arrives, from any name for the same spot, and no step forward is shorter.
-pub proof fn lead_is_lowest(axis: Axis, from: Int, wrapped: Int, to: Int) {
+pub proof fn distance_ahead_is_lowest(axis: Axis, from: Int, wrapped: Int, to: Int) {
   require axis.is_same_spot(wrapped, from)
 
-  spec lead = axis.lead(wrapped, to)
-  claim axis.is_same_spot(from + lead, to)
+  spec ahead = axis.distance_ahead(wrapped, to)
+  claim axis.is_same_spot(from + ahead, to)
   claim every step: Int {
-    if step >= 0 and axis.is_same_spot(from + step, to) { 0 <= lead <= step }
+    if step >= 0 and axis.is_same_spot(from + step, to) { 0 <= ahead <= step }
   }
 }
 
@@ -237,9 +237,9 @@ pub fn Axis.step_ahead(self, from: Int, to: Int, length: Int) -> Int? {
   claim never panics
   claim if @is_wrapped(from) and @is_wrapped(to) {
     if result is some(step) {
-      step == @lead(from, to) and 0 <= step <= length
+      step == @distance_ahead(from, to) and 0 <= step <= length
     } else {
-      not (0 <= @lead(from, to) <= length)
+      not (0 <= @distance_ahead(from, to) <= length)
     }
   }
 
@@ -327,7 +327,9 @@ pub fn Axis.span(self, center: Int, radius: Int) -> Span {
 pub fn Axis.span_ahead(self, start: Int, length: Int) -> Span {
   require length >= 0
   claim every coordinate: Int {
-    if @is_wrapped(start) and @is_wrapped(coordinate) and 0 <= @lead(start, coordinate) <= length {
+    if @is_wrapped(start)
+        and @is_wrapped(coordinate)
+        and 0 <= @distance_ahead(start, coordinate) <= length {
       result.has(@cell_of(coordinate))
     }
   }

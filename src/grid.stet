@@ -389,20 +389,32 @@ pub fn Grid.within_rectangle(self, corner: Point, width: Int, height: Int) -> Li
   found = rectangle.find(@points, area)
   prove every item in found { @is_at(item.key, corner, item.offset) } by {
     position = @points.items.model[item.key]
-    axis.lead_is_lowest(@points.plane.x, corner.x, area.corner.x, position.x)
-    axis.lead_is_lowest(@points.plane.y, corner.y, area.corner.y, position.y)
+    axis.distance_ahead_is_lowest(@points.plane.x, corner.x, area.corner.x, position.x)
+    axis.distance_ahead_is_lowest(@points.plane.y, corner.y, area.corner.y, position.y)
   }
 
   prove every key: K {
     every offset: Point {
       if offset.x >= 0 and offset.y >= 0 and @is_at(key, corner, offset) {
-        0 <= @points.plane.x.lead(area.corner.x, @points.items.model[key].x) <= offset.x
-          and 0 <= @points.plane.y.lead(area.corner.y, @points.items.model[key].y) <= offset.y
+        0 <= @points.plane.x.distance_ahead(area.corner.x, @points.items.model[key].x) <= offset.x
+          and 0
+            <= @points.plane.y.distance_ahead(area.corner.y, @points.items.model[key].y)
+            <= offset.y
       }
     }
   } by {
-    axis.lead_is_lowest(@points.plane.x, corner.x, area.corner.x, @points.items.model[key].x)
-    axis.lead_is_lowest(@points.plane.y, corner.y, area.corner.y, @points.items.model[key].y)
+    axis.distance_ahead_is_lowest(
+      @points.plane.x,
+      corner.x,
+      area.corner.x,
+      @points.items.model[key].x,
+    )
+    axis.distance_ahead_is_lowest(
+      @points.plane.y,
+      corner.y,
+      area.corner.y,
+      @points.items.model[key].y,
+    )
   }
 
   found

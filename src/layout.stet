@@ -102,7 +102,7 @@ pub spec fn belongs(member: Member, plane: Plane, shift: Int, address: Address) 
 }
 
 // Whether all of a tile's members belong there, and it has counted them.
-pub spec fn is_in_order(tile: Tile, plane: Plane, shift: Int) -> Bool {
+pub spec fn is_consistent(tile: Tile, plane: Plane, shift: Int) -> Bool {
   opaque
 
   claim if result {
@@ -118,8 +118,8 @@ spec fn count_in(members: [Member], quarter: Int) -> Int {
   members.count(member => member.quarter == quarter)
 }
 
-pub spec fn are_in_order(tiles: [Tile], plane: Plane, shift: Int) -> Bool {
-  every tile in tiles { is_in_order(tile, plane, shift) }
+pub spec fn are_consistent(tiles: [Tile], plane: Plane, shift: Int) -> Bool {
+  every tile in tiles { is_consistent(tile, plane, shift) }
 }
 
 // How many cells of some tiles hold an item.
@@ -145,15 +145,15 @@ pub spec fn are_alike(a: Tile, b: Tile) -> Bool {
     and every slot, member in a.members { member == Member { ..b.members[slot], id: member.id } }
 }
 
-pub proof fn alike_tiles_stay_in_order(tiles: [Tile], before: [Tile], plane: Plane, shift: Int) {
-  require are_in_order(before, plane, shift), tiles.size == before.size
+pub proof fn alike_tiles_stay_consistent(tiles: [Tile], before: [Tile], plane: Plane, shift: Int) {
+  require are_consistent(before, plane, shift), tiles.size == before.size
   require every index, tile in tiles { are_alike(tile, before[index]) }
-  claim are_in_order(tiles, plane, shift)
+  claim are_consistent(tiles, plane, shift)
   claim population(tiles) == population(before) and cells_in_use(tiles) == cells_in_use(before)
 }
 
 pub proof fn member_is_counted(tile: Tile, plane: Plane, shift: Int, slot: Int) {
-  require is_in_order(tile, plane, shift), 0 <= slot < tile.size
+  require is_consistent(tile, plane, shift), 0 <= slot < tile.size
   claim belongs(tile.members[slot], plane, shift, tile.address)
   claim 0 < tile.cell_counts[tile.members[slot].quarter]
   claim every quarter in 0..4 { tile.cell_counts[quarter] <= tile.size }
@@ -168,16 +168,16 @@ pub spec fn has_counted(tile: Tile, before: Tile, left: Int, entered: Int) -> Bo
 }
 
 pub proof fn entering(tile: Tile, before: Tile, plane: Plane, shift: Int, member: Member) {
-  require is_in_order(before, plane, shift), belongs(member, plane, shift, before.address)
+  require is_consistent(before, plane, shift), belongs(member, plane, shift, before.address)
   require tile.members == before.members + [member], has_counted(tile, before, -1, member.quarter)
-  claim is_in_order(tile, plane, shift)
+  claim is_consistent(tile, plane, shift)
 }
 
 pub proof fn leaving(tile: Tile, before: Tile, plane: Plane, shift: Int, slot: Int) {
-  require is_in_order(before, plane, shift), 0 <= slot < before.size
+  require is_consistent(before, plane, shift), 0 <= slot < before.size
   require tile.members == before.members.swap_removed(slot)
   require has_counted(tile, before, before.members[slot].quarter, -1)
-  claim is_in_order(tile, plane, shift)
+  claim is_consistent(tile, plane, shift)
 }
 
 pub proof fn replacing(
@@ -188,11 +188,11 @@ pub proof fn replacing(
   slot: Int,
   member: Member,
 ) {
-  require is_in_order(before, plane, shift), 0 <= slot < before.size
+  require is_consistent(before, plane, shift), 0 <= slot < before.size
   require belongs(member, plane, shift, before.address)
   require tile.members == before.members.with_item_at(slot, member)
   require has_counted(tile, before, before.members[slot].quarter, member.quarter)
-  claim is_in_order(tile, plane, shift)
+  claim is_consistent(tile, plane, shift)
 }
 
 pub proof fn opening(
@@ -203,8 +203,8 @@ pub proof fn opening(
   index: Int,
   address: Address,
 ) {
-  require are_in_order(before, plane, shift), has_opened(tiles, before, index, address)
-  claim are_in_order(tiles, plane, shift)
+  require are_consistent(before, plane, shift), has_opened(tiles, before, index, address)
+  claim are_consistent(tiles, plane, shift)
   claim population(tiles) == population(before) and cells_in_use(tiles) == cells_in_use(before)
   claim every quarter in 0..4 {
     tiles[index].cell_counts[quarter] <= tiles[index].size <= population(tiles)
@@ -212,9 +212,10 @@ pub proof fn opening(
 }
 
 pub proof fn changing_one(tiles: [Tile], before: [Tile], plane: Plane, shift: Int, index: Int) {
-  require are_in_order(before, plane, shift), 0 <= index < before.size == tiles.size
-  require tiles == before.with_item_at(index, tiles[index]), is_in_order(tiles[index], plane, shift)
-  claim are_in_order(tiles, plane, shift)
+  require are_consistent(before, plane, shift), 0 <= index < before.size == tiles.size
+  require tiles == before.with_item_at(index, tiles[index]),
+    is_consistent(tiles[index], plane, shift)
+  claim are_consistent(tiles, plane, shift)
   claim population(tiles) == population(before) - before[index].size + tiles[index].size
   claim cells_in_use(tiles)
     == cells_in_use(before) - cells_used_by(before[index]) + cells_used_by(tiles[index])
@@ -227,9 +228,10 @@ pub proof fn compacting(
   shift: Int,
   new_indexes: [TileIndex],
 ) {
-  require are_in_order(before, plane, shift), has_compacted(tiles, before, new_indexes, before.size)
+  require are_consistent(before, plane, shift),
+    has_compacted(tiles, before, new_indexes, before.size)
   require before[0].size == 0
-  claim are_in_order(tiles, plane, shift)
+  claim are_consistent(tiles, plane, shift)
   claim population(tiles) == population(before) and cells_in_use(tiles) == cells_in_use(before)
 
   prove every tile in before { tile.size > 0 or cells_used_by(tile) == 0 }

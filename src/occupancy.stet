@@ -4,7 +4,7 @@ import ./axis
 import ./directory { have_own_addresses }
 import ./distinct { is_distinct }
 import ./index as indexing
-import ./layout { cells_in_use, cells_used_by, is_in_order }
+import ./layout { cells_in_use, cells_used_by, is_consistent }
 import ./plane { Cell, Plane }
 import ./points { Points }
 import ./tile { Quarter, Tile }
@@ -29,7 +29,7 @@ spec fn has_item_in(tile: Tile, plane: Plane, cell: Cell) -> Bool {
 }
 
 proof fn one_tile_is_counted(tile: Tile, plane: Plane, shift: Int) {
-  require is_in_order(tile, plane, shift)
+  require is_consistent(tile, plane, shift)
 
   spec cells = cells_counted_by(tile)
   claim cells.size == cells_used_by(tile) and is_distinct(cells)
@@ -50,7 +50,7 @@ proof fn one_tile_is_counted(tile: Tile, plane: Plane, shift: Int) {
 }
 
 proof fn tiles_are_counted(tiles: [Tile], plane: Plane, shift: Int) {
-  require layout.are_in_order(tiles, plane, shift), have_own_addresses(tiles)
+  require layout.are_consistent(tiles, plane, shift), have_own_addresses(tiles)
 
   spec cells = cells_counted(tiles)
   claim cells.size == cells_in_use(tiles) and is_distinct(cells)

@@ -6,7 +6,7 @@ import ./index as indexing { has_place, is_indexed, member_at }
 import ./inland { CellSize, Inland }
 import ./items { Items }
 import ./layout {
-  address_of, are_in_order, belongs, cells_in_use, has_shift, quarter_of, shift_for, spot_of,
+  address_of, are_consistent, belongs, cells_in_use, has_shift, quarter_of, shift_for, spot_of,
 }
 import ./plane { Plane, Point }
 import ./tile { Member, Spot, Tile, max_side, population, spot_at, x_of, y_of }
@@ -56,7 +56,7 @@ pub spec fn Points.is_sound(self) -> Bool {
     and @items.is_valid()
     and @tiles.is_valid()
     and @arena.stores(@tiles.all)
-    and are_in_order(@tiles.all, @plane, @shift)
+    and are_consistent(@tiles.all, @plane, @shift)
     and @occupied_cells == cells_in_use(@tiles.all)
     and is_indexed(@tiles.all, @items.keys, @items.model, @homes)
 }
@@ -156,7 +156,7 @@ internal fn Points.remove(edit self, key: ProofOnly<K>, place: Place, edit place
   if @items.keys.get(id) is some(renumbered) {
     other = places[renumbered]
     @arena.set_id(edit @tiles.all, other.tile, other.slot, id)
-    proof layout.alike_tiles_stay_in_order(@tiles.all, before.tiles.all, @plane, @shift)
+    proof layout.alike_tiles_stay_consistent(@tiles.all, before.tiles.all, @plane, @shift)
   }
 
   proof indexing.dropping(
@@ -417,7 +417,7 @@ proof fn Points.has_replaced(self, before: Points<K>, key: K, member: Member) {
     belongs(member, before.plane, before.shift, was.address)
   require layout.has_counted(tile, was, was.members[home.slot].quarter, member.quarter)
 
-  claim are_in_order(@tiles.all, before.plane, before.shift)
+  claim are_consistent(@tiles.all, before.plane, before.shift)
   claim population(@tiles.all) == population(before.tiles.all)
   claim cells_in_use(@tiles.all)
     == cells_in_use(before.tiles.all) - layout.cells_used_by(was) + layout.cells_used_by(tile)
@@ -460,7 +460,7 @@ fn Points.pack(edit self) {
   claim @has_small_arena()
 
   @arena.pack(edit @tiles.all)
-  proof layout.alike_tiles_stay_in_order(@tiles.all, old @tiles.all, @plane, @shift)
+  proof layout.alike_tiles_stay_consistent(@tiles.all, old @tiles.all, @plane, @shift)
   proof indexing.rearranging(@tiles.all, old @tiles.all, @items.keys, @items.model, @homes)
   @tiles.note_packing()
 }
@@ -495,7 +495,7 @@ fn Points.renumber(edit self) {
     @homes,
     @items.keys,
   )
-  proof layout.alike_tiles_stay_in_order(@tiles.all, old @tiles.all, @plane, @shift)
+  proof layout.alike_tiles_stay_consistent(@tiles.all, old @tiles.all, @plane, @shift)
 }
 
 fn Points.compact(edit self, edit places: Map<K, Place>) {

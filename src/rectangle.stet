@@ -18,9 +18,9 @@ internal fn find<K: Key + Owned + Copy>(points: Points<K>, area: Rectangle) -> L
   proved require area.width >= 0, area.height >= 0
   claim never panics
   claim terminates
-  claim are_inside(result, points, area)
+  claim are_due(result, points, area)
   claim every key: K {
-    if is_inside(key, points, area) { lists(result, key) }
+    if is_in_rectangle(key, points, area) { lists(result, key) }
   }
 
   columns = points.plane.x.span_ahead(area.corner.x, area.width).in_tiles()
@@ -28,17 +28,17 @@ internal fn find<K: Key + Owned + Copy>(points: Points<K>, area: Rectangle) -> L
   touched = points.tiles.find(columns, rows)
   var found = List<Neighbour<K>>()
   for done, index in touched {
-    invariant are_inside(found, points, area)
+    invariant are_due(found, points, area)
     invariant every key: K {
       lists(found, key)
-        == (is_inside(key, points, area) and touched[..done].has(points.homes[key].tile))
+        == (is_in_rectangle(key, points, area) and touched[..done].has(points.homes[key].tile))
     }
 
     add_tile(points, area, index, edit found)
   }
 
   prove every key: K {
-    if is_inside(key, points, area) { touched.has(points.homes[key].tile) }
+    if is_in_rectangle(key, points, area) { touched.has(points.homes[key].tile) }
   } by {
     points.has_member(key)
     layout.cell_gives_tile(points.plane, points.items.model[key])
@@ -55,23 +55,23 @@ fn add_tile<K: Key + Owned + Copy>(
   edit found: List<Neighbour<K>>,
 ) {
   proved require points.is_valid(), points.plane.is_wrapped(area.corner)
-  proved require index < points.tiles.all.size, are_inside(found, points, area)
+  proved require index < points.tiles.all.size, are_due(found, points, area)
   proved require every item in found { points.homes[item.key].tile != index }
   claim never panics
-  claim are_inside(found, points, area)
+  claim are_due(found, points, area)
   claim every key: K {
     lists(found, key)
       == (lists(old found, key)
-        or (is_inside(key, points, area) and points.homes[key].tile == index))
+        or (is_in_rectangle(key, points, area) and points.homes[key].tile == index))
   }
 
   tile = points.tiles.all[index]
   for slot in 0..tile.size {
-    invariant are_inside(found, points, area)
+    invariant are_due(found, points, area)
     invariant every key: K {
       lists(found, key)
         == (lists(old found, key)
-          or (is_inside(key, points, area)
+          or (is_in_rectangle(key, points, area)
             and points.homes[key].tile == index
             and points.homes[key].slot < slot))
     }

@@ -414,7 +414,7 @@ pub spec fn corner_tiles(
 }
 
 // Whether a circle is inside one tile of an axis, or that and the next.
-pub spec fn is_inside(axis: Axis, center: Int, radius: Int, tile: Int, has_next: Bool) -> Bool {
+pub spec fn fits_in_tiles(axis: Axis, center: Int, radius: Int, tile: Int, has_next: Bool) -> Bool {
   side = 2 * axis.cell_size
   is_clear(axis, center, radius)
     and radius
@@ -430,7 +430,7 @@ proof fn is_in_first_or_next(
   has_next: Bool,
   coordinate: Int,
 ) {
-  require is_inside(axis, center, radius, tile, has_next), axis.is_wrapped(coordinate)
+  require fits_in_tiles(axis, center, radius, tile, has_next), axis.is_wrapped(coordinate)
   require axis.distance(center, coordinate) <= radius
   claim axis.tile_of(coordinate) == tile or (has_next and axis.tile_of(coordinate) == tile + 1)
 }
@@ -444,8 +444,8 @@ pub proof fn corner_tiles_cover(
   has_down: Bool,
 ) {
   require view.is_valid(), view.tiles == tiles.all, tiles.is_valid()
-  require is_inside(view.plane.x, view.center.x, view.radius, column, has_right)
-  require is_inside(view.plane.y, view.center.y, view.radius, row, has_down)
+  require fits_in_tiles(view.plane.x, view.center.x, view.radius, column, has_right)
+  require fits_in_tiles(view.plane.y, view.center.y, view.radius, row, has_down)
 
   spec searched = corner_tiles(tiles, column, row, has_right, has_down)
   claim view.is_covered_by(searched)

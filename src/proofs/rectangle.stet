@@ -7,10 +7,14 @@ pub spec fn lists<K: Key + Owned + Copy>(found: [Neighbour<K>], key: K) -> Bool 
 }
 
 // Whether there's an item with this key, inside a rectangle or on its edge.
-pub spec fn is_inside<K: Key + Owned + Copy>(key: K, points: Points<K>, area: Rectangle) -> Bool {
+pub spec fn is_in_rectangle<K: Key + Owned + Copy>(
+  key: K,
+  points: Points<K>,
+  area: Rectangle,
+) -> Bool {
   points.items.model.get(key) is some(position)
-    and 0 <= points.plane.x.lead(area.corner.x, position.x) <= area.width
-    and 0 <= points.plane.y.lead(area.corner.y, position.y) <= area.height
+    and 0 <= points.plane.x.distance_ahead(area.corner.x, position.x) <= area.width
+    and 0 <= points.plane.y.distance_ahead(area.corner.y, position.y) <= area.height
 }
 
 // Whether an item is in a rectangle, and has its offset from the corner.
@@ -19,13 +23,15 @@ pub spec fn is_due<K: Key + Owned + Copy>(
   points: Points<K>,
   area: Rectangle,
 ) -> Bool {
-  is_inside(item.key, points, area)
-    and item.offset.x == points.plane.x.lead(area.corner.x, points.items.model[item.key].x)
-    and item.offset.y == points.plane.y.lead(area.corner.y, points.items.model[item.key].y)
+  is_in_rectangle(item.key, points, area)
+    and item.offset.x
+      == points.plane.x.distance_ahead(area.corner.x, points.items.model[item.key].x)
+    and item.offset.y
+      == points.plane.y.distance_ahead(area.corner.y, points.items.model[item.key].y)
 }
 
 // Whether that's so of each of some items, and none comes twice.
-pub spec fn are_inside<K: Key + Owned + Copy>(
+pub spec fn are_due<K: Key + Owned + Copy>(
   found: [Neighbour<K>],
   points: Points<K>,
   area: Rectangle,
@@ -41,8 +47,8 @@ proof fn one_more<K: Key + Owned + Copy>(
   points: Points<K>,
   area: Rectangle,
 ) {
-  require are_inside(found, points, area), is_due(item, points, area), not lists(found, item.key)
-  claim are_inside(found + [item], points, area)
+  require are_due(found, points, area), is_due(item, points, area), not lists(found, item.key)
+  claim are_due(found + [item], points, area)
 }
 
 // Just one key has its home in each slot of a tile.
