@@ -281,7 +281,7 @@ internal fn Axis.tiles_near(self, center: Int, radius: Int) -> Span {
 
   prove every coordinate: Int { @cell_of(coordinate) >> 1 == @tile_of(coordinate) }
 
-  cells = @span(center, radius)
+  cells = @cells_near(center, radius)
   tiles = cells.in_tiles()
   prove every tile: Int {
     if tiles.has(tile) {
@@ -296,7 +296,7 @@ internal fn Axis.tiles_near(self, center: Int, radius: Int) -> Span {
 }
 
 // Returns the cells that have a coordinate within `radius` of a wrapped center.
-pub fn Axis.span(self, center: Int, radius: Int) -> Span {
+pub fn Axis.cells_near(self, center: Int, radius: Int) -> Span {
   require radius >= 0
   claim every coordinate: Int {
     if @is_wrapped(center) and @is_wrapped(coordinate) and @distance(center, coordinate) <= radius {
@@ -312,19 +312,19 @@ pub fn Axis.span(self, center: Int, radius: Int) -> Span {
 
   period = @period else {
     // No item can be past either end of Int, so the span stops there.
-    return @span_between(center.saturating_sub(radius), center.saturating_add(radius))
+    return @cells_between(center.saturating_sub(radius), center.saturating_add(radius))
   }
 
-  if radius >= period / 2 { return @span_between(0, period - 1) }
+  if radius >= period / 2 { return @cells_between(0, period - 1) }
 
   // The ends are wrapped as coordinates, and not as cells, since the last cell may be narrow.
   low = if radius <= center { center - radius } else { center - radius + period }
   high = if radius < period - center { center + radius } else { center - period + radius }
-  @span_round(low, high, period)
+  @cells_round(low, high, period)
 }
 
 // Returns the cells that have a coordinate from 0 to `length` ahead of a wrapped start.
-pub fn Axis.span_ahead(self, start: Int, length: Int) -> Span {
+pub fn Axis.cells_ahead(self, start: Int, length: Int) -> Span {
   require length >= 0
   claim every coordinate: Int {
     if @is_wrapped(start)
@@ -335,47 +335,48 @@ pub fn Axis.span_ahead(self, start: Int, length: Int) -> Span {
   }
 
   // No item can be past the end of Int, so the span stops there.
-  period = @period else return @span_between(start, start.saturating_add(length))
-  if length >= period { return @span_between(0, period - 1) }
+  period = @period else return @cells_between(start, start.saturating_add(length))
+  if length >= period { return @cells_between(0, period - 1) }
   end = if length < period - start { start + length } else { start - period + length }
-  @span_round(start, end, period)
+  @cells_round(start, end, period)
 }
 
 // Returns the cells from one wrapped coordinate forward to another, across the edge if need be.
-inline fn Axis.span_round(self, low: Int, high: Int, period: Length) -> Span {
-  if low <= high { return @span_between(low, high) }
+inline fn Axis.cells_round(self, low: Int, high: Int, period: Length) -> Span {
+  if low <= high { return @cells_between(low, high) }
 
   // The span crosses the edge. If its two ends are in one cell, that mustn't be counted twice.
-  if @cell_of(low) == @cell_of(high) { return @span_between(0, period - 1) }
-  Span { ..@span_between(low, period - 1), wrapped: @cell_of(high) + 1 }
+  if @cell_of(low) == @cell_of(high) { return @cells_between(0, period - 1) }
+  Span { ..@cells_between(low, period - 1), wrapped: @cell_of(high) + 1 }
 }
 
-fn Axis.span_between(self, low: Int, high: Int) -> Span {
+fn Axis.cells_between(self, low: Int, high: Int) -> Span {
   Span { wrapped: 0, first: @cell_of(low), last: @cell_of(high) }
 }
 
-// The cells in first..=last, and those in 0..wrapped, which are reached across the edge.
+// Some columns or rows, by their numbers: those in first..=last, and those in 0..wrapped, which are
+// reached across the edge. They may be of cells or of tiles, as the call that gives the span says.
 pub data Span { wrapped: Int, first: Int, last: Int }
   where first <= last and (wrapped == 0 or 0 < wrapped <= first)
 
 pub fn Span.size(self) -> i128 { i128(@last) - @first + 1 + @wrapped }
 
-// Returns one of the span's cells, counting from the lowest.
-pub fn Span.cell_at(self, index: Int) -> Int {
+// Returns one of the span's numbers, counting from the lowest.
+pub fn Span.nth(self, index: Int) -> Int {
   require 0 <= index < @size()
   claim @has(result) and @index_of(result) == index
 
   if index < @wrapped { index } else { @first + (index - @wrapped) }
 }
 
-// The reverse of `cell_at`.
-pub spec fn Span.index_of(self, cell: Int) -> Int {
-  if cell >= @first { cell - @first + @wrapped } else { cell }
+// The reverse of `nth`.
+pub spec fn Span.index_of(self, number: Int) -> Int {
+  if number >= @first { number - @first + @wrapped } else { number }
 }
 
-pub fn Span.has(self, cell: Int) -> Bool { @first <= cell <= @last or 0 <= cell < @wrapped }
+pub fn Span.has(self, number: Int) -> Bool { @first <= number <= @last or 0 <= number < @wrapped }
 
-// Returns the tiles that these cells are in.
+// Turns a span of cells into one of the tiles that they're in.
 pub fn Span.in_tiles(self) -> Span {
   claim every cell: Int {
     if @has(cell) { result.has(cell >> 1) }

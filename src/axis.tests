@@ -34,7 +34,7 @@ test "a gap can span all of Int" {
   expect line.gap(Int.min_value(), Int.max_value()) == 0xffff_ffff_ffff_ffff
 }
 
-fn cells_of(span: Span) -> List<Int> { List.filled_by(Int(span.size()), i => span.cell_at(i)) }
+fn numbers_in(span: Span) -> List<Int> { List.filled_by(Int(span.size()), i => span.nth(i)) }
 
 test "a span has just the cells and tiles that it reaches, once each, in every small world" {
   for period in 1..=12 {
@@ -44,9 +44,9 @@ test "a span has just the cells and tiles that it reaches, once each, in every s
         for radius in 0..=period + 1 {
           reached = List.filled_by(2 * radius + 1, i => (center - radius + i).floor_mod(period))
           expected = Set.of(reached.map(x => x / cell_size)).keys().sorted()
-          expect cells_of(axis.span(center, radius)) == expected
+          expect numbers_in(axis.cells_near(center, radius)) == expected
           tiles = Set.of(expected.map(cell => cell / 2)).keys()
-          expect cells_of(axis.span(center, radius).in_tiles()) == tiles
+          expect numbers_in(axis.cells_near(center, radius).in_tiles()) == tiles
         }
       }
     }
@@ -60,7 +60,7 @@ test "a span ahead has just the cells that it reaches, once each, in every small
       for start in 0..period {
         for length in 0..=2 * period {
           reached = List.filled_by(length + 1, i => (start + i) % period / cell_size)
-          expect cells_of(axis.span_ahead(start, length)) == Set.of(reached).keys().sorted()
+          expect numbers_in(axis.cells_ahead(start, length)) == Set.of(reached).keys().sorted()
         }
       }
     }
@@ -69,9 +69,10 @@ test "a span ahead has just the cells that it reaches, once each, in every small
 
 test "a span stops at the ends of Int" {
   axis = Axis { cell_size: 1, period: none }
-  expect cells_of(axis.span(Int.max_value(), 1)) == [Int.max_value() - 1, Int.max_value()]
-  expect cells_of(axis.span(Int.min_value(), 1)) == [Int.min_value(), Int.min_value() + 1]
-  expect cells_of(axis.span_ahead(Int.max_value() - 1, 5)) == [Int.max_value() - 1, Int.max_value()]
+  expect numbers_in(axis.cells_near(Int.max_value(), 1)) == [Int.max_value() - 1, Int.max_value()]
+  expect numbers_in(axis.cells_near(Int.min_value(), 1)) == [Int.min_value(), Int.min_value() + 1]
+  expect numbers_in(axis.cells_ahead(Int.max_value() - 1, 5))
+    == [Int.max_value() - 1, Int.max_value()]
 }
 
 test "no coordinate of a tile is nearer than its nearest, in every small world" {

@@ -23,8 +23,8 @@ internal fn find<K: Key + Owned + Copy>(points: Points<K>, area: Rectangle) -> L
     if is_in_rectangle(key, points, area) { lists(result, key) }
   }
 
-  columns = points.plane.x.span_ahead(area.corner.x, area.width).in_tiles()
-  rows = points.plane.y.span_ahead(area.corner.y, area.height).in_tiles()
+  columns = points.plane.x.cells_ahead(area.corner.x, area.width).in_tiles()
+  rows = points.plane.y.cells_ahead(area.corner.y, area.height).in_tiles()
   touched = points.tiles.find(columns, rows)
   var found = List<Neighbour<K>>()
   for done, index in touched {

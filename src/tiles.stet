@@ -263,7 +263,7 @@ fn Tiles.find_by_lookup(self, columns: Span, rows: Span) -> List<TileIndex> {
           == (index < @all.size and is_before(@all[index], columns, rows, across, down))
       }
 
-      address = Address { column: columns.cell_at(across), row: rows.cell_at(down) }
+      address = Address { column: columns.nth(across), row: rows.nth(down) }
       index = @at(address)
       if index != no_tile { found.push(index) }
     }

@@ -12,8 +12,8 @@ test "looking tiles up and scanning for them find the same ones" (
   }
 
   for radius in 0..4 {
-    columns = Axis { cell_size: 1, period: 5 }.span(x % 5, radius)
-    rows = Axis { cell_size: 1, period: none }.span(y % 5, radius)
+    columns = Axis { cell_size: 1, period: 5 }.cells_near(x % 5, radius)
+    rows = Axis { cell_size: 1, period: none }.cells_near(y % 5, radius)
     expect tiles.find_by_lookup(columns, rows).sorted() == tiles.find_by_scan(columns, rows)
   }
 }
