@@ -5,6 +5,7 @@
 
 import ./arena { Id }
 import ./axis { Axis, Length }
+import ./circle
 import ./distinct { is_distinct }
 import ./index { member_at }
 import ./nearest
@@ -14,7 +15,6 @@ import ./points { Points, max_items }
 import ./rectangle { Rectangle }
 import ./roster { Roster }
 import ./scene { scene_of }
-import ./search
 import ./shortlist { Candidate }
 import ./window { Log, Sighting }
 
@@ -229,7 +229,7 @@ internal inline fn Grid.each_logged<K: Key + Owned + Copy, E>(
 ) fails E {
   proved require log.is_empty()
 
-  search.each_within(
+  circle.each_within(
     @points,
     center,
     radius,

@@ -1,4 +1,4 @@
-// Finds the items that are within a radius of a point.
+// Finds the items that are in a circle, for `within` and `each_within`.
 
 import ./arena { Id }
 import ./axis { Axis }
