@@ -1,17 +1,20 @@
 // Finds the items that are in a circle, for `within` and `each_within`.
 
+part proofs/circle, proofs/fast_paths
+
 import ./arena { Id }
-import ./axis { Axis }
+import ./axis { Axis, Span }
 import ./directory { Small, TileIndex, no_tile }
+import ./distinct { is_distinct }
 import ./inland { Inland, inland_is_simple }
 import ./layout
-import ./plane { Point }
+import ./plane { Plane, Point }
 import ./points { Points }
-import ./scene { Scene, corner_tiles, corner_tiles_cover, is_clear, scene_is_valid, scene_of }
+import ./scene { Scene, scene_is_valid, scene_of }
 import ./sieve { FromTile, Radius }
-import ./tile { Address }
-import ./tiles { Tiles }
-import ./window { Log, Run, Window, report }
+import ./tile { Address, Tile, max_side }
+import ./tiles { Tiles, are_tiles_in }
+import ./window { Log, Run, Sighting, Window, report }
 
 // Measuring this many items is quicker than working out which tiles are near.
 const few_items = 16
@@ -26,7 +29,7 @@ internal inline fn each_within<K: Key + Owned + Copy, E>(
 ) fails E {
   proved require points.is_valid(), log.is_empty()
   spec view = scene_of(points, points.plane.wrap(center), radius)
-  claim if succeeds { view.is_answered_by(log) }
+  claim if succeeds { is_answered_by(view, log) }
 
   proof scene_is_valid(points, view.center, radius)
   inland = points.inland
@@ -53,7 +56,7 @@ inline fn window_around(
   proved require tiles.is_valid(), inland == Inland.of(view.plane), radius <= inland.cell_size
   proved require inland.has(center, radius), layout.has_shift(view.plane, view.shift)
   claim never panics
-  claim result.is_in(view.arena) and view.is_answered_by(result.sightings(view.arena))
+  claim result.is_in(view.arena) and is_answered_by(view, result.sightings(view.arena))
 
   proof inland_is_simple(view.plane, center, radius)
   side = 2 * inland.cell_size
@@ -81,10 +84,10 @@ inline fn window_around(
 
   spec searched = corner_tiles(tiles, column, row, has_right, has_down)
   proof corner_tiles_cover(view, tiles, column, row, has_right, has_down)
-  proof view.is_answered(searched)
-  prove view.sightings_at(no_tile).is_empty()
+  proof is_answered(view, searched)
+  prove sightings_at(view, no_tile).is_empty()
 
-  proof view.has_four(searched)
+  proof has_four(view, searched)
   Window { runs, radius }
 }
 
@@ -105,13 +108,13 @@ inline fn run_at(
   spec index = tiles.index_at(Address { column, row })
   claim never panics
   claim result.is_in(view.arena)
-  claim result.sightings(view.arena, view.radius, result.size) == view.sightings_at(index)
+  claim result.sightings(view.arena, view.radius, result.size) == sightings_at(view, index)
 
   (start, size) = tiles.run_at(column, row)
   run = Run { start, size, bias: sieve.bias_for(x, y) }
   proof {
-    scene.measures_inland(view.plane.x, view.center.x, view.radius, column, x)
-    view.sifts_exactly(index, run, x, y, view.radius, size)
+    measures_inland(view.plane.x, view.center.x, view.radius, column, x)
+    sifts_exactly(view, index, run, x, y, view.radius, size)
   }
 
   run
@@ -127,28 +130,28 @@ fn each_in_spans<K: Key + Owned + Copy, E>(
 ) fails E {
   proved require points.is_valid(), points.plane.is_wrapped(center), radius >= 0, log.is_empty()
   spec view = scene_of(points, center, radius)
-  claim if succeeds { view.is_answered_by(log) }
+  claim if succeeds { is_answered_by(view, log) }
 
   proof scene_is_valid(points, center, radius)
   if points.items.keys.size <= few_items {
-    spec every_tile = scene.indexes_below(points.tiles.all.size)
+    spec every_tile = indexes_below(points.tiles.all.size)
     for index in 0..points.tiles.all.size {
-      invariant log == view.sightings_in(every_tile[..index])
+      invariant log == sightings_in(view, every_tile[..index])
 
       each_in_tile(points, index, center, radius, edit log, visit)
     }
 
-    proof view.is_answered_by_all()
+    proof is_answered_by_all(view)
     return
   }
 
   columns = points.plane.x.tiles_near(center.x, radius)
   rows = points.plane.y.tiles_near(center.y, radius)
   nearby = points.tiles.find(columns, rows)
-  proof view.spans_cover(nearby, columns, rows)
+  proof spans_cover(view, nearby, columns, rows)
   sieve_radius = sieve_radius_for(points, radius) else {
     for done, index in nearby {
-      invariant log == view.sightings_in(nearby[..done])
+      invariant log == sightings_in(view, nearby[..done])
 
       each_in_tile(points, index, center, radius, edit log, visit)
     }
@@ -158,7 +161,7 @@ fn each_in_spans<K: Key + Owned + Copy, E>(
 
   var done: Size = 0
   while done < nearby.size {
-    invariant done <= nearby.size and log == view.sightings_in(nearby[..done])
+    invariant done <= nearby.size and log == sightings_in(view, nearby[..done])
 
     group = nearby[done..min(done + 4, nearby.size)]
     window = window_of(points, group, center, sieve_radius, proof_only(view))
@@ -184,11 +187,11 @@ inline fn each_in_tile<K: Key + Owned + Copy, E>(
 ) fails E {
   spec view = scene_of(points, center, radius)
   proved require points.is_valid(), view.is_valid(), radius >= 0, index < points.tiles.all.size
-  claim if succeeds { log == old log + view.sightings_at(index) }
+  claim if succeeds { log == old log + sightings_at(view, index) }
 
   tile = points.tiles.all[index]
   for slot in 0..tile.size {
-    invariant log == old log + view.sightings_among(tile, slot)
+    invariant log == old log + sightings_among(view, tile, slot)
 
     proof view.has_member(index, slot)
     position = points.position_in(tile, slot)
@@ -215,15 +218,15 @@ inline fn each_checked<K: Key + Owned + Copy, E>(
 ) fails E {
   spec view = scene_of(points, center, radius)
   proved require view.is_valid(), view.positions == points.items.positions, radius >= 0
-  proved require window.is_in(points.arena), view.are_items(window.sightings(points.arena))
+  proved require window.is_in(points.arena), are_items(view, window.sightings(points.arena))
   claim if succeeds {
-    log == old log + view.checked(window.sightings(points.arena))
+    log == old log + checked(view, window.sightings(points.arena))
   }
 
   proof view.has_homes()
   var candidates: Log = proof_only([])
   window.each(points.arena, points.id_count(), edit candidates, (id, _) => {
-    invariant log == old log + view.checked(candidates)
+    invariant log == old log + checked(view, candidates)
 
     position = points.items.positions[id]
     prove points.plane.is_wrapped(center) and points.plane.is_wrapped(position)
@@ -241,11 +244,11 @@ fn window_of<K: Key + Owned + Copy>(
   view: ProofOnly<Scene>,
 ) -> Window {
   proved require view.is_valid(), view.tiles == points.tiles.all, view.plane == points.plane
-  proved require view.shift == points.shift, view.center == center, view.is_sifted_with(radius)
-  proved require group.size <= 4, every index in group { view.is_nearby(index) }
+  proved require view.shift == points.shift, view.center == center, is_sifted_with(view, radius)
+  proved require group.size <= 4, every index in group { is_nearby(view, index) }
   claim never panics
   claim result.is_in(view.arena)
-    and view.yields(result.sightings(view.arena), view.sightings_in(group))
+    and yields(view, result.sightings(view.arena), sightings_in(view, group))
 
   prove view.arena.stores(view.tiles) and layout.has_shift(view.plane, view.shift)
   var runs = [Run {}; 4]
@@ -254,9 +257,10 @@ fn window_of<K: Key + Owned + Copy>(
     invariant every i in 0..4 {
       runs[i].is_in(view.arena)
         and if i < corner {
-          view.yields(
+          yields(
+            view,
             runs[i].sightings(view.arena, radius, runs[i].size),
-            view.sightings_at(group[i]),
+            sightings_at(view, group[i]),
           )
         } else {
           runs[i].size == 0
@@ -264,15 +268,15 @@ fn window_of<K: Key + Owned + Copy>(
     }
 
     tile = points.tiles.all[index]
-    proof view.measures_nearby(index, radius)
+    proof measures_nearby(view, index, radius)
     x = from_tile_start(points.plane.x, center.x, tile.address.column, points.shift)
     y = from_tile_start(points.plane.y, center.y, tile.address.row, points.shift)
     runs[corner] = Run { start: tile.start, size: tile.size, bias: sieve.bias_for(x, y) }
-    proof view.sifts_nearby(index, runs[corner], radius)
+    proof sifts_nearby(view, index, runs[corner], radius)
   }
 
   window = Window { runs, radius }
-  proof view.joins_runs(window, group)
+  proof joins_runs(view, window, group)
   window
 }
 
@@ -281,9 +285,7 @@ fn window_of<K: Key + Owned + Copy>(
 fn sieve_radius_for<K: Key + Owned + Copy>(points: Points<K>, radius: Int) -> Radius? {
   proved require layout.has_shift(points.plane, points.shift), radius >= 0
   claim never panics
-  claim if result is some(sifted) {
-    scene.is_sifted_with(points.plane, points.shift, radius, sifted)
-  }
+  claim if result is some(sifted) { is_sieve_radius(points.plane, points.shift, radius, sifted) }
 
   if not (has_one_way(points.plane.x, radius) and has_one_way(points.plane.y, radius)) {
     return none
@@ -301,9 +303,9 @@ fn has_one_way(axis: Axis, radius: Int) -> Bool {
 
 // Measures a center from the start of a tile that's near it, in the units of spots.
 fn from_tile_start(axis: Axis, center: Int, tile: Int, shift: Int) -> FromTile {
-  proved require scene.can_measure(axis, tile, center, shift)
+  proved require can_measure(axis, tile, center, shift)
   claim never panics
-  claim result == scene.from_start(axis, tile, center) >> shift
+  claim result == from_start(axis, tile, center) >> shift
 
   start = axis.tile_start(tile)
   step = if axis.period is none { center - start } else { i128(axis.offset(Int(start), center)) }

@@ -191,7 +191,7 @@ internal proof fn Grid.log_has_near_keys(
 ) {
   spec view = scene_of(@points, @points.plane.wrap(center), radius)
 
-  require view.is_answered_by(log), found.size == log.size
+  require circle.is_answered_by(view, log), found.size == log.size
   require every i, sighting in log { @points.items.keys.get(sighting.id) == found[i] }
 
   claim every key: K { found.has(key) == @is_near(key, center, radius) }

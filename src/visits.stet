@@ -1,6 +1,7 @@
 // Collects what `each_within` visits, for its law in proved.stet.
 
 import ./axis
+import ./circle
 import ./distinct { is_distinct }
 import ./grid { Grid }
 import ./plane { Point }
@@ -91,7 +92,7 @@ proof fn sighting_has_offset(
   spec plane = grid.points.plane
   spec view = scene_of(grid.points, plane.wrap(center), radius)
 
-  require view.is_due(sighting), grid.points.items.keys.get(sighting.id) == key
+  require circle.is_due(view, sighting), grid.points.items.keys.get(sighting.id) == key
   require sighting.x == offset.x, sighting.y == offset.y
 
   claim grid.is_offset(key, center, offset)
