@@ -2,8 +2,8 @@
 // has no "pub module" line, so the package's users can't import it.
 
 import ./spatialgrid { Grid, Neighbour, Point }
-import ./src/distinct { is_distinct }
-import ./src/visits { visits }
+import ./src/proofs/distinct { is_distinct }
+import ./src/proofs/visits { visits }
 
 // Moving an item gives the same answers as removing it and inserting it again.
 pub fn moving_is_reinserting(

@@ -5,12 +5,12 @@ part proofs/circle, proofs/fast_paths
 import ./arena { Id }
 import ./axis { Axis, Span }
 import ./directory { Small, TileIndex, no_tile }
-import ./distinct { is_distinct }
 import ./inland { Inland, inland_is_simple }
 import ./layout
 import ./plane { Plane, Point }
 import ./points { Points }
-import ./scene { Scene, scene_is_valid, scene_of }
+import ./proofs/distinct { is_distinct }
+import ./proofs/scene { Scene, scene_is_valid, scene_of }
 import ./sieve { FromTile, Radius }
 import ./tile { Address, Tile, max_side }
 import ./tiles { Tiles, are_tiles_in }

@@ -6,15 +6,15 @@
 import ./arena { Id }
 import ./axis { Axis, Length }
 import ./circle
-import ./distinct { is_distinct }
-import ./index { member_at }
 import ./nearest
-import ./occupancy
 import ./plane { Cell, Plane, Point }
 import ./points { Points, max_items }
+import ./proofs/distinct { is_distinct }
+import ./proofs/indexing { member_at }
+import ./proofs/occupancy
+import ./proofs/scene { scene_of }
 import ./rectangle { Rectangle }
 import ./roster { Roster }
-import ./scene { scene_of }
 import ./shortlist { Candidate }
 import ./window { Log, Sighting }
 

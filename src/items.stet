@@ -4,9 +4,9 @@
 // a query reads are then in a few cache lines, and not in one each.
 
 import ./arena { Id }
-import ./distinct { is_distinct }
 import ./high_water { HighWater }
 import ./plane { Point }
+import ./proofs/distinct { is_distinct }
 
 pub type Items<K: Key + Owned + Copy> {
   pub readonly keys: List<K>,

@@ -8,11 +8,11 @@ part proofs/nearest
 import ./arena { Id }
 import ./axis { Short, Span }
 import ./directory { TileIndex }
-import ./distinct { is_distinct }
 import ./layout
 import ./plane { Plane, Point }
 import ./points { Points }
-import ./scene { Scene, scene_is_valid, scene_of }
+import ./proofs/distinct { is_distinct }
+import ./proofs/scene { Scene, scene_is_valid, scene_of }
 import ./shortlist { Candidate, Count, Shortlist, have_distinct_ids, is_in_order }
 import ./tile { Address, Member, Spot, x_of, y_of }
 import ./tiles { are_tiles_in }

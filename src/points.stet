@@ -2,13 +2,13 @@
 
 import ./arena { Arena, Id }
 import ./directory { TileIndex }
-import ./index as indexing { has_place, is_indexed, member_at }
 import ./inland { CellSize, Inland }
 import ./items { Items }
 import ./layout {
   address_of, are_consistent, belongs, cells_in_use, has_shift, quarter_of, shift_for, spot_of,
 }
 import ./plane { Plane, Point }
+import ./proofs/indexing { has_place, is_indexed, member_at }
 import ./tile { Member, Spot, Tile, max_side, population, spot_at, x_of, y_of }
 import ./tiles { Tiles }
 

@@ -4,10 +4,10 @@ part proofs/rectangle
 
 import ./directory { TileIndex }
 import ./grid { Neighbour }
-import ./index as indexing { has_place, member_at }
 import ./layout
 import ./plane { Point }
 import ./points { Place, Points }
+import ./proofs/indexing { has_place, member_at }
 
 // The corner is the one with the lowest x and y.
 pub data Rectangle { corner: Point, width: Int, height: Int }

@@ -2,7 +2,7 @@
 
 import ./axis { Span }
 import ./directory { Directory, Small, TileIndex, contested, is_run_of, listing_of, no_tile }
-import ./distinct { is_distinct }
+import ./proofs/distinct { is_distinct }
 import ./tile { Address, Tile, population }
 
 // Items refer to their tile by its index in `all`, so only `compact` changes those.

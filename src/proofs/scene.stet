@@ -1,13 +1,13 @@
 // A grid as a search from some center sees it, with its items by id. The proofs of the circle's
 // search and of the nearest's share this.
 
-import ./arena { Arena }
-import ./index as indexing { has_place, member_at }
-import ./layout { belongs, has_shift }
-import ./plane { Plane, Point }
-import ./points { Place, Points }
-import ./tile { Tile }
-import ./window { Sighting }
+import ../arena { Arena }
+import ../layout { belongs, has_shift }
+import ../plane { Plane, Point }
+import ../points { Place, Points }
+import ../tile { Tile }
+import ../window { Sighting }
+import ./indexing { has_place, member_at }
 
 // A query, and the grid that it's about. `positions` and `homes` have an entry for each id.
 pub spec data Scene {

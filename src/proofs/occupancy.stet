@@ -1,13 +1,13 @@
-// Why the tiles' counts add up to the number of cells that hold an item. This is all for proofs.
+// Why the tiles' counts add up to the number of cells that hold an item.
 
-import ./axis
-import ./directory { have_own_addresses }
+import ../axis
+import ../directory { have_own_addresses }
+import ../layout { cells_in_use, cells_used_by, is_consistent }
+import ../plane { Cell, Plane }
+import ../points { Points }
+import ../tile { Quarter, Tile }
 import ./distinct { is_distinct }
-import ./index as indexing
-import ./layout { cells_in_use, cells_used_by, is_consistent }
-import ./plane { Cell, Plane }
-import ./points { Points }
-import ./tile { Quarter, Tile }
+import ./indexing
 
 // The cells that some tiles have counted an item in.
 pub spec fn cells_counted(tiles: [Tile]) -> [Cell] {

@@ -1,12 +1,12 @@
 // Collects what `each_within` visits, for its law in proved.stet.
 
-import ./axis
-import ./circle
+import ../axis
+import ../circle
+import ../grid { Grid }
+import ../plane { Point }
+import ../window { Log, Sighting }
 import ./distinct { is_distinct }
-import ./grid { Grid }
-import ./plane { Point }
 import ./scene { scene_of }
-import ./window { Log, Sighting }
 
 // The arguments of each visit, in order.
 pub data Visits { keys: List<Text> = [], offsets: List<Point> = [] }

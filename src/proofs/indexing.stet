@@ -1,12 +1,12 @@
 // What it means for each key to lead to its own member of a tile, and the changes that keep that
-// so. This is all for proofs.
+// so.
 
-import ./arena { Id }
-import ./directory { TileIndex }
-import ./plane { Point }
-import ./points { Place }
-import ./tile { Member, Tile }
-import ./tiles { has_compacted }
+import ../arena { Id }
+import ../directory { TileIndex }
+import ../plane { Point }
+import ../points { Place }
+import ../tile { Member, Tile }
+import ../tiles { has_compacted }
 
 pub spec fn has_place(tiles: [Tile], place: Place) -> Bool {
   place.tile < tiles.size and place.slot < tiles[place.tile].members.size
