@@ -28,13 +28,13 @@ internal inline fn each_within<K: Key + Owned + Copy, E>(
   visit: fn(Id, Point) fails E,
 ) fails E {
   proved require points.is_valid(), log.is_empty()
-  spec view = scene_of(points, points.plane.wrap(center), radius)
-  claim if succeeds { is_answered_by(view, log) }
+  spec scene = scene_of(points, points.plane.wrap(center), radius)
+  claim if succeeds { is_answered_by(scene, log) }
 
-  proof scene_is_valid(points, view.center, radius)
+  proof scene_is_valid(points, scene.center, radius)
   inland = points.inland
   if 0 <= radius <= inland.cell_size and inland.has(center, radius) {
-    window_around(points.tiles, inland, center, radius, proof_only(view))
+    window_around(points.tiles, inland, center, radius, proof_only(scene))
       .each(points.arena, points.id_count(), edit log, visit)
   } else if radius >= 0 {
     each_in_spans(points, points.plane.wrap(center), radius, edit log, visit)
@@ -47,26 +47,26 @@ inline fn window_around(
   inland: Inland,
   center: Point,
   radius: Radius,
-  view: ProofOnly<Scene>,
+  scene: ProofOnly<Scene>,
 ) -> Window {
-  proved require view.is_valid(),
-    view.tiles == tiles.all,
-    view.center == center,
-    view.radius == radius
-  proved require tiles.is_valid(), inland == Inland.of(view.plane), radius <= inland.cell_size
-  proved require inland.has(center, radius), layout.has_shift(view.plane, view.shift)
+  proved require scene.is_valid(),
+    scene.tiles == tiles.all,
+    scene.center == center,
+    scene.radius == radius
+  proved require tiles.is_valid(), inland == Inland.of(scene.plane), radius <= inland.cell_size
+  proved require inland.has(center, radius), layout.has_shift(scene.plane, scene.shift)
   claim never panics
-  claim result.is_in(view.arena) and is_answered_by(view, result.sightings(view.arena))
+  claim result.is_in(scene.arena) and is_answered_by(scene, result.sightings(scene.arena))
 
-  proof inland_is_simple(view.plane, center, radius)
+  proof inland_is_simple(scene.plane, center, radius)
   side = 2 * inland.cell_size
   (column, x) = inland.tile_before(center.x, radius)
   (row, y) = inland.tile_before(center.y, radius)
   var runs = [
-    run_at(tiles, column, row, x, y, view),
-    run_at(tiles, column + 1, row, x - side, y, view),
-    run_at(tiles, column, row + 1, x, y - side, view),
-    run_at(tiles, column + 1, row + 1, x - side, y - side, view),
+    run_at(tiles, column, row, x, y, scene),
+    run_at(tiles, column + 1, row, x - side, y, scene),
+    run_at(tiles, column, row + 1, x, y - side, scene),
+    run_at(tiles, column + 1, row + 1, x - side, y - side, scene),
   ]
 
   // A smaller circle may not reach the second column or the second row.
@@ -83,11 +83,11 @@ inline fn window_around(
   }
 
   spec searched = corner_tiles(tiles, column, row, has_right, has_down)
-  proof corner_tiles_cover(view, tiles, column, row, has_right, has_down)
-  proof is_answered(view, searched)
-  prove sightings_at(view, no_tile).is_empty()
+  proof corner_tiles_cover(scene, tiles, column, row, has_right, has_down)
+  proof is_answered(scene, searched)
+  prove sightings_at(scene, no_tile).is_empty()
 
-  proof has_four(view, searched)
+  proof has_four(scene, searched)
   Window { runs, radius }
 }
 
@@ -97,24 +97,24 @@ inline fn run_at(
   row: Small,
   x: FromTile,
   y: FromTile,
-  view: ProofOnly<Scene>,
+  scene: ProofOnly<Scene>,
 ) -> Run {
-  proved require view.is_valid(), view.tiles == tiles.all, tiles.is_valid(), view.shift == 0
-  proved require 0 <= view.radius <= sieve.max_radius
-  proved require is_clear(view.plane.x, view.center.x, view.radius),
-    is_clear(view.plane.y, view.center.y, view.radius)
-  proved require x == view.center.x - 2 * column * view.plane.x.cell_size
-  proved require y == view.center.y - 2 * row * view.plane.y.cell_size
+  proved require scene.is_valid(), scene.tiles == tiles.all, tiles.is_valid(), scene.shift == 0
+  proved require 0 <= scene.radius <= sieve.max_radius
+  proved require is_clear(scene.plane.x, scene.center.x, scene.radius),
+    is_clear(scene.plane.y, scene.center.y, scene.radius)
+  proved require x == scene.center.x - 2 * column * scene.plane.x.cell_size
+  proved require y == scene.center.y - 2 * row * scene.plane.y.cell_size
   spec index = tiles.index_at(Address { column, row })
   claim never panics
-  claim result.is_in(view.arena)
-  claim result.sightings(view.arena, view.radius, result.size) == sightings_at(view, index)
+  claim result.is_in(scene.arena)
+  claim result.sightings(scene.arena, scene.radius, result.size) == sightings_at(scene, index)
 
   (start, size) = tiles.run_at(column, row)
   run = Run { start, size, bias: sieve.bias_for(x, y) }
   proof {
-    measures_inland(view.plane.x, view.center.x, view.radius, column, x)
-    sifts_exactly(view, index, run, x, y, view.radius, size)
+    measures_inland(scene.plane.x, scene.center.x, scene.radius, column, x)
+    sifts_exactly(scene, index, run, x, y, scene.radius, size)
   }
 
   run
@@ -129,29 +129,29 @@ fn each_in_spans<K: Key + Owned + Copy, E>(
   visit: fn(Id, Point) fails E,
 ) fails E {
   proved require points.is_valid(), points.plane.is_wrapped(center), radius >= 0, log.is_empty()
-  spec view = scene_of(points, center, radius)
-  claim if succeeds { is_answered_by(view, log) }
+  spec scene = scene_of(points, center, radius)
+  claim if succeeds { is_answered_by(scene, log) }
 
   proof scene_is_valid(points, center, radius)
   if points.items.keys.size <= few_items {
     spec every_tile = indexes_below(points.tiles.all.size)
     for index in 0..points.tiles.all.size {
-      invariant log == sightings_in(view, every_tile[..index])
+      invariant log == sightings_in(scene, every_tile[..index])
 
       each_in_tile(points, index, center, radius, edit log, visit)
     }
 
-    proof is_answered_by_all(view)
+    proof is_answered_by_all(scene)
     return
   }
 
   columns = points.plane.x.tiles_near(center.x, radius)
   rows = points.plane.y.tiles_near(center.y, radius)
   nearby = points.tiles.find(columns, rows)
-  proof spans_cover(view, nearby, columns, rows)
+  proof spans_cover(scene, nearby, columns, rows)
   sieve_radius = sieve_radius_for(points, radius) else {
     for done, index in nearby {
-      invariant log == sightings_in(view, nearby[..done])
+      invariant log == sightings_in(scene, nearby[..done])
 
       each_in_tile(points, index, center, radius, edit log, visit)
     }
@@ -161,10 +161,10 @@ fn each_in_spans<K: Key + Owned + Copy, E>(
 
   var done: Size = 0
   while done < nearby.size {
-    invariant done <= nearby.size and log == sightings_in(view, nearby[..done])
+    invariant done <= nearby.size and log == sightings_in(scene, nearby[..done])
 
     group = nearby[done..min(done + 4, nearby.size)]
-    window = window_of(points, group, center, sieve_radius, proof_only(view))
+    window = window_of(points, group, center, sieve_radius, proof_only(scene))
     if points.has_exact_spots() {
       window.each(points.arena, points.id_count(), edit log, visit)
     } else {
@@ -185,15 +185,15 @@ inline fn each_in_tile<K: Key + Owned + Copy, E>(
   edit log: Log,
   visit: fn(Id, Point) fails E,
 ) fails E {
-  spec view = scene_of(points, center, radius)
-  proved require points.is_valid(), view.is_valid(), radius >= 0, index < points.tiles.all.size
-  claim if succeeds { log == old log + sightings_at(view, index) }
+  spec scene = scene_of(points, center, radius)
+  proved require points.is_valid(), scene.is_valid(), radius >= 0, index < points.tiles.all.size
+  claim if succeeds { log == old log + sightings_at(scene, index) }
 
   tile = points.tiles.all[index]
   for slot in 0..tile.size {
-    invariant log == old log + sightings_among(view, tile, slot)
+    invariant log == old log + sightings_among(scene, tile, slot)
 
-    proof view.has_member(index, slot)
+    proof scene.has_member(index, slot)
     position = points.position_in(tile, slot)
     prove points.plane.is_wrapped(center) and points.plane.is_wrapped(position)
     if points.plane.is_within(center, position, radius) {
@@ -216,17 +216,17 @@ inline fn each_checked<K: Key + Owned + Copy, E>(
   edit log: Log,
   visit: fn(Id, Point) fails E,
 ) fails E {
-  spec view = scene_of(points, center, radius)
-  proved require view.is_valid(), view.positions == points.items.positions, radius >= 0
-  proved require window.is_in(points.arena), are_items(view, window.sightings(points.arena))
+  spec scene = scene_of(points, center, radius)
+  proved require scene.is_valid(), scene.positions == points.items.positions, radius >= 0
+  proved require window.is_in(points.arena), are_items(scene, window.sightings(points.arena))
   claim if succeeds {
-    log == old log + checked(view, window.sightings(points.arena))
+    log == old log + checked(scene, window.sightings(points.arena))
   }
 
-  proof view.has_homes()
+  proof scene.has_homes()
   var candidates: Log = proof_only([])
   window.each(points.arena, points.id_count(), edit candidates, (id, _) => {
-    invariant log == old log + checked(view, candidates)
+    invariant log == old log + checked(scene, candidates)
 
     position = points.items.positions[id]
     prove points.plane.is_wrapped(center) and points.plane.is_wrapped(position)
@@ -241,26 +241,26 @@ fn window_of<K: Key + Owned + Copy>(
   group: [TileIndex],
   center: Point,
   radius: Radius,
-  view: ProofOnly<Scene>,
+  scene: ProofOnly<Scene>,
 ) -> Window {
-  proved require view.is_valid(), view.tiles == points.tiles.all, view.plane == points.plane
-  proved require view.shift == points.shift, view.center == center, is_sifted_with(view, radius)
-  proved require group.size <= 4, every index in group { is_nearby(view, index) }
+  proved require scene.is_valid(), scene.tiles == points.tiles.all, scene.plane == points.plane
+  proved require scene.shift == points.shift, scene.center == center, is_sifted_with(scene, radius)
+  proved require group.size <= 4, every index in group { is_nearby(scene, index) }
   claim never panics
-  claim result.is_in(view.arena)
-    and yields(view, result.sightings(view.arena), sightings_in(view, group))
+  claim result.is_in(scene.arena)
+    and yields(scene, result.sightings(scene.arena), sightings_in(scene, group))
 
-  prove view.arena.stores(view.tiles) and layout.has_shift(view.plane, view.shift)
+  prove scene.arena.stores(scene.tiles) and layout.has_shift(scene.plane, scene.shift)
   var runs = [Run {}; 4]
   for corner, index in group {
     // Each run so far gives its tile's items that are in range, and the rest are empty.
     invariant every i in 0..4 {
-      runs[i].is_in(view.arena)
+      runs[i].is_in(scene.arena)
         and if i < corner {
           yields(
-            view,
-            runs[i].sightings(view.arena, radius, runs[i].size),
-            sightings_at(view, group[i]),
+            scene,
+            runs[i].sightings(scene.arena, radius, runs[i].size),
+            sightings_at(scene, group[i]),
           )
         } else {
           runs[i].size == 0
@@ -268,15 +268,15 @@ fn window_of<K: Key + Owned + Copy>(
     }
 
     tile = points.tiles.all[index]
-    proof measures_nearby(view, index, radius)
+    proof measures_nearby(scene, index, radius)
     x = from_tile_start(points.plane.x, center.x, tile.address.column, points.shift)
     y = from_tile_start(points.plane.y, center.y, tile.address.row, points.shift)
     runs[corner] = Run { start: tile.start, size: tile.size, bias: sieve.bias_for(x, y) }
-    proof sifts_nearby(view, index, runs[corner], radius)
+    proof sifts_nearby(scene, index, runs[corner], radius)
   }
 
   window = Window { runs, radius }
-  proof joins_runs(view, window, group)
+  proof joins_runs(scene, window, group)
   window
 }
 

@@ -12,7 +12,7 @@ import ./points { Points, max_items }
 import ./proofs/distinct { is_distinct }
 import ./proofs/indexing { member_at }
 import ./proofs/occupancy
-import ./proofs/scene { scene_of }
+import ./proofs/scene { scene_is_valid, scene_of }
 import ./rectangle { Rectangle }
 import ./roster { Roster }
 import ./shortlist { Candidate }
@@ -189,21 +189,21 @@ internal proof fn Grid.log_has_near_keys(
   log: [Sighting],
   found: [K],
 ) {
-  spec view = scene_of(@points, @points.plane.wrap(center), radius)
+  spec scene = scene_of(@points, @points.plane.wrap(center), radius)
 
-  require circle.is_answered_by(view, log), found.size == log.size
+  require circle.is_answered_by(scene, log), found.size == log.size
   require every i, sighting in log { @points.items.keys.get(sighting.id) == found[i] }
 
   claim every key: K { found.has(key) == @is_near(key, center, radius) }
   claim is_distinct(found)
 
-  prove every id, key in @points.items.keys { view.is_near(id) == @is_near(key, center, radius) }
+  prove every id, key in @points.items.keys { scene.is_near(id) == @is_near(key, center, radius) }
   prove every key: K {
     if @is_near(key, center, radius) { found.has(key) }
   } by {
     @points.has_member(key)
     id = member_at(@points.tiles.all, @points.homes[key]).id
-    prove log.has(view.sighting(id))
+    prove log.has(scene.sighting(id))
   }
 }
 
@@ -296,10 +296,10 @@ proof fn Grid.has_named_nearest(
   answers: SpecMap<Id, Bool>,
   neighbours: [Neighbour<K>],
 ) {
-  spec view = scene_of(@points, @points.plane.wrap(center), radius)
+  spec scene = scene_of(@points, @points.plane.wrap(center), radius)
   spec keys = @points.items.keys
 
-  require nearest.are_nearest(found, view, count, answers), neighbours.size == found.size
+  require nearest.are_nearest(found, scene, count, answers), neighbours.size == found.size
   require every i, candidate in found {
     keys.get(candidate.id) == neighbours[i].key and candidate.offset == neighbours[i].offset
   }
@@ -319,11 +319,11 @@ proof fn Grid.has_named_nearest(
     }
   }
 
-  scene.scene_is_valid(@points, view.center, radius)
-  view.has_homes()
-  prove every id, key in keys { view.is_near(id) == @is_near(key, center, radius) }
+  scene_is_valid(@points, scene.center, radius)
+  scene.has_homes()
+  prove every id, key in keys { scene.is_near(id) == @is_near(key, center, radius) }
   prove every id, key in keys {
-    nearest.distance_of(id, view) == @squared_distance(key, center)
+    nearest.distance_of(id, scene) == @squared_distance(key, center)
   }
 
   prove every i, neighbour in neighbours {
@@ -333,9 +333,9 @@ proof fn Grid.has_named_nearest(
   prove every i, neighbour in neighbours {
     @is_offset(neighbour.key, center, neighbour.offset)
   } by {
-    position = view.positions[found[i].id]
-    axis.step_is_shortest_from(view.plane.x, center.x, view.center.x, position.x)
-    axis.step_is_shortest_from(view.plane.y, center.y, view.center.y, position.y)
+    position = scene.positions[found[i].id]
+    axis.step_is_shortest_from(scene.plane.x, center.x, scene.center.x, position.x)
+    axis.step_is_shortest_from(scene.plane.y, center.y, scene.center.y, position.y)
   }
 
   prove every key: K {
@@ -345,7 +345,7 @@ proof fn Grid.has_named_nearest(
   } by {
     @points.has_member(key)
     id = member_at(@points.tiles.all, @points.homes[key]).id
-    prove view.is_near(id) and not nearest.has_id(found, id)
+    prove scene.is_near(id) and not nearest.has_id(found, id)
   }
 }
 

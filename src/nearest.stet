@@ -36,10 +36,10 @@ internal fn find<K: Key + Owned + Copy, E>(
 ) -> List<Candidate> fails E {
   proved require points.is_valid(), points.plane.is_wrapped(center), radius >= 0
   proved require every id: Id { not answers.has(id) }
-  spec view = scene_of(points, center, radius)
+  spec scene = scene_of(points, center, radius)
   claim never panics
   claim terminates
-  claim if succeeds { are_nearest(result, view, count, answers) }
+  claim if succeeds { are_nearest(result, scene, count, answers) }
   claim if succeeds { were_given(answers, old answers, points.items.keys, accepts) }
 
   proof scene_is_valid(points, center, radius)
@@ -48,25 +48,26 @@ internal fn find<K: Key + Owned + Copy, E>(
   while searched < best.limit {
     invariant 0 <= wanted <= radius and (wanted > 0 or radius == 0)
     invariant searched < wanted * wanted or searched == radius * radius
-    invariant best.count == count and has_judged(best, view, answers)
-    invariant has_searched_out_to(searched, view, best.limit, answers)
+    invariant best.count == count and has_judged(best, scene, answers)
+    invariant has_searched_out_to(searched, scene, best.limit, answers)
     invariant were_given(answers, old answers, points.items.keys, accepts)
     decreases radius * radius - searched
 
-    (reach, tiles) = tiles_out_to(points, center, wanted, radius, proof_only(view))
+    (reach, tiles) = tiles_out_to(points, center, wanted, radius, proof_only(scene))
     outer = i128(reach) * reach
-    leads = leads_between(points, center, tiles, searched, min(outer, best.limit), proof_only(view))
+    leads =
+      leads_between(points, center, tiles, searched, min(outer, best.limit), proof_only(scene))
     spec (ring, was, limit) = (leads, answers, best.limit)
-    proof ring_is_new(view, leads, tiles, searched, min(outer, limit), limit, was)
-    search_ring(points, center, leads, edit best, edit answers, proof_only(view), accepts)
-    proof ring_is_done(view, ring, tiles, searched, outer, limit, was, best.limit, answers)
+    proof ring_is_new(scene, leads, tiles, searched, min(outer, limit), limit, was)
+    search_ring(points, center, leads, edit best, edit answers, proof_only(scene), accepts)
+    proof ring_is_done(scene, ring, tiles, searched, outer, limit, was, best.limit, answers)
     searched = outer
     wanted = Int(min(i128(reach) * 2, radius))
   }
 
   spec unsorted = best
   best.finish()
-  proof search_is_done(view, best, unsorted, searched, answers)
+  proof search_is_done(scene, best, unsorted, searched, answers)
   best.kept
 }
 
@@ -78,12 +79,12 @@ fn tiles_out_to<K: Key + Owned + Copy>(
   center: Point,
   wanted: Int,
   radius: Int,
-  view: ProofOnly<Scene>,
+  scene: ProofOnly<Scene>,
 ) -> (Int, List<TileIndex>) {
-  proved require is_view_of(view, points, center), wanted >= 0, radius >= 0
+  proved require is_scene_of(scene, points, center), wanted >= 0, radius >= 0
   claim never panics
   claim result.0 == wanted or result.0 == radius
-  claim has_tiles_within(result.1, view, result.0 * result.0)
+  claim has_tiles_within(result.1, scene, result.0 * result.0)
 
   columns = points.plane.x.tiles_near(center.x, wanted)
   rows = points.plane.y.tiles_near(center.y, wanted)
@@ -91,14 +92,14 @@ fn tiles_out_to<K: Key + Owned + Copy>(
   // The blank tile isn't counted, or the square would never be large enough in a world that's full.
   if columns.size().checked_mul(rows.size()) is some(area) and area < points.tiles.all.size - 1 {
     near = points.tiles.find(columns, rows)
-    proof square_has_tiles(view, near, columns, rows, wanted)
+    proof square_has_tiles(scene, near, columns, rows, wanted)
     return (wanted, near)
   }
 
   all_columns = points.plane.x.tiles_near(center.x, radius)
   all_rows = points.plane.y.tiles_near(center.y, radius)
   all = points.tiles.find(all_columns, all_rows)
-  proof square_has_tiles(view, all, all_columns, all_rows, radius)
+  proof square_has_tiles(scene, all, all_columns, all_rows, radius)
   (radius, all)
 }
 
@@ -109,25 +110,25 @@ fn leads_between<K: Key + Owned + Copy>(
   tiles: [TileIndex],
   inner: i128,
   outer: i128,
-  view: ProofOnly<Scene>,
+  scene: ProofOnly<Scene>,
 ) -> List<Lead> {
-  proved require is_view_of(view, points, center), are_stored(tiles, view)
+  proved require is_scene_of(scene, points, center), are_stored(tiles, scene)
   proved require outer <= Int.max_value() * Int.max_value()
   claim never panics
-  claim are_leads_between(result, view, tiles, inner, outer)
+  claim are_leads_between(result, scene, tiles, inner, outer)
 
   var leads = List<Lead>()
   for done, tile in tiles {
-    invariant are_leads_between(leads, view, tiles[..done], inner, outer)
+    invariant are_leads_between(leads, scene, tiles[..done], inner, outer)
 
-    proof tile_is_in_world(view, tile)
+    proof tile_is_in_world(scene, tile)
     address = points.tiles.all[tile].address
     nearest = Point {
       x: points.plane.x.nearest_in_tile(center.x, address.column),
       y: points.plane.y.nearest_in_tile(center.y, address.row),
     }
 
-    prove distance_of_tile(tile, view) == points.plane.squared_distance(center, nearest)
+    prove distance_of_tile(tile, scene) == points.plane.squared_distance(center, nearest)
     distance = points.plane.squared_gap(center, nearest) else continue
     if inner < distance <= outer { leads.push(Lead { tile, distance }) }
   }
@@ -142,33 +143,33 @@ fn search_ring<K: Key + Owned + Copy, E>(
   take leads: List<Lead>,
   edit best: Shortlist,
   edit answers: Answers,
-  view: ProofOnly<Scene>,
+  scene: ProofOnly<Scene>,
   accepts: fn(K) -> Bool fails E,
 ) fails E {
-  proved require is_view_of(view, points, center), has_judged(best, view, answers)
-  proved require are_waiting(leads, view, answers)
+  proved require is_scene_of(scene, points, center), has_judged(best, scene, answers)
+  proved require are_waiting(leads, scene, answers)
   claim never panics
   claim terminates
   claim if succeeds {
-    has_judged(best, view, answers)
+    has_judged(best, scene, answers)
       and best.count == old best.count
       and best.limit <= old best.limit
   }
 
   claim if succeeds {
-    has_followed(old leads, [], view, best.limit, answers, old answers)
+    has_followed(old leads, [], scene, best.limit, answers, old answers)
   }
 
   claim if succeeds { were_given(answers, old answers, points.items.keys, accepts) }
 
   var ring = Heap.of(leads, is_nearer)
-  proof ring_starts(view, old leads, ring.items(), best.limit, answers)
+  proof ring_starts(scene, old leads, ring.items(), best.limit, answers)
   loop {
-    invariant has_judged(best, view, answers)
+    invariant has_judged(best, scene, answers)
       and best.count == old best.count
       and best.limit <= old best.limit
-    invariant is_heap(ring.items(), is_nearer) and are_waiting(ring.items(), view, answers)
-    invariant has_followed(old leads, ring.items(), view, best.limit, answers, old answers)
+    invariant is_heap(ring.items(), is_nearer) and are_waiting(ring.items(), scene, answers)
+    invariant has_followed(old leads, ring.items(), scene, best.limit, answers, old answers)
     invariant were_given(answers, old answers, points.items.keys, accepts)
 
     decreases ring.size
@@ -176,15 +177,15 @@ fn search_ring<K: Key + Owned + Copy, E>(
     spec (waiting, was, limit) = (ring.items(), answers, best.limit)
     lead = ring.pop(is_nearer) else return
     if lead.distance > best.limit {
-      proof rest_are_too_far(view, old leads, waiting, limit, answers, old answers)
+      proof rest_are_too_far(scene, old leads, waiting, limit, answers, old answers)
       return
     }
 
     prove waiting.has(lead)
-    proof lead_is_new(view, waiting, lead, answers)
-    search_tile(points, center, lead.tile, edit best, edit answers, view, accepts)
+    proof lead_is_new(scene, waiting, lead, answers)
+    search_tile(points, center, lead.tile, edit best, edit answers, scene, accepts)
     proof lead_is_done(
-      view,
+      scene,
       old leads,
       waiting,
       ring.items(),
@@ -205,61 +206,61 @@ fn search_tile<K: Key + Owned + Copy, E>(
   index: TileIndex,
   edit best: Shortlist,
   edit answers: Answers,
-  view: ProofOnly<Scene>,
+  scene: ProofOnly<Scene>,
   accepts: fn(K) -> Bool fails E,
 ) fails E {
-  proved require is_view_of(view, points, center), has_judged(best, view, answers)
-  proved require are_stored([index], view), is_unasked(index, view, answers)
+  proved require is_scene_of(scene, points, center), has_judged(best, scene, answers)
+  proved require are_stored([index], scene), is_unasked(index, scene, answers)
   claim never panics
   claim terminates
   claim if succeeds {
-    has_judged(best, view, answers)
+    has_judged(best, scene, answers)
       and best.count == old best.count
       and best.limit <= old best.limit
   }
 
   claim if succeeds {
-    has_searched(index, view.tiles[index].size, view, best.limit, answers, old answers)
+    has_searched(index, scene.tiles[index].size, scene, best.limit, answers, old answers)
   }
 
   claim if succeeds { were_given(answers, old answers, points.items.keys, accepts) }
 
   tile = points.tiles.all[index]
-  proof tile_is_in_world(view, index)
+  proof tile_is_in_world(scene, index)
   origin = origin_for(points, center, tile.address)
   for slot, spot in points.arena.spots[tile.start..tile.start + tile.size] {
-    invariant has_judged(best, view, answers)
+    invariant has_judged(best, scene, answers)
       and best.count == old best.count
       and best.limit <= old best.limit
-    invariant has_searched(index, slot, view, best.limit, answers, old answers)
+    invariant has_searched(index, slot, scene, best.limit, answers, old answers)
     invariant were_given(answers, old answers, points.items.keys, accepts)
 
     spec member = tile.members[slot]
     spec (before, was) = (best, answers)
-    proof view.has_member(index, slot)
-    proof slot_is_next(view, index, slot, best.limit, answers, old answers)
+    proof scene.has_member(index, slot)
+    proof slot_is_next(scene, index, slot, best.limit, answers, old answers)
 
     // Most of a crowd is too far away, and its spots show that at little cost.
     proof if origin is some(from) {
-      spot_is_exact(from, view.plane, center, tile.address, member)
+      spot_is_exact(from, scene.plane, center, tile.address, member)
     }
 
     if origin is some(from) and from.squared_gap(spot) > best.limit { continue }
     position = points.position_in(tile, slot)
-    prove distance_of(member.id, view) == points.plane.squared_distance(center, position)
+    prove distance_of(member.id, scene) == points.plane.squared_distance(center, position)
     distance = points.plane.squared_gap(center, position) else continue
     if distance > best.limit { continue }
     id = points.arena.ids[tile.start + slot]
-    proof item_is_in_range(view, id)
-    if ask(points.items.keys, id, edit answers, view, accepts) {
+    proof item_is_in_range(scene, id)
+    if ask(points.items.keys, id, edit answers, scene, accepts) {
       candidate = Candidate { id, offset: points.plane.offset(center, position), distance }
       best.add(candidate)
-      proof accepting(view, best, before, candidate, was)
+      proof accepting(scene, best, before, candidate, was)
     } else {
-      proof refusing(view, best, id, was)
+      proof refusing(scene, best, id, was)
     }
 
-    proof slot_is_done(view, index, slot, before.limit, best.limit, old answers, was, answers)
+    proof slot_is_done(scene, index, slot, before.limit, best.limit, old answers, was, answers)
   }
 }
 
@@ -268,10 +269,10 @@ inline fn ask<K: Key + Owned + Copy, E>(
   keys: [K],
   id: Id,
   edit answers: Answers,
-  view: ProofOnly<Scene>,
+  scene: ProofOnly<Scene>,
   accepts: fn(K) -> Bool fails E,
 ) -> Bool fails E {
-  proved require id < keys.size, view.is_near(id), not answers.has(id)
+  proved require id < keys.size, scene.is_near(id), not answers.has(id)
 
   is_accepted = accepts(keys[id])
   answers = proof_only(answers.with_entry(id, is_accepted))

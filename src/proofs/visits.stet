@@ -6,7 +6,7 @@ import ../grid { Grid }
 import ../plane { Point }
 import ../window { Log, Sighting }
 import ./distinct { is_distinct }
-import ./scene { scene_of }
+import ./scene { scene_is_valid, scene_of }
 
 // The arguments of each visit, in order.
 pub data Visits { keys: List<Text> = [], offsets: List<Point> = [] }
@@ -90,16 +90,16 @@ proof fn sighting_has_offset(
   offset: Point,
 ) {
   spec plane = grid.points.plane
-  spec view = scene_of(grid.points, plane.wrap(center), radius)
+  spec scene = scene_of(grid.points, plane.wrap(center), radius)
 
-  require circle.is_due(view, sighting), grid.points.items.keys.get(sighting.id) == key
+  require circle.is_due(scene, sighting), grid.points.items.keys.get(sighting.id) == key
   require sighting.x == offset.x, sighting.y == offset.y
 
   claim grid.is_offset(key, center, offset)
 
-  scene.scene_is_valid(grid.points, view.center, radius)
-  view.has_homes()
-  position = view.positions[sighting.id]
-  axis.step_is_shortest_from(plane.x, center.x, view.center.x, position.x)
-  axis.step_is_shortest_from(plane.y, center.y, view.center.y, position.y)
+  scene_is_valid(grid.points, scene.center, radius)
+  scene.has_homes()
+  position = scene.positions[sighting.id]
+  axis.step_is_shortest_from(plane.x, center.x, scene.center.x, position.x)
+  axis.step_is_shortest_from(plane.y, center.y, scene.center.y, position.y)
 }
