@@ -2,7 +2,7 @@
 // gets a new one at the end, and the gaps are closed now and then.
 
 import ./high_water { HighWater }
-import ./layout { are_alike }
+import ./proofs/counting { are_alike }
 import ./tile { Member, Spot, Tile, population }
 
 // How many entries a query reads at once. It may start at any of them.

@@ -4,10 +4,9 @@ import ./arena { Arena, Id }
 import ./directory { TileIndex }
 import ./inland { CellSize, Inland }
 import ./items { Items }
-import ./layout {
-  address_of, are_consistent, belongs, cells_in_use, has_shift, quarter_of, shift_for, spot_of,
-}
+import ./layout { address_of, belongs, has_shift, quarter_of, shift_for, spot_of }
 import ./plane { Plane, Point }
+import ./proofs/counting { are_consistent, cells_in_use }
 import ./proofs/indexing { has_place, is_indexed, member_at }
 import ./tile { Member, Spot, Tile, max_side, population, spot_at, x_of, y_of }
 import ./tiles { Tiles }
@@ -156,7 +155,7 @@ internal fn Points.remove(edit self, key: ProofOnly<K>, place: Place, edit place
   if @items.keys.get(id) is some(renumbered) {
     other = places[renumbered]
     @arena.set_id(edit @tiles.all, other.tile, other.slot, id)
-    proof layout.alike_tiles_stay_consistent(@tiles.all, before.tiles.all, @plane, @shift)
+    proof counting.alike_tiles_stay_consistent(@tiles.all, before.tiles.all, @plane, @shift)
   }
 
   proof indexing.dropping(
@@ -219,14 +218,14 @@ fn Points.settle(edit self, id: Id, position: Point) -> Place {
   index = @tiles.find_or_add(address_of(cell))
   spec opened = @tiles.all
   spec member = Member { id, spot, quarter, position }
-  proof layout.opening(opened, old @tiles.all, @plane, @shift, index, address_of(cell))
+  proof counting.opening(opened, old @tiles.all, @plane, @shift, index, address_of(cell))
 
   place = Place { tile: index, slot: @tiles.all[index].size }
   @arena.push(edit @tiles.all, index, id, spot, proof_only(member))
   @occupied_cells += Int(@tiles.all[index].enter(quarter))
   proof {
-    layout.entering(@tiles.all[index], opened[index], @plane, @shift, member)
-    layout.changing_one(@tiles.all, opened, @plane, @shift, index)
+    counting.entering(@tiles.all[index], opened[index], @plane, @shift, member)
+    counting.changing_one(@tiles.all, opened, @plane, @shift, index)
     indexing.adding(@tiles.all, opened, @items.keys, @items.model, @homes, place, member)
   }
 
@@ -264,8 +263,14 @@ fn Points.vacate(edit self, key: ProofOnly<K>, place: Place, edit places: Map<K,
   }
 
   proof {
-    layout.leaving(@tiles.all[place.tile], (old @tiles.all)[place.tile], @plane, @shift, place.slot)
-    layout.changing_one(@tiles.all, old @tiles.all, @plane, @shift, place.tile)
+    counting.leaving(
+      @tiles.all[place.tile],
+      (old @tiles.all)[place.tile],
+      @plane,
+      @shift,
+      place.slot,
+    )
+    counting.changing_one(@tiles.all, old @tiles.all, @plane, @shift, place.tile)
     indexing.removing(
       @tiles.all,
       old @tiles.all,
@@ -381,7 +386,7 @@ internal fn Points.try_move_in_tile(edit self, key: ProofOnly<K>, place: Place, 
   spot = spot_of(@plane, @shift, to, address_of(cell))
   prove old_quarter == member_at(@tiles.all, place).quarter
   prove @occupied_cells > 0
-  proof layout.member_is_counted(@tiles.all[place.tile], @plane, @shift, place.slot)
+  proof counting.member_is_counted(@tiles.all[place.tile], @plane, @shift, place.slot)
   prove @tiles.all[place.tile].size <= population(@tiles.all)
   edit tile = @tiles.all[place.tile]
   @occupied_cells -= Int(tile.leave(old_quarter))
@@ -415,12 +420,12 @@ proof fn Points.has_replaced(self, before: Points<K>, key: K, member: Member) {
 
   require member.id == was.members[home.slot].id,
     belongs(member, before.plane, before.shift, was.address)
-  require layout.has_counted(tile, was, was.members[home.slot].quarter, member.quarter)
+  require counting.has_counted(tile, was, was.members[home.slot].quarter, member.quarter)
 
   claim are_consistent(@tiles.all, before.plane, before.shift)
   claim population(@tiles.all) == population(before.tiles.all)
   claim cells_in_use(@tiles.all)
-    == cells_in_use(before.tiles.all) - layout.cells_used_by(was) + layout.cells_used_by(tile)
+    == cells_in_use(before.tiles.all) - counting.cells_used_by(was) + counting.cells_used_by(tile)
   claim is_indexed(
     @tiles.all,
     before.items.keys,
@@ -428,7 +433,7 @@ proof fn Points.has_replaced(self, before: Points<K>, key: K, member: Member) {
     before.homes,
   )
 
-  layout.replacing(tile, was, before.plane, before.shift, home.slot, member)
+  counting.replacing(tile, was, before.plane, before.shift, home.slot, member)
   indexing.moving(
     @tiles.all, before.tiles.all, before.items.keys, before.items.model, before.homes, key, home,
     member,
@@ -460,7 +465,7 @@ fn Points.pack(edit self) {
   claim @has_small_arena()
 
   @arena.pack(edit @tiles.all)
-  proof layout.alike_tiles_stay_consistent(@tiles.all, old @tiles.all, @plane, @shift)
+  proof counting.alike_tiles_stay_consistent(@tiles.all, old @tiles.all, @plane, @shift)
   proof indexing.rearranging(@tiles.all, old @tiles.all, @items.keys, @items.model, @homes)
   @tiles.note_packing()
 }
@@ -495,7 +500,7 @@ fn Points.renumber(edit self) {
     @homes,
     @items.keys,
   )
-  proof layout.alike_tiles_stay_consistent(@tiles.all, old @tiles.all, @plane, @shift)
+  proof counting.alike_tiles_stay_consistent(@tiles.all, old @tiles.all, @plane, @shift)
 }
 
 fn Points.compact(edit self, edit places: Map<K, Place>) {
@@ -508,7 +513,7 @@ fn Points.compact(edit self, edit places: Map<K, Place>) {
   new_indexes = @tiles.compact()
   renumber_tiles(edit places, new_indexes)
   @homes = proof_only(SpecMap.of(places))
-  proof layout.compacting(@tiles.all, old @tiles.all, @plane, @shift, new_indexes)
+  proof counting.compacting(@tiles.all, old @tiles.all, @plane, @shift, new_indexes)
   proof indexing.compacting(
     @tiles.all,
     old @tiles.all,

@@ -2,10 +2,11 @@
 
 import ../axis
 import ../directory { have_own_addresses }
-import ../layout { cells_in_use, cells_used_by, is_consistent }
+import ../layout
 import ../plane { Cell, Plane }
 import ../points { Points }
 import ../tile { Quarter, Tile }
+import ./counting { cells_in_use, cells_used_by, is_consistent }
 import ./distinct { is_distinct }
 import ./indexing
 
@@ -50,7 +51,7 @@ proof fn one_tile_is_counted(tile: Tile, plane: Plane, shift: Int) {
 }
 
 proof fn tiles_are_counted(tiles: [Tile], plane: Plane, shift: Int) {
-  require layout.are_consistent(tiles, plane, shift), have_own_addresses(tiles)
+  require counting.are_consistent(tiles, plane, shift), have_own_addresses(tiles)
 
   spec cells = cells_counted(tiles)
   claim cells.size == cells_in_use(tiles) and is_distinct(cells)
