@@ -1,5 +1,7 @@
 // The geometry of one axis, which either goes on for as long as Int does or wraps around.
 
+part proofs/axis
+
 pub type Length = Int where it >= 1
 
 // If there's a period, coordinates run from 0 up to it, and then start again at 0.
@@ -34,16 +36,6 @@ pub spec fn Axis.is_shortest_step(self, from: Int, step: Int, to: Int) -> Bool {
     }
 }
 
-// No step that arrives is shorter than the distance, however many laps it takes.
-pub proof fn no_way_is_shorter(axis: Axis, from: Int, step: Int, to: Int) {
-  require axis.is_same_spot(from + step, to)
-  claim axis.distance(from, to) <= max(step, -step)
-}
-
-pub proof fn distance_is_symmetric(axis: Axis, a: Int, b: Int) {
-  claim axis.distance(a, b) == axis.distance(b, a)
-}
-
 // Returns the usual name for a coordinate, which on an axis that wraps is in 0..period.
 pub fn Axis.wrap(self, coordinate: Int) -> Int {
   claim @is_wrapped(result) and @is_same_spot(result, coordinate)
@@ -70,18 +62,6 @@ pub spec fn Axis.in_tile(self, coordinate: Int) -> Int {
   claim 0 <= result < 2 * @cell_size
 
   coordinate - 2 * @tile_of(coordinate) * @cell_size
-}
-
-pub proof fn tiles_are_pairs_of_cells(axis: Axis, coordinate: Int) {
-  // Our own proof would take this for granted, but that of a program which uses the package won't.
-  require Int.min_value() <= coordinate <= Int.max_value()
-  claim axis.cell_of(coordinate)
-    == 2 * axis.tile_of(coordinate) + Int(axis.in_tile(coordinate) >= axis.cell_size)
-}
-
-pub proof fn tiles_do_not_overlap(axis: Axis, coordinate: Int, tile: Int) {
-  claim (axis.tile_of(coordinate) == tile)
-    == (0 <= coordinate - 2 * tile * axis.cell_size < 2 * axis.cell_size)
 }
 
 // Returns the first coordinate of a tile, which is two cells wide. The lowest tile may start before
@@ -117,18 +97,6 @@ spec fn Axis.closest(self, center: Int, tile: Int) -> Int {
 
 pub spec fn Axis.distance_to_tile(self, center: Int, tile: Int) -> Int {
   @distance(center, @closest(center, tile))
-}
-
-// A tile's closest coordinate is in that tile, and no other there is nearer.
-pub proof fn none_is_closer(axis: Axis, center: Int, other: Int) {
-  require axis.is_wrapped(center), axis.is_wrapped(other)
-
-  spec closest = axis.closest(center, axis.tile_of(other))
-  claim axis.is_wrapped(closest) and axis.tile_of(closest) == axis.tile_of(other)
-  claim 0 <= axis.distance(center, closest) <= axis.distance(center, other)
-
-  tiles_do_not_overlap(axis, other, axis.tile_of(other))
-  tiles_do_not_overlap(axis, closest, axis.tile_of(other))
 }
 
 // Returns the coordinate of a tile that's nearest to a wrapped center.
@@ -196,39 +164,9 @@ pub spec fn Axis.step(self, from: Int, to: Int) -> Int {
   }
 }
 
-pub proof fn step_is_shortest(axis: Axis, from: Int, to: Int) {
-  require axis.is_wrapped(from), axis.is_wrapped(to)
-
-  spec step = axis.step(from, to)
-  claim axis.is_same_spot(from + step, to) and max(step, -step) == axis.distance(from, to)
-}
-
-// That's so from any name for the same spot, too.
-pub proof fn step_is_shortest_from(axis: Axis, from: Int, wrapped: Int, to: Int) {
-  require axis.is_wrapped(wrapped), axis.is_same_spot(wrapped, from), axis.is_wrapped(to)
-  claim axis.is_shortest_step(from, axis.step(wrapped, to), to)
-
-  step_is_shortest(axis, wrapped, to)
-  if axis.period is some(period) {
-    prove from.floor_mod(period) == wrapped
-    prove (to - from).floor_mod(period) == (to - wrapped).floor_mod(period)
-  }
-}
-
 // How far one coordinate is ahead of another. It's only negative on an axis that doesn't wrap.
 pub spec fn Axis.distance_ahead(self, from: Int, to: Int) -> Int {
   if @period is some(period) { (to - from).floor_mod(period) } else { to - from }
-}
-
-// A step of that length arrives, from any name for the same spot, and no step forward is shorter.
-pub proof fn distance_ahead_is_lowest(axis: Axis, from: Int, wrapped: Int, to: Int) {
-  require axis.is_same_spot(wrapped, from)
-
-  spec ahead = axis.distance_ahead(wrapped, to)
-  claim axis.is_same_spot(from + ahead, to)
-  claim every step: Int {
-    if step >= 0 and axis.is_same_spot(from + step, to) { 0 <= ahead <= step }
-  }
 }
 
 // Returns the shortest step forward from one wrapped coordinate to another, or none if there's no

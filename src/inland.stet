@@ -1,6 +1,8 @@
 // The part of the plane where the fast paths work: spots are exact, nothing has to wrap, and
 // coordinates are small enough that nothing overflows and a division is one multiplication.
 
+part proofs/inland
+
 import ./axis { Axis }
 import ./plane { Plane, Point }
 import ./tile { max_side }
@@ -49,17 +51,6 @@ fn ends_of(axis: Axis, cell_size: CellSize) -> (Coordinate, Coordinate) {
   if axis.period is some(period) { (0, min(period - 1, far)) } else { (-far, far) }
 }
 
-// What the fast paths rely on.
-pub proof fn inland_is_simple(plane: Plane, point: Point, margin: Margin) {
-  require plane.x.cell_size == plane.y.cell_size, Inland.of(plane).has(point, margin)
-
-  spec inland = Inland.of(plane)
-  claim inland.cell_size == plane.x.cell_size and inland.can_divide()
-  claim inland.is_in_reach(point.x, margin) and inland.is_in_reach(point.y, margin)
-  claim plane.x.is_wrapped(point.x - margin) and plane.x.is_wrapped(point.x + margin)
-  claim plane.y.is_wrapped(point.y - margin) and plane.y.is_wrapped(point.y + margin)
-}
-
 spec fn Inland.can_divide(self) -> Bool {
   1 << 64 <= @reciprocal * 2 * @cell_size < (1 << 64) + 2 * @cell_size
 }
@@ -84,19 +75,6 @@ internal inline fn Inland.tile_of(self, coordinate: Coordinate) -> Int {
   shifted = u64(coordinate + extent * 2 * @cell_size)
   proof multiplying_divides(shifted, 2 * @cell_size, @reciprocal)
   Int(shifted.mul_high(@reciprocal)) - extent
-}
-
-proof fn multiplying_divides(n: Int, divisor: Int, reciprocal: Int) {
-  require 0 <= n <= 1 << 45, 0 < divisor <= max_side
-  require 1 << 64 <= reciprocal * divisor < (1 << 64) + divisor
-  claim n * reciprocal / (1 << 64) == n / divisor
-
-  // The reciprocal's error, even times n, is too small to carry into the quotient.
-  prove 0 <= n * (reciprocal * divisor - (1 << 64)) < 1 << 64
-
-  quotient = n / divisor
-  prove quotient * (1 << 64) * divisor <= n * reciprocal * divisor
-  prove n * reciprocal * divisor < (quotient + 1) * (1 << 64) * divisor
 }
 
 // Returns the tile that's `margin` before a coordinate, and the coordinate from that tile's start.

@@ -1,5 +1,7 @@
 // How a position becomes a tile, a quarter of that tile and a spot.
 
+part proofs/layout
+
 import ./axis { Axis, Length }
 import ./plane { Cell, Plane, Point }
 import ./tile { Address, Member, Quarter, Spot, max_side, spot_at, x_of, y_of }
@@ -34,13 +36,6 @@ pub spec fn is_address_of(address: Address, plane: Plane, position: Point) -> Bo
 spec fn quarter_at(plane: Plane, position: Point) -> Int {
   Int(plane.x.in_tile(position.x) >= plane.x.cell_size)
     + 2 * Int(plane.y.in_tile(position.y) >= plane.y.cell_size)
-}
-
-pub proof fn cell_gives_tile(plane: Plane, position: Point) {
-  claim is_address_of(address_of(plane.cell_of(position)), plane, position)
-  claim quarter_of(plane.cell_of(position)) == quarter_at(plane, position)
-
-  axis.tiles_are_pairs_of_cells(plane.x, position.x)
 }
 
 // Returns the spot of a position that's in the tile at an address.
@@ -97,12 +92,4 @@ pub spec fn belongs(member: Member, plane: Plane, shift: Int, address: Address) 
     and is_address_of(address, plane, member.position)
     and member.quarter == quarter_at(plane, member.position)
     and is_spot_of(member.spot, plane, shift, member.position)
-}
-
-// If a coordinate near zero seems to be in an item's tile by wrapping arithmetic, it really is.
-pub proof fn wrapping_is_harmless(axis: Axis, item: Int, coordinate: Int, measured: Int) {
-  require axis.cell_size <= max_side / 2, Int.min_value() <= item <= Int.max_value()
-  require -(1 << 50) <= coordinate <= 1 << 50, 0 <= measured < 2 * axis.cell_size
-  require measured == coordinate -% axis.tile_of(item) *% (2 * axis.cell_size)
-  claim axis.tile_of(coordinate) == axis.tile_of(item) and axis.in_tile(coordinate) == measured
 }

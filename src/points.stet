@@ -1,5 +1,7 @@
 // The grid's items, arranged by where they are. It's the roster's job to find one by its key.
 
+part proofs/points
+
 import ./arena { Arena, Id }
 import ./directory { TileIndex }
 import ./inland { CellSize, Inland }
@@ -161,19 +163,6 @@ internal fn Points.remove(edit self, key: ProofOnly<K>, place: Place, edit place
   proof indexing.dropping(
     @tiles.all, before.tiles.all, before.items.keys, before.items.model, @homes, id,
   )
-}
-
-// Each key that has a home is where the model says, in a tile that has counted it.
-pub proof fn Points.has_member(self, key: K) {
-  require @is_sound(), @homes.has(key)
-
-  spec home = @homes[key]
-  claim has_place(@tiles.all, home) and @items.keys.get(member_at(@tiles.all, home).id) == key
-  claim @items.model.get(key) == member_at(@tiles.all, home).position
-  claim belongs(member_at(@tiles.all, home), @plane, @shift, @tiles.all[home.tile].address)
-  claim @tiles.all[home.tile].cell_counts[member_at(@tiles.all, home).quarter] > 0
-
-  indexing.key_has_member(@tiles.all, @items.keys, @items.model, @homes, key)
 }
 
 // Moves an item to a wrapped position in another tile, and returns its new place.
@@ -353,12 +342,6 @@ inline fn changes_cell(from: Spot, x: Int, y: Int, cell_size: CellSize) -> Bool 
   (crossed_x | crossed_y) < 0
 }
 
-proof fn signs_of(a: Int, b: Int) {
-  require Int.min_value() <= a <= Int.max_value(), Int.min_value() <= b <= Int.max_value()
-  claim ((a ^ b) < 0) == ((a < 0) != (b < 0)) by bits
-  claim ((a | b) < 0) == (a < 0 or b < 0) by bits
-}
-
 // Moves an item to a wrapped position if that's in the same tile, and otherwise returns false.
 internal fn Points.try_move_in_tile(edit self, key: ProofOnly<K>, place: Place, to: Point) -> Bool {
   proved require @is_valid(), @homes.get(key) == place, @plane.is_wrapped(to)
@@ -398,46 +381,6 @@ internal fn Points.try_move_in_tile(edit self, key: ProofOnly<K>, place: Place, 
   @items.set_position(id, to)
   proof @has_replaced(old self, key, moved)
   true
-}
-
-// Changing a member in place keeps everything valid, if its tile and the model are told.
-proof fn Points.has_replaced(self, before: Points<K>, key: K, member: Member) {
-  require before.is_valid(), before.homes.has(key), has_place(before.tiles.all, before.homes[key])
-
-  spec home = before.homes[key]
-  spec was = before.tiles.all[home.tile]
-
-  require @tiles.all.size == before.tiles.all.size
-
-  spec tile = @tiles.all[home.tile]
-
-  require @tiles.all == before.tiles.all.with_item_at(home.tile, tile)
-  require tile == Tile {
-    ..was,
-    cell_counts: tile.cell_counts,
-    members: was.members.with_item_at(home.slot, member),
-  }
-
-  require member.id == was.members[home.slot].id,
-    belongs(member, before.plane, before.shift, was.address)
-  require counting.has_counted(tile, was, was.members[home.slot].quarter, member.quarter)
-
-  claim are_consistent(@tiles.all, before.plane, before.shift)
-  claim population(@tiles.all) == population(before.tiles.all)
-  claim cells_in_use(@tiles.all)
-    == cells_in_use(before.tiles.all) - counting.cells_used_by(was) + counting.cells_used_by(tile)
-  claim is_indexed(
-    @tiles.all,
-    before.items.keys,
-    before.items.model.with_entry(key, member.position),
-    before.homes,
-  )
-
-  counting.replacing(tile, was, before.plane, before.shift, home.slot, member)
-  indexing.moving(
-    @tiles.all, before.tiles.all, before.items.keys, before.items.model, before.homes, key, home,
-    member,
-  )
 }
 
 // Does whatever upkeep the changes so far have paid for. That may renumber the tiles in `places`.

@@ -1,5 +1,7 @@
 // Tests the distances of eight items at once, in 16-bit arithmetic.
 
+part proofs/sieve
+
 import ./arena { lanes }
 import ./tile { Spot, max_side, x_of, y_of }
 
@@ -29,17 +31,6 @@ pub spec fn passes(step: Step, radius: Radius) -> Bool {
   opaque
 
   i32(across(step) * across(step)) +% i32(down(step) * down(step)) <= radius * radius
-}
-
-// That arithmetic is exact, for any spot and any center.
-pub proof fn sieve_is_exact(spot: Spot, x: FromTile, y: FromTile, radius: Radius) {
-  require x_of(spot) < max_side, y_of(spot) < max_side
-
-  spec step = step_to(spot, bias_for(x, y))
-  spec dx = x_of(spot) - x
-  spec dy = y_of(spot) - y
-  claim across(step) == dx and down(step) == dy
-  claim passes(step, radius) == (dx * dx + dy * dy <= radius * radius)
 }
 
 pub type Steps = [Step; lanes]
