@@ -8,6 +8,7 @@ pub module
 
 import ./src/axis
 import ./src/grid
+import ./src/neighbour
 import ./src/plane
 import ./src/points
 
@@ -18,7 +19,7 @@ pub type Point = plane.Point
 
 // An item that `nearest` or `within_rectangle` found: its `key`, and its `offset` from the center
 // or the corner.
-pub type Neighbour<K: Key + Owned + Copy> = grid.Neighbour<K>
+pub type Neighbour<K: Key + Owned + Copy> = neighbour.Neighbour<K>
 
 // An Int of 1 or more. Check one that comes from outside with `Length.of(n) else …`, and refuse it
 // in the `else`. Never give the check's result straight to `Grid.new`: a bad length would be none,

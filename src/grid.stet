@@ -7,6 +7,7 @@ import ./arena { Id }
 import ./axis { Axis, Length }
 import ./circle
 import ./nearest
+import ./neighbour { Neighbour }
 import ./plane { Cell, Plane, Point }
 import ./points { Points, max_items }
 import ./proofs/distinct { is_distinct }
@@ -28,9 +29,6 @@ KeyError is Shown {
     }
   }
 }
-
-// An item that was found, and the step to it from the center of `nearest` or a rectangle's corner.
-pub data Neighbour<K: Key + Owned + Copy> { key: K, offset: Point }
 
 pub type Grid<K: Key + Owned + Copy> { roster: Roster<K>, internal readonly points: Points<K> }
   claim @points.is_valid() and @points.is_listed_in(@roster.places)

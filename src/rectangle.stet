@@ -3,8 +3,8 @@
 part proofs/rectangle
 
 import ./directory { TileIndex }
-import ./grid { Neighbour }
 import ./layout
+import ./neighbour { Neighbour }
 import ./plane { Point }
 import ./points { Place, Points }
 import ./proofs/indexing { has_place, member_at }
