@@ -1,7 +1,12 @@
 // The grid's public calls, and what they promise. spatialgrid.stet offers them to users.
 //
+// The calls come first, then the terms that their claims use, which a user's claims may use too,
+// and last their helpers. Their lemmas are in src/proofs/grid.stet.
+//
 // Each function in this folder that has a `proved require` is `internal`. If one were `pub`, every
 // program that used the package would have to prove all of this again before it could be released.
+
+part proofs/grid
 
 import ./arena { Id }
 import ./axis { Axis, Length }
@@ -131,19 +136,6 @@ pub fn Grid.move(edit self, key: K, to: Point) fails KeyError {
   }
 }
 
-// Makes any move to a wrapped position.
-fn Grid.relocate(edit self, key: ProofOnly<K>, index: roster.Index, to: Point) {
-  proved require @roster.places.position(key) == Int(index), @points.plane.is_wrapped(to)
-  claim never panics
-  claim @points.has_moved(old @points, key, to)
-
-  place = @roster.places.value_at(index)
-  if @points.try_move_in_tile(key, place, to) { return }
-  new_place = @points.move_between_tiles(key, place, to, edit @roster.places)
-  @roster.places.value_at(index) = new_place
-  @points.tidy(edit @roster.places)
-}
-
 // Removes an item and returns where it was, or returns none if there's no such item.
 pub fn Grid.remove(edit self, key: K) -> ignorable Point? {
   claim never panics
@@ -180,31 +172,6 @@ pub fn Grid.within(self, center: Point, radius: Int) -> List<K> {
   found
 }
 
-internal proof fn Grid.log_has_near_keys(
-  self,
-  center: Point,
-  radius: Int,
-  log: [Sighting],
-  found: [K],
-) {
-  spec scene = scene_of(@points, @points.plane.wrap(center), radius)
-
-  require circle.is_answered_by(scene, log), found.size == log.size
-  require every i, sighting in log { @points.items.keys.get(sighting.id) == found[i] }
-
-  claim every key: K { found.has(key) == @is_near(key, center, radius) }
-  claim is_distinct(found)
-
-  prove every id, key in @points.items.keys { scene.is_near(id) == @is_near(key, center, radius) }
-  prove every key: K {
-    if @is_near(key, center, radius) { found.has(key) }
-  } by {
-    @points.has_member(key)
-    id = member_at(@points.tiles.all, @points.homes[key]).id
-    prove log.has(scene.sighting(id))
-  }
-}
-
 // Calls `visit` for each item that `within` would return, with its key and the shortest step from
 // `center` to it. This copies no keys, and stops at the first call that fails.
 pub inline fn Grid.each_within<K: Key + Owned + Copy, E>(
@@ -215,25 +182,6 @@ pub inline fn Grid.each_within<K: Key + Owned + Copy, E>(
 ) fails E {
   var log: Log = proof_only([])
   @each_logged(center, radius, edit log, visit)
-}
-
-// Makes those visits, and notes each in a log, which a proof can compare with what `visit` did.
-internal inline fn Grid.each_logged<K: Key + Owned + Copy, E>(
-  self,
-  center: Point,
-  radius: Int,
-  edit log: Log,
-  visit: fn(K, Point) fails E,
-) fails E {
-  proved require log.is_empty()
-
-  circle.each_within(
-    @points,
-    center,
-    radius,
-    edit log,
-    (id, offset) => visit(@points.items.keys[id], offset),
-  )
 }
 
 // Returns the `count` items that are nearest to `center`, nearest first, of those that are within
@@ -285,68 +233,6 @@ pub fn Grid.nearest<K: Key + Owned + Copy, E>(
   neighbours
 }
 
-proof fn Grid.has_named_nearest(
-  self,
-  center: Point,
-  count: Int,
-  radius: Int,
-  found: [Candidate],
-  answers: SpecMap<Id, Bool>,
-  neighbours: [Neighbour<K>],
-) {
-  spec scene = scene_of(@points, @points.plane.wrap(center), radius)
-  spec keys = @points.items.keys
-
-  require nearest.are_nearest(found, scene, count, answers), neighbours.size == found.size
-  require every i, candidate in found {
-    keys.get(candidate.id) == neighbours[i].key and candidate.offset == neighbours[i].offset
-  }
-
-  claim every neighbour in neighbours {
-    @is_near(neighbour.key, center, radius) and @is_offset(neighbour.key, center, neighbour.offset)
-  }
-
-  claim every neighbour in neighbours {
-    any id: Id { keys.get(id) == neighbour.key and answers.get(id) == true }
-  }
-
-  claim @are_ranked(neighbours, center, count)
-  claim every key: K {
-    if @is_near(key, center, radius) and not @is_accounted_for(key, neighbours, center, count) {
-      any id: Id { keys.get(id) == key and answers.get(id) == false }
-    }
-  }
-
-  scene_is_valid(@points, scene.center, radius)
-  scene.has_homes()
-  prove every id, key in keys { scene.is_near(id) == @is_near(key, center, radius) }
-  prove every id, key in keys {
-    nearest.distance_of(id, scene) == @squared_distance(key, center)
-  }
-
-  prove every i, neighbour in neighbours {
-    found[i].distance == @squared_distance(neighbour.key, center)
-  }
-
-  prove every i, neighbour in neighbours {
-    @is_offset(neighbour.key, center, neighbour.offset)
-  } by {
-    position = scene.positions[found[i].id]
-    axis.step_is_shortest_from(scene.plane.x, center.x, scene.center.x, position.x)
-    axis.step_is_shortest_from(scene.plane.y, center.y, scene.center.y, position.y)
-  }
-
-  prove every key: K {
-    if @is_near(key, center, radius) and not @is_accounted_for(key, neighbours, center, count) {
-      any id: Id { keys.get(id) == key and answers.get(id) == false }
-    }
-  } by {
-    @points.has_member(key)
-    id = member_at(@points.tiles.all, @points.homes[key]).id
-    prove scene.is_near(id) and not nearest.has_id(found, id)
-  }
-}
-
 // The test that `nearest` uses if it's given none.
 pub fn accept_any<K: Key + Owned + Copy>(_key: K) -> Bool { true }
 
@@ -385,36 +271,7 @@ pub fn Grid.within_rectangle(self, corner: Point, width: Int, height: Int) -> Li
   if width < 0 or height < 0 { return [] }
   area = Rectangle { corner: @wrap(corner), width, height }
   found = rectangle.find(@points, area)
-  prove every item in found { @is_at(item.key, corner, item.offset) } by {
-    position = @points.items.model[item.key]
-    axis.distance_ahead_is_lowest(@points.plane.x, corner.x, area.corner.x, position.x)
-    axis.distance_ahead_is_lowest(@points.plane.y, corner.y, area.corner.y, position.y)
-  }
-
-  prove every key: K {
-    every offset: Point {
-      if offset.x >= 0 and offset.y >= 0 and @is_at(key, corner, offset) {
-        0 <= @points.plane.x.distance_ahead(area.corner.x, @points.items.model[key].x) <= offset.x
-          and 0
-            <= @points.plane.y.distance_ahead(area.corner.y, @points.items.model[key].y)
-            <= offset.y
-      }
-    }
-  } by {
-    axis.distance_ahead_is_lowest(
-      @points.plane.x,
-      corner.x,
-      area.corner.x,
-      @points.items.model[key].x,
-    )
-    axis.distance_ahead_is_lowest(
-      @points.plane.y,
-      corner.y,
-      area.corner.y,
-      @points.items.model[key].y,
-    )
-  }
-
+  proof @has_lowest_offsets(corner, area, found)
   found
 }
 
@@ -486,24 +343,35 @@ spec fn Grid.is_in_cell(self, key: K, cell: Cell) -> Bool {
   @position(key) is some(position) and @points.plane.cell_of(position) == cell
 }
 
-// The hash table has an entry only for a tile that holds an item.
-pub proof fn nothing_empty_is_stored<K: Key + Owned + Copy>(grid: Grid<K>) {
-  spec tiles = grid.points.tiles
-  claim every index in tiles.directory.stored() {
-    index < tiles.all.size and tiles.all[index].size > 0
-  }
+// Makes any move to a wrapped position.
+fn Grid.relocate(edit self, key: ProofOnly<K>, index: roster.Index, to: Point) {
+  proved require @roster.places.position(key) == Int(index), @points.plane.is_wrapped(to)
+  claim never panics
+  claim @points.has_moved(old @points, key, to)
+
+  place = @roster.places.value_at(index)
+  if @points.try_move_in_tile(key, place, to) { return }
+  new_place = @points.move_between_tiles(key, place, to, edit @roster.places)
+  @roster.places.value_at(index) = new_place
+  @points.tidy(edit @roster.places)
 }
 
-// However far apart the items are, and however many there once were, the lists that arrange them
-// are no longer than their number calls for. This doesn't count a list's spare capacity.
-pub proof fn empty_space_costs_nothing<K: Key + Owned + Copy>(grid: Grid<K>) {
-  claim grid.points.tiles.all.size <= 4 * grid.size() + 9
-  claim grid.points.tiles.directory.slot_count() <= 32 * grid.size() + 73
-  claim grid.points.arena.size() <= 3 * grid.size() + 34
-}
+// Makes the visits of `each_within`, and notes each in a log, which a proof can compare with what
+// `visit` did.
+internal inline fn Grid.each_logged<K: Key + Owned + Copy, E>(
+  self,
+  center: Point,
+  radius: Int,
+  edit log: Log,
+  visit: fn(K, Point) fails E,
+) fails E {
+  proved require log.is_empty()
 
-pub proof fn Grid.measures_both_ways(self, a: Point, b: Point, radius: Int) {
-  claim @points.plane.reaches(a, b, radius) == @points.plane.reaches(b, a, radius)
-
-  axis.distance_is_symmetric(@points.plane.x, a.x, b.x)
+  circle.each_within(
+    @points,
+    center,
+    radius,
+    edit log,
+    (id, offset) => visit(@points.items.keys[id], offset),
+  )
 }
