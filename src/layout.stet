@@ -6,14 +6,21 @@ import ./axis { Axis, Length }
 import ./plane { Cell, Plane, Point }
 import ./tile { Address, Member, Quarter, Spot, max_side, spot_at, x_of, y_of }
 
-// Once spots are rounded, they may as well be coarse enough for a radius of many cells to fit.
+// Once spots are rounded, they may as well be coarse enough for a radius of many cells to fit. This
+// many bits make a cell from 256 to 512 units wide. So the sieve's largest radius reaches about 32
+// cells or more, and the 3 units that it adds for rounding are only about a hundredth of a cell.
+const rounded_cell_bits = 9
+
+// Returns how many low bits of a position are left out of its spot.
 pub fn shift_for(cell_size: Length) -> Int {
   claim never panics
   claim is_shift_for(result, cell_size)
 
-  if cell_size <= max_side / 2 { 0 } else { u64(cell_size).bit_width() - 9 }
+  if cell_size <= max_side / 2 { 0 } else { u64(cell_size).bit_width() - rounded_cell_bits }
 }
 
+// Whether spots are exact where they can be, and a cell is otherwise under 512 units wide. A shift
+// of 54 does that for the largest cell.
 pub spec fn is_shift_for(shift: Int, cell_size: Length) -> Bool {
   if cell_size <= max_side / 2 { shift == 0 } else { 0 < shift <= 54 and cell_size < 512 << shift }
 }

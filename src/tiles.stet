@@ -13,15 +13,23 @@ pub type Tiles {
   pub readonly directory: Directory,
 }
 
+// Stands for the tile that's being changed, when none is. `no_tile` wouldn't do, since that's the
+// index of the blank tile, which would then count as in use.
+const none_changing = -1
+
 // Whether each tile either holds an item and can be found, or is vacant. So the directory has
 // nothing that's empty.
-pub spec fn Tiles.is_valid(self) -> Bool { @is_tracking(-1) and @is_fresh(-1) }
+pub spec fn Tiles.is_valid(self) -> Bool {
+  @is_tracking(none_changing) and @is_fresh(none_changing)
+}
 
 // The same, while one tile is being changed, and may be empty.
 spec fn Tiles.is_changing(self, index: Int) -> Bool {
   no_tile < index < @all.size and @is_tracking(index) and @is_fresh(index)
 }
 
+// Whether the directory lists just the tiles that are in use, and the rest are vacant or blank. The
+// one that's `changing` is in use even if it's empty.
 spec fn Tiles.is_tracking(self, changing: Int) -> Bool {
   0 < @all.size <= contested
     and @all[no_tile].size == 0
@@ -37,6 +45,7 @@ spec fn Tiles.is_tracking(self, changing: Int) -> Bool {
     }
 }
 
+// Whether each listing is up to date, apart from that of the tile that's `changing`.
 spec fn Tiles.is_fresh(self, changing: Int) -> Bool {
   every index, listing in @directory.listings {
     index == changing or (index < @all.size and listing == listing_of(@all[index]))
@@ -61,7 +70,7 @@ pub fn Tiles.new() -> Tiles {
 }
 
 internal fn Tiles.size(self) -> Int {
-  proved require @is_tracking(-1)
+  proved require @is_tracking(none_changing)
   claim never panics
   claim 0 <= result < @all.size and result <= population(@all)
 
@@ -148,12 +157,12 @@ internal fn Tiles.note_change(edit self, index: TileIndex) {
 
 // Call this after moving all of the tiles' runs.
 internal fn Tiles.note_packing(edit self) {
-  proved require @is_tracking(-1)
+  proved require @is_tracking(none_changing)
   claim never panics
   claim @is_valid() and @all == old @all
 
   for done, tile in @all {
-    invariant @is_tracking(-1)
+    invariant @is_tracking(none_changing)
     invariant every index, listing in @directory.listings {
       index >= done or listing == listing_of(@all[index])
     }

@@ -64,7 +64,10 @@ pub proof fn member_is_counted(tile: Tile, plane: Plane, shift: Int, slot: Int) 
   claim every quarter in 0..4 { tile.cell_counts[quarter] <= tile.size }
 }
 
-// Whether a tile has counted one item out of a quarter and one into another. Either may be -1.
+// Stands for the quarter that a new item leaves, or that a departing one enters.
+const no_quarter = -1
+
+// Whether a tile has counted one item out of a quarter and one into another.
 pub spec fn has_counted(tile: Tile, before: Tile, left: Int, entered: Int) -> Bool {
   tile.address == before.address and tile.size == tile.members.size and every quarter in 0..4 {
     tile.cell_counts[quarter]
@@ -74,14 +77,15 @@ pub spec fn has_counted(tile: Tile, before: Tile, left: Int, entered: Int) -> Bo
 
 pub proof fn entering(tile: Tile, before: Tile, plane: Plane, shift: Int, member: Member) {
   require is_consistent(before, plane, shift), belongs(member, plane, shift, before.address)
-  require tile.members == before.members + [member], has_counted(tile, before, -1, member.quarter)
+  require tile.members == before.members + [member],
+    has_counted(tile, before, no_quarter, member.quarter)
   claim is_consistent(tile, plane, shift)
 }
 
 pub proof fn leaving(tile: Tile, before: Tile, plane: Plane, shift: Int, slot: Int) {
   require is_consistent(before, plane, shift), 0 <= slot < before.size
   require tile.members == before.members.swap_removed(slot)
-  require has_counted(tile, before, before.members[slot].quarter, -1)
+  require has_counted(tile, before, before.members[slot].quarter, no_quarter)
   claim is_consistent(tile, plane, shift)
 }
 

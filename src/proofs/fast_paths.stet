@@ -341,6 +341,8 @@ proof fn can_measure_near(axis: Axis, center: Int, radius: Int, item: Int, shift
   // one.
   measures_near(axis, center, radius, tile)
   if shift > 0 {
+    // The center is within a radius of the tile. That's under 1024 units wide, since `is_shift_for`
+    // keeps each of its two cells under 512.
     prove -(radius >> shift) - 1
       <= from_start(axis, tile, center) >> shift
       <= (radius >> shift) + 1024
