@@ -43,19 +43,6 @@ pub fn Plane.cell_of(self, point: Point) -> Cell {
   Cell { column: @x.cell_of(point.x), row: @y.cell_of(point.y) }
 }
 
-// Whether two wrapped points are at most `radius` apart. This is a query's inner loop, so it's
-// written to have just one branch that's hard to predict.
-pub fn Plane.is_within(self, from: Point, to: Point, radius: Int) -> Bool {
-  claim if @is_wrapped(from) and @is_wrapped(to) and radius >= 0 {
-    result == @reaches(from, to, radius)
-  }
-
-  // A gap that's too large for an Int is larger than any radius.
-  across = Int.of(@x.gap(from.x, to.x)) else return false
-  down = Int.of(@y.gap(from.y, to.y)) else return false
-  i128(across) * across + i128(down) * down <= i128(radius) * radius
-}
-
 // Returns the square of the distance between two wrapped points. It's none if they're too far apart
 // along an axis for any radius to reach.
 internal inline fn Plane.squared_gap(self, from: Point, to: Point) -> i128? {
@@ -70,6 +57,15 @@ internal inline fn Plane.squared_gap(self, from: Point, to: Point) -> i128? {
   across = try Int.of(@x.gap(from.x, to.x))
   down = try Int.of(@y.gap(from.y, to.y))
   i128(across) * across + i128(down) * down
+}
+
+// Whether two wrapped points are at most `radius` apart. A circle's search asks this wherever the
+// sieve can't decide.
+internal fn Plane.is_within(self, from: Point, to: Point, radius: Int) -> Bool {
+  proved require @is_wrapped(from), @is_wrapped(to)
+  claim if radius >= 0 { result == @reaches(from, to, radius) }
+
+  @squared_gap(from, to) is some(squared) and squared <= i128(radius) * radius
 }
 
 // Returns the shortest step between two wrapped points that are within some radius of each other.
