@@ -39,6 +39,43 @@ fn roam(count: Size, steps: Size) -> Int {
   weigh(grid)
 }
 
+// The axis that a lattice's rows run along.
+type Heading = x | y
+
+fn Heading.point(self, along: Int, across: Int) -> Point {
+  if self is :x { Point { x: along, y: across } } else { Point { x: across, y: along } }
+}
+
+// Items in even rows, which start from (corner, corner). By default there's one in each cell.
+data Lattice {
+  columns: Size,
+  rows: Size,
+  heading: Heading = :x,
+  cell_size: Length = 1000,
+  spacing: Int = 1000,
+  corner: Int = 0,
+  wrap_x: Length? = none,
+  wrap_y: Length? = none,
+}
+
+fn Lattice.square(side: Size, period: Length? = none) -> Lattice {
+  Lattice { columns: side, rows: side, wrap_x: period, wrap_y: period }
+}
+
+fn Lattice.key(self, column: Int, row: Int) -> Int { row * @columns + column }
+
+fn Lattice.grid(self) -> Grid<Int> {
+  var grid = Grid<Int>.new(@cell_size, @wrap_x, @wrap_y)
+  for row in 0..@rows {
+    for column in 0..@columns {
+      position = @heading.point(@corner + column * @spacing, @corner + row * @spacing)
+      grid.insert(@key(column, row), position)
+    }
+  }
+
+  grid
+}
+
 // Puts an item in each cell of a square that starts at (corner, corner), and queries that corner.
 fn query(
   cell_size: Length,
@@ -49,12 +86,9 @@ fn query(
   times: Size,
 ) -> Int {
   period: Length? = if wraps { cells_across * cell_size } else { none }
-  var grid = Grid<Int>.new(cell_size, period, period), found = 0
-  for key in 0..cells_across * cells_across {
-    x = corner + key % cells_across * cell_size
-    grid.insert(key, Point { x, y: corner + key / cells_across * cell_size })
-  }
-
+  square = Lattice.square(cells_across, period)
+  grid = Lattice { ..square, cell_size, spacing: cell_size, corner }.grid()
+  var found = 0
   for _ in 0..times {
     found += grid.within(Point { x: corner, y: corner }, radius).size
   }
@@ -153,27 +187,17 @@ fn search(grid: Grid<Int>, center: Point, count: Int, radius: Int, due: Size, ti
   grid.size()
 }
 
-// Has an item at the corner of each cell of a square. Its key is 1,000 times its column, plus its
-// row.
-fn lattice_of(side: Size, period: Length? = none) -> Grid<Int> {
-  var grid = Grid<Int>.new(1000, period, period)
-  for j in 0..side {
-    for i in 0..side {
-      grid.insert(1000 * i + j, Point { x: 1000 * i, y: 1000 * j })
-    }
-  }
-
-  grid
-}
-
 fn search_lattice(side: Size, times: Size) -> Int {
-  grid = lattice_of(side)
+  lattice = Lattice.square(side)
+  grid = lattice.grid()
+  middle = lattice.key(50, 50)
+  sides = [middle - side, middle - 1, middle + 1, middle + side]
+  corners = [middle - side - 1, middle - side + 1, middle + side - 1, middle + side + 1]
   for _ in 0..times {
     for count in [5, 6] {
       keys = grid.nearest(Point { x: 50_000, y: 50_000 }, count).map(neighbour => neighbour.key)
-      diagonals: List<Int> = if count == 5 { [] } else { [49_049, 49_051, 51_049, 51_051] }
-      expect keys[0] == 50_050 and keys[1..5].sorted() == [49_050, 50_049, 50_051, 51_050]
-      expect keys[5..].sorted() == diagonals
+      expect keys[0] == middle and keys[1..5].sorted() == sides
+      expect keys[5..].sorted() == corners[..if count == 5 { 0 } else { 4 }]
     }
   }
 
@@ -181,7 +205,8 @@ fn search_lattice(side: Size, times: Size) -> Int {
 }
 
 fn straggle(distance: Int, times: Size) -> Int {
-  search(lattice_of(100), Point { x: -distance, y: 50_000 }, 1, Int.max_value(), 1, times)
+  grid = Lattice.square(100).grid()
+  search(grid, Point { x: -distance, y: 50_000 }, 1, Int.max_value(), 1, times)
 }
 
 // Searches from `offset` short of a flock whose first item is at zero, and is the nearest. It goes
@@ -196,13 +221,7 @@ fn search_sparse(
   rows: Size,
   items: Size,
 ) -> Int {
-  var grid = Grid<Int>.new(1000, wrap_x, wrap_y)
-  for j in 0..rows {
-    for i in 0..columns {
-      grid.insert(columns * j + i, Point { x: spacing * i, y: spacing * j })
-    }
-  }
-
+  grid = Lattice { columns, rows, spacing, wrap_x, wrap_y }.grid()
   for _ in 0..items / grid.size() {
     found = grid.nearest(Point { x: -offset.x, y: -offset.y }, 1)
     expect found == [Neighbour<Int> { key: 0, offset }]
@@ -219,7 +238,7 @@ fn search_corner(
   due: Size,
   times: Size,
 ) -> Int {
-  search(lattice_of(side, period), Point { x: 0, y: 0 }, count, radius, due, times)
+  search(Lattice.square(side, period).grid(), Point { x: 0, y: 0 }, count, radius, due, times)
 }
 
 // Searches a grid that has one item at (500, 0), and a crowd on one spot that's farther off.
@@ -235,13 +254,6 @@ fn list_ties(crowd: Size, listed: Size) -> Int {
   search_by_crowd(crowd, 2, crowd + 1, listed / crowd)
 }
 
-// The axis that an aisle runs along.
-type Heading = x | y
-
-fn Heading.point(self, along: Int, across: Int) -> Point {
-  if self is :x { Point { x: along, y: across } } else { Point { x: across, y: along } }
-}
-
 // Asks for one lane of a lattice whose lanes each have 1,000 items. The corner is `along` the lanes
 // and `across` them.
 fn check_aisle(
@@ -252,11 +264,13 @@ fn check_aisle(
   lanes: Size,
   times: Size,
 ) -> Int {
-  world = heading.point(1_000_000, 1000 * lanes)
-  var grid = if wraps { Grid<Int>.new(1000, world.x, world.y) } else { Grid<Int>.new(1000) }
-  for j in 0..lanes {
-    for i in 0..1000 { grid.insert(1000 * j + i, heading.point(1000 * i, 1000 * j)) }
+  var lattice = Lattice { columns: 1000, rows: lanes, heading }
+  if wraps {
+    world = heading.point(1_000_000, 1000 * lanes)
+    lattice = Lattice { ..lattice, wrap_x: world.x, wrap_y: world.y }
   }
+
+  grid = lattice.grid()
 
   // Only the first answer is checked, so that the work of checking can't hide that of the others.
   (corner, size) = (heading.point(along, across), heading.point(999_000, 500))
@@ -265,7 +279,7 @@ fn check_aisle(
   lane = across.ceil_div(1000)
   for i, item in found {
     offset = heading.point((1000 * i - along).floor_mod(1_000_000), 1000 * lane - across)
-    expect item.key == 1000 * lane + i and item.offset == offset
+    expect item.key == lattice.key(i, lane) and item.offset == offset
   }
 
   frame(grid, corner, size.x, size.y, 1000, times)
@@ -282,10 +296,11 @@ fn frame(grid: Grid<Int>, corner: Point, width: Int, height: Int, due: Size, tim
 
 // Asks for a square that lies across both edges of a full world.
 fn frame_edges(side: Size, times: Size) -> Int {
-  frame(lattice_of(side, side * 1000), Point { x: -2000, y: -2000 }, 4000, 4000, 25, times)
+  grid = Lattice.square(side, period: side * 1000).grid()
+  frame(grid, Point { x: -2000, y: -2000 }, 4000, 4000, 25, times)
 }
 
 // Asks for a square that has all of a small lattice.
 fn frame_all(period: Length?, length: Int, times: Size) -> Int {
-  frame(lattice_of(12, period), Point { x: 0, y: 0 }, length, length, 144, times)
+  frame(Lattice.square(12, period).grid(), Point { x: 0, y: 0 }, length, length, 144, times)
 }
