@@ -55,10 +55,10 @@ def check_queries():
         ("far from zero", "10, false, 1 << 60, 10"),
         ("a radius that's too large to sieve", "8000, false, 0, 20_000"),
     ]:
-        check_steady(name, f"query({setting}, 12", f"query({setting}, 120", 200)
+        check_steady(name, f"within_at_corner({setting}, 12", f"within_at_corner({setting}, 120", 200)
 
     # Both of these find every item, so only the empty space differs.
-    check_steady("a huge query", "query(1, false, 0, 1 << 20, 12", "query(1, false, 0, 1 << 62, 12", 20)
+    check_steady("a huge query", "within_at_corner(1, false, 0, 1 << 20, 12", "within_at_corner(1, false, 0, 1 << 62, 12", 20)
 
 
 def check_moves():
@@ -100,28 +100,28 @@ def check_flocks(count):
                 check(f"{call} with {flock}", large[call], 2 * small[call], "units of work")
 
 
-def check_stragglers():
-    [case] = measure(["leave_stragglers()"])
+def check_memory_after_despawn():
+    [case] = measure(["despawn_all_but_ten()"])
     check("the last 10 of 200000 items", case["peak_bytes"] - BALLAST, 18_000, "bytes")
 
 
 def check_nearest():
     huge, far = 1 << 62, 5_000_000_000
     for name, small, large, times in [
-        ("in a larger lattice", "search_lattice(100", "search_lattice(1000", 200),
-        ("from farther away", "straggle(5_000_000_000", "straggle(5_000_000_000_000_000", 5),
+        ("in a larger lattice", "nearest_in_lattice(100", "nearest_in_lattice(1000", 200),
+        ("from farther away", "nearest_from_afar(5_000_000_000", "nearest_from_afar(5_000_000_000_000_000", 5),
         ("for each item of a larger sparse flock", sparse_flock(30, 30, far, 0), sparse_flock(300, 300, far, 0), 90_000),
-        ("with a generous radius", "search_corner(100, none, 3, 1000, 3", f"search_corner(100, none, 3, {huge}, 3", 200),
-        ("with too few in range", "search_corner(12, none, 9, 2000, 6", f"search_corner(120, none, {huge}, 2000, 6", 200),
-        ("in a full world that wraps", "search_corner(8, 8000, 99, 8000, 64", f"search_corner(8, 8000, {huge}, {huge}, 64", 20),
-        ("in front of a larger crowd", "search_by_crowd(100, 1, 1", "search_by_crowd(10_000, 1, 1", 200),
-        ("for each of more ties", "list_ties(100", "list_ties(10_000", 40_000),
+        ("with a generous radius", "nearest_to_corner(100, none, 3, 1000, 3", f"nearest_to_corner(100, none, 3, {huge}, 3", 200),
+        ("with too few in range", "nearest_to_corner(12, none, 9, 2000, 6", f"nearest_to_corner(120, none, {huge}, 2000, 6", 200),
+        ("in a full world that wraps", "nearest_to_corner(8, 8000, 99, 8000, 64", f"nearest_to_corner(8, 8000, {huge}, {huge}, 64", 20),
+        ("in front of a larger crowd", "nearest_before_crowd(100, 1, 1", "nearest_before_crowd(10_000, 1, 1", 200),
+        ("for each of more ties", "nearest_with_ties(100", "nearest_with_ties(10_000", 40_000),
     ]:
         check_steady(f"the nearest, {name}", small, large, times)
 
 
 def sparse_flock(columns, rows, x, y, spacing=2000, wraps="none, none"):
-    return f"search_sparse({wraps}, {spacing}, Point {{ x: {x}, y: {y} }}, {columns}, {rows}"
+    return f"nearest_in_sparse_flock({wraps}, {spacing}, Point {{ x: {x}, y: {y} }}, {columns}, {rows}"
 
 
 def check_sparse_flocks(side):
@@ -145,9 +145,9 @@ def check_sparse_flocks(side):
 def check_rectangles():
     huge = 1 << 62
     for name, small, large in [
-        ("across the edges of a larger world", "frame_edges(12", "frame_edges(120"),
-        ("over more empty space", "frame_all(none, 11_000", f"frame_all(none, {huge}"),
-        ("many times round the world", "frame_all(12_000, 11_000", f"frame_all(12_000, {huge}"),
+        ("across the edges of a larger world", "rectangle_across_edges(12", "rectangle_across_edges(120"),
+        ("over more empty space", "rectangle_over_all(none, 11_000", f"rectangle_over_all(none, {huge}"),
+        ("many times round the world", "rectangle_over_all(12_000, 11_000", f"rectangle_over_all(12_000, {huge}"),
     ]:
         check_steady(f"a rectangle, {name}", small, large, 20)
 
@@ -161,7 +161,7 @@ def check_aisles():
         ("that lies on the world's edge", "true", "0, -250", "0, -250"),
     ]:
         for axis in "xy":
-            aisle = f"check_aisle(:{axis}, {wraps}"
+            aisle = f"rectangle_along_aisle(:{axis}, {wraps}"
             check_steady(f"an aisle along {axis} {name}", f"{aisle}, {small}, 10", f"{aisle}, {large}, 1000", 20)
 
 
@@ -180,6 +180,6 @@ check_flocks(20_000)
 if not failures:
     check_sparse_flocks(320)
     check_flocks(200_000)
-    check_stragglers()
+    check_memory_after_despawn()
 
 sys.exit(f"too costly: {'; '.join(failures)}" if failures else 0)

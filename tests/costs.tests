@@ -1,4 +1,5 @@
-// Loads whose work and memory test/costs.py measures.
+// Loads whose work and memory test/costs.py measures. It calls them with their arguments' labels,
+// so a parameter's name is used there too.
 import random
 import spatialgrid { Grid, Length, Neighbour, Point }
 
@@ -77,16 +78,16 @@ fn Lattice.grid(self) -> Grid<Int> {
 }
 
 // Puts an item in each cell of a square that starts at (corner, corner), and queries that corner.
-fn query(
+fn within_at_corner(
   cell_size: Length,
   wraps: Bool,
   corner: Int,
   radius: Int,
-  cells_across: Size,
+  side: Size,
   times: Size,
 ) -> Int {
-  period: Length? = if wraps { cells_across * cell_size } else { none }
-  square = Lattice.square(cells_across, period)
+  period: Length? = if wraps { side * cell_size } else { none }
+  square = Lattice.square(side, period)
   grid = Lattice { ..square, cell_size, spacing: cell_size, corner }.grid()
   var found = 0
   for _ in 0..times {
@@ -172,7 +173,7 @@ fn despawn(cell_size: Length, count: Size, moved: Size, removed: Size) -> Int {
 }
 
 // Despawns all of a large flock but the end of its last row.
-fn leave_stragglers() -> Int {
+fn despawn_all_but_ten() -> Int {
   var grid = flock_of(1_000_000, 200_000)
   for key in 0..199_990 { grid.remove(key) }
   expect grid.size() == 10 and grid.occupied_cells() == 5
@@ -182,12 +183,21 @@ fn leave_stragglers() -> Int {
 }
 
 // Searches from one spot again and again, and expects `due` items each time.
-fn search(grid: Grid<Int>, center: Point, count: Int, radius: Int, due: Size, times: Size) -> Int {
+fn repeat_nearest(
+  grid: Grid<Int>,
+  center: Point,
+  count: Int,
+  radius: Int,
+  due: Size,
+  times: Size,
+) -> Int {
   for _ in 0..times { expect grid.nearest(center, count, radius).size == due }
   grid.size()
 }
 
-fn search_lattice(side: Size, times: Size) -> Int {
+// Searches from an item that's well inside a lattice, for a count that ends a tie and one that
+// starts the next.
+fn nearest_in_lattice(side: Size, times: Size) -> Int {
   lattice = Lattice.square(side)
   grid = lattice.grid()
   middle = lattice.key(50, 50)
@@ -204,15 +214,16 @@ fn search_lattice(side: Size, times: Size) -> Int {
   grid.size()
 }
 
-fn straggle(distance: Int, times: Size) -> Int {
+// Searches for the edge of a lattice, from `distance` away.
+fn nearest_from_afar(distance: Int, times: Size) -> Int {
   grid = Lattice.square(100).grid()
-  search(grid, Point { x: -distance, y: 50_000 }, 1, Int.max_value(), 1, times)
+  repeat_nearest(grid, Point { x: -distance, y: 50_000 }, 1, Int.max_value(), 1, times)
 }
 
 // Searches from `offset` short of a flock whose first item is at zero, and is the nearest. It goes
 // on until the searches have had `items` to look through in all, so the work is counted for each
 // item.
-fn search_sparse(
+fn nearest_in_sparse_flock(
   wrap_x: Length?,
   wrap_y: Length?,
   spacing: Int,
@@ -230,7 +241,8 @@ fn search_sparse(
   grid.size()
 }
 
-fn search_corner(
+// Searches from the first item of a lattice.
+fn nearest_to_corner(
   side: Size,
   period: Length?,
   count: Int,
@@ -238,25 +250,32 @@ fn search_corner(
   due: Size,
   times: Size,
 ) -> Int {
-  search(Lattice.square(side, period).grid(), Point { x: 0, y: 0 }, count, radius, due, times)
+  repeat_nearest(
+    Lattice.square(side, period).grid(),
+    Point { x: 0, y: 0 },
+    count,
+    radius,
+    due,
+    times,
+  )
 }
 
 // Searches a grid that has one item at (500, 0), and a crowd on one spot that's farther off.
-fn search_by_crowd(crowd: Size, count: Int, due: Size, times: Size) -> Int {
+fn nearest_before_crowd(crowd: Size, count: Int, due: Size, times: Size) -> Int {
   var grid = Grid<Int>.new(cell_size: 10)
   grid.insert(-1, Point { x: 500, y: 0 })
   for key in 0..crowd { grid.insert(key, Point { x: 600, y: 0 }) }
-  search(grid, Point { x: 0, y: 0 }, count, Int.max_value(), due, times)
+  repeat_nearest(grid, Point { x: 0, y: 0 }, count, Int.max_value(), due, times)
 }
 
-// Searches into a crowd that all tie, until it has listed that many of them.
-fn list_ties(crowd: Size, listed: Size) -> Int {
-  search_by_crowd(crowd, 2, crowd + 1, listed / crowd)
+// Searches into a crowd that all tie, until it has listed that many `items`.
+fn nearest_with_ties(crowd: Size, items: Size) -> Int {
+  nearest_before_crowd(crowd, 2, crowd + 1, items / crowd)
 }
 
 // Asks for one lane of a lattice whose lanes each have 1,000 items. The corner is `along` the lanes
 // and `across` them.
-fn check_aisle(
+fn rectangle_along_aisle(
   heading: Heading,
   wraps: Bool,
   along: Int,
@@ -282,11 +301,18 @@ fn check_aisle(
     expect item.key == lattice.key(i, lane) and item.offset == offset
   }
 
-  frame(grid, corner, size.x, size.y, 1000, times)
+  repeat_rectangle(grid, corner, size.x, size.y, 1000, times)
 }
 
 // Asks for one rectangle again and again, and expects `due` items each time.
-fn frame(grid: Grid<Int>, corner: Point, width: Int, height: Int, due: Size, times: Size) -> Int {
+fn repeat_rectangle(
+  grid: Grid<Int>,
+  corner: Point,
+  width: Int,
+  height: Int,
+  due: Size,
+  times: Size,
+) -> Int {
   for _ in 0..times {
     expect grid.within_rectangle(corner, width, height).size == due
   }
@@ -295,12 +321,19 @@ fn frame(grid: Grid<Int>, corner: Point, width: Int, height: Int, due: Size, tim
 }
 
 // Asks for a square that lies across both edges of a full world.
-fn frame_edges(side: Size, times: Size) -> Int {
+fn rectangle_across_edges(side: Size, times: Size) -> Int {
   grid = Lattice.square(side, period: side * 1000).grid()
-  frame(grid, Point { x: -2000, y: -2000 }, 4000, 4000, 25, times)
+  repeat_rectangle(grid, Point { x: -2000, y: -2000 }, 4000, 4000, 25, times)
 }
 
 // Asks for a square that has all of a small lattice.
-fn frame_all(period: Length?, length: Int, times: Size) -> Int {
-  frame(Lattice.square(12, period).grid(), Point { x: 0, y: 0 }, length, length, 144, times)
+fn rectangle_over_all(period: Length?, length: Int, times: Size) -> Int {
+  repeat_rectangle(
+    Lattice.square(12, period).grid(),
+    Point { x: 0, y: 0 },
+    length,
+    length,
+    144,
+    times,
+  )
 }
