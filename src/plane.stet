@@ -54,18 +54,26 @@ internal inline fn Plane.squared_gap(self, from: Point, to: Point) -> i128? {
     @squared_distance(from, to) > Int.max_value() * Int.max_value()
   }
 
-  across = try Int.of(@x.gap(from.x, to.x))
-  down = try Int.of(@y.gap(from.y, to.y))
-  i128(across) * across + i128(down) * down
+  sum_of_squares(@x.gap(from.x, to.x), @y.gap(from.y, to.y))
 }
 
 // Whether two wrapped points are at most `radius` apart. A circle's search asks this wherever the
-// sieve can't decide.
-internal fn Plane.is_within(self, from: Point, to: Point, radius: Int) -> Bool {
-  proved require @is_wrapped(from), @is_wrapped(to)
-  claim if radius >= 0 { result == @reaches(from, to, radius) }
+// sieve can't decide. It does so in a closure, where the requirement of `squared_gap` can't be
+// proved.
+pub fn Plane.is_within(self, from: Point, to: Point, radius: Int) -> Bool {
+  claim if @is_wrapped(from) and @is_wrapped(to) and radius >= 0 {
+    result == @reaches(from, to, radius)
+  }
 
-  @squared_gap(from, to) is some(squared) and squared <= i128(radius) * radius
+  squared = sum_of_squares(@x.gap(from.x, to.x), @y.gap(from.y, to.y)) else return false
+  squared <= i128(radius) * radius
+}
+
+// It's none if either gap is too large for an Int, and so is larger than any radius.
+inline fn sum_of_squares(x_gap: u64, y_gap: u64) -> i128? {
+  across = try Int.of(x_gap)
+  down = try Int.of(y_gap)
+  i128(across) * across + i128(down) * down
 }
 
 // Returns the shortest step between two wrapped points that are within some radius of each other.
