@@ -1,7 +1,7 @@
 #!/usr/bin/env python3
-# Checks the instructions for a length that comes from outside, by running README.md's own example
-# in a user's program. To `new`, a failed check looks like an axis that's meant not to wrap, so only
-# the code that users copy can refuse a bad length.
+# Runs README.md's own examples in a user's program: the first, which has to print what's shown, and
+# the one for a length that comes from outside. To `new`, a failed check looks like an axis that's
+# meant not to wrap, so only the code that users copy can refuse a bad length.
 import re
 import subprocess
 import sys
@@ -11,7 +11,7 @@ from pathlib import Path
 PACKAGE = Path.cwd()
 failures = []
 
-# This goes beside the example, and has Stet choose the widths.
+# This goes beside the example of a length, and has Stet choose the widths.
 ANY_WIDTH = """\
 test "a width is refused, or x wraps at just that width" (width: Int) {
   if width < 1 {
@@ -44,22 +44,33 @@ def check_widths(program):
             failures.append(f"with a width of {width}, the example gave {ending}, and not {due}")
 
 
-def check_example():
-    blocks = re.findall(r"```stet\n(.*?)```", Path("README.md").read_text(), re.DOTALL)
-    examples = [block for block in blocks if "Length.of" in block]
+def blocks(language):
+    return re.findall(rf"```{language}\n(.*?)```", Path("README.md").read_text(), re.DOTALL)
+
+
+def build(project, example):
+    (project / "src/main.stet").write_text(example)
+    return stet(project, "build", "src/main.stet", "--dev", "-o", "example")
+
+
+def check_first_example(project):
+    if build(project, blocks("stet")[0]):
+        run = subprocess.run([project / "example"], capture_output=True, text=True)
+        ending = (run.returncode, run.stdout, run.stderr)
+        if ending != (0, blocks("text")[0], ""):
+            failures.append(f"the first example gave {ending}, and not what README.md shows")
+
+
+def check_length_example(project):
+    examples = [block for block in blocks("stet") if "Length.of" in block]
     if len(examples) != 1:
         failures.append(f"README.md has {len(examples)} examples that check a length, and not 1")
         return
 
-    with tempfile.TemporaryDirectory() as folder:
-        project = Path(folder)
-        stet(project, "new", ".", "tool", "empty")
-        stet(project, "add", PACKAGE, "me/spatialgrid")
-        (project / "src/main.stet").write_text(examples[0])
-        if stet(project, "build", "src/main.stet", "--dev", "-o", "example"):
-            check_widths(project / "example")
-        (project / "src/main.tests").write_text(ANY_WIDTH)
-        stet(project, "test", "src/main.tests", "--thorough")
+    if build(project, examples[0]):
+        check_widths(project / "example")
+    (project / "src/main.tests").write_text(ANY_WIDTH)
+    stet(project, "test", "src/main.tests", "--thorough")
 
 
 def check_advice():
@@ -71,5 +82,11 @@ def check_advice():
 
 
 check_advice()
-check_example()
+with tempfile.TemporaryDirectory() as folder:
+    project = Path(folder)
+    stet(project, "new", ".", "tool", "empty")
+    stet(project, "add", PACKAGE, "me/spatialgrid")
+    check_first_example(project)
+    check_length_example(project)
+
 sys.exit("\n".join(failures) if failures else 0)
