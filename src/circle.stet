@@ -113,6 +113,7 @@ inline fn run_at(
   (start, size) = tiles.run_at(column, row)
   run = Run { start, size, bias: sieve.bias_for(x, y) }
   proof {
+    // The circle is clear of the edges, so x and y measure it from this tile.
     measures_inland(scene.plane.x, scene.center.x, scene.radius, column, x)
     sifts_exactly(scene, index, run, x, y, scene.radius, size)
   }

@@ -71,6 +71,8 @@ proof fn measures_member(scene: Scene, index: Int, slot: Int, x: Int, y: Int) {
   step_x = scene.plane.x.step(scene.center.x, position.x)
   step_y = scene.plane.y.step(scene.center.y, position.y)
   prove step_x == dx or (max(step_x, -step_x) > scene.radius and max(dx, -dx) > scene.radius)
+
+  // As along x, the step is the direct one, or else both are out of range.
   prove step_y == dy or (max(step_y, -step_y) > scene.radius and max(dy, -dy) > scene.radius)
   fits_square(step_x, step_y, scene.radius)
   fits_square(dx, dy, scene.radius)
@@ -288,6 +290,7 @@ proof fn has_four(scene: Scene, searched: [TileIndex]) {
       + sightings_of(scene, searched, 2)
       + sightings_of(scene, searched, 3)
 
+  // Each of the five sizes can be written out.
   cases searched.size
 }
 

@@ -103,7 +103,10 @@ proof fn Grid.has_lowest_offsets(self, corner: Point, area: Rectangle, found: [N
   require rectangle.are_due(found, @points, area)
 
   claim every item in found { @is_at(item.key, corner, item.offset) } by {
+    // Each offset is a distance ahead, which arrives along x,
     axis.distance_ahead_is_lowest(plane.x, corner.x, area.corner.x, model[item.key].x)
+
+    // and likewise along y.
     axis.distance_ahead_is_lowest(plane.y, corner.y, area.corner.y, model[item.key].y)
   }
 

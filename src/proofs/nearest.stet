@@ -259,10 +259,14 @@ proof fn tile_comes_first(scene: Scene, index: Int, position: Point) {
 
   // A user's program has none of our saved proofs, and needs these steps to find its own.
   unfold distance_of_tile(index, scene)
+
+  // The tile is no farther than the position along x,
   squares_grow(
     scene.plane.x.distance_to_tile(scene.center.x, scene.tiles[index].address.column),
     scene.plane.x.distance(scene.center.x, position.x),
   )
+
+  // nor along y.
   squares_grow(
     scene.plane.y.distance_to_tile(scene.center.y, scene.tiles[index].address.row),
     scene.plane.y.distance(scene.center.y, position.y),
@@ -505,6 +509,8 @@ proof fn search_is_done(
 
   scene.has_homes()
   tiles_come_first(scene)
+
+  // The limit started at the radius, so it has only left an item in range out if it has shrunk.
   prove every id: Id {
     if scene.is_near(id) { distance_of(id, scene) <= best.first_limit }
   }

@@ -12,6 +12,7 @@ pub proof fn Points.has_member(self, key: K) {
   claim belongs(member_at(@tiles.all, home), @plane, @shift, @tiles.all[home.tile].address)
   claim @tiles.all[home.tile].cell_counts[member_at(@tiles.all, home).quarter] > 0
 
+  // A key's home has that key's member.
   indexing.key_has_member(@tiles.all, @items.keys, @items.model, @homes, key)
 }
 
