@@ -54,7 +54,7 @@ internal inline fn Plane.squared_gap(self, from: Point, to: Point) -> i128? {
     @squared_distance(from, to) > Int.max_value() * Int.max_value()
   }
 
-  sum_of_squares(@x.gap(from.x, to.x), @y.gap(from.y, to.y))
+  @sum_of_squared_gaps(from, to)
 }
 
 // Whether two wrapped points are at most `radius` apart. A circle's search asks this wherever the
@@ -65,14 +65,13 @@ pub fn Plane.is_within(self, from: Point, to: Point, radius: Int) -> Bool {
     result == @reaches(from, to, radius)
   }
 
-  squared = sum_of_squares(@x.gap(from.x, to.x), @y.gap(from.y, to.y)) else return false
-  squared <= i128(radius) * radius
+  @sum_of_squared_gaps(from, to) is some(squared) and squared <= i128(radius) * radius
 }
 
 // It's none if either gap is too large for an Int, and so is larger than any radius.
-inline fn sum_of_squares(x_gap: u64, y_gap: u64) -> i128? {
-  across = try Int.of(x_gap)
-  down = try Int.of(y_gap)
+inline fn Plane.sum_of_squared_gaps(self, from: Point, to: Point) -> i128? {
+  across = try Int.of(@x.gap(from.x, to.x))
+  down = try Int.of(@y.gap(from.y, to.y))
   i128(across) * across + i128(down) * down
 }
 
